@@ -1,0 +1,3 @@
+# graph_query
+
+Writes Cypher queries from typed nodes and relationships.
