@@ -1,0 +1,29 @@
+// A link as the schema sees it: the labels at its ends, and the type of its relationship.
+pub data Signature { from: Text, relationship: Text, to: Text }
+
+Signature is Shown {
+  fn text(self) -> Text { "(:{@from})-[:{@relationship}]->(:{@to})" }
+}
+
+// Why a call was refused. A refused call changes nothing.
+pub type Problem =
+  | invalid_name(Text)
+  | duplicate_name(Text)
+  | invalid_property_type(Text)
+  | unknown_label(Text)
+  | unknown_link(Signature)
+  | backward_link(Signature)
+
+Problem is Shown {
+  fn text(self) -> Text {
+    match self {
+      :invalid_name(name) => "the name '{name}' is empty, or has a backslash or a control character"
+      :duplicate_name(name) => "'{name}' is declared twice"
+      :invalid_property_type(name) =>
+        "the property '{name}' has to be a text, a number, a boolean or a list of one of those"
+      :unknown_label(label) => "the schema has no label '{label}'"
+      :unknown_link(link) => "the schema has no link {link}"
+      :backward_link(link) => "the schema has no link {link}, but has one that points the other way"
+    }
+  }
+}
