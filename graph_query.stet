@@ -2,10 +2,22 @@
 
 pub module
 
+import ./src/cypher
 import ./src/problem
+import ./src/query
 import ./src/schema
+import ./src/terms
 
-pub type Problem = problem.Problem
-pub type Signature = problem.Signature
+// What a database has.
 pub type Schema = schema.Schema
 pub type Type = schema.Type
+
+// What a caller asks for.
+pub type Query = query.Query
+pub type Term = terms.Term
+
+// What it gets back.
+pub type Statement = cypher.Statement
+pub type Column = cypher.Column
+pub type Problem = problem.Problem
+pub type Signature = problem.Signature

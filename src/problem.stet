@@ -13,6 +13,10 @@ pub type Problem =
   | unknown_label(Text)
   | unknown_link(Signature)
   | backward_link(Signature)
+  | unknown_property(Text)
+  | not_a_node(Text)
+  | from_another_query(Text)
+  | no_columns
 
 Problem is Shown {
   fn text(self) -> Text {
@@ -24,6 +28,10 @@ Problem is Shown {
       :unknown_label(label) => "the schema has no label '{label}'"
       :unknown_link(link) => "the schema has no link {link}"
       :backward_link(link) => "the schema has no link {link}, but has one that points the other way"
+      :unknown_property(term) => "the schema has no property {term}"
+      :not_a_node(term) => "{term} isn't a node, so it can't be linked"
+      :from_another_query(what) => "{what} belongs to another query"
+      :no_columns => "the query has no columns to return"
     }
   }
 }

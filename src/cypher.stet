@@ -1,0 +1,103 @@
+// Writes a plan as Cypher.
+import ./names { Namer, quote_schema_name, quote_variable }
+import ./paths { Edge, Hop, Path }
+import ./plan { Part, Plan, Reading }
+import ./schema { Type }
+
+pub data Column { name: Text, kind: Type, may_be_null: Bool }
+
+// A query that's ready to send, and the columns that its rows will have, in order.
+pub data Statement { text: Text, columns: List<Column> }
+
+type Writer {
+  plan: read Plan,
+  read_variables: Set<Int>,
+  namer: Namer,
+
+  // The variables that have been written so far, each with its quoted name.
+  names: Map<Int, Text> = Map(),
+  lines: List<Text> = [],
+}
+
+pub fn write(plan: Plan) -> Statement {
+  given_names = plan.variables.filter(variable => variable.is_named).map(variable => variable.name)
+  var writer = Writer {
+    plan,
+    read_variables: plan.read_variables(),
+    namer: Namer.new(Set.of(given_names)),
+  }
+
+  writer.write_match("MATCH", plan.part)
+  writer.write_return()
+  columns = plan.outputs.map((name, reading) => {
+    Column { name, kind: plan.type_of(reading), may_be_null: plan.may_be_null(reading) }
+  })
+
+  Statement { text: writer.lines.join("\n"), columns }
+}
+
+// A part's links all go in one clause. Cypher keeps relationships distinct only within a clause, so
+// splitting it would change what matches.
+fn Writer.write_match(edit self, keyword: Str, part: Part) {
+  linked = Set.of(part.edges.flat_map(edge => [edge.from, edge.to].list()))
+  lone_nodes =
+    part.nodes.filter(node => not linked.has(node)).map(start => Path { start, hops: [] })
+  patterns = (lone_nodes + paths.chain(@in_standard_order(part.edges))).map(path => @path(path))
+  @lines.push("{keyword} {patterns.join(",\n{" ".repeat(keyword.size)} ")}")
+}
+
+// Sorts edges so that the text doesn't depend on the order in which they were added.
+fn Writer.in_standard_order(self, edges: [Edge]) -> List<Edge> {
+  edges.sorted_by(edge => {
+    variable = @plan.variables[edge.id]
+    (edge.from, edge.to, variable.is_named, variable.name[..])
+  })
+}
+
+fn Writer.write_return(edit self) {
+  items = @plan.outputs.map((name, reading) => aliased(@reading(reading), quote_variable(name)))
+  @lines.push("RETURN {items.join(", ")}")
+}
+
+fn aliased(expression: Str, name: Str) -> Text {
+  if expression == name { name } else { "{expression} AS {name}" }
+}
+
+fn Writer.path(edit self, path: Path) -> Text {
+  var text = @node(path.start)
+  for hop in path.hops {
+    text.add(@arrow(hop))
+    text.add(@node(hop.to))
+  }
+
+  text
+}
+
+// A node has its label the first time that it's written.
+fn Writer.node(edit self, id: Int) -> Text {
+  if @names.get(id) is some(name) { return "({name})" }
+  :node(label) = @plan.variables[id].kind else panic("an edge joins nodes")
+  "({@introduce(id)}:{quote_schema_name(label)})"
+}
+
+// A relationship that the caller didn't name only gets a name if something reads it.
+fn Writer.arrow(edit self, hop: Hop) -> Text {
+  variable = @plan.variables[hop.edge]
+  :relationship(relationship) = variable.kind else panic("an edge's id is its relationship")
+  name = if variable.is_named or @read_variables.has(hop.edge) { @introduce(hop.edge) } else { "" }
+  inside = "[{name}:{quote_schema_name(relationship)}]"
+  if hop.is_forward { "-{inside}->" } else { "<-{inside}-" }
+}
+
+// Names a variable at the place where the text defines it.
+fn Writer.introduce(edit self, id: Int) -> Text {
+  variable = @plan.variables[id]
+  name = quote_variable(if variable.is_named { variable.name } else { @namer.fresh(variable.name) })
+  @names[id] = name
+  name
+}
+
+fn Writer.reading(self, reading: Reading) -> Text {
+  name = @names[reading.variable]
+  if reading.property is some(property) { "{name}.{quote_schema_name(property)}" } else { name }
+}

@@ -1,0 +1,36 @@
+// What a caller has asked for, once it has been checked. Variables are known by their positions.
+import ./paths { Edge }
+import ./schema { Properties, Type }
+
+pub data Variable {
+  // If the caller gave no name, this is only a hint for making one up.
+  name: Text,
+  is_named: Bool,
+  kind: Type,
+  properties: Properties,
+}
+
+// A variable, or a property of one, where the query reads it.
+pub data Reading { variable: Int, property: Text? = none }
+
+// What one MATCH clause finds. An edge's id is the variable of its relationship.
+pub data Part { nodes: List<Int> = [], edges: List<Edge> = [] }
+
+pub data Plan {
+  variables: List<Variable> = [],
+  part: Part = Part {},
+  outputs: Map<Text, Reading> = Map(),
+}
+
+pub fn Plan.type_of(self, reading: Reading) -> Type {
+  variable = @variables[reading.variable]
+  if reading.property is some(name) { variable.properties[name] } else { variable.kind }
+}
+
+// Any property may be missing from the data.
+pub fn Plan.may_be_null(self, reading: Reading) -> Bool { reading.property is not none }
+
+// Returns the variables that anything but a pattern reads.
+pub fn Plan.read_variables(self) -> Set<Int> {
+  Set.of(@outputs.map((_, reading) => reading.variable))
+}

@@ -1,0 +1,97 @@
+// The calls that build a query. Each one checks all that it's given before it changes anything.
+import ./cypher { Statement }
+import ./names { check_name }
+import ./paths { Edge }
+import ./plan { Plan, Reading, Variable }
+import ./problem { Problem, Signature }
+import ./schema { Schema }
+import ./terms { Term }
+
+pub type Query {
+  schema: Schema,
+  plan: Plan = Plan {},
+  given_names: Set<Text> = Set(),
+  unnamed_links: Map<UnnamedLink, Term> = Map(),
+}
+
+// What makes two links that have no names the same link.
+type UnnamedLink { from: Int, relationship: Text, to: Int }
+
+pub fn Query.new(take schema: Schema) -> Query { Query { schema } }
+
+// Adds a node that has this label. The name is its variable in the text.
+pub fn Query.node(edit self, name: Str, label: Str) -> ignorable Term fails Problem {
+  @check_new_name(name)
+  properties = @schema.node_properties(label)
+  node = @declare(Variable { name, is_named: true, kind: :node(label), properties })
+  @plan.part.nodes.push(node.variable)
+  node
+}
+
+// Adds a relationship that points from one node to another, and returns it. Adding the same link
+// again returns the same relationship. To ask for two between the same nodes, give them names.
+pub fn Query.link(
+  edit self,
+  from: Term,
+  relationship: Str,
+  to: Term,
+  name: Str? = none,
+) -> ignorable Term fails Problem {
+  if name is some(given) { @check_new_name(given) }
+  signature = Signature { from: @label_of(from), relationship, to: @label_of(to) }
+  properties = @schema.link_properties(signature)
+  unnamed = UnnamedLink { from: from.variable, relationship, to: to.variable }
+  if name is none and @unnamed_links.get(unnamed) is some(earlier) { return earlier }
+
+  link = @declare(Variable {
+    name: name else relationship,
+    is_named: name is not none,
+    kind: :relationship(relationship),
+    properties,
+  })
+
+  @plan.part.edges.push(Edge { id: link.variable, from: from.variable, to: to.variable })
+  if name is none { @unnamed_links[unnamed] = link }
+  link
+}
+
+// Adds a column to the result.
+pub fn Query.output(edit self, column: Str, term: Term) fails Problem {
+  check_name(column)
+  if @plan.outputs.has(column) { fail :duplicate_name(column) }
+  @plan.outputs[column] = @resolve(term)
+}
+
+// Writes the query. It can still be added to, and built again.
+pub fn Query.build(self) -> Statement fails Problem {
+  if @plan.outputs.is_empty() { fail :no_columns }
+  cypher.write(@plan)
+}
+
+fn Query.check_new_name(self, name: Str) fails Problem {
+  check_name(name)
+  if @given_names.has(name) { fail :duplicate_name(name) }
+}
+
+fn Query.declare(edit self, take variable: Variable) -> Term {
+  term = Term { variable: @plan.variables.size, name: variable.name }
+  if variable.is_named { @given_names.add(variable.name) }
+  @plan.variables.push(variable)
+  term
+}
+
+fn Query.label_of(self, term: Term) -> Text fails Problem {
+  :node(label) = @plan.type_of(@resolve(term)) else fail :not_a_node("{term}")
+  label
+}
+
+// Checks a term against this query and its schema.
+fn Query.resolve(self, term: Term) -> Reading fails Problem {
+  if @plan.variables.get(term.variable)?.name != term.name { fail :from_another_query("{term}") }
+  variable = @plan.variables[term.variable]
+  match term.properties {
+    [] => Reading { variable: term.variable }
+    [property] if variable.properties.has(property) => Reading { variable: term.variable, property }
+    else => fail :unknown_property("{term}")
+  }
+}

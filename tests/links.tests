@@ -1,0 +1,91 @@
+import graph_query { Column, Query, Schema }
+import ./movies { movie_query }
+
+test "links are strung into the same paths in any order" {
+  var query = movie_query()
+  actor = query.node("actor", "Person")
+  movie = query.node("movie", "Movie")
+  director = query.node("director", "Person")
+  genre = query.node("genre", "Genre")
+  links = [(actor, "ACTED_IN", movie), (director, "DIRECTED", movie), (movie, "IN_GENRE", genre)]
+  for at in each([0, 1, 2], [0, 2, 1], [1, 0, 2], [1, 2, 0], [2, 0, 1], [2, 1, 0]) {
+    query.link(links[at].0, links[at].1, links[at].2)
+  }
+
+  query.output("actor", actor)
+  query.output("title", movie.property("title"))
+  statement = query.build()
+  expect statement.text == """
+    MATCH (actor:Person)-[:ACTED_IN]->(movie:Movie)-[:IN_GENRE]->(genre:Genre),
+          (director:Person)-[:DIRECTED]->(movie)
+    RETURN actor, movie.title AS title
+    """
+  expect statement.columns == [
+    Column { name: "actor", kind: :node("Person"), may_be_null: false },
+    Column { name: "title", kind: :text, may_be_null: true },
+  ]
+}
+
+test "a node with no links is still matched, and a relationship that's read gets a free name" {
+  var query = movie_query()
+  fan = query.node("follows", "Person")
+  query.node("genre", "Genre")
+  query.output("since", query.link(fan, "FOLLOWS", fan).property("since"))
+  expect query.build().text == """
+    MATCH (genre:Genre),
+          (follows:Person)-[follows_2:FOLLOWS]->(follows)
+    RETURN follows_2.since AS since
+    """
+}
+
+test "a link that's added twice appears once, unless it has a name" {
+  var query = movie_query()
+  actor = query.node("actor", "Person")
+  movie = query.node("movie", "Movie")
+  query.link(actor, "ACTED_IN", movie)
+  query.output("role", query.link(actor, "ACTED_IN", movie).property("role"))
+  query.link(actor, "ACTED_IN", movie, name: "other")
+  expect query.build().text == """
+    MATCH (actor:Person)-[acted_in:ACTED_IN]->(movie:Movie)<-[other:ACTED_IN]-(actor)
+    RETURN acted_in.role AS role
+    """
+}
+
+test "odd names are quoted" {
+  var schema = Schema.new()
+  schema.add_label("A`) DELETE (b", [("unit price", :float)])
+  schema.add_relationship("A`) DELETE (b", "IS-A", "A`) DELETE (b")
+  var query = Query.new(schema)
+  order = query.node("order", "A`) DELETE (b")
+  query.link(order, "IS-A", order)
+  query.output("price, $", order.property("unit price"))
+  expect query.build().text == """
+    MATCH (`order`:`A``) DELETE (b`)-[:`IS-A`]->(`order`)
+    RETURN `order`.`unit price` AS `price, $`
+    """
+}
+
+test "a mistake is refused, and leaves the query as it was" {
+  var query = movie_query(), other = movie_query()
+  actor = query.node("actor", "Person")
+  movie = query.node("movie", "Movie")
+  role = query.link(actor, "ACTED_IN", movie)
+  expect query.build() fails :no_columns
+  query.output("actor", actor)
+  before = query.build()
+
+  expect query.node("actor", "Person") fails :duplicate_name("actor")
+  expect query.node("", "Person") fails :invalid_name("")
+  expect query.node("studio", "Studio") fails :unknown_label("Studio")
+  expect query.link(movie, "ACTED_IN", actor) fails :backward_link(_)
+  expect query.link(actor, "IN_GENRE", movie) fails :unknown_link(_)
+  expect query.link(actor, "DIRECTED", movie, name: "movie") fails :duplicate_name("movie")
+  expect query.link(role, "ACTED_IN", movie) fails :not_a_node("ACTED_IN")
+  expect query.link(actor.property("name"), "ACTED_IN", movie) fails :not_a_node("actor.name")
+  expect query.output("actor", movie) fails :duplicate_name("actor")
+  expect query.output("", movie) fails :invalid_name("")
+  expect query.output("x", actor.property("title")) fails :unknown_property("actor.title")
+  expect query.output("x", actor.property("name").property("name")) fails :unknown_property(_)
+  expect query.output("x", other.node("stranger", "Person")) fails :from_another_query("stranger")
+  expect query.build() == before
+}
