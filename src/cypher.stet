@@ -1,13 +1,15 @@
 // Writes a plan as Cypher.
 import ./names { Namer, quote_schema_name, quote_variable }
 import ./paths { Edge, Hop, Path }
-import ./plan { Part, Plan, Reading }
+import ./plan { Filter, Part, Plan, Reading }
 import ./schema { Type }
+import ./values { Value }
 
 pub data Column { name: Text, kind: Type, may_be_null: Bool }
 
-// A query that's ready to send, and the columns that its rows will have, in order.
-pub data Statement { text: Text, columns: List<Column> }
+// A query that's ready to send, and the columns that its rows will have, in order. The names of the
+// parameters don't include the $.
+pub data Statement { text: Text, parameters: Map<Text, Value>, columns: List<Column> }
 
 type Writer {
   plan: read Plan,
@@ -17,6 +19,7 @@ type Writer {
   // The variables that have been written so far, each with its quoted name.
   names: Map<Int, Text> = Map(),
   lines: List<Text> = [],
+  parameters: Map<Text, Value> = Map(),
 }
 
 pub fn write(plan: Plan) -> Statement {
@@ -33,7 +36,7 @@ pub fn write(plan: Plan) -> Statement {
     Column { name, kind: plan.type_of(reading), may_be_null: plan.may_be_null(reading) }
   })
 
-  Statement { text: writer.lines.join("\n"), columns }
+  Statement { text: writer.lines.join("\n"), parameters: writer.parameters, columns }
 }
 
 // A part's links all go in one clause. Cypher keeps relationships distinct only within a clause, so
@@ -44,6 +47,30 @@ fn Writer.write_match(edit self, keyword: Str, part: Part) {
     part.nodes.filter(node => not linked.has(node)).map(start => Path { start, hops: [] })
   patterns = (lone_nodes + paths.chain(@in_standard_order(part.edges))).map(path => @path(path))
   @lines.push("{keyword} {patterns.join(",\n{" ".repeat(keyword.size)} ")}")
+  @write_where(part.filters)
+}
+
+fn Writer.write_where(edit self, filters: [Filter]) {
+  for at, filter in filters {
+    var line = if at == 0 { "WHERE " } else { "  AND " }
+    for piece in filter.pieces {
+      match piece {
+        :syntax(syntax) => line.add(syntax)
+        :reading(reading) => line.add(@reading(reading))
+        :value(value) => line.add(@parameter(value))
+      }
+    }
+
+    @lines.push(line)
+  }
+}
+
+// Equal values get separate parameters, so that the text doesn't depend on them, and the database
+// can reuse its plan.
+fn Writer.parameter(edit self, take value: Value) -> Text {
+  name = "p{@parameters.size + 1}"
+  @parameters[name] = value
+  "${name}"
 }
 
 // Sorts edges so that the text doesn't depend on the order in which they were added.

@@ -1,6 +1,7 @@
 // What a caller has asked for, once it has been checked. Variables are known by their positions.
 import ./paths { Edge }
 import ./schema { Properties, Type }
+import ./values { Value }
 
 pub data Variable {
   // If the caller gave no name, this is only a hint for making one up.
@@ -13,8 +14,16 @@ pub data Variable {
 // A variable, or a property of one, where the query reads it.
 pub data Reading { variable: Int, property: Text? = none }
 
+// A condition, in the order that it's written. Its syntax never comes from the caller.
+pub data Filter { pieces: List<Piece> }
+pub type Piece = syntax(Text) | reading(Reading) | value(Value)
+
+pub fn Filter.variables(self) -> List<Int> {
+  @pieces.filter_map(piece => if piece is :reading(reading) { reading.variable } else { none })
+}
+
 // What one MATCH clause finds. An edge's id is the variable of its relationship.
-pub data Part { nodes: List<Int> = [], edges: List<Edge> = [] }
+pub data Part { nodes: List<Int> = [], edges: List<Edge> = [], filters: List<Filter> = [] }
 
 pub data Plan {
   variables: List<Variable> = [],
@@ -32,5 +41,6 @@ pub fn Plan.may_be_null(self, reading: Reading) -> Bool { reading.property is no
 
 // Returns the variables that anything but a pattern reads.
 pub fn Plan.read_variables(self) -> Set<Int> {
-  Set.of(@outputs.map((_, reading) => reading.variable))
+  filtered = @part.filters.flat_map(filter => filter.variables())
+  Set.of(filtered + @outputs.map((_, reading) => reading.variable))
 }

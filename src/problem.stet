@@ -16,6 +16,8 @@ pub type Problem =
   | unknown_property(Text)
   | not_a_node(Text)
   | from_another_query(Text)
+  | type_mismatch(Text)
+  | not_a_property(Text)
   | no_columns
 
 Problem is Shown {
@@ -31,6 +33,9 @@ Problem is Shown {
       :unknown_property(term) => "the schema has no property {term}"
       :not_a_node(term) => "{term} isn't a node, so it can't be linked"
       :from_another_query(what) => "{what} belongs to another query"
+      :type_mismatch(comparison) => "these types can't be compared in that way: {comparison}"
+      :not_a_property(term) =>
+        "only a property can be tested for being missing, and {term} isn't one"
       :no_columns => "the query has no columns to return"
     }
   }

@@ -1,10 +1,11 @@
 // The calls that build a query. Each one checks all that it's given before it changes anything.
+import ./conditions { Check, Condition, Side }
 import ./cypher { Statement }
 import ./names { check_name }
 import ./paths { Edge }
-import ./plan { Plan, Reading, Variable }
+import ./plan { Filter, Piece, Plan, Reading, Variable }
 import ./problem { Problem, Signature }
-import ./schema { Schema }
+import ./schema { Schema, Type }
 import ./terms { Term }
 
 pub type Query {
@@ -55,6 +56,19 @@ pub fn Query.link(
   link
 }
 
+// Keeps only the matches that pass a condition.
+pub fn Query.filter(edit self, take condition: Condition) fails Problem {
+  var pieces = List<Piece>()
+  for token in condition.as_conjunct() {
+    match token {
+      :syntax(syntax) => pieces.push(:syntax(syntax))
+      :check(check) => pieces.append(@resolve_check(check))
+    }
+  }
+
+  @plan.part.filters.push(Filter { pieces })
+}
+
 // Adds a column to the result.
 pub fn Query.output(edit self, column: Str, term: Term) fails Problem {
   check_name(column)
@@ -83,6 +97,43 @@ fn Query.declare(edit self, take variable: Variable) -> Term {
 fn Query.label_of(self, term: Term) -> Text fails Problem {
   :node(label) = @plan.type_of(@resolve(term)) else fail :not_a_node("{term}")
   label
+}
+
+fn Query.resolve_check(self, check: Check) -> List<Piece> fails Problem {
+  match check {
+    :compare(left, operator, right) => {
+      (left_piece, left_type) = @resolve_side(left)
+      (right_piece, right_type) = @resolve_side(right)
+      if not operator.accepts(left_type, right_type) {
+        fail :type_mismatch(
+          "{described(left, left_type)} {operator.symbol} {described(right, right_type)}"
+        )
+      }
+
+      [left_piece, :syntax(" {operator.symbol} "), right_piece]
+    }
+    :is_missing(term) => {
+      // A node or a relationship is never null in the clause that matches it.
+      reading = @resolve(term)
+      if term.properties.is_empty() { fail :not_a_property("{term}") }
+      [:reading(reading), :syntax(" IS NULL")]
+    }
+  }
+}
+
+fn Query.resolve_side(self, side: Side) -> (Piece, Type) fails Problem {
+  match side {
+    :value(value, kind) => (:value(value), kind)
+    :term(term) => {
+      reading = @resolve(term)
+      (:reading(reading), @plan.type_of(reading))
+    }
+  }
+}
+
+// A value is left out, since it may be private and a failure may be logged.
+fn described(side: Side, kind: Type) -> Text {
+  if side is :term(term) { "{term} ({kind})" } else { "a value ({kind})" }
 }
 
 // Checks a term against this query and its schema.

@@ -5,6 +5,20 @@ import ./problem { Problem, Signature }
 // The type of a property or a column. A node has its label, and a relationship has its type.
 pub type Type = text | integer | float | boolean | list(Type) | node(Text) | relationship(Text)
 
+Type is Shown {
+  fn text(self) -> Text {
+    match self {
+      :text => "text"
+      :integer => "integer"
+      :float => "float"
+      :boolean => "boolean"
+      :list(item) => "list of {item}"
+      :node(label) => "{label} node"
+      :relationship(relationship) => "{relationship} relationship"
+    }
+  }
+}
+
 pub type Properties = Map<Text, Type>
 
 pub type Schema { labels: Map<Text, Properties>, links: Map<Signature, Properties> }

@@ -1,0 +1,78 @@
+// The conditions that filters are made of.
+import ./operators { Operator }
+import ./schema { Type }
+import ./terms { Term }
+import ./values { Scalar, Value }
+
+// One side of a comparison.
+pub type Side = term(Term) | value(Value, Type)
+
+// What a term can be compared with.
+pub trait Operand { side(self) -> Side }
+
+pub Term is Operand {
+  fn side(self) -> Side { :term(self) }
+}
+
+pub Str is Operand {
+  fn side(self) -> Side { scalar_side(self) }
+}
+
+pub Text is Operand {
+  fn side(self) -> Side { scalar_side(self) }
+}
+
+pub Int is Operand {
+  fn side(self) -> Side { scalar_side(self) }
+}
+
+pub F64 is Operand {
+  fn side(self) -> Side { scalar_side(self) }
+}
+
+pub Bool is Operand {
+  fn side(self) -> Side { scalar_side(self) }
+}
+
+fn scalar_side<T: Scalar>(scalar: T) -> Side { :value(scalar.value(), T.kind()) }
+
+internal type Check = compare(Side, Operator, Side) | is_missing(Term)
+internal type Token = syntax(Text) | check(Check)
+type Joiner = all | either
+
+// A condition is kept in the order that it's written and not as a tree, so a long one needs no
+// recursion. The joiner is its outermost AND or OR, if it has one.
+pub type Condition { tokens: List<Token>, joiner: Joiner? = none }
+
+internal fn Condition.of(take check: Check) -> Condition { Condition { tokens: [:check(check)] } }
+
+pub fn Condition.and_also(take self, take other: Condition) -> Condition { @joined(:all, other) }
+pub fn Condition.or_else(take self, take other: Condition) -> Condition { @joined(:either, other) }
+
+pub fn Condition.negated(take self) -> Condition {
+  Condition { tokens: enclosed("NOT (", @tokens) }
+}
+
+// Returns tokens that keep their meaning when an AND is put beside them.
+internal fn Condition.as_conjunct(take self) -> List<Token> { @as_operand_of(:all) }
+
+fn Condition.joined(take self, joiner: Joiner, take other: Condition) -> Condition {
+  var tokens = @as_operand_of(joiner)
+  tokens.push(:syntax(match joiner {
+    :all => " AND "
+    :either => " OR "
+  }))
+
+  tokens.append(other.as_operand_of(joiner))
+  Condition { tokens, joiner }
+}
+
+fn Condition.as_operand_of(take self, joiner: Joiner) -> List<Token> {
+  if @joiner is none or @joiner == joiner { @tokens } else { enclosed("(", @tokens) }
+}
+
+fn enclosed(opening: Str, take tokens: List<Token>) -> List<Token> {
+  tokens.insert(0, :syntax(opening))
+  tokens.push(:syntax(")"))
+  tokens
+}
