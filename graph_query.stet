@@ -16,6 +16,7 @@ pub type Type = schema.Type
 
 // What a caller asks for.
 pub type Query = query.Query
+pub type OptionalPart = query.OptionalPart
 pub type Term = terms.Term
 pub type Condition = conditions.Condition
 

@@ -1,7 +1,7 @@
 // Writes a plan as Cypher.
 import ./names { Namer, quote_schema_name, quote_variable }
 import ./paths { Edge, Hop, Path }
-import ./plan { Filter, Part, Plan, Reading }
+import ./plan { Filter, Part, Plan, Reading, main_part }
 import ./schema { Type }
 import ./values { Value }
 
@@ -30,7 +30,12 @@ pub fn write(plan: Plan) -> Statement {
     namer: Namer.new(Set.of(given_names)),
   }
 
-  writer.write_match("MATCH", plan.part)
+  for number, part in plan.parts {
+    if not part.is_empty() {
+      writer.write_match(if number == main_part { "MATCH" } else { "OPTIONAL MATCH" }, part)
+    }
+  }
+
   writer.write_return()
   columns = plan.outputs.map((name, reading) => {
     Column { name, kind: plan.type_of(reading), may_be_null: plan.may_be_null(reading) }

@@ -3,12 +3,22 @@ import ./paths { Edge }
 import ./schema { Properties, Type }
 import ./values { Value }
 
+// Parts are numbered in the order that they're matched. The main part is first, and the rest are
+// optional.
+pub const main_part = 0
+
+// Where a variable gets its value.
+pub data Origin { part: Int }
+
+pub fn Origin.is_optional(self) -> Bool { @part != main_part }
+
 pub data Variable {
   // If the caller gave no name, this is only a hint for making one up.
   name: Text,
   is_named: Bool,
   kind: Type,
   properties: Properties,
+  origin: Origin,
 }
 
 // A variable, or a property of one, where the query reads it.
@@ -25,9 +35,11 @@ pub fn Filter.variables(self) -> List<Int> {
 // What one MATCH clause finds. An edge's id is the variable of its relationship.
 pub data Part { nodes: List<Int> = [], edges: List<Edge> = [], filters: List<Filter> = [] }
 
+pub fn Part.is_empty(self) -> Bool { @nodes.is_empty() and @edges.is_empty() }
+
 pub data Plan {
   variables: List<Variable> = [],
-  part: Part = Part {},
+  parts: List<Part> = [Part {}],
   outputs: Map<Text, Reading> = Map(),
 }
 
@@ -37,10 +49,12 @@ pub fn Plan.type_of(self, reading: Reading) -> Type {
 }
 
 // Any property may be missing from the data.
-pub fn Plan.may_be_null(self, reading: Reading) -> Bool { reading.property is not none }
+pub fn Plan.may_be_null(self, reading: Reading) -> Bool {
+  reading.property is not none or @variables[reading.variable].origin.is_optional()
+}
 
 // Returns the variables that anything but a pattern reads.
 pub fn Plan.read_variables(self) -> Set<Int> {
-  filtered = @part.filters.flat_map(filter => filter.variables())
+  filtered = @parts.flat_map(part => part.filters).flat_map(filter => filter.variables())
   Set.of(filtered + @outputs.map((_, reading) => reading.variable))
 }

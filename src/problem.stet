@@ -18,6 +18,9 @@ pub type Problem =
   | from_another_query(Text)
   | type_mismatch(Text)
   | not_a_property(Text)
+  | ambiguous_filter
+  | from_later_part(Text)
+  | filter_on_empty_part
   | no_columns
 
 Problem is Shown {
@@ -36,6 +39,10 @@ Problem is Shown {
       :type_mismatch(comparison) => "these types can't be compared in that way: {comparison}"
       :not_a_property(term) =>
         "only a property can be tested for being missing, and {term} isn't one"
+      :ambiguous_filter =>
+        "this filter tests several parts, so split it, or name the optional part that it's for"
+      :from_later_part(name) => "{name} comes from a later optional part than the one that uses it"
+      :filter_on_empty_part => "an optional part has a filter, but no nodes or links"
       :no_columns => "the query has no columns to return"
     }
   }

@@ -3,7 +3,8 @@ import ./conditions { Check, Condition, Side }
 import ./cypher { Statement }
 import ./names { check_name }
 import ./paths { Edge }
-import ./plan { Filter, Piece, Plan, Reading, Variable }
+import ./placement
+import ./plan { Filter, Origin, Part, Piece, Plan, Reading, Variable, main_part }
 import ./problem { Problem, Signature }
 import ./schema { Schema, Type }
 import ./terms { Term }
@@ -16,32 +17,49 @@ pub type Query {
 }
 
 // What makes two links that have no names the same link.
-type UnnamedLink { from: Int, relationship: Text, to: Int }
+type UnnamedLink { part: Int, from: Int, relationship: Text, to: Int }
+
+// Stands for an optional part. Like a Term, it's only for the query that returned it.
+pub type OptionalPart { number: Size }
 
 pub fn Query.new(take schema: Schema) -> Query { Query { schema } }
 
-// Adds a node that has this label. The name is its variable in the text.
-pub fn Query.node(edit self, name: Str, label: Str) -> ignorable Term fails Problem {
+// Starts an optional part. It matches as a whole or not at all, and where it doesn't, the row is
+// kept with nulls for its nodes and links. It can use the nodes of the parts that came before it.
+pub fn Query.optional_part(edit self) -> OptionalPart {
+  @plan.parts.push(Part {})
+  OptionalPart { number: @plan.parts.size - 1 }
+}
+
+// Adds a node that has this label, to the main part or to an optional one. The name is its variable
+// in the text.
+pub fn Query.node(edit self, name: Str, label: Str, part: OptionalPart? = none) -> ignorable Term
+    fails Problem {
   @check_new_name(name)
   properties = @schema.node_properties(label)
-  node = @declare(Variable { name, is_named: true, kind: :node(label), properties })
-  @plan.part.nodes.push(node.variable)
+  origin = Origin { part: @place([], part) }
+  node = @declare(Variable { name, is_named: true, kind: :node(label), properties, origin })
+  @plan.parts[origin.part].nodes.push(node.variable)
   node
 }
 
 // Adds a relationship that points from one node to another, and returns it. Adding the same link
 // again returns the same relationship. To ask for two between the same nodes, give them names.
+//
+// Unless a part is named, the link goes in the later of its nodes' parts.
 pub fn Query.link(
   edit self,
   from: Term,
   relationship: Str,
   to: Term,
+  part: OptionalPart? = none,
   name: Str? = none,
 ) -> ignorable Term fails Problem {
   if name is some(given) { @check_new_name(given) }
   signature = Signature { from: @label_of(from), relationship, to: @label_of(to) }
   properties = @schema.link_properties(signature)
-  unnamed = UnnamedLink { from: from.variable, relationship, to: to.variable }
+  origin = Origin { part: @place([from.variable, to.variable], part) }
+  unnamed = UnnamedLink { part: origin.part, from: from.variable, relationship, to: to.variable }
   if name is none and @unnamed_links.get(unnamed) is some(earlier) { return earlier }
 
   link = @declare(Variable {
@@ -49,24 +67,41 @@ pub fn Query.link(
     is_named: name is not none,
     kind: :relationship(relationship),
     properties,
+    origin,
   })
 
-  @plan.part.edges.push(Edge { id: link.variable, from: from.variable, to: to.variable })
+  @plan.parts[origin.part].edges.push(Edge {
+    id: link.variable,
+    from: from.variable,
+    to: to.variable,
+  })
+
   if name is none { @unnamed_links[unnamed] = link }
   link
 }
 
-// Keeps only the matches that pass a condition.
-pub fn Query.filter(edit self, take condition: Condition) fails Problem {
-  var pieces = List<Piece>()
+// Keeps only the matches that pass a condition. Unless a part is named, the filter goes with the
+// latest part that it reads. On an optional part, it only decides whether that part matches.
+pub fn Query.filter(edit self, take condition: Condition, part: OptionalPart? = none)
+    fails Problem {
+  var pieces = List<Piece>(), homes = Set<Int>()
   for token in condition.as_conjunct() {
     match token {
       :syntax(syntax) => pieces.push(:syntax(syntax))
-      :check(check) => pieces.append(@resolve_check(check))
+      :check(check) => {
+        resolved = Filter { pieces: @resolve_check(check) }
+        homes.add(placement.home(@plan, resolved.variables()))
+        pieces.append(resolved.pieces)
+      }
     }
   }
 
-  @plan.part.filters.push(Filter { pieces })
+  // Moving a test of the main part into an optional one would let through the rows that it was
+  // meant to stop, so the caller has to ask for that.
+  if part is none and homes.size > 1 { fail :ambiguous_filter }
+  filter = Filter { pieces }
+  number = @place(filter.variables(), part)
+  @plan.parts[number].filters.push(filter)
 }
 
 // Adds a column to the result.
@@ -79,6 +114,10 @@ pub fn Query.output(edit self, column: Str, term: Term) fails Problem {
 // Writes the query. It can still be added to, and built again.
 pub fn Query.build(self) -> Statement fails Problem {
   if @plan.outputs.is_empty() { fail :no_columns }
+  if @plan.parts.any(part => part.is_empty() and not part.filters.is_empty()) {
+    fail :filter_on_empty_part
+  }
+
   cypher.write(@plan)
 }
 
@@ -92,6 +131,15 @@ fn Query.declare(edit self, take variable: Variable) -> Term {
   if variable.is_named { @given_names.add(variable.name) }
   @plan.variables.push(variable)
   term
+}
+
+// Returns the number of the part for something that uses these variables.
+fn Query.place(self, variables: [Int], part: OptionalPart?) -> Int fails Problem {
+  if part is some(named) and named.number >= @plan.parts.size {
+    fail :from_another_query("the optional part")
+  }
+
+  placement.place(@plan, variables, part?.number)
 }
 
 fn Query.label_of(self, term: Term) -> Text fails Problem {
