@@ -1,12 +1,13 @@
 // The calls that build a query. Each one checks all that it's given before it changes anything.
-import ./conditions { Check, Condition, Side }
+import ./conditions { Condition }
 import ./cypher { Statement }
 import ./names { check_name }
 import ./paths { Edge }
 import ./placement
-import ./plan { Filter, Origin, Part, Piece, Plan, Reading, Variable, main_part }
+import ./plan { Origin, Part, Plan, Variable, main_part }
 import ./problem { Problem, Signature }
-import ./schema { Schema, Type }
+import ./resolving { resolve_condition, resolve_term }
+import ./schema { Schema }
 import ./terms { Term }
 
 pub type Query {
@@ -84,22 +85,11 @@ pub fn Query.link(
 // latest part that it reads. On an optional part, it only decides whether that part matches.
 pub fn Query.filter(edit self, take condition: Condition, part: OptionalPart? = none)
     fails Problem {
-  var pieces = List<Piece>(), homes = Set<Int>()
-  for token in condition.as_conjunct() {
-    match token {
-      :syntax(syntax) => pieces.push(:syntax(syntax))
-      :check(check) => {
-        resolved = Filter { pieces: @resolve_check(check) }
-        homes.add(placement.home(@plan, resolved.variables()))
-        pieces.append(resolved.pieces)
-      }
-    }
-  }
+  (filter, homes) = resolve_condition(@plan, condition)
 
   // Moving a test of the main part into an optional one would let through the rows that it was
   // meant to stop, so the caller has to ask for that.
   if part is none and homes.size > 1 { fail :ambiguous_filter }
-  filter = Filter { pieces }
   number = @place(filter.variables(), part)
   @plan.parts[number].filters.push(filter)
 }
@@ -108,7 +98,7 @@ pub fn Query.filter(edit self, take condition: Condition, part: OptionalPart? = 
 pub fn Query.output(edit self, column: Str, term: Term) fails Problem {
   check_name(column)
   if @plan.outputs.has(column) { fail :duplicate_name(column) }
-  @plan.outputs[column] = @resolve(term)
+  @plan.outputs[column] = resolve_term(@plan, term)
 }
 
 // Writes the query. It can still be added to, and built again.
@@ -143,54 +133,6 @@ fn Query.place(self, variables: [Int], part: OptionalPart?) -> Int fails Problem
 }
 
 fn Query.label_of(self, term: Term) -> Text fails Problem {
-  :node(label) = @plan.type_of(@resolve(term)) else fail :not_a_node("{term}")
+  :node(label) = @plan.type_of(resolve_term(@plan, term)) else fail :not_a_node("{term}")
   label
-}
-
-fn Query.resolve_check(self, check: Check) -> List<Piece> fails Problem {
-  match check {
-    :compare(left, operator, right) => {
-      (left_piece, left_type) = @resolve_side(left)
-      (right_piece, right_type) = @resolve_side(right)
-      if not operator.accepts(left_type, right_type) {
-        fail :type_mismatch(
-          "{described(left, left_type)} {operator.symbol} {described(right, right_type)}"
-        )
-      }
-
-      [left_piece, :syntax(" {operator.symbol} "), right_piece]
-    }
-    :is_missing(term) => {
-      // A node or a relationship is never null in the clause that matches it.
-      reading = @resolve(term)
-      if term.properties.is_empty() { fail :not_a_property("{term}") }
-      [:reading(reading), :syntax(" IS NULL")]
-    }
-  }
-}
-
-fn Query.resolve_side(self, side: Side) -> (Piece, Type) fails Problem {
-  match side {
-    :value(value, kind) => (:value(value), kind)
-    :term(term) => {
-      reading = @resolve(term)
-      (:reading(reading), @plan.type_of(reading))
-    }
-  }
-}
-
-// A value is left out, since it may be private and a failure may be logged.
-fn described(side: Side, kind: Type) -> Text {
-  if side is :term(term) { "{term} ({kind})" } else { "a value ({kind})" }
-}
-
-// Checks a term against this query and its schema.
-fn Query.resolve(self, term: Term) -> Reading fails Problem {
-  if @plan.variables.get(term.variable)?.name != term.name { fail :from_another_query("{term}") }
-  variable = @plan.variables[term.variable]
-  match term.properties {
-    [] => Reading { variable: term.variable }
-    [property] if variable.properties.has(property) => Reading { variable: term.variable, property }
-    else => fail :unknown_property("{term}")
-  }
 }

@@ -1,0 +1,72 @@
+// Checks a caller's terms and conditions against a plan, and puts them in the plan's own words.
+import ./conditions { Check, Condition, Side }
+import ./placement
+import ./plan { Filter, Piece, Plan, Reading }
+import ./problem { Problem }
+import ./schema { Type }
+import ./terms { Term }
+
+pub fn resolve_term(plan: Plan, term: Term) -> Reading fails Problem {
+  if plan.variables.get(term.variable)?.name != term.name { fail :from_another_query("{term}") }
+  variable = plan.variables[term.variable]
+  match term.properties {
+    [] => Reading { variable: term.variable }
+    [property] if variable.properties.has(property) => Reading { variable: term.variable, property }
+    else => fail :unknown_property("{term}")
+  }
+}
+
+// Returns the condition as a filter, and the parts that its comparisons would go in by themselves.
+pub fn resolve_condition(plan: Plan, take condition: Condition) -> (Filter, Set<Int>)
+    fails Problem {
+  var pieces = List<Piece>(), homes = Set<Int>()
+  for token in condition.as_conjunct() {
+    match token {
+      :syntax(syntax) => pieces.push(:syntax(syntax))
+      :check(check) => {
+        resolved = Filter { pieces: resolve_check(plan, check) }
+        homes.add(placement.home(plan, resolved.variables()))
+        pieces.append(resolved.pieces)
+      }
+    }
+  }
+
+  (Filter { pieces }, homes)
+}
+
+fn resolve_check(plan: Plan, check: Check) -> List<Piece> fails Problem {
+  match check {
+    :compare(left, operator, right) => {
+      (left_piece, left_type) = resolve_side(plan, left)
+      (right_piece, right_type) = resolve_side(plan, right)
+      if not operator.accepts(left_type, right_type) {
+        fail :type_mismatch(
+          "{described(left, left_type)} {operator.symbol} {described(right, right_type)}"
+        )
+      }
+
+      [left_piece, :syntax(" {operator.symbol} "), right_piece]
+    }
+    :is_missing(term) => {
+      // A node or a relationship is never null in the clause that matches it.
+      reading = resolve_term(plan, term)
+      if term.properties.is_empty() { fail :not_a_property("{term}") }
+      [:reading(reading), :syntax(" IS NULL")]
+    }
+  }
+}
+
+fn resolve_side(plan: Plan, side: Side) -> (Piece, Type) fails Problem {
+  match side {
+    :value(value, kind) => (:value(value), kind)
+    :term(term) => {
+      reading = resolve_term(plan, term)
+      (:reading(reading), plan.type_of(reading))
+    }
+  }
+}
+
+// A value is left out, since it may be private and a failure may be logged.
+fn described(side: Side, kind: Type) -> Text {
+  if side is :term(term) { "{term} ({kind})" } else { "a value ({kind})" }
+}
