@@ -1,7 +1,7 @@
 // Writes a plan as Cypher.
 import ./names { Namer, quote_schema_name, quote_variable }
 import ./paths { Edge, Hop, Path }
-import ./plan { Filter, Part, Plan, Reading, main_part }
+import ./plan { Filter, Grouping, Part, Plan, Reading, Stage, Total, main_part }
 import ./schema { Type }
 import ./values { Value }
 
@@ -22,37 +22,71 @@ type Writer {
   parameters: Map<Text, Value> = Map(),
 }
 
-pub fn write(plan: Plan) -> Statement {
+pub fn write(plan: Plan, outputs: Map<Text, Reading>) -> Statement {
   given_names = plan.variables.filter(variable => variable.is_named).map(variable => variable.name)
   var writer = Writer {
     plan,
-    read_variables: plan.read_variables(),
+    read_variables: Set.of(plan.variables_read() + outputs.map((_, reading) => reading.variable)),
     namer: Namer.new(Set.of(given_names)),
   }
 
-  for number, part in plan.parts {
-    if not part.is_empty() {
-      writer.write_match(if number == main_part { "MATCH" } else { "OPTIONAL MATCH" }, part)
-    }
-  }
-
-  writer.write_return()
-  columns = plan.outputs.map((name, reading) => {
+  for stage in plan.stages { writer.write_stage(stage) }
+  writer.write_return(outputs)
+  columns = outputs.map((name, reading) => {
     Column { name, kind: plan.type_of(reading), may_be_null: plan.may_be_null(reading) }
   })
 
   Statement { text: writer.lines.join("\n"), parameters: writer.parameters, columns }
 }
 
+fn Writer.write_stage(edit self, stage: Stage) {
+  if stage.grouping is some(grouping) { @write_with(grouping) }
+
+  // A filter that only reads what WITH provides goes straight after it.
+  main = stage.parts[main_part]
+  early = main.filters.filter(filter => @can_write(filter))
+  late = main.filters.filter(filter => not @can_write(filter))
+  @write_where(early)
+  @write_match("MATCH", main)
+  @write_where(late)
+  for part in stage.parts[main_part + 1..] {
+    @write_match("OPTIONAL MATCH", part)
+    @write_where(part.filters)
+  }
+}
+
+fn Writer.can_write(self, filter: Filter) -> Bool { filter.variables().all(id => @names.has(id)) }
+
+// Cypher groups by every item that isn't a total, so a key is written even if nothing reads it. If
+// there are no totals, it only groups when it's told DISTINCT.
+fn Writer.write_with(edit self, grouping: Grouping) {
+  var items = List<Text>()
+  for key in grouping.keys {
+    source = @reading(key.source)
+    items.push(
+      if key.source.property is none { source } else { "{source} AS {@introduce(key.variable)}" }
+    )
+  }
+
+  for total in grouping.totals { items.push(@total(total)) }
+  @lines.push("WITH {if grouping.totals.is_empty() { "DISTINCT " } else { "" }}{items.join(", ")}")
+}
+
+fn Writer.total(edit self, total: Total) -> Text {
+  distinct = if total.aggregate.is_distinct { "DISTINCT " } else { "" }
+  source = if total.source is some(reading) { @reading(reading) } else { "*" }
+  "{total.aggregate.function}({distinct}{source}) AS {@introduce(total.variable)}"
+}
+
 // A part's links all go in one clause. Cypher keeps relationships distinct only within a clause, so
 // splitting it would change what matches.
 fn Writer.write_match(edit self, keyword: Str, part: Part) {
+  if part.is_empty() { return }
   linked = Set.of(part.edges.flat_map(edge => [edge.from, edge.to].list()))
   lone_nodes =
     part.nodes.filter(node => not linked.has(node)).map(start => Path { start, hops: [] })
   patterns = (lone_nodes + paths.chain(@in_standard_order(part.edges))).map(path => @path(path))
   @lines.push("{keyword} {patterns.join(",\n{" ".repeat(keyword.size)} ")}")
-  @write_where(part.filters)
 }
 
 fn Writer.write_where(edit self, filters: [Filter]) {
@@ -86,8 +120,8 @@ fn Writer.in_standard_order(self, edges: [Edge]) -> List<Edge> {
   })
 }
 
-fn Writer.write_return(edit self) {
-  items = @plan.outputs.map((name, reading) => aliased(@reading(reading), quote_variable(name)))
+fn Writer.write_return(edit self, outputs: Map<Text, Reading>) {
+  items = outputs.map((name, reading) => aliased(@reading(reading), quote_variable(name)))
   @lines.push("RETURN {items.join(", ")}")
 }
 

@@ -1,10 +1,10 @@
-// Decides which part a link or a filter goes in.
-import ./plan { Plan, main_part }
+// Decides which part of the current stage a link or a filter goes in.
+import ./plan { Origin, Plan, main_part }
 import ./problem { Problem }
 
 // Returns the first part in which all of these variables have their values.
 pub fn home(plan: Plan, variables: [Int]) -> Int {
-  variables.map(id => plan.variables[id].origin.part).max() else main_part
+  variables.map(id => first_part(plan, plan.variables[id].origin)).max() else main_part
 }
 
 // Returns the part for something that uses these variables: the one that the caller named, or else
@@ -13,8 +13,18 @@ pub fn place(plan: Plan, variables: [Int], named: Int?) -> Int fails Problem {
   part = named else home(plan, variables)
   for id in variables {
     variable = plan.variables[id]
-    if variable.origin.part > part { fail :from_later_part(variable.name) }
+    if first_part(plan, variable.origin) > part { fail :from_later_part(variable.name) }
+
+    // This can only be from an earlier stage, whose parts are closed. A main part that used it
+    // would discard every row in which it's null.
+    if part == main_part and variable.origin.is_optional() {
+      fail :needs_optional_part(variable.name)
+    }
   }
 
   part
+}
+
+fn first_part(plan: Plan, origin: Origin) -> Int {
+  if origin.stage == plan.last_stage() { origin.part } else { main_part }
 }

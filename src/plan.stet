@@ -3,12 +3,12 @@ import ./paths { Edge }
 import ./schema { Properties, Type }
 import ./values { Value }
 
-// Parts are numbered in the order that they're matched. The main part is first, and the rest are
-// optional.
+// A stage's parts are numbered in the order that they're matched. The main part is first, and the
+// rest are optional.
 pub const main_part = 0
 
-// Where a variable gets its value.
-pub data Origin { part: Int }
+// Where a variable gets its value. A property that's grouped by keeps the origin of its owner.
+pub data Origin { stage: Int, part: Int }
 
 pub fn Origin.is_optional(self) -> Bool { @part != main_part }
 
@@ -17,8 +17,9 @@ pub data Variable {
   name: Text,
   is_named: Bool,
   kind: Type,
-  properties: Properties,
+  properties: Properties = Map(),
   origin: Origin,
+  is_property: Bool = false,
 }
 
 // A variable, or a property of one, where the query reads it.
@@ -37,10 +38,55 @@ pub data Part { nodes: List<Int> = [], edges: List<Edge> = [], filters: List<Fil
 
 pub fn Part.is_empty(self) -> Bool { @nodes.is_empty() and @edges.is_empty() }
 
+// Something that rows are grouped by, and the variable that holds it afterward. That's a new
+// variable if the source is a property, and otherwise it's the source itself.
+pub data Key { variable: Int, source: Reading }
+
+pub table Aggregate | function: Str | is_distinct: Bool {
+  count             | "count"       | false
+  count_distinct    | "count"       | true
+  collect           | "collect"     | false
+  collect_distinct  | "collect"     | true
+}
+
+// A count or a collection, which has one value for each group. With no source, it counts rows.
+pub data Total { variable: Int, aggregate: Aggregate, source: Reading? }
+
+// One WITH clause. Its sources are read in the stage before.
+pub data Grouping { keys: List<Key>, totals: List<Total> = [] }
+
+pub fn Grouping.variables_read(self) -> List<Int> {
+  @keys.map(key => key.source.variable) + @totals.filter_map(total => total.source?.variable)
+}
+
+// Each stage but the first begins by grouping the rows of the one before.
+pub data Stage {
+  grouping: Grouping? = none,
+  parts: List<Part> = [Part {}],
+
+  // The variables that this stage may read.
+  scope: Set<Int> = Set(),
+}
+
 pub data Plan {
   variables: List<Variable> = [],
-  parts: List<Part> = [Part {}],
-  outputs: Map<Text, Reading> = Map(),
+  stages: List<Stage> = [Stage {}],
+
+  // The variable that stands for each property that has been grouped by.
+  grouped_properties: Map<Reading, Int> = Map(),
+}
+
+pub fn Plan.last_stage(self) -> Int { @stages.size - 1 }
+
+// Returns the stage that's being added to.
+pub fn Plan.current(self) -> edit Stage { @stages[@last_stage()] }
+
+// Adds a variable to the current stage, and returns its id.
+pub fn Plan.declare(edit self, take variable: Variable) -> Size {
+  id = @variables.size
+  @variables.push(variable)
+  @current().scope.add(id)
+  id
 }
 
 pub fn Plan.type_of(self, reading: Reading) -> Type {
@@ -50,11 +96,19 @@ pub fn Plan.type_of(self, reading: Reading) -> Type {
 
 // Any property may be missing from the data.
 pub fn Plan.may_be_null(self, reading: Reading) -> Bool {
-  reading.property is not none or @variables[reading.variable].origin.is_optional()
+  variable = @variables[reading.variable]
+  reading.property is not none or variable.is_property or variable.origin.is_optional()
 }
 
-// Returns the variables that anything but a pattern reads.
-pub fn Plan.read_variables(self) -> Set<Int> {
-  filtered = @parts.flat_map(part => part.filters).flat_map(filter => filter.variables())
-  Set.of(filtered + @outputs.map((_, reading) => reading.variable))
+// Returns the variables that a filter or a grouping reads.
+pub fn Plan.variables_read(self) -> List<Int> {
+  var found = List<Int>()
+  for stage in @stages {
+    if stage.grouping is some(grouping) { found.append(grouping.variables_read()) }
+    for part in stage.parts {
+      found.append(part.filters.flat_map(filter => filter.variables()))
+    }
+  }
+
+  found
 }

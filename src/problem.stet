@@ -21,6 +21,11 @@ pub type Problem =
   | ambiguous_filter
   | from_later_part(Text)
   | filter_on_empty_part
+  | from_earlier_stage
+  | needs_optional_part(Text)
+  | not_carried(Text)
+  | no_grouping
+  | empty_grouping
   | no_columns
 
 Problem is Shown {
@@ -43,6 +48,13 @@ Problem is Shown {
         "this filter tests several parts, so split it, or name the optional part that it's for"
       :from_later_part(name) => "{name} comes from a later optional part than the one that uses it"
       :filter_on_empty_part => "an optional part has a filter, but no nodes or links"
+      :from_earlier_stage => "the optional part belongs to a stage that group_by has ended"
+      :needs_optional_part(name) =>
+        "{name} is optional, so using it outside an optional part would discard rows"
+      :not_carried(term) => "carrying {term} past group_by would change the groups: use it earlier, group by it or collect it"
+      :no_grouping =>
+        "a count or a collection has to follow its group_by, before any more nodes or links"
+      :empty_grouping => "a group_by has no keys, and counts or collects nothing"
       :no_columns => "the query has no columns to return"
     }
   }

@@ -1,13 +1,14 @@
 // The calls that build a query. Each one checks all that it's given before it changes anything.
 import ./conditions { Condition }
 import ./cypher { Statement }
+import ./grouping { begin_stage }
 import ./names { check_name }
 import ./paths { Edge }
 import ./placement
-import ./plan { Origin, Part, Plan, Variable, main_part }
+import ./plan { Aggregate, Origin, Part, Plan, Reading, Total, Variable, main_part }
 import ./problem { Problem, Signature }
-import ./resolving { resolve_condition, resolve_term }
-import ./schema { Schema }
+import ./resolving { resolve_condition, resolve_in_stage, resolve_term }
+import ./schema { Schema, Type }
 import ./terms { Term }
 
 pub type Query {
@@ -15,21 +16,23 @@ pub type Query {
   plan: Plan = Plan {},
   given_names: Set<Text> = Set(),
   unnamed_links: Map<UnnamedLink, Term> = Map(),
+  outputs: Map<Text, Term> = Map(),
 }
 
 // What makes two links that have no names the same link.
-type UnnamedLink { part: Int, from: Int, relationship: Text, to: Int }
+type UnnamedLink { origin: Origin, from: Int, relationship: Text, to: Int }
 
 // Stands for an optional part. Like a Term, it's only for the query that returned it.
-pub type OptionalPart { number: Size }
+pub type OptionalPart { stage: Int, number: Size }
 
 pub fn Query.new(take schema: Schema) -> Query { Query { schema } }
 
 // Starts an optional part. It matches as a whole or not at all, and where it doesn't, the row is
 // kept with nulls for its nodes and links. It can use the nodes of the parts that came before it.
 pub fn Query.optional_part(edit self) -> OptionalPart {
-  @plan.parts.push(Part {})
-  OptionalPart { number: @plan.parts.size - 1 }
+  part = OptionalPart { stage: @plan.last_stage(), number: @plan.current().parts.size }
+  @plan.current().parts.push(Part {})
+  part
 }
 
 // Adds a node that has this label, to the main part or to an optional one. The name is its variable
@@ -38,9 +41,9 @@ pub fn Query.node(edit self, name: Str, label: Str, part: OptionalPart? = none) 
     fails Problem {
   @check_new_name(name)
   properties = @schema.node_properties(label)
-  origin = Origin { part: @place([], part) }
+  origin = @place([], part)
   node = @declare(Variable { name, is_named: true, kind: :node(label), properties, origin })
-  @plan.parts[origin.part].nodes.push(node.variable)
+  @plan.current().parts[origin.part].nodes.push(node.variable)
   node
 }
 
@@ -59,8 +62,8 @@ pub fn Query.link(
   if name is some(given) { @check_new_name(given) }
   signature = Signature { from: @label_of(from), relationship, to: @label_of(to) }
   properties = @schema.link_properties(signature)
-  origin = Origin { part: @place([from.variable, to.variable], part) }
-  unnamed = UnnamedLink { part: origin.part, from: from.variable, relationship, to: to.variable }
+  origin = @place([from.variable, to.variable], part)
+  unnamed = UnnamedLink { origin, from: from.variable, relationship, to: to.variable }
   if name is none and @unnamed_links.get(unnamed) is some(earlier) { return earlier }
 
   link = @declare(Variable {
@@ -71,11 +74,8 @@ pub fn Query.link(
     origin,
   })
 
-  @plan.parts[origin.part].edges.push(Edge {
-    id: link.variable,
-    from: from.variable,
-    to: to.variable,
-  })
+  @plan.current().parts[origin.part].edges
+    .push(Edge { id: link.variable, from: from.variable, to: to.variable })
 
   if name is none { @unnamed_links[unnamed] = link }
   link
@@ -90,25 +90,90 @@ pub fn Query.filter(edit self, take condition: Condition, part: OptionalPart? = 
   // Moving a test of the main part into an optional one would let through the rows that it was
   // meant to stop, so the caller has to ask for that.
   if part is none and homes.size > 1 { fail :ambiguous_filter }
-  number = @place(filter.variables(), part)
-  @plan.parts[number].filters.push(filter)
+  origin = @place(filter.variables(), part)
+  @plan.current().parts[origin.part].filters.push(filter)
 }
 
-// Adds a column to the result.
+// Ends the current stage, and begins one that has a row for each distinct value of the keys. With
+// no keys, it has exactly one row. The counts and collections that follow are of these groups.
+pub fn Query.group_by(edit self, keys: [Term]) fails Problem {
+  @check_stage_is_complete()
+  sources = keys.map(key => resolve_term(@plan, key))
+  begin_stage(edit @plan, sources)
+}
+
+// Counts the rows in each group.
+pub fn Query.count_rows(edit self, name: Str) -> Term fails Problem { @total(name, :count, none) }
+
+// Counts the rows in each group in which the term isn't null.
+pub fn Query.count(edit self, name: Str, term: Term) -> Term fails Problem {
+  @total(name, :count, term)
+}
+
+// Counts the term's different values in each group. Use this when other links repeat its rows.
+pub fn Query.count_distinct(edit self, name: Str, term: Term) -> Term fails Problem {
+  @total(name, :count_distinct, term)
+}
+
+// Lists the term's values in each group, in no particular order, and without the nulls.
+pub fn Query.collect(edit self, name: Str, term: Term) -> Term fails Problem {
+  @total(name, :collect, term)
+}
+
+// The same, without repeats.
+pub fn Query.collect_distinct(edit self, name: Str, term: Term) -> Term fails Problem {
+  @total(name, :collect_distinct, term)
+}
+
+// Adds a column to the result. It's read at the end of the query, whenever it's added.
 pub fn Query.output(edit self, column: Str, term: Term) fails Problem {
   check_name(column)
-  if @plan.outputs.has(column) { fail :duplicate_name(column) }
-  @plan.outputs[column] = resolve_term(@plan, term)
+  if @outputs.has(column) { fail :duplicate_name(column) }
+  _ = resolve_term(@plan, term)
+  @outputs[column] = term
 }
 
 // Writes the query. It can still be added to, and built again.
 pub fn Query.build(self) -> Statement fails Problem {
-  if @plan.outputs.is_empty() { fail :no_columns }
-  if @plan.parts.any(part => part.is_empty() and not part.filters.is_empty()) {
-    fail :filter_on_empty_part
+  if @outputs.is_empty() { fail :no_columns }
+  @check_stage_is_complete()
+  cypher.write(
+    @plan,
+    Map.of_pairs(@outputs.map((column, term) => (Text(column), resolve_term(@plan, term)))),
+  )
+}
+
+fn Query.check_stage_is_complete(self) fails Problem {
+  stage = @plan.current()
+  if stage.grouping is some(grouping) and grouping.keys.is_empty() and grouping.totals.is_empty() {
+    fail :empty_grouping
   }
 
-  cypher.write(@plan)
+  if stage.parts[main_part + 1..].any(part => part.is_empty() and not part.filters.is_empty()) {
+    fail :filter_on_empty_part
+  }
+}
+
+fn Query.total(edit self, name: Str, aggregate: Aggregate, term: Term?) -> Term fails Problem {
+  @check_new_name(name)
+
+  // A total wouldn't see the rows of newer links, so the caller has probably left out a group_by.
+  if @plan.current().grouping is none or not @plan.current().parts.all(part => part.is_empty()) {
+    fail :no_grouping
+  }
+
+  stage = @plan.last_stage()
+  source = term.map(given => resolve_in_stage(@plan, stage - 1, given))
+  kind: Type = match (aggregate, source) {
+    (:collect | :collect_distinct, some(reading)) => :list(@plan.type_of(reading))
+    else => :integer
+  }
+
+  total =
+    @declare(Variable { name, is_named: true, kind, origin: Origin { stage, part: main_part } })
+  edit grouping = @plan.current().grouping else panic("that was checked above")
+  grouping.totals.push(Total { variable: total.variable, aggregate, source })
+  total
 }
 
 fn Query.check_new_name(self, name: Str) fails Problem {
@@ -117,19 +182,22 @@ fn Query.check_new_name(self, name: Str) fails Problem {
 }
 
 fn Query.declare(edit self, take variable: Variable) -> Term {
-  term = Term { variable: @plan.variables.size, name: variable.name }
-  if variable.is_named { @given_names.add(variable.name) }
-  @plan.variables.push(variable)
-  term
+  name = variable.name
+  if variable.is_named { @given_names.add(name) }
+  Term { variable: @plan.declare(variable), name }
 }
 
-// Returns the number of the part for something that uses these variables.
-fn Query.place(self, variables: [Int], part: OptionalPart?) -> Int fails Problem {
-  if part is some(named) and named.number >= @plan.parts.size {
-    fail :from_another_query("the optional part")
+// Returns the place for something that uses these variables.
+fn Query.place(self, variables: [Int], part: OptionalPart?) -> Origin fails Problem {
+  stage = @plan.last_stage()
+  if part is some(named) {
+    if named.stage < stage { fail :from_earlier_stage }
+    if named.stage > stage or named.number >= @plan.current().parts.size {
+      fail :from_another_query("the optional part")
+    }
   }
 
-  placement.place(@plan, variables, part?.number)
+  Origin { stage, part: placement.place(@plan, variables, part?.number) }
 }
 
 fn Query.label_of(self, term: Term) -> Text fails Problem {

@@ -6,7 +6,23 @@ import ./problem { Problem }
 import ./schema { Type }
 import ./terms { Term }
 
+// Returns how the current stage reads a term.
 pub fn resolve_term(plan: Plan, term: Term) -> Reading fails Problem {
+  resolve_in_stage(plan, plan.last_stage(), term)
+}
+
+pub fn resolve_in_stage(plan: Plan, stage: Int, term: Term) -> Reading fails Problem {
+  reading = check_term(plan, term)
+  scope = plan.stages[stage].scope
+  if scope.has(reading.variable) { return reading }
+  if plan.grouped_properties.get(reading) is some(variable) and scope.has(variable) {
+    return Reading { variable }
+  }
+
+  fail :not_carried("{term}")
+}
+
+fn check_term(plan: Plan, term: Term) -> Reading fails Problem {
   if plan.variables.get(term.variable)?.name != term.name { fail :from_another_query("{term}") }
   variable = plan.variables[term.variable]
   match term.properties {
