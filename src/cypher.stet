@@ -1,4 +1,5 @@
 // Writes a plan as Cypher.
+import ./carrying { Demand }
 import ./names { Namer, quote_schema_name, quote_variable }
 import ./paths { Edge, Hop, Path }
 import ./plan { Filter, Grouping, Part, Plan, Reading, Stage, Total, main_part }
@@ -23,14 +24,20 @@ type Writer {
 }
 
 pub fn write(plan: Plan, outputs: Map<Text, Reading>) -> Statement {
+  var demands = List.filled_by(plan.stages.size, at => Demand {
+    carriable: plan.stages[at].carriable,
+    reads: plan.variables_read(at),
+  })
+
+  demands[plan.last_stage()].reads.append(outputs.map((_, reading) => reading.variable))
   given_names = plan.variables.filter(variable => variable.is_named).map(variable => variable.name)
   var writer = Writer {
     plan,
-    read_variables: Set.of(plan.variables_read() + outputs.map((_, reading) => reading.variable)),
+    read_variables: Set.of(demands.flat_map(demand => demand.reads)),
     namer: Namer.new(Set.of(given_names)),
   }
 
-  for stage in plan.stages { writer.write_stage(stage) }
+  for at, carried in carrying.carried(demands) { writer.write_stage(plan.stages[at], carried) }
   writer.write_return(outputs)
   columns = outputs.map((name, reading) => {
     Column { name, kind: plan.type_of(reading), may_be_null: plan.may_be_null(reading) }
@@ -39,8 +46,8 @@ pub fn write(plan: Plan, outputs: Map<Text, Reading>) -> Statement {
   Statement { text: writer.lines.join("\n"), parameters: writer.parameters, columns }
 }
 
-fn Writer.write_stage(edit self, stage: Stage) {
-  if stage.grouping is some(grouping) { @write_with(grouping) }
+fn Writer.write_stage(edit self, stage: Stage, carried: [Int]) {
+  if stage.grouping is some(grouping) { @write_with(grouping, carried) }
 
   // A filter that only reads what WITH provides goes straight after it.
   main = stage.parts[main_part]
@@ -59,7 +66,7 @@ fn Writer.can_write(self, filter: Filter) -> Bool { filter.variables().all(id =>
 
 // Cypher groups by every item that isn't a total, so a key is written even if nothing reads it. If
 // there are no totals, it only groups when it's told DISTINCT.
-fn Writer.write_with(edit self, grouping: Grouping) {
+fn Writer.write_with(edit self, grouping: Grouping, carried: [Int]) {
   var items = List<Text>()
   for key in grouping.keys {
     source = @reading(key.source)
@@ -68,6 +75,7 @@ fn Writer.write_with(edit self, grouping: Grouping) {
     )
   }
 
+  for variable in carried { items.push(@names[variable]) }
   for total in grouping.totals { items.push(@total(total)) }
   @lines.push("WITH {if grouping.totals.is_empty() { "DISTINCT " } else { "" }}{items.join(", ")}")
 }

@@ -64,6 +64,9 @@ pub data Stage {
   grouping: Grouping? = none,
   parts: List<Part> = [Part {}],
 
+  // Earlier totals that can be carried into this stage, if anything turns out to need them.
+  carriable: List<Int> = [],
+
   // The variables that this stage may read.
   scope: Set<Int> = Set(),
 }
@@ -100,15 +103,14 @@ pub fn Plan.may_be_null(self, reading: Reading) -> Bool {
   reading.property is not none or variable.is_property or variable.origin.is_optional()
 }
 
-// Returns the variables that a filter or a grouping reads.
-pub fn Plan.variables_read(self) -> List<Int> {
+// Returns the variables that a stage's filters read, and those that the next stage groups or
+// totals.
+pub fn Plan.variables_read(self, stage: Int) -> List<Int> {
   var found = List<Int>()
-  for stage in @stages {
-    if stage.grouping is some(grouping) { found.append(grouping.variables_read()) }
-    for part in stage.parts {
-      found.append(part.filters.flat_map(filter => filter.variables()))
-    }
+  for part in @stages[stage].parts {
+    found.append(part.filters.flat_map(filter => filter.variables()))
   }
 
+  if @stages.get(stage + 1)?.grouping is some(grouping) { found.append(grouping.variables_read()) }
   found
 }

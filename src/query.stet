@@ -96,6 +96,9 @@ pub fn Query.filter(edit self, take condition: Condition, part: OptionalPart? = 
 
 // Ends the current stage, and begins one that has a row for each distinct value of the keys. With
 // no keys, it has exactly one row. The counts and collections that follow are of these groups.
+//
+// The new stage can read the keys, and any earlier total whose own keys are among them. Anything
+// else would change the groups, and is refused where it's read.
 pub fn Query.group_by(edit self, keys: [Term]) fails Problem {
   @check_stage_is_complete()
   sources = keys.map(key => resolve_term(@plan, key))
