@@ -4,6 +4,7 @@ pub module
 
 import ./src/conditions
 import ./src/cypher
+import ./src/plan
 import ./src/problem
 import ./src/query
 import ./src/schema
@@ -19,6 +20,7 @@ pub type Query = query.Query
 pub type OptionalPart = query.OptionalPart
 pub type Term = terms.Term
 pub type Condition = conditions.Condition
+pub type Order = plan.Order
 
 // What it gets back.
 pub type Statement = cypher.Statement

@@ -131,6 +131,14 @@ fn Writer.in_standard_order(self, edges: [Edge]) -> List<Edge> {
 fn Writer.write_return(edit self, outputs: Map<Text, Reading>) {
   items = outputs.map((name, reading) => aliased(@reading(reading), quote_variable(name)))
   @lines.push("RETURN {items.join(", ")}")
+  sorts = @plan.sorts.map(
+    ((column, order)) => quote_variable(column) + match order {
+      :ascending => ""
+      :descending => " DESC"
+    }
+  )
+  if not sorts.is_empty() { @lines.push("ORDER BY {sorts.join(", ")}") }
+  if @plan.limit is some(rows) { @lines.push("LIMIT {@parameter(:integer(rows))}") }
 }
 
 fn aliased(expression: Str, name: Str) -> Text {

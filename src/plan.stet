@@ -71,12 +71,18 @@ pub data Stage {
   scope: Set<Int> = Set(),
 }
 
+pub type Order = ascending | descending
+
 pub data Plan {
   variables: List<Variable> = [],
   stages: List<Stage> = [Stage {}],
 
   // The variable that stands for each property that has been grouped by.
   grouped_properties: Map<Reading, Int> = Map(),
+
+  // The columns that the result is sorted by, most important first.
+  sorts: List<(Text, Order)> = [],
+  limit: Size? = none,
 }
 
 pub fn Plan.last_stage(self) -> Int { @stages.size - 1 }

@@ -26,6 +26,7 @@ pub type Problem =
   | not_carried(Text)
   | no_grouping
   | empty_grouping
+  | unknown_column(Text)
   | no_columns
 
 Problem is Shown {
@@ -55,6 +56,7 @@ Problem is Shown {
       :no_grouping =>
         "a count or a collection has to follow its group_by, before any more nodes or links"
       :empty_grouping => "a group_by has no keys, and counts or collects nothing"
+      :unknown_column(column) => "the query has no column '{column}'"
       :no_columns => "the query has no columns to return"
     }
   }

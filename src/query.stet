@@ -5,7 +5,7 @@ import ./grouping { begin_stage }
 import ./names { check_name }
 import ./paths { Edge }
 import ./placement
-import ./plan { Aggregate, Origin, Part, Plan, Reading, Total, Variable, main_part }
+import ./plan { Aggregate, Order, Origin, Part, Plan, Reading, Total, Variable, main_part }
 import ./problem { Problem, Signature }
 import ./resolving { resolve_condition, resolve_in_stage, resolve_term }
 import ./schema { Schema, Type }
@@ -135,6 +135,15 @@ pub fn Query.output(edit self, column: Str, term: Term) fails Problem {
   _ = resolve_term(@plan, term)
   @outputs[column] = term
 }
+
+// Sorts the result by a column that's been added. Each further call breaks the ties that are left.
+pub fn Query.sort_by(edit self, column: Str, order: Order = :ascending) fails Problem {
+  if not @outputs.has(column) { fail :unknown_column(column) }
+  @plan.sorts.push((column, order))
+}
+
+// Sets the most rows that the result may have. It applies last, after any sorting.
+pub fn Query.set_limit(edit self, rows: Size) { @plan.limit = rows }
 
 // Writes the query. It can still be added to, and built again.
 pub fn Query.build(self) -> Statement fails Problem {
