@@ -1,0 +1,174 @@
+// Runs a statement's text on a graph, by Cypher's rules. It knows nothing of how the text was made.
+import graph_query { Column, Statement, Value }
+import ./graphs { Cell, Graph, Node, Relationship, sorted_list }
+import ./parser { Expression, Item, NodePattern, Pattern, parse }
+
+type Row = Map<Text, Cell>
+type Database { graph: read Graph, parameters: read Map<Text, Value> }
+
+// Returns the rows, and panics unless the statement's parameters and columns are those of its text.
+pub fn run(statement: Statement, graph: Graph) -> List<List<Cell>> {
+  parsed = parse(statement.text)
+  database = Database { graph, parameters: statement.parameters }
+  var rows: List<Row> = [Row()]
+  for clause in parsed.clauses {
+    condition = clause.condition
+    rows = match clause.action {
+      :find(patterns) =>
+        database.passing(rows.flat_map(row => database.find(row, patterns)), condition)
+      :find_optional(patterns) => rows.flat_map(row => {
+        var found = database.passing(database.find(row, patterns), condition)
+        if found.is_empty() {
+          found.push(Map.of(clause.scope, name => (name, row.get(name) else :null)))
+        }
+
+        found
+      })
+      :project(items) => database.passing(database.project(rows, items, false), condition)
+      :project_distinct(items) => database.passing(database.project(rows, items, true), condition)
+    }
+  }
+
+  columns = parsed.clauses[parsed.clauses.size - 1].scope
+  if columns != statement.columns.map(column => column.name) { panic("the columns are wrong") }
+  if parsed.parameters != statement.parameters.keys() { panic("the parameters are wrong") }
+  rows.map(row => columns.map(name => row[name]))
+}
+
+fn Database.passing(self, rows: [Row], condition: Expression?) -> List<Row> {
+  rows.filter(
+    row => condition.map(expression => @evaluate(expression, row) == :boolean(true)) else true
+  )
+}
+
+// One clause never matches a relationship twice.
+fn Database.find(self, row: Row, patterns: [Pattern]) -> List<Row> {
+  var rows: List<Row> = [row], used = List<Text>()
+  for pattern in patterns {
+    rows = rows.flat_map(
+      partial => List
+        .filled_by(@graph.nodes.size, id => id)
+        .filter_map(id => @bind(partial, pattern.start, id))
+    )
+    var at = pattern.start.name
+    for arrow in pattern.arrows {
+      var longer = List<Row>()
+      for partial in rows {
+        for id, link in @graph.relationships {
+          (near, far) = if arrow.points_right { (link.from, link.to) } else { (link.to, link.from) }
+          if link.kind != arrow.kind or partial[at] != :node(near) { continue }
+          if used.any(name => partial[name] == :relationship(id)) { continue }
+          var next = @bind(partial, arrow.node, far) else continue
+          next[arrow.name] = :relationship(id)
+          longer.push(next)
+        }
+      }
+
+      rows = longer
+      used.push(arrow.name)
+      at = arrow.node.name
+    }
+  }
+
+  rows
+}
+
+fn Database.bind(self, row: Row, node: NodePattern, id: Int) -> Row? {
+  if node.label is some(label) and label != @graph.nodes[id].label { return none }
+  if row.get(node.name) is some(cell) and cell != :node(id) { return none }
+  var bound = copy row
+  bound[node.name] = :node(id)
+  bound
+}
+
+// If there's an aggregate, every other item is a key.
+fn Database.project(self, rows: [Row], items: [Item], is_distinct: Bool) -> List<Row> {
+  keys = items.filter(item => item.function is none)
+  var groups = Map<Text, List<Row>>()
+  if keys.is_empty() { groups["[]"] = [] }
+  for at, row in rows {
+    values = keys.map(key => @item(key, [row]))
+    groups.get_or_insert(
+      if is_distinct or keys.size < items.size { "{values}" } else { "{at}" },
+      [],
+    ).push(row)
+  }
+
+  groups.map((_, group) => Map.of(items, item => (item.name, @item(item, group))))
+}
+
+fn Database.item(self, item: Item, group: [Row]) -> Cell {
+  expression = item.expression else return :integer(group.size)
+  function = item.function else return @evaluate(expression, group[0])
+  var cells = List<Cell>()
+  for row in group {
+    cell = @evaluate(expression, row)
+    if cell != :null and not (item.is_distinct and cells.has(cell)) { cells.push(cell) }
+  }
+
+  if function == "count" { :integer(cells.size) } else { sorted_list(cells) }
+}
+
+fn Database.evaluate(self, expression: Expression, row: Row) -> Cell {
+  match expression {
+    :variable(name) => row[name]
+    :x_of(name) => @graph.x_of(row[name])
+    :parameter(name) => if @parameters[name] is :integer(n) {
+      :integer(n)
+    } else {
+      panic("not an integer")
+    }
+    :is_null(inner) => :boolean(@evaluate(inner, row) == :null)
+    :negation(inner) => if @evaluate(inner, row) is :boolean(truth) {
+      :boolean(not truth)
+    } else {
+      :null
+    }
+    :binary(left, operator, right) => apply(@evaluate(left, row), operator, @evaluate(right, row))
+  }
+}
+
+fn apply(left: Cell, operator: Str, right: Cell) -> Cell {
+  match (operator, left, right) {
+    ("AND", :boolean(false), _) | ("AND", _, :boolean(false)) => :boolean(false)
+    ("OR", :boolean(true), _) | ("OR", _, :boolean(true)) => :boolean(true)
+    (_, :null, _) | (_, _, :null) => :null
+    ("AND", _, _) => :boolean(true)
+    ("OR", _, _) => :boolean(false)
+    ("=", _, _) => :boolean(left == right)
+    ("<>", _, _) => :boolean(left != right)
+    ("<", :integer(a), :integer(b)) => :boolean(a < b)
+    else => panic("the tests don't use {left} {operator} {right}")
+  }
+}
+
+// The rest of this file checks that the database shows the mistakes that the package has to avoid.
+fn answer(text: Str) -> List<Int> {
+  graph = Graph {
+    nodes: [
+      Node { label: "A", x: 1 },
+      Node { label: "A", x: none },
+      Node { label: "B", x: 1 },
+      Node { label: "B", x: 2 },
+    ],
+    relationships: [
+      Relationship { from: 0, kind: "R", to: 2, x: none },
+      Relationship { from: 0, kind: "R", to: 3, x: none },
+    ],
+  }
+
+  columns = [Column { name: "n", kind: :integer, may_be_null: false }].list()
+  rows = run(Statement { text: "{text} RETURN n", parameters: Map(), columns }, graph)
+  rows.filter_map(row => if row[0] is :integer(n) { n } else { none }).sorted()
+}
+
+test answer {
+  "MATCH (a:A)-[:R]->(b:B) WITH count(*) AS n"                                       => [2]
+  "MATCH (a:A)<-[:R]-(b:B) WITH count(*) AS n"                                       => [0]
+  "MATCH (a:A)-[:R]->(b:B), (a)-[:R]->(b) WITH count(*) AS n"                        => [0]
+  "MATCH (a:A)-[:R]->(b:B) WITH a, count(b) AS n"                                    => [2]
+  "MATCH (a:A)-[:R]->(b:B) WITH a, b, count(b) AS n"                                 => [1, 1]
+  "MATCH (a:A)<-[:R]-(b:B) WITH a, count(b) AS n"                                    => []
+  "MATCH (a:A) OPTIONAL MATCH (a)-[:R]->(b:B) WHERE a.x < b.x WITH a, count(b) AS n" => [0, 1]
+  "MATCH (a:A) OPTIONAL MATCH (a)-[:R]->(b:B) WITH a, b WHERE a.x < b.x WITH a, count(b) AS n" => [1]
+}

@@ -1,0 +1,29 @@
+// A small graph database's data. Every property is an integer, and is called x.
+pub data Node { label: Text, x: Int? }
+pub data Relationship { from: Int, kind: Text, to: Int, x: Int? }
+pub data Graph { nodes: List<Node>, relationships: List<Relationship> }
+
+// A value in a row. A list is kept sorted, since `collect` has no order.
+pub type Cell =
+  | null
+  | boolean(Bool)
+  | integer(Int)
+  | node(Int)
+  | relationship(Int)
+  | list(List<Cell>)
+
+pub fn Graph.x_of(self, owner: Cell) -> Cell {
+  x = match owner {
+    :node(id) => @nodes[id].x
+    :relationship(id) => @relationships[id].x
+    :null => none
+    else => panic("{owner} has no properties")
+  }
+
+  if x is some(number) { :integer(number) } else { :null }
+}
+
+pub fn sorted_list(cells: [Cell]) -> Cell { :list(cells.sorted_by(cell => "{cell}")) }
+
+// Shows rows in a form that doesn't depend on their order.
+pub fn shown(rows: [List<Cell>]) -> List<Text> { rows.map(row => "{row}").sorted() }

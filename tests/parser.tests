@@ -1,0 +1,173 @@
+// Reads as much of Cypher as the tests need. It follows the language's rules for scope, so it
+// panics at a variable that wasn't carried, even where a database would quietly match a new node.
+import scan { Scanner }
+
+pub type Expression =
+  | variable(Text)
+  | x_of(Text)
+  | parameter(Text)
+  | binary(Expression, Text, Expression)
+  | negation(Expression)
+  | is_null(Expression)
+
+pub data NodePattern { name: Text, label: Text? }
+pub data Arrow { name: Text, kind: Text, points_right: Bool, node: NodePattern }
+pub data Pattern { start: NodePattern, arrows: List<Arrow> }
+
+// An item of a WITH or a RETURN. A function with no expression is count(*).
+pub data Item { name: Text, function: Text?, is_distinct: Bool, expression: Expression? }
+
+pub type Action =
+  | find(List<Pattern>)
+  | find_optional(List<Pattern>)
+  | project(List<Item>)
+  | project_distinct(List<Item>)
+
+// The scope is the variables that there are after the clause.
+pub data Clause { action: Action, condition: Expression?, scope: List<Text> }
+pub data Parsed { clauses: List<Clause>, parameters: List<Text> }
+
+type Parser {
+  input: Scanner,
+  scope: List<Text> = [],
+  parameters: List<Text> = [],
+  unnamed: Int = 0,
+}
+
+const word = ascii_set_where(byte => byte is 'a'..='z' | 'A'..='Z' | '0'..='9' | '_')
+
+pub fn parse(text: Str) -> Parsed {
+  var parser = Parser { input: scan.new(text) }, clauses = List<Clause>()
+  while not parser.keyword("RETURN") {
+    action = parser.action()
+    condition = if parser.keyword("WHERE") { parser.either() } else { none }
+    clauses.push(Clause { action, condition, scope: parser.scope })
+  }
+
+  clauses.push(Clause { action: :project(parser.items()), condition: none, scope: parser.scope })
+  parser.input.expect_end()
+  Parsed { clauses, parameters: parser.parameters }
+}
+
+fn Parser.keyword(edit self, keyword: Str) -> Bool { @input.eat_keyword(keyword, word) }
+
+fn Parser.name(edit self) -> Text {
+  name = @input.eat_word(word)
+  if name.is_empty() { fail @input.error("expected a name") }
+  name
+}
+
+fn Parser.define(edit self, name: Str) {
+  if @scope.has(name) { panic("{name} is defined twice") }
+  @scope.push(name)
+}
+
+fn Parser.use(self, name: Str) {
+  if not @scope.has(name) { panic("{name} isn't in scope") }
+}
+
+fn Parser.action(edit self) -> Action {
+  if @keyword("MATCH") { return :find(@patterns()) }
+  if @keyword("OPTIONAL MATCH") { return :find_optional(@patterns()) }
+  @input.expect_token("WITH")
+  if @keyword("DISTINCT") { :project_distinct(@items()) } else { :project(@items()) }
+}
+
+fn Parser.patterns(edit self) -> List<Pattern> {
+  var patterns = List<Pattern>()
+  while patterns.is_empty() or @input.eat_token(",") {
+    var pattern = Pattern { start: @node(), arrows: [] }
+    while @input.skip_to_token() is some('-' | '<') { pattern.arrows.push(@arrow()) }
+    patterns.push(pattern)
+  }
+
+  patterns
+}
+
+fn Parser.node(edit self) -> NodePattern {
+  @input.expect_token("(")
+  name = @name()
+  label = if @input.eat(":") { @name() } else { none }
+  if label is none { @use(name) } else { @define(name) }
+  @input.expect_token(")")
+  NodePattern { name, label }
+}
+
+fn Parser.arrow(edit self) -> Arrow {
+  points_right = not @input.eat("<")
+  @input.expect_token("-[")
+  @unnamed += 1
+  name = if @input.peek() == ':' { "#{@unnamed}" } else { @name() }
+  @define(name)
+  @input.expect_token(":")
+  kind = @name()
+  @input.expect_token(if points_right { "]->" } else { "]-" })
+  Arrow { name, kind, points_right, node: @node() }
+}
+
+fn Parser.items(edit self) -> List<Item> {
+  var items = List<Item>()
+  while items.is_empty() or @input.eat_token(",") { items.push(@item()) }
+  @scope.clear()
+  for item in items { @define(item.name) }
+  items
+}
+
+fn Parser.item(edit self) -> Item {
+  function: Text? = if @input.eat_token("count(") {
+    "count"
+  } else if @input.eat_token("collect(") {
+    "collect"
+  } else {
+    none
+  }
+
+  is_distinct = @keyword("DISTINCT")
+  expression = if @input.eat_token("*") { none } else { @operand() }
+  if function is not none { @input.expect_token(")") }
+  if @keyword("AS") {
+    return Item { name: @name(), function, is_distinct, expression }
+  }
+
+  (none, some(:variable(name))) = (function, expression) else panic("an expression needs an alias")
+  Item { name, function, is_distinct, expression }
+}
+
+fn Parser.either(edit self) -> Expression {
+  left = @both()
+  if @keyword("OR") { :binary(left, "OR", @either()) } else { left }
+}
+
+fn Parser.both(edit self) -> Expression {
+  left = @comparison()
+  if @keyword("AND") { :binary(left, "AND", @both()) } else { left }
+}
+
+fn Parser.comparison(edit self) -> Expression {
+  if @keyword("NOT") { return :negation(@comparison()) }
+  left = @operand()
+  if @keyword("IS NULL") { return :is_null(left) }
+  for symbol in ["<>", "<=", ">=", "<", ">", "="] {
+    if @input.eat_token(symbol) { return :binary(left, symbol, @operand()) }
+  }
+
+  left
+}
+
+fn Parser.operand(edit self) -> Expression {
+  if @input.eat_token("(") {
+    inside = @either()
+    @input.expect_token(")")
+    return inside
+  }
+
+  if @input.eat_token("$") {
+    name = @name()
+    @parameters.push(name)
+    return :parameter(name)
+  }
+
+  name = @name()
+  @use(name)
+  if @input.eat(".x") { :x_of(name) } else { :variable(name) }
+}
