@@ -1,0 +1,125 @@
+// Works out what a caller asked for by brute force, with no paths, no text and no carrying. It
+// never forgets a variable: after a grouping, each one has the value from its group's first row.
+import ./graphs { Cell, Graph, sorted_list }
+
+// A node, a link or a total, by the order in which they were added, or else its property x.
+pub data Subject { id: Int, is_x: Bool = false }
+
+pub type Rule =
+  | below(Subject, Int)
+  | same(Subject, Subject)
+  | missing(Subject)
+  | both(Rule, Rule)
+  | either(Rule, Rule)
+  | negated(Rule)
+
+pub data Link { id: Int, from: Int, kind: Text, to: Int }
+pub data Part { labels: Map<Int, Text> = Map(), links: List<Link> = [], rules: List<Rule> = [] }
+pub type Summary = count_rows | count | count_distinct | collect | collect_distinct
+pub data Total { id: Int, summary: Summary, subject: Subject }
+
+// The first part is the main one. The keys and totals end the stage, unless it's the last.
+pub data Stage { parts: List<Part> = [Part {}], keys: List<Subject> = [], totals: List<Total> = [] }
+pub data Request { stages: List<Stage> = [Stage {}], columns: List<Subject> = [] }
+
+type Row = Map<Int, Cell>
+
+pub fn Request.answer(self, graph: Graph) -> List<List<Cell>> {
+  var rows: List<Row> = [Row()]
+  for at, stage in @stages {
+    for number, part in stage.parts {
+      rows = rows.flat_map(row => {
+        var found = matches(graph, part, row)
+        if found.is_empty() and number > 0 { found.push(row) }
+        found
+      })
+    }
+
+    if at + 1 < @stages.size { rows = grouped(graph, stage, rows) }
+  }
+
+  rows.map(row => @columns.map(column => cell(graph, row, column)))
+}
+
+fn cell(graph: Graph, row: Row, subject: Subject) -> Cell {
+  whole = row.get(subject.id) else :null
+  if subject.is_x { graph.x_of(whole) } else { whole }
+}
+
+// Tries every node for each of the part's nodes, and then a different relationship for each link.
+fn matches(graph: Graph, part: Part, start: Row) -> List<Row> {
+  var rows: List<Row> = [start]
+  for id, label in part.labels {
+    rows = with_each(rows, id, graph.nodes.size, (_, n) => {
+      if graph.nodes[n].label == label { :node(n) } else { none }
+    })
+  }
+
+  for link in part.links {
+    rows = with_each(rows, link.id, graph.relationships.size, (row, n) => {
+      found = graph.relationships[n]
+      is_free = part.links.all(other => row.get(other.id) != :relationship(n))
+      joins = row.get(link.from) == :node(found.from) and row.get(link.to) == :node(found.to)
+      if found.kind == link.kind and joins and is_free { :relationship(n) } else { none }
+    })
+  }
+
+  rows.filter(row => part.rules.all(rule => truth(graph, row, rule) == 2))
+}
+
+fn with_each(rows: [Row], id: Int, choices: Int, choose: fn(Row, Int) -> Cell?) -> List<Row> {
+  var longer = List<Row>()
+  for row in rows {
+    for n in 0..choices {
+      chosen = choose(row, n) else continue
+      var next = copy row
+      next[id] = chosen
+      longer.push(next)
+    }
+  }
+
+  longer
+}
+
+// Returns 0 for false, 1 for unknown and 2 for true.
+fn truth(graph: Graph, row: Row, rule: Rule) -> Int {
+  match rule {
+    :below(subject, limit) => {
+      :integer(n) = cell(graph, row, subject) else return 1
+      if n < limit { 2 } else { 0 }
+    }
+    :same(a, b) => {
+      (left, right) = (cell(graph, row, a), cell(graph, row, b))
+      if left == :null or right == :null { 1 } else if left == right { 2 } else { 0 }
+    }
+    :missing(subject) => if cell(graph, row, subject) == :null { 2 } else { 0 }
+    :both(a, b) => min(truth(graph, row, a), truth(graph, row, b))
+    :either(a, b) => max(truth(graph, row, a), truth(graph, row, b))
+    :negated(a) => 2 - truth(graph, row, a)
+  }
+}
+
+fn grouped(graph: Graph, stage: Stage, rows: [Row]) -> List<Row> {
+  var groups = Map<Text, List<Row>>()
+  if stage.keys.is_empty() { groups["[]"] = [] }
+  for row in rows {
+    groups.get_or_insert("{stage.keys.map(key => cell(graph, row, key))}", []).push(row)
+  }
+
+  groups.map((_, group) => {
+    var summed = group.first() else Row()
+    for total in stage.totals {
+      cells = group.map(row => cell(graph, row, total.subject)).filter(found => found != :null)
+      unique = Map.of(cells, found => ("{found}", found)).values()
+      summed[total.id] = match total.summary {
+        :count_rows => :integer(group.size)
+        :count => :integer(cells.size)
+        :count_distinct => :integer(unique.size)
+        :collect => sorted_list(cells)
+        :collect_distinct => sorted_list(unique)
+      }
+    }
+
+    summed
+  })
+}
