@@ -6,14 +6,55 @@
 // An earlier grouping. Rows that agree on its keys also agree on its totals.
 pub data Dependency { keys: List<Int>, totals: List<Int> }
 
+// Says whether two rows could agree on just these variables.
+spec fn is_possible(agreed: Set<Int>, earlier: [Dependency]) -> Bool {
+  every dependency in earlier {
+    if every key in dependency.keys { agreed.has(key) } {
+      every total in dependency.totals { agreed.has(total) }
+    }
+  }
+}
+
 // Returns the variables in scope, apart from the keys, that can be carried through a grouping.
 pub fn carriable(scope: [Int], keys: [Int], earlier: [Dependency]) -> List<Int> {
+  // Two rows in the same group agree on whatever is carried, so no group is split.
+  claim every agreed: Set<Int> {
+    if is_possible(agreed, earlier) and every key in keys { agreed.has(key) } {
+      every variable in result { agreed.has(variable) }
+    }
+  }
+
+  claim if keys.is_empty() { result.is_empty() }
+  claim every variable in result { scope.has(variable) and not keys.has(variable) }
+
+  // A total can always be carried if its own keys are kept.
+  claim every dependency in earlier {
+    if not keys.is_empty() and every key in dependency.keys { keys.has(key) } {
+      every total in dependency.totals {
+        if scope.has(total) { keys.has(total) or result.has(total) }
+      }
+    }
+  }
+
   // With no keys there's one group even if there are no rows, and so a count of 0. Carrying even a
   // constant would lose that row.
   if keys.is_empty() { return [] }
 
   var fixed = Set.of(keys)
-  for dependency in earlier {
+  for at, dependency in earlier {
+    invariant every agreed: Set<Int> {
+      if is_possible(agreed, earlier) and every key in keys { agreed.has(key) } {
+        agreed.has_all(fixed)
+      }
+    }
+
+    invariant every key in keys { fixed.has(key) }
+    invariant every done in earlier[..at] {
+      if every key in done.keys { keys.has(key) } {
+        every total in done.totals { fixed.has(total) }
+      }
+    }
+
     if dependency.keys.all(key => fixed.has(key)) { fixed.extend(dependency.totals) }
   }
 
@@ -23,10 +64,31 @@ pub fn carriable(scope: [Int], keys: [Int], earlier: [Dependency]) -> List<Int> 
 // What can be carried into a stage, and what that stage reads.
 pub data Demand { carriable: List<Int>, reads: List<Int> }
 
+spec fn is_read_from(stages: [Demand], first: Int, variable: Int) -> Bool {
+  any at, stage in stages { at >= first and stage.reads.has(variable) }
+}
+
 // Returns what to carry into each stage: whatever can be, if that stage or a later one reads it.
 pub fn carried(stages: [Demand]) -> List<List<Int>> {
+  claim result.size == stages.size
+  claim every at in 0..stages.size {
+    every variable: Int {
+      result[at].has(variable)
+        == (stages[at].carriable.has(variable) and is_read_from(stages, at, variable))
+    }
+  }
+
   var needed = Set<Int>(), lists = List.filled(stages.size, List<Int>())
   for at, stage in reverse stages {
+    invariant every variable: Int { needed.has(variable) == is_read_from(stages, at, variable) }
+    invariant lists.size == stages.size
+    invariant every done in at..stages.size {
+      every variable: Int {
+        lists[done].has(variable)
+          == (stages[done].carriable.has(variable) and is_read_from(stages, done, variable))
+      }
+    }
+
     needed.extend(stage.reads)
     lists[at] = stage.carriable.filter(variable => needed.has(variable))
   }

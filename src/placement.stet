@@ -10,6 +10,25 @@ pub fn home(plan: Plan, variables: [Int]) -> Int {
 // Returns the part for something that uses these variables: the one that the caller named, or else
 // their home.
 pub fn place(plan: Plan, variables: [Int], named: Int?) -> Int fails Problem {
+  // Nothing that's optional is ever used in a main part, where it could discard rows.
+  claim if succeeds and result == main_part {
+    every id in variables {
+      0 <= id < plan.variables.size and plan.variables[id].origin.part == main_part
+    }
+  }
+
+  claim if succeeds and named is some(given) { result == given }
+
+  // Otherwise, what's made from the current stage's variables goes with the latest of their parts.
+  spec origins = variables.map(id => plan.variables[id].origin)
+  claim if named is none and not variables.is_empty() and every origin in origins {
+    origin.stage == plan.stages.size - 1 and origin.part >= main_part
+  } {
+    succeeds
+      and (every origin in origins { origin.part <= result })
+      and any origin in origins { origin.part == result }
+  }
+
   part = named else home(plan, variables)
   for id in variables {
     variable = plan.variables[id]

@@ -30,6 +30,10 @@ pub data Filter { pieces: List<Piece> }
 pub type Piece = syntax(Text) | reading(Reading) | value(Value)
 
 pub fn Filter.variables(self) -> List<Int> {
+  claim every piece in @pieces {
+    if piece is :reading(reading) { result.has(reading.variable) }
+  }
+
   @pieces.filter_map(piece => if piece is :reading(reading) { reading.variable } else { none })
 }
 

@@ -5,7 +5,7 @@ import ./grouping { begin_stage }
 import ./names { check_name }
 import ./paths { Edge }
 import ./placement
-import ./plan { Aggregate, Order, Origin, Part, Plan, Reading, Total, Variable, main_part }
+import ./plan { Aggregate, Filter, Order, Origin, Part, Plan, Reading, Total, Variable, main_part }
 import ./problem { Problem, Signature }
 import ./resolving { resolve_condition, resolve_in_stage, resolve_term }
 import ./schema { Schema, Type }
@@ -17,6 +17,21 @@ pub type Query {
   given_names: Set<Text> = Set(),
   unnamed_links: Map<UnnamedLink, Term> = Map(),
   outputs: Map<Text, Term> = Map(),
+}
+  // Only a main part's filter can discard a row, and none of those reads anything that's optional.
+  claim every stage in @plan.stages {
+    stage.parts.size > main_part and every filter in stage.parts[main_part].filters {
+      reads_only_main_parts(filter, @plan.variables)
+    }
+  }
+
+spec fn reads_only_main_parts(filter: Filter, variables: [Variable]) -> Bool {
+  every piece in filter.pieces {
+    if piece is :reading(reading) {
+      0 <= reading.variable < variables.size
+        and variables[reading.variable].origin.part == main_part
+    }
+  }
 }
 
 // What makes two links that have no names the same link.
@@ -201,6 +216,12 @@ fn Query.declare(edit self, take variable: Variable) -> Term {
 
 // Returns the place for something that uses these variables.
 fn Query.place(self, variables: [Int], part: OptionalPart?) -> Origin fails Problem {
+  claim if succeeds and result.part == main_part {
+    every id in variables {
+      0 <= id < @plan.variables.size and @plan.variables[id].origin.part == main_part
+    }
+  }
+
   stage = @plan.last_stage()
   if part is some(named) {
     if named.stage < stage { fail :from_earlier_stage }

@@ -57,6 +57,8 @@ pub fn Schema.node_properties(self, label: Str) -> Properties fails Problem {
 // Returns the properties of a link's relationships. A link that points the wrong way is refused
 // and not turned around, since the caller may have had the wrong nodes or the wrong type in mind.
 pub fn Schema.link_properties(self, link: Signature) -> Properties fails Problem {
+  claim succeeds == @links.has(link)
+
   if @links.get(link) is some(properties) { return properties }
   is_backward = @links.has(Signature { ..link, from: link.to, to: link.from })
   fail if is_backward { :backward_link(link) } else { :unknown_link(link) }
