@@ -81,7 +81,6 @@ pub fn carried(stages: [Demand]) -> List<List<Int>> {
   var needed = Set<Int>(), lists = List.filled(stages.size, List<Int>())
   for at, stage in reverse stages {
     invariant every variable: Int { needed.has(variable) == is_read_from(stages, at, variable) }
-    invariant lists.size == stages.size
     invariant every done in at..stages.size {
       every variable: Int {
         lists[done].has(variable)
