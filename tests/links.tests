@@ -1,4 +1,5 @@
 import graph_query { Column, Query, Schema }
+import random
 import ./movies { movie_query }
 
 test "links are strung into the same paths in any order" {
@@ -88,4 +89,22 @@ test "a mistake is refused, and leaves the query as it was" {
   expect query.output("x", actor.property("name").property("name")) fails :unknown_property(_)
   expect query.output("x", other.node("stranger", "Person")) fails :from_another_query("stranger")
   expect query.build() == before
+}
+
+type Member = u8 where it < 5
+
+test "any network has the same text in any order" (pairs: List<(Member, Member)>, seed: u64) {
+  var shuffled = copy pairs, rng = random.new(seed)
+  rng.shuffle(edit shuffled)
+  text = followers(pairs)
+  expect followers(shuffled) == text
+  expect text.count("FOLLOWS") == Set.of(pairs).size
+}
+
+fn followers(pairs: [(Member, Member)]) -> Text {
+  var query = movie_query()
+  people = List.filled_by(5, n => query.node("p{n}", "Person"))
+  for (from, to) in pairs { query.link(people[from], "FOLLOWS", people[to]) }
+  query.output("first", people[0])
+  query.build().text
 }

@@ -1,0 +1,37 @@
+// Queries far larger than anyone writes by hand, as a program might generate them.
+import graph_query
+import ./movies { movie_query }
+
+test "a chain of 20,000 links that are added backward is one path" {
+  var query = movie_query()
+  people = List.filled_by(20_001, n => query.node("person{n}", "Person"))
+  for n in reverse 0..20_000 { query.link(people[n], "FOLLOWS", people[n + 1]) }
+  query.output("first", people[0])
+  text = query.build().text
+  expect text.lines().size == 2 and text.count("-[:FOLLOWS]->") == 20_000
+}
+
+test "a filter can have 20,000 alternatives" {
+  var query = movie_query()
+  born = query.node("person", "Person").property("born")
+  var condition = born.equals(0)
+  for year in 1..20_000 { condition = condition.or_else(born.equals(year)) }
+  query.filter(condition)
+  query.output("born", born)
+  expect query.build().parameters.size == 20_000
+}
+
+test "the first of 500 stages' counts reaches the end, and the others aren't carried" {
+  var query = movie_query()
+  person = query.node("person", "Person")
+  for n in 0..500 {
+    fan = query.node("fan{n}", "Person", query.optional_part())
+    query.link(fan, "FOLLOWS", person)
+    query.group_by([person])
+    fans = query.count("fans{n}", fan)
+    if n == 0 { query.output("fans", fans) }
+  }
+
+  text = query.build().text
+  expect text.count("WITH person, fans0, count(") == 499
+}
