@@ -3,6 +3,19 @@ import ./schema { Type }
 
 pub type Value = text(Text) | integer(Int) | float(F64) | boolean(Bool) | list(List<Value>)
 
+// This is for people to read. It isn't Cypher, and doesn't escape anything.
+Value is Shown {
+  fn text(self) -> Text {
+    match self {
+      :text(text) => "'{text}'"
+      :integer(number) => "{number}"
+      :float(number) => "{number}"
+      :boolean(truth) => "{truth}"
+      :list(items) => "[{items.map(item => item.text()).join(", ")}]"
+    }
+  }
+}
+
 // A type of Stet's that can be sent as a parameter.
 pub trait Scalar {
   kind() -> Type
