@@ -17,3 +17,22 @@
 5. A link, label or property that my schema doesn't have is refused.
 6. No value or name of mine can change what the query does. Values travel as parameters.
 7. The parameters and columns that I get are exactly those of the text.
+
+## Other rules
+- A link that points against the schema is refused, and isn't turned around.
+- A comparison between types that don't fit is refused. Integers and floats fit each other.
+- A name can be any text that isn't empty and has no backslash or ASCII control character.
+- Nodes, named links and totals share one set of names. Columns have their own.
+- An unnamed link only gets a variable if something reads it. That's its type in lower case, with a
+  number if it's taken. A property that's grouped by is named in the same way, as `person_city`.
+- Parameters are `$p1`, `$p2` and so on, in the order of the text. Values never affect the text.
+- The text doesn't depend on the order of a stage's links. It does on that of nodes and filters.
+- `is_missing` is only for properties, since a node is never null in the part that matches it.
+- An optional part can use earlier ones and not later ones, and is closed by `group_by`. An empty
+  one is left out, or refused if it has a filter.
+- A total has to be added before its new stage has any nodes or links. A `group_by` with no totals
+  removes repeated rows, and one with neither keys nor totals is refused.
+- A column is read at the end of the query, so `build` refuses one that a later `group_by` dropped.
+- A column that's a property, or comes from an optional part, may be null. A total never is.
+- A handle from another query is refused, unless this query has a variable of that name, or a part,
+  in the same position. Then it means that one, so handles work with a copy of their query.

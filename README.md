@@ -1,3 +1,98 @@
 # graph_query
+Writes Cypher queries from typed nodes and relationships. You add links in any order, along with
+optional parts, filters and stages that count or collect. The package checks them against your
+schema, strings them into arrow patterns, and carries only the variables that later stages need. It
+returns the text, its parameters and its result columns, and your own driver sends them.
 
-Writes Cypher queries from typed nodes and relationships.
+Add it to a Stet project with `stet add PATH/TO/THIS/FOLDER graphs/graph_query`.
+
+```stet
+import graphs/graph_query { Query, Schema }
+
+fn main() {
+  var schema = Schema.new()
+  schema.add_label("Person", [("name", :text)])
+  schema.add_label("Movie", [("title", :text), ("released", :integer)])
+  schema.add_relationship("Person", "REVIEWED", "Movie", [("stars", :integer)])
+
+  var query = Query.new(schema)
+  movie = query.node("movie", "Movie")
+  reviews = query.optional_part()
+  critic = query.node("critic", "Person", reviews)
+  review = query.link(critic, "REVIEWED", movie)
+  query.filter(review.property("stars").at_least(4))
+  query.filter(movie.property("released").at_least(1990))
+
+  query.group_by([movie])
+  query.output("title", movie.property("title"))
+  query.output("admirers", query.count_distinct("admirers", critic))
+
+  statement = query.build()  // It also has `parameters` and `columns`.
+  Console.print(statement.text)
+}
+```
+```cypher
+MATCH (movie:Movie)
+WHERE movie.released >= $p1
+OPTIONAL MATCH (critic:Person)-[reviewed:REVIEWED]->(movie)
+WHERE reviewed.stars >= $p2
+WITH movie, count(DISTINCT critic) AS admirers
+RETURN movie.title AS title, admirers
+```
+A movie with no good reviews is still listed, with a count of 0. demo/main.stet is a longer example,
+which carries one count past another.
+
+## The calls
+| On a Query | What it does |
+|-|-|
+| `node(name, label, part)` | Adds a node. Leave out `part` for the main part. |
+| `link(from, type, to, part, name)` | Adds a relationship. `part` and `name` can be left out. |
+| `optional_part()` | Starts a part that matches as a whole, or else gives nulls. |
+| `filter(condition, part)` | Keeps the matches that pass. `part` can be left out. |
+| `group_by(keys)` | Ends the stage, and begins one that has a row for each group. |
+| `count`, `count_distinct`, `collect`, `collect_distinct` `(name, term)`, `count_rows(name)` | Adds a total for each group of the last `group_by`. |
+| `output(column, term)` | Adds a result column. |
+| `sort_by(column, order)`, `set_limit(rows)` | Sorts the result, and cuts it short. |
+| `build()` | Returns the `Statement`. Each column has a `name`, a `kind` and `may_be_null`. |
+
+Nodes, links and totals are `Term`s, and so is `term.property(name)`. A term makes a `Condition` by
+`equals`, `differs_from`, `less_than`, `at_most`, `more_than`, `at_least`, `starts_with`,
+`ends_with`, `contains` or `has`, each of which takes a Str, an Int, an F64, a Bool or another term.
+There are also `is_in(values)` and `is_missing()`. Combine conditions with `and_also`, `or_else` and
+`negated`. A mistake fails with a `Problem` that explains itself, and changes nothing.
+
+**Optional parts.** A link or a filter goes with the latest part that it mentions, unless you name
+one. A filter whose comparisons belong to different parts has to name its part. After a `group_by`,
+what was optional can still be returned, grouped and counted, but only an optional part can link or
+filter it. A filter on a *total* does discard rows, so to find the movies with no reviews, count the
+reviews and filter for 0.
+
+**Stages.** After a `group_by`, you can read its keys, its totals, and any earlier total whose own
+keys are still keys. Those are carried for you, for as long as they're needed. Reading anything else
+would regroup the count, so it's refused: group by it or collect it. A `group_by([])` carries
+nothing, so that it still gives its one row when nothing matched.
+
+**Cypher's own rules apply.** Two links in one part never match the same relationship, though two
+nodes may match the same node. Nodes that no link joins are matched in every combination. Each link
+multiplies the rows that `count` and `collect` see, so prefer their `_distinct` forms.
+
+It doesn't write updates, undirected or variable-length links, or nodes with several labels. A
+property is a text, an integer, a float, a boolean or a list of one of those.
+
+## What's proved, and what's tested
+These are proved for every call that returns:
+- The paths that are made from a part's links hold each link exactly once, pointing the right way.
+- No filter in a main part reads an optional node or link, whatever calls were made.
+- A link or a filter on the current stage's variables is assigned to the part that you named, or
+  else to the latest one that it mentions.
+- Given the keys and totals of the earlier groupings, whatever may be carried has one value in each
+  group, and so can't split one. Nothing may be carried into a grouping with no keys.
+- Given what each stage reads, a total that may be carried is carried exactly when that stage or a
+  later one reads it.
+
+The rest is only tested. That includes gathering the facts that those steps are given, writing the
+text, quoting, the checks against the schema, the parameters and columns, and that the paths are as
+few as possible. The tests run thousands of random queries on random graphs, in a small Cypher
+interpreter of their own, and compare the rows with a brute-force model. Sorting, limits, quoting
+and the text and list comparisons are only checked against expected text. Nothing has been run on a
+real database.
