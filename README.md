@@ -67,10 +67,11 @@ what was optional can still be returned, grouped and counted, but only an option
 filter it. A filter on a *total* does discard rows, so to find the movies with no reviews, count the
 reviews and filter for 0.
 
-**Stages.** After a `group_by`, you can read its keys, its totals, and any earlier total whose own
-keys are still keys. Those are carried for you, for as long as they're needed. Reading anything else
-would regroup the count, so it's refused: group by it or collect it. A `group_by([])` carries
-nothing, so that it still gives its one row when nothing matched.
+**Stages.** After a `group_by`, you can read its keys, its totals, and any total from the stage
+before that the new keys determine, as they do when its own keys are among them. Those are carried
+for you, for as long as they're needed. Reading anything else could regroup the count, so it's
+refused: group by it or collect it. A `group_by([])` carries nothing, so that it still gives its one
+row when nothing matched.
 
 **Cypher's own rules apply.** Two links in one part never match the same relationship, though two
 nodes may match the same node. Nodes that no link joins are matched in every combination. Each link
