@@ -52,6 +52,42 @@ test "a link that's added twice appears once, unless it has a name" {
     """
 }
 
+test "unnamed links between the same nodes are kept apart by type, direction, part and stage" {
+  var query = movie_query()
+  actor = query.node("actor", "Person")
+  fan = query.node("fan", "Person")
+  movie = query.node("movie", "Movie")
+  query.link(actor, "ACTED_IN", movie)
+  query.link(actor, "DIRECTED", movie)
+  query.link(actor, "FOLLOWS", fan)
+  query.link(fan, "FOLLOWS", actor)
+  query.link(actor, "ACTED_IN", movie, query.optional_part())
+  query.link(actor, "ACTED_IN", movie, query.optional_part())
+  query.group_by([actor, movie])
+  query.link(actor, "ACTED_IN", movie)
+  query.output("actor", actor)
+  expect query.build().text == """
+    MATCH (actor:Person)-[:FOLLOWS]->(fan:Person)-[:FOLLOWS]->(actor)-[:ACTED_IN]->(movie:Movie)<-[:DIRECTED]-(actor)
+    OPTIONAL MATCH (actor)-[:ACTED_IN]->(movie)
+    OPTIONAL MATCH (actor)-[:ACTED_IN]->(movie)
+    WITH DISTINCT actor, movie
+    MATCH (actor)-[:ACTED_IN]->(movie)
+    RETURN actor
+    """
+}
+
+test "a named link doesn't stand in for a later unnamed one" {
+  var query = movie_query()
+  actor = query.node("actor", "Person")
+  movie = query.node("movie", "Movie")
+  query.link(actor, "ACTED_IN", movie, name: "lead")
+  query.output("role", query.link(actor, "ACTED_IN", movie).property("role"))
+  expect query.build().text == """
+    MATCH (actor:Person)-[acted_in:ACTED_IN]->(movie:Movie)<-[lead:ACTED_IN]-(actor)
+    RETURN acted_in.role AS role
+    """
+}
+
 test "odd names are quoted" {
   var schema = Schema.new()
   schema.add_label("A`) DELETE (b", [("unit price", :float)])
@@ -63,6 +99,25 @@ test "odd names are quoted" {
   expect query.build().text == """
     MATCH (`order`:`A``) DELETE (b`)-[:`IS-A`]->(`order`)
     RETURN `order`.`unit price` AS `price, $`
+    """
+}
+
+test "the names that the package makes up are quoted too" {
+  var schema = Schema.new()
+  schema.add_label("Item", [("unit price", :float)])
+  schema.add_relationship("Item", "IS-A", "Item")
+  schema.add_relationship("Item", "IN", "Item")
+  var query = Query.new(schema)
+  item = query.node("item", "Item")
+  kind = query.link(item, "IS-A", query.node("kind", "Item"))
+  place = query.link(query.node("part", "Item"), "IN", item)
+  query.group_by([item.property("unit price"), kind])
+  query.output("places", query.count("places", place))
+  query.output("price", item.property("unit price"))
+  expect query.build().text == """
+    MATCH (part:Item)-[`in`:IN]->(item:Item)-[`is-a`:`IS-A`]->(kind:Item)
+    WITH item.`unit price` AS `item_unit price`, `is-a`, count(`in`) AS places
+    RETURN places, `item_unit price` AS price
     """
 }
 

@@ -19,3 +19,14 @@ test "the result can be sorted by its columns, and cut short" {
   ]
   expect statement.parameters.get("p2") == :integer(10)
 }
+
+test "the last limit that's set is the one that's sent, even if it's 0" {
+  var query = movie_query()
+  query.output("movie", query.node("movie", "Movie"))
+  rows = each(0, 1, 1_000_000)
+  query.set_limit(5)
+  query.set_limit(rows)
+  statement = query.build()
+  expect statement.text == "MATCH (movie:Movie)\nRETURN movie\nLIMIT $p1"
+  expect statement.parameters.values() == [:integer(rows)]
+}

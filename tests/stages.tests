@@ -108,3 +108,20 @@ test "a total needs a grouping, and a grouping needs a key or a total" {
   query.node("genre", "Genre")
   expect query.count_rows("genres") fails :no_grouping
 }
+
+test "a total is refused once an optional part of its stage has a node or a link" {
+  var (query, actor, movie) = cast()
+  query.group_by([actor, movie])
+  part = query.optional_part()
+  _ = query.optional_part()
+  expect query.count_rows("roles") succeeds
+
+  if each(true, false) {
+    query.node("fan", "Person", part)
+  } else {
+    query.link(actor, "DIRECTED", movie, part)
+  }
+
+  expect query.count_rows("rows") fails :no_grouping
+  expect query.collect("titles", movie.property("title")) fails :no_grouping
+}
