@@ -1,5 +1,6 @@
 // Works out what a caller asked for by brute force, with no paths, no text and no carrying. It
 // never forgets a variable: after a grouping, each one has the value from its group's first row.
+import graph_query { Type }
 import ./graphs { Cell, Graph, sorted_list }
 
 // A node, a link or a total, by the order in which they were added, or else its property x.
@@ -13,14 +14,75 @@ pub type Rule =
   | either(Rule, Rule)
   | negated(Rule)
 
+// Returns the comparisons that a rule is made of.
+pub fn Rule.comparisons(self) -> List<Rule> {
+  match self {
+    :both(a, b) | :either(a, b) => a.comparisons() + b.comparisons()
+    :negated(a) => a.comparisons()
+    else => [self]
+  }
+}
+
+pub fn Rule.subjects(self) -> List<Subject> {
+  match self {
+    :below(subject, _) | :missing(subject) => [subject]
+    :same(a, b) => [a, b]
+    else => @comparisons().flat_map(each => each.subjects())
+  }
+}
+
+// A node, a link or a total. Only a link can lack a name.
+pub data Variable { name: Text?, kind: Type, stage: Int, part: Int }
+
+pub fn Variable.is_total(self) -> Bool { @kind is :integer | :list(_) }
+
 pub data Link { id: Int, from: Int, kind: Text, to: Int }
 pub data Part { labels: Map<Int, Text> = Map(), links: List<Link> = [], rules: List<Rule> = [] }
 pub type Summary = count_rows | count | count_distinct | collect | collect_distinct
 pub data Total { id: Int, summary: Summary, subject: Subject }
 
+pub fn Total.subjects(self) -> List<Subject> {
+  if @summary == :count_rows { [] } else { [@subject] }
+}
+
 // The first part is the main one. The keys and totals end the stage, unless it's the last.
 pub data Stage { parts: List<Part> = [Part {}], keys: List<Subject> = [], totals: List<Total> = [] }
-pub data Request { stages: List<Stage> = [Stage {}], columns: List<Subject> = [] }
+
+// The schema, and the calls that have been accepted.
+pub data Request {
+  labels: List<Text>,
+  signatures: List<(Text, Text, Text)>,
+  variables: List<Variable> = [],
+  stages: List<Stage> = [Stage {}],
+  columns: Map<Text, Subject> = Map(),
+}
+
+pub fn Request.last_stage(self) -> Int { @stages.size - 1 }
+
+pub fn Request.type_of(self, subject: Subject) -> Type {
+  if subject.is_x { :integer } else { @variables[subject.id].kind }
+}
+
+// Returns the latest part of the current stage that any of these variables comes from.
+pub fn Request.home(self, ids: [Int]) -> Int {
+  current = ids.map(id => @variables[id]).filter(each => each.stage == @last_stage())
+  current.map(each => each.part).max() else 0
+}
+
+// A stage can read its own variables, and whatever the stage before could that its keys determine.
+pub fn Request.can_read(self, stage: Int, subject: Subject) -> Bool {
+  born = @variables[subject.id].stage
+  if born >= stage { return born == stage }
+  keys = @stages[stage - 1].keys
+  not keys.is_empty() and @determines(keys, subject) and @can_read(stage - 1, subject)
+}
+
+fn Request.determines(self, keys: [Subject], subject: Subject) -> Bool {
+  variable = @variables[subject.id]
+  keys.has(subject)
+    or keys.has(Subject { id: subject.id })
+    or (variable.is_total() and @stages[variable.stage - 1].keys.all(key => @determines(keys, key)))
+}
 
 type Row = Map<Int, Cell>
 
@@ -38,7 +100,7 @@ pub fn Request.answer(self, graph: Graph) -> List<List<Cell>> {
     if at + 1 < @stages.size { rows = grouped(graph, stage, rows) }
   }
 
-  rows.map(row => @columns.map(column => cell(graph, row, column)))
+  rows.map(row => @columns.map((_, column) => cell(graph, row, column)))
 }
 
 fn cell(graph: Graph, row: Row, subject: Subject) -> Cell {
@@ -109,7 +171,9 @@ fn grouped(graph: Graph, stage: Stage, rows: [Row]) -> List<Row> {
   groups.map((_, group) => {
     var summed = group.first() else Row()
     for total in stage.totals {
-      cells = group.map(row => cell(graph, row, total.subject)).filter(found => found != :null)
+      cells = group
+        .flat_map(row => total.subjects().map(subject => cell(graph, row, subject)))
+        .filter(found => found != :null)
       unique = Map.of(cells, found => ("{found}", found)).values()
       summed[total.id] = match total.summary {
         :count_rows => :integer(group.size)

@@ -1,14 +1,15 @@
-// Makes random calls, and notes the ones that are accepted in a model's request. Running the text
-// on a random graph then has to give the model's answer.
+// Makes random calls, and notes the valid ones in a model's request. The package has to accept just
+// those, and running its text on a random graph then has to give the model's answer.
 import graph_query {
   Column, Condition, OptionalPart, Problem, Query, Schema, Statement, Term, Type,
 }
 import random { Rng }
 import ./database { run }
 import ./graphs { Cell, Graph, Node, Relationship, shown }
-import ./model { Link, Part, Request, Rule, Stage, Subject, Summary, Total }
+import ./model { Link, Part, Request, Rule, Stage, Subject, Summary, Total, Variable }
+import ./refusals { Fault, Place, fault_of }
 
-const signatures = [
+const signatures: List<(Text, Text, Text)> = [
   ("A", "R", "A"),
   ("A", "R", "B"),
   ("B", "R", "A"),
@@ -16,75 +17,121 @@ const signatures = [
   ("B", "S", "B"),
 ]
 
-// A node, a link or a total that has been added. Only a node has a label.
-type Added { term: Term, label: Text?, has_x: Bool, stage: Int, part: Int }
-
 type Caller {
   rng: Rng,
   query: Query,
-  request: Request = Request {},
-  added: List<Added> = [],
-  optional_parts: List<OptionalPart> = [],
+  request: Request,
+
+  // The handles of the request's variables, and of its optional parts.
+  terms: List<Term> = [],
+  handles: Map<Place, OptionalPart> = Map(),
+
+  // The reasons that the package has given for refusing calls.
+  reported: Set<Fault> = Set(),
 }
 
 fn Caller.new(seed: u64) -> Caller {
+  request = Request { labels: ["A", "B"], signatures }
   var schema = Schema.new()
-  for label in ["A", "B"] { schema.add_label(label, [("x", :integer)]) }
+  for label in request.labels { schema.add_label(label, [("x", :integer)]) }
   for (from, kind, to) in signatures { schema.add_relationship(from, kind, to, [("x", :integer)]) }
-  Caller { rng: random.new(seed), query: Query.new(schema) }
+  Caller { rng: random.new(seed), query: Query.new(schema), request }
+}
+
+// Makes a call, which has to be accepted if it has no faults, and otherwise refused for one of
+// them.
+fn Caller.attempt<T: Owned>(
+  edit self,
+  faults: [Fault],
+  call: fn(edit Query) -> T fails Problem,
+) -> T? {
+  before = @query
+  answer = call(edit @query) catch problem {
+    fault = faults.first_where(each => each == fault_of(problem))
+      else panic("a call with the faults {faults} was refused, because {problem}")
+    if @query != before { panic("a refused call changed the query") }
+    @reported.add(fault)
+    return none
+  }
+
+  if not faults.is_empty() { panic("a call with the faults {faults} was accepted") }
+  answer
 }
 
 fn Caller.one_in(edit self, n: Int) -> Bool { @rng.below(n) == 0 }
-fn Caller.stage(self) -> Int { @request.stages.size - 1 }
+fn Caller.stage(self) -> Int { @request.last_stage() }
 fn Caller.part(self, number: Int) -> edit Part { @request.stages[@stage()].parts[number] }
+fn Caller.handle(self, place: Place?) -> OptionalPart? { @handles[try place] }
 
 fn Caller.any_subject(edit self) -> Subject {
-  id = @rng.below(@added.size)
-  Subject { id, is_x: @added[id].has_x and @one_in(2) }
+  id = @rng.below(@terms.size)
+  Subject { id, is_x: @one_in(if @request.variables[id].is_total() { 50 } else { 2 }) }
 }
 
 fn Caller.term(self, subject: Subject) -> Term {
-  term = @added[subject.id].term
+  term = @terms[subject.id]
   if subject.is_x { term.property("x") } else { term }
 }
 
-// Returns an optional part's number, or 0 to name no part.
-fn Caller.any_part(edit self) -> Int { @rng.below(@optional_parts.size + 1) }
-fn Caller.handle(self, number: Int) -> OptionalPart? { @optional_parts.get(number - 1) }
-
-// Returns the part that an accepted call belongs in, as README.md describes it.
-fn Caller.owner(self, ids: [Int], named: Int) -> Int {
-  used = ids.map(id => @added[id])
-  latest = used.filter(each => each.stage == @stage()).map(each => each.part).max() else 0
-  owner = if named > 0 { named } else { latest }
-  if owner == 0 and used.any(each => each.part > 0) { panic("a main part uses an optional one") }
-  owner
+// Returns an optional part, which is seldom one of an earlier stage, or else none to name no part.
+fn Caller.any_place(edit self) -> Place? {
+  is_careless = @one_in(30)
+  places = @handles.keys().filter(place => is_careless or place.stage == @stage())
+  places.get(@rng.below(places.size + 1))
 }
 
-fn Caller.add_node(edit self, part: Int) {
-  (id, label) = (@added.size, if @one_in(2) { "A" } else { "B" })
-  term = @query.node("n{id}", label, @handle(part))
-  @added.push(Added { term, label, has_x: true, stage: @stage(), part })
+// Returns the usual name, or now and then one that's invalid or may be taken.
+fn Caller.any_name(edit self, prefix: Str, number: Int) -> Text {
+  if not @one_in(30) { return "{prefix}{number}" }
+  ["", "a\\b", "n0", "t3", "e4", "c0"][@rng.below(6)]
+}
+
+fn Caller.declare(edit self, take term: Term, take name: Text?, take kind: Type, part: Int) {
+  if @terms.has(term) { panic("{term} stands for two things") }
+  @terms.push(term)
+  @request.variables.push(Variable { name, kind, stage: @stage(), part })
+}
+
+fn Caller.add_node(edit self, place: Place?) {
+  (id, handle) = (@terms.size, @handle(place))
+  (name, label) =
+    (@any_name("n", id), if @one_in(50) { "C" } else if @one_in(2) { "A" } else { "B" })
+  faults = refusals.of_node(@request, name, label, place)
+  term = @attempt(faults, query => query.node(name, label, handle)) else return
+  part = place?.part else 0
+  @declare(term, name, :node(label), part)
   @part(part).labels[id] = label
 }
 
 fn Caller.add_link(edit self, from: Int, to: Int) {
-  (id, kind) = (@added.size, if @one_in(3) { "S" } else { "R" })
-  named = if @one_in(3) { @any_part() } else { 0 }
-  name = if @one_in(6) { "e{id}" } else { none }
-  term = @query.link(@added[from].term, kind, @added[to].term, @handle(named), name)
-  if @added.any(each => each.term == term) { return }
-  part = @owner([from, to], named)
-  @added.push(Added { term, label: none, has_x: true, stage: @stage(), part })
+  (id, kind) = (@terms.size, if @one_in(3) { "S" } else { "R" })
+  place = if @one_in(3) { @any_place() } else { none }
+  name: Text? = if @one_in(6) { @any_name("e", id) } else { none }
+  (tail, head, handle) = (@terms[from], @terms[to], @handle(place))
+  faults = refusals.of_link(@request, from, kind, to, place, name)
+  term = @attempt(faults, query => query.link(tail, kind, head, handle, name)) else return
+
+  // The model decides whether this is a repeat, and the package has to agree.
+  part = place?.part else @request.home([from, to])
+  earlier = @part(part).links.first_where(link => {
+    link == Link { id: link.id, from, kind, to } and @request.variables[link.id].name is none
+  })
+
+  if name is none and earlier is some(link) {
+    if term != @terms[link.id] { panic("a repeated link is a new one") }
+    return
+  }
+
+  @declare(term, name, :relationship(kind), part)
   @part(part).links.push(Link { id, from, kind, to })
 }
 
-// Returns a rule and the same as a condition, and adds what they read to `ids`.
-fn Caller.any_rule(edit self, edit ids: List<Int>, depth: Int) -> (Rule, Condition) {
+// Returns a rule, and the same as a condition.
+fn Caller.any_rule(edit self, depth: Int) -> (Rule, Condition) {
   if depth > 0 and @one_in(2) {
-    (a, first) = @any_rule(edit ids, depth - 1)
+    (a, first) = @any_rule(depth - 1)
     if @one_in(3) { return (:negated(a), first.negated()) }
-    (b, second) = @any_rule(edit ids, depth - 1)
+    (b, second) = @any_rule(depth - 1)
     return if @one_in(2) {
       (:both(a, b), first.and_also(second))
     } else {
@@ -93,104 +140,103 @@ fn Caller.any_rule(edit self, edit ids: List<Int>, depth: Int) -> (Rule, Conditi
   }
 
   (subject, other, limit) = (@any_subject(), @any_subject(), 1 + @rng.below(2))
-  ids.push(subject.id)
   if @one_in(6) { return (:missing(subject), @term(subject).is_missing()) }
   if not @one_in(4) {
     return (:below(subject, limit), @term(subject).less_than(limit))
   }
 
-  ids.push(other.id)
   (:same(subject, other), @term(subject).equals(@term(other)))
 }
 
 fn Caller.add_filter(edit self) {
-  var ids = List<Int>()
-  (rule, condition) = @any_rule(edit ids, 2)
-  named = if @one_in(3) { @any_part() } else { 0 }
-  @query.filter(condition, @handle(named))
-  @part(@owner(ids, named)).rules.push(rule)
+  (rule, condition) = @any_rule(2)
+  place = if @one_in(3) { @any_place() } else { none }
+  (faults, handle) = (refusals.of_filter(@request, rule, place), @handle(place))
+  _ = @attempt(faults, query => query.filter(condition, handle)) else return
+  part = place?.part else @request.home(rule.subjects().map(subject => subject.id))
+  @part(part).rules.push(rule)
 }
 
 fn Caller.add_total(edit self) {
-  (id, subject, summary) = (@added.size, @any_subject(), Summary.all[@rng.below(5)])
-  (name, source) = ("t{id}", @term(subject))
-  term = match summary {
-    :count_rows => @query.count_rows(name)
-    :count => @query.count(name, source)
-    :count_distinct => @query.count_distinct(name, source)
-    :collect => @query.collect(name, source)
-    :collect_distinct => @query.collect_distinct(name, source)
-  }
+  (id, subject, summary) = (@terms.size, @any_subject(), Summary.all[@rng.below(5)])
+  (name, source) = (@any_name("t", id), @term(subject))
+  total = Total { id, summary, subject }
+  term = @attempt(refusals.of_total(@request, name, total.subjects()), query => match summary {
+    :count_rows => query.count_rows(name)
+    :count => query.count(name, source)
+    :count_distinct => query.count_distinct(name, source)
+    :collect => query.collect(name, source)
+    :collect_distinct => query.collect_distinct(name, source)
+  }) else return
 
-  @added.push(Added { term, label: none, has_x: false, stage: @stage(), part: 0 })
-  @request.stages[@stage() - 1].totals.push(Total { id, summary, subject })
+  is_list = summary is :collect | :collect_distinct
+  @declare(term, name, if is_list { :list(@request.type_of(subject)) } else { :integer }, 0)
+  @request.stages[@stage() - 1].totals.push(total)
 }
 
-// Often keeps the last keys, since that's when totals are carried.
-fn Caller.add_grouping(edit self) {
+// Often keeps the last keys, since that's when totals are carried. Returns whether it was accepted.
+fn Caller.add_grouping(edit self) -> Bool {
   var keys = List.filled_by(@rng.below(3), _ => @any_subject())
   if @stage() > 0 and @one_in(2) { keys.extend(@request.stages[@stage() - 1].keys) }
-  @query.group_by(keys.map(key => @term(key)))
+  terms = keys.map(key => @term(key))
+  _ = @attempt(refusals.of_grouping(@request, keys), query => query.group_by(terms))
+    else return false
   @request.stages[@stage()].keys = keys
   @request.stages.push(Stage {})
-  @optional_parts.clear()
-}
-
-fn Caller.any_node(edit self) -> Int {
-  nodes = List.filled_by(@added.size, id => id).filter(id => @added[id].label is not none)
-  nodes[@rng.below(nodes.size)]
-}
-
-// Makes a call that the query may rightly refuse, and returns whether it was accepted.
-fn Caller.attempt(edit self, call: fn(edit Caller) fails Problem) -> Bool {
-  before = @query
-  call(edit self) catch _ {
-    if @query != before { panic("a refused call changed the query") }
-    return false
-  }
-
   true
+}
+
+fn Caller.add_output(edit self) {
+  (name, subject) = (@any_name("c", @request.columns.size), @any_subject())
+  (faults, term) = (refusals.of_output(@request, name, subject), @term(subject))
+  _ = @attempt(faults, query => query.output(name, term)) else return
+  @request.columns[name] = subject
+}
+
+// Now and then it returns something that isn't a node.
+fn Caller.any_node(edit self) -> Int {
+  is_careless = @one_in(50)
+  nodes = List
+    .filled_by(@terms.size, id => id)
+    .filter(id => is_careless or @request.variables[id].kind is :node(_))
+  nodes[@rng.below(nodes.size)]
 }
 
 fn Caller.fill_stage(edit self) {
   for _ in 0..@rng.below(3) {
-    @optional_parts.push(@query.optional_part())
+    place = Place { stage: @stage(), part: @request.stages[@stage()].parts.size }
+    @handles[place] = @query.optional_part()
     @request.stages[@stage()].parts.push(Part {})
   }
 
-  for _ in 0..@rng.below(if @stage() == 0 { 4 } else { 2 }) { @add_node(@any_part()) }
+  for _ in 0..@rng.below(if @stage() == 0 { 4 } else { 2 }) { @add_node(@any_place()) }
 
   // Most pairs of nodes can't be linked, so links get more tries than filters.
   for _ in 0..@rng.below(14) {
     if @one_in(4) {
-      _ = @attempt(caller => caller.add_filter())
+      @add_filter()
     } else {
       (from, to) = (@any_node(), @any_node())
-      if from != to or @one_in(5) { _ = @attempt(caller => caller.add_link(from, to)) }
+      if from != to or @one_in(5) { @add_link(from, to) }
     }
+
+    // A total may now be too late, and a column may be dropped by a later stage.
+    if @one_in(10) { @add_total() }
+    if @one_in(100) { @add_output() }
   }
 }
 
 fn Caller.any_statement(edit self) -> Statement? {
-  @add_node(0)
+  while @terms.is_empty() { @add_node(none) }
   @fill_stage()
   for _ in 0..@rng.below(5) {
-    if not @attempt(caller => caller.add_grouping()) { continue }
-    for _ in 0..@rng.below(4) { _ = @attempt(caller => caller.add_total()) }
+    if not @add_grouping() { continue }
+    for _ in 0..@rng.below(4) { @add_total() }
     @fill_stage()
   }
 
-  for column in 0..@added.size {
-    subject = @any_subject()
-    if @attempt(caller => caller.query.output("c{column}", caller.term(subject))) {
-      @request.columns.push(subject)
-    }
-  }
-
-  @query.build() catch e {
-    if e is not :no_columns | :empty_grouping | :filter_on_empty_part { fail e }
-    return none
-  }
+  for _ in 0..@terms.size { @add_output() }
+  @attempt(refusals.of_build(@request), query => query.build())
 }
 
 fn Caller.any_x(edit self) -> Int? {
@@ -263,4 +309,15 @@ test "many queries agree with the model, and between them use every feature" {
     "count(*)", ", t",
   ]
   expect features.filter(feature => texts.count(text => text.contains(feature)) < 100).is_empty()
+}
+
+test "calls are refused for every reason, and only when they should be" {
+  var counts = Map.of(Fault.all, fault => (fault, 0))
+  for seed in 0..2000 {
+    var caller = Caller.new(u64(seed))
+    _ = caller.any_statement()
+    for fault in caller.reported { counts.increment(fault) }
+  }
+
+  expect Fault.all.filter(fault => counts[fault] < 20).is_empty()
 }

@@ -1,0 +1,164 @@
+// Says why a call should be refused, going by README.md, NOTES.md and the request so far. A call
+// may have several faults, and the package can report any of them. One that has none has to be
+// accepted.
+import graph_query { Problem, Type }
+import ./model { Request, Rule, Subject }
+
+pub type Fault =
+  | invalid_name
+  | duplicate_name
+  | unknown_label
+  | unknown_link
+  | backward_link
+  | unknown_property
+  | not_a_node
+  | type_mismatch
+  | not_a_property
+  | ambiguous_filter
+  | from_later_part
+  | filter_on_empty_part
+  | from_earlier_stage
+  | needs_optional_part
+  | not_carried
+  | no_grouping
+  | empty_grouping
+  | no_columns
+
+pub table fault_of(problem: Problem) -> Fault? {
+  :invalid_name(_)        => :invalid_name
+  :duplicate_name(_)      => :duplicate_name
+  :unknown_label(_)       => :unknown_label
+  :unknown_link(_)        => :unknown_link
+  :backward_link(_)       => :backward_link
+  :unknown_property(_)    => :unknown_property
+  :not_a_node(_)          => :not_a_node
+  :type_mismatch(_)       => :type_mismatch
+  :not_a_property(_)      => :not_a_property
+  :ambiguous_filter       => :ambiguous_filter
+  :from_later_part(_)     => :from_later_part
+  :filter_on_empty_part   => :filter_on_empty_part
+  :from_earlier_stage     => :from_earlier_stage
+  :needs_optional_part(_) => :needs_optional_part
+  :not_carried(_)         => :not_carried
+  :no_grouping            => :no_grouping
+  :empty_grouping         => :empty_grouping
+  :no_columns             => :no_columns
+  else                    => none
+}
+
+// An optional part that a call names.
+pub data Place { stage: Int, part: Int }
+
+fn when(is_so: Bool, fault: Fault) -> List<Fault> {
+  if is_so { [fault] } else { [] }
+}
+
+pub fn of_node(request: Request, name: Str, label: Str, place: Place?) -> List<Fault> {
+  of_variable_name(request, name)
+    + when(not request.labels.has(label), :unknown_label)
+    + of_place(request, [], place)
+}
+
+pub fn of_link(
+  request: Request,
+  from: Int,
+  kind: Str,
+  to: Int,
+  place: Place?,
+  name: Text?,
+) -> List<Fault> {
+  var faults = of_place(request, [from, to], place)
+    + of_terms(request, request.last_stage(), [Subject { id: from }, Subject { id: to }])
+  if name is some(given) { faults += of_variable_name(request, given) }
+  (:node(tail), :node(head)) = (request.variables[from].kind, request.variables[to].kind)
+    else return faults + [Fault.not_a_node]
+
+  if request.signatures.has((tail, kind, head)) { return faults }
+  faults.push(
+    if request.signatures.has((head, kind, tail)) { :backward_link } else { :unknown_link }
+  )
+  faults
+}
+
+pub fn of_filter(request: Request, rule: Rule, place: Place?) -> List<Fault> {
+  homes = rule.comparisons().map(each => request.home(each.subjects().map(subject => subject.id)))
+  of_terms(request, request.last_stage(), rule.subjects())
+    + rule.comparisons().flat_map(each => of_comparison(request, each))
+    + when(place is none and homes.min() != homes.max(), :ambiguous_filter)
+    + of_place(request, rule.subjects().map(subject => subject.id), place)
+}
+
+fn of_comparison(request: Request, comparison: Rule) -> List<Fault> {
+  match comparison {
+    :below(subject, _) => when(request.type_of(subject) != :integer, :type_mismatch)
+    :same(a, b) => when(not are_alike(request.type_of(a), request.type_of(b)), :type_mismatch)
+    :missing(subject) => when(not subject.is_x, :not_a_property)
+    else => panic("that isn't a comparison")
+  }
+}
+
+fn are_alike(a: Type, b: Type) -> Bool {
+  if (a, b) is (:list(left), :list(right)) { return are_alike(left, right) }
+  a == b or (a, b) is (:node(_), :node(_))
+}
+
+pub fn of_grouping(request: Request, keys: [Subject]) -> List<Fault> {
+  of_ending_stage(request) + of_terms(request, request.last_stage(), keys)
+}
+
+// A count of rows has no subject.
+pub fn of_total(request: Request, name: Str, subjects: [Subject]) -> List<Fault> {
+  stage = request.last_stage()
+  has_matched = request.variables.any(each => each.stage == stage and not each.is_total())
+  of_variable_name(request, name)
+    + when(stage == 0 or has_matched, :no_grouping)
+    + of_terms(request, max(stage - 1, 0), subjects)
+}
+
+pub fn of_output(request: Request, name: Str, subject: Subject) -> List<Fault> {
+  of_spelling(name)
+    + when(request.columns.has(name), :duplicate_name)
+    + of_terms(request, request.last_stage(), [subject])
+}
+
+pub fn of_build(request: Request) -> List<Fault> {
+  when(request.columns.is_empty(), :no_columns)
+    + of_ending_stage(request)
+    + of_terms(request, request.last_stage(), request.columns.values())
+}
+
+fn of_ending_stage(request: Request) -> List<Fault> {
+  stage = request.last_stage()
+  before = request.stages.get(stage - 1)
+  loses_filter = request.stages[stage].parts[1..].any(
+    part => part.labels.is_empty() and part.links.is_empty() and not part.rules.is_empty()
+  )
+  when(before is some(ended) and ended.keys.is_empty() and ended.totals.is_empty(), :empty_grouping)
+    + when(loses_filter, :filter_on_empty_part)
+}
+
+fn of_spelling(name: Str) -> List<Fault> {
+  is_odd = name.bytes.any(byte => byte is 0..=31 | 127 | '\\')
+  when(name == "" or is_odd, :invalid_name)
+}
+
+fn of_variable_name(request: Request, name: Str) -> List<Fault> {
+  of_spelling(name) + when(request.variables.any(each => each.name == name), :duplicate_name)
+}
+
+fn of_terms(request: Request, stage: Int, subjects: [Subject]) -> List<Fault> {
+  subjects.flat_map(subject => {
+    when(subject.is_x and request.variables[subject.id].is_total(), :unknown_property)
+      + when(not request.can_read(stage, subject), :not_carried)
+  })
+}
+
+fn of_place(request: Request, ids: [Int], place: Place?) -> List<Fault> {
+  if place is some(named) {
+    when(named.stage < request.last_stage(), :from_earlier_stage)
+      + when(named.part < request.home(ids), :from_later_part)
+  } else {
+    uses_optional = ids.any(id => request.variables[id].part > 0)
+    when(request.home(ids) == 0 and uses_optional, :needs_optional_part)
+  }
+}
