@@ -112,7 +112,11 @@ fn Database.item(self, item: Item, group: [Row]) -> Cell {
 fn Database.evaluate(self, expression: Expression, row: Row) -> Cell {
   match expression {
     :variable(name) => row[name]
-    :x_of(name) => @graph.x_of(row[name])
+    :property(name, property) => if property == @graph.x_name {
+      @graph.x_of(row[name])
+    } else {
+      :null
+    }
     :parameter(name) => if @parameters[name] is :integer(n) {
       :integer(n)
     } else {

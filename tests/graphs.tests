@@ -1,7 +1,8 @@
-// A small graph database's data. Every property is an integer, and is called x.
+// A small graph database's data. Everything has at most one property, an integer. The tests call it
+// x, and the graph has its name in the schema.
 pub data Node { label: Text, x: Int? }
 pub data Relationship { from: Int, kind: Text, to: Int, x: Int? }
-pub data Graph { nodes: List<Node>, relationships: List<Relationship> }
+pub data Graph { nodes: List<Node>, relationships: List<Relationship>, x_name: Text = "x" }
 
 // A value in a row. A list is kept sorted, since `collect` has no order.
 pub type Cell =

@@ -4,7 +4,7 @@ import scan { Scanner }
 
 pub type Expression =
   | variable(Text)
-  | x_of(Text)
+  | property(Text, Text)
   | parameter(Text)
   | binary(Expression, Text, Expression)
   | negation(Expression)
@@ -51,9 +51,31 @@ pub fn parse(text: Str) -> Parsed {
 
 fn Parser.keyword(edit self, keyword: Str) -> Bool { @input.eat_keyword(keyword, word) }
 
+// Reads a word that starts with a letter, or else any text in backticks, where two stand for one.
 fn Parser.name(edit self) -> Text {
-  name = @input.eat_word(word)
-  if name.is_empty() { fail @input.error("expected a name") }
+  if not @input.eat_token("`") {
+    name = @input.eat_word(word)
+    if name.get(0) is not some('a'..='z' | 'A'..='Z') { fail @input.error("expected a name") }
+    return name
+  }
+
+  var name = ""
+  loop {
+    name.add(@input.eat_until('`'))
+    @input.expect_token("`")
+    if not @input.eat("`") { return name }
+    name.push('`')
+  }
+}
+
+// These are the keywords that the tests use as names.
+const reserved = ["in", "order", "null", "distinct", "count"]
+
+// Reads a variable or a column, which can only be a keyword if it's in backticks.
+fn Parser.variable(edit self) -> Text {
+  is_quoted = @input.skip_to_token() == '`'
+  name = @name()
+  if not is_quoted and reserved.has(name.lower_ascii()) { fail @input.error("that's a keyword") }
   name
 }
 
@@ -86,7 +108,7 @@ fn Parser.patterns(edit self) -> List<Pattern> {
 
 fn Parser.node(edit self) -> NodePattern {
   @input.expect_token("(")
-  name = @name()
+  name = @variable()
   label = if @input.eat(":") { @name() } else { none }
   if label is none { @use(name) } else { @define(name) }
   @input.expect_token(")")
@@ -97,7 +119,7 @@ fn Parser.arrow(edit self) -> Arrow {
   points_right = not @input.eat("<")
   @input.expect_token("-[")
   @unnamed += 1
-  name = if @input.peek() == ':' { "#{@unnamed}" } else { @name() }
+  name = if @input.peek() == ':' { "#{@unnamed}" } else { @variable() }
   @define(name)
   @input.expect_token(":")
   kind = @name()
@@ -126,7 +148,7 @@ fn Parser.item(edit self) -> Item {
   expression = if @input.eat_token("*") { none } else { @operand() }
   if function is not none { @input.expect_token(")") }
   if @keyword("AS") {
-    return Item { name: @name(), function, is_distinct, expression }
+    return Item { name: @variable(), function, is_distinct, expression }
   }
 
   (none, some(:variable(name))) = (function, expression) else panic("an expression needs an alias")
@@ -167,7 +189,7 @@ fn Parser.operand(edit self) -> Expression {
     return :parameter(name)
   }
 
-  name = @name()
+  name = @variable()
   @use(name)
-  if @input.eat(".x") { :x_of(name) } else { :variable(name) }
+  if @input.eat(".") { :property(name, @name()) } else { :variable(name) }
 }

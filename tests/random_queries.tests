@@ -9,16 +9,21 @@ import ./graphs { Cell, Graph, Node, Relationship, shown }
 import ./model { Link, Part, Request, Rule, Stage, Subject, Summary, Total, Variable }
 import ./refusals { Fault, Place, fault_of }
 
-const signatures: List<(Text, Text, Text)> = [
-  ("A", "R", "A"),
-  ("A", "R", "B"),
-  ("B", "R", "A"),
-  ("A", "S", "B"),
-  ("B", "S", "B"),
+// What the schema calls its two labels, its two types of relationship and its one property.
+data Words { a: Text, b: Text, r: Text, s: Text, x: Text }
+
+const plain_words = Words { a: "A", b: "B", r: "R", s: "S", x: "x" }
+const odd_words = Words { a: "A`) DELETE (b", b: "1st", r: "IS-A", s: "IN", x: "unit.price $p1" }
+
+// These need quotes, or are names that the package would otherwise make up.
+const odd_names = [
+  "Order", "null", "DISTINCT", "count", "2nd", "a b", "`", "a``b`", "año", "$p1", "// n", "n0.x",
+  "r", "r_2", "s", "n0_x", "r_x", "is-a", "in",
 ]
 
 type Caller {
   rng: Rng,
+  words: Words,
   query: Query,
   request: Request,
 
@@ -31,11 +36,20 @@ type Caller {
 }
 
 fn Caller.new(seed: u64) -> Caller {
-  request = Request { labels: ["A", "B"], signatures }
+  words = if seed % 3 == 0 { odd_words } else { plain_words }
+  Words { a, b, r, s, x } = words
+  request = Request {
+    labels: [a, b],
+    signatures: [(a, r, a), (a, r, b), (b, r, a), (a, s, b), (b, s, b)],
+  }
+
   var schema = Schema.new()
-  for label in request.labels { schema.add_label(label, [("x", :integer)]) }
-  for (from, kind, to) in signatures { schema.add_relationship(from, kind, to, [("x", :integer)]) }
-  Caller { rng: random.new(seed), query: Query.new(schema), request }
+  for label in request.labels { schema.add_label(label, [(x, :integer)]) }
+  for (from, kind, to) in request.signatures {
+    schema.add_relationship(from, kind, to, [(x, :integer)])
+  }
+
+  Caller { rng: random.new(seed), words, query: Query.new(schema), request }
 }
 
 // Makes a call, which has to be accepted if it has no faults, and otherwise refused for one of
@@ -70,7 +84,7 @@ fn Caller.any_subject(edit self) -> Subject {
 
 fn Caller.term(self, subject: Subject) -> Term {
   term = @terms[subject.id]
-  if subject.is_x { term.property("x") } else { term }
+  if subject.is_x { term.property(@words.x) } else { term }
 }
 
 // Returns an optional part, which is seldom one of an earlier stage, or else none to name no part.
@@ -80,8 +94,17 @@ fn Caller.any_place(edit self) -> Place? {
   places.get(@rng.below(places.size + 1))
 }
 
-// Returns the usual name, or now and then one that's invalid or may be taken.
+fn Caller.any_label(edit self) -> Text {
+  if @one_in(2) { @words.a } else { @words.b }
+}
+
+fn Caller.any_kind(edit self) -> Text {
+  if @one_in(3) { @words.s } else { @words.r }
+}
+
+// Returns the usual name, an odd one, or now and then one that's invalid or may be taken.
 fn Caller.any_name(edit self, prefix: Str, number: Int) -> Text {
+  if @one_in(5) { return odd_names[@rng.below(odd_names.size)] }
   if not @one_in(30) { return "{prefix}{number}" }
   ["", "a\\b", "n0", "t3", "e4", "c0"][@rng.below(6)]
 }
@@ -94,8 +117,7 @@ fn Caller.declare(edit self, take term: Term, take name: Text?, take kind: Type,
 
 fn Caller.add_node(edit self, place: Place?) {
   (id, handle) = (@terms.size, @handle(place))
-  (name, label) =
-    (@any_name("n", id), if @one_in(50) { "C" } else if @one_in(2) { "A" } else { "B" })
+  (name, label) = (@any_name("n", id), if @one_in(50) { "C" } else { @any_label() })
   faults = refusals.of_node(@request, name, label, place)
   term = @attempt(faults, query => query.node(name, label, handle)) else return
   part = place?.part else 0
@@ -104,7 +126,7 @@ fn Caller.add_node(edit self, place: Place?) {
 }
 
 fn Caller.add_link(edit self, from: Int, to: Int) {
-  (id, kind) = (@terms.size, if @one_in(3) { "S" } else { "R" })
+  (id, kind) = (@terms.size, @any_kind())
   place = if @one_in(3) { @any_place() } else { none }
   name: Text? = if @one_in(6) { @any_name("e", id) } else { none }
   (tail, head, handle) = (@terms[from], @terms[to], @handle(place))
@@ -245,19 +267,16 @@ fn Caller.any_x(edit self) -> Int? {
 
 // Some graphs lack a label altogether, so that a stage has no rows.
 fn Caller.any_graph(edit self) -> Graph {
-  nodes = List.filled_by(2 + @rng.below(4), _ => Node {
-    label: if @one_in(2) { "A" } else { "B" },
-    x: @any_x(),
-  })
+  nodes = List.filled_by(2 + @rng.below(4), _ => Node { label: @any_label(), x: @any_x() })
 
   relationships = List.filled_by(@rng.below(5 * nodes.size), _ => Relationship {
     from: @rng.below(nodes.size),
-    kind: if @one_in(3) { "S" } else { "R" },
+    kind: @any_kind(),
     to: @rng.below(nodes.size),
     x: @any_x(),
   })
 
-  Graph { nodes, relationships }
+  Graph { nodes, relationships, x_name: @words.x }
 }
 
 fn has_type(graph: Graph, cell: Cell, kind: Type) -> Bool {
@@ -303,10 +322,10 @@ test "a random query's text means what was asked for" (seed: u64) {
 
 test "many queries agree with the model, and between them use every feature" {
   set_time_limit(120s)
-  texts = List.filled_by(8000, seed => u64(seed)).filter_map(seed => check_query(seed))
+  texts = List.filled_by(12_000, seed => u64(seed)).filter_map(seed => check_query(seed))
   features = [
     "OPTIONAL MATCH", "<-[", ")-[:R]->(", " OR ", "NOT (", "WITH DISTINCT", "collect(", "_x",
-    "count(*)", ", t",
+    "count(*)", ", t", "`is-a`", "`in`", "_unit_price $p1`", "r_2", "``",
   ]
   expect features.filter(feature => texts.count(text => text.contains(feature)) < 100).is_empty()
 }
