@@ -6,7 +6,8 @@ import ./parser { Expression, Item, NodePattern, Pattern, parse }
 type Row = Map<Text, Cell>
 type Database { graph: read Graph, parameters: read Map<Text, Value> }
 
-// Returns the rows, and panics unless the statement's parameters and columns are those of its text.
+// Returns the rows, before any sorting or limit. It panics unless the statement's parameters and
+// columns are those of its text.
 pub fn run(statement: Statement, graph: Graph) -> List<List<Cell>> {
   parsed = parse(statement.text)
   database = Database { graph, parameters: statement.parameters }

@@ -55,12 +55,20 @@ pub data Request {
   variables: List<Variable> = [],
   stages: List<Stage> = [Stage {}],
   columns: Map<Text, Subject> = Map(),
+
+  // Each sort is a column, and whether it descends.
+  sorts: List<(Text, Bool)> = [],
+  limit: Int? = none,
 }
 
 pub fn Request.last_stage(self) -> Int { @stages.size - 1 }
 
 pub fn Request.type_of(self, subject: Subject) -> Type {
   if subject.is_x { :integer } else { @variables[subject.id].kind }
+}
+
+pub fn Request.may_be_null(self, subject: Subject) -> Bool {
+  subject.is_x or @variables[subject.id].part > 0
 }
 
 // Returns the latest part of the current stage that any of these variables comes from.

@@ -25,7 +25,14 @@ pub type Action =
 
 // The scope is the variables that there are after the clause.
 pub data Clause { action: Action, condition: Expression?, scope: List<Text> }
-pub data Parsed { clauses: List<Clause>, parameters: List<Text> }
+
+// Each sort is a column, and whether it descends. The limit is a parameter's name.
+pub data Parsed {
+  clauses: List<Clause>,
+  sorts: List<(Text, Bool)>,
+  limit: Text?,
+  parameters: List<Text>,
+}
 
 type Parser {
   input: Scanner,
@@ -45,8 +52,10 @@ pub fn parse(text: Str) -> Parsed {
   }
 
   clauses.push(Clause { action: :project(parser.items()), condition: none, scope: parser.scope })
+  sorts = if parser.keyword("ORDER BY") { parser.sorts() } else { List<(Text, Bool)>() }
+  limit = if parser.keyword("LIMIT") { parser.parameter() } else { none }
   parser.input.expect_end()
-  Parsed { clauses, parameters: parser.parameters }
+  Parsed { clauses, sorts, limit, parameters: parser.parameters }
 }
 
 fn Parser.keyword(edit self, keyword: Str) -> Bool { @input.eat_keyword(keyword, word) }
@@ -183,13 +192,26 @@ fn Parser.operand(edit self) -> Expression {
     return inside
   }
 
-  if @input.eat_token("$") {
-    name = @name()
-    @parameters.push(name)
-    return :parameter(name)
-  }
-
+  if @input.skip_to_token() == '$' { return :parameter(@parameter()) }
   name = @variable()
   @use(name)
   if @input.eat(".") { :property(name, @name()) } else { :variable(name) }
+}
+
+fn Parser.parameter(edit self) -> Text {
+  @input.expect_token("$")
+  name = @name()
+  @parameters.push(name)
+  name
+}
+
+fn Parser.sorts(edit self) -> List<(Text, Bool)> {
+  var sorts = List<(Text, Bool)>()
+  while sorts.is_empty() or @input.eat_token(",") {
+    column = @variable()
+    @use(column)
+    sorts.push((column, @keyword("DESC")))
+  }
+
+  sorts
 }

@@ -1,12 +1,13 @@
 // Makes random calls, and notes the valid ones in a model's request. The package has to accept just
 // those, and running its text on a random graph then has to give the model's answer.
 import graph_query {
-  Column, Condition, OptionalPart, Problem, Query, Schema, Statement, Term, Type,
+  Column, Condition, OptionalPart, Order, Problem, Query, Schema, Statement, Term, Type,
 }
 import random { Rng }
 import ./database { run }
 import ./graphs { Cell, Graph, Node, Relationship, shown }
 import ./model { Link, Part, Request, Rule, Stage, Subject, Summary, Total, Variable }
+import ./outlines
 import ./refusals { Fault, Place, fault_of }
 
 // What the schema calls its two labels, its two types of relationship and its one property.
@@ -215,6 +216,22 @@ fn Caller.add_output(edit self) {
   @request.columns[name] = subject
 }
 
+fn Caller.add_sort(edit self) {
+  columns = @request.columns.keys()
+  column = columns.get(@rng.below(columns.size + 1)) else "n0"
+  descends = @one_in(2)
+  order: Order = if descends { :descending } else { :ascending }
+  _ = @attempt(refusals.of_sort(@request, column), query => query.sort_by(column, order))
+    else return
+  @request.sorts.push((column, descends))
+}
+
+fn Caller.add_limit(edit self) {
+  rows = @rng.below(3)
+  @query.set_limit(rows)
+  @request.limit = rows
+}
+
 // Now and then it returns something that isn't a node.
 fn Caller.any_node(edit self) -> Int {
   is_careless = @one_in(50)
@@ -258,6 +275,8 @@ fn Caller.any_statement(edit self) -> Statement? {
   }
 
   for _ in 0..@terms.size { @add_output() }
+  for _ in 0..@rng.below(3) { @add_sort() }
+  if @one_in(3) { @add_limit() }
   @attempt(refusals.of_build(@request), query => query.build())
 }
 
@@ -297,12 +316,20 @@ fn fits(graph: Graph, cell: Cell, column: Column) -> Bool {
 fn check_query(seed: u64) -> Text? {
   var caller = Caller.new(seed), has_rows = false
   statement = try caller.any_statement()
+  request = caller.request
+  if outlines.of_text(statement) != outlines.of_request(request) {
+    panic("seed {seed} has the wrong outline")
+  }
+
+  columns = request.columns.map((name, subject) => {
+    Column { name, kind: request.type_of(subject), may_be_null: request.may_be_null(subject) }
+  })
+
+  if statement.columns != columns { panic("seed {seed} has the wrong columns") }
   for _ in 0..3 {
     graph = caller.any_graph()
     rows = run(statement, graph)
-    if shown(rows) != shown(caller.request.answer(graph)) {
-      panic("seed {seed} gives the wrong rows")
-    }
+    if shown(rows) != shown(request.answer(graph)) { panic("seed {seed} gives the wrong rows") }
 
     for row in rows {
       for at, column in statement.columns {
@@ -325,7 +352,7 @@ test "many queries agree with the model, and between them use every feature" {
   texts = List.filled_by(12_000, seed => u64(seed)).filter_map(seed => check_query(seed))
   features = [
     "OPTIONAL MATCH", "<-[", ")-[:R]->(", " OR ", "NOT (", "WITH DISTINCT", "collect(", "_x",
-    "count(*)", ", t", "`is-a`", "`in`", "_unit_price $p1`", "r_2", "``",
+    "count(*)", ", t", "`is-a`", "`in`", "_unit_price $p1`", "r_2", "``", " DESC", "LIMIT",
   ]
   expect features.filter(feature => texts.count(text => text.contains(feature)) < 100).is_empty()
 }

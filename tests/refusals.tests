@@ -22,6 +22,7 @@ pub type Fault =
   | not_carried
   | no_grouping
   | empty_grouping
+  | unknown_column
   | no_columns
 
 pub table fault_of(problem: Problem) -> Fault? {
@@ -42,6 +43,7 @@ pub table fault_of(problem: Problem) -> Fault? {
   :not_carried(_)         => :not_carried
   :no_grouping            => :no_grouping
   :empty_grouping         => :empty_grouping
+  :unknown_column(_)      => :unknown_column
   :no_columns             => :no_columns
   else                    => none
 }
@@ -119,6 +121,10 @@ pub fn of_output(request: Request, name: Str, subject: Subject) -> List<Fault> {
   of_spelling(name)
     + when(request.columns.has(name), :duplicate_name)
     + of_terms(request, request.last_stage(), [subject])
+}
+
+pub fn of_sort(request: Request, column: Str) -> List<Fault> {
+  when(not request.columns.has(column), :unknown_column)
 }
 
 pub fn of_build(request: Request) -> List<Fault> {

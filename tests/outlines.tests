@@ -1,0 +1,85 @@
+// Compares the shape of a query's text with what was asked for. The rows can't show all of it: a
+// variable that's carried needlessly leaves them the same, and so may a lost link.
+import graph_query { Statement, Value }
+import ./model { Request, Subject }
+import ./parser { Pattern, parse }
+
+pub data Outline {
+  // Each link as "stage: from -type-> to", in sorted order.
+  links: List<Text>,
+
+  // For each WITH, the totals that it passes on, and how many other things it groups by.
+  groupings: List<(Set<Text>, Int)>,
+  sorts: List<(Text, Bool)>,
+  limit: Value?,
+}
+
+pub fn of_text(statement: Statement) -> Outline {
+  parsed = parse(statement.text)
+  var links = List<Text>(), groupings = List<(Set<Text>, Int)>(), totals = Set<Text>()
+  for clause in parsed.clauses[..parsed.clauses.size - 1] {
+    match clause.action {
+      :find(patterns) | :find_optional(patterns) =>
+        links += patterns.flat_map(pattern => links_in(groupings.size, pattern))
+      :project(items) | :project_distinct(items) => {
+        passed = Set.of(items.filter(item => item.function is none).map(item => item.name))
+        groupings.push((passed.intersection(totals), passed.difference(totals).size))
+        totals.extend(items.filter(item => item.function is not none).map(item => item.name))
+      }
+    }
+  }
+
+  limit = parsed.limit.map(name => statement.parameters[name])
+  Outline { links: links.sorted(), groupings, sorts: parsed.sorts, limit }
+}
+
+fn links_in(stage: Int, pattern: Pattern) -> List<Text> {
+  var links = List<Text>(), near = pattern.start.name
+  for arrow in pattern.arrows {
+    far = arrow.node.name
+    (from, to) = if arrow.points_right { (near, far) } else { (far, near) }
+    links.push("{stage}: {from} -{arrow.kind}-> {to}")
+    near = far
+  }
+
+  links
+}
+
+pub fn of_request(request: Request) -> Outline {
+  var links = List<Text>()
+  for at, stage in request.stages {
+    for link in stage.parts.flat_map(part => part.links) {
+      links.push("{at}: {name_of(request, link.from)} -{link.kind}-> {name_of(request, link.to)}")
+    }
+  }
+
+  Outline {
+    links: links.sorted(),
+    groupings: List.filled_by(request.last_stage(), before => grouping(request, before + 1)),
+    sorts: request.sorts,
+    limit: request.limit.map(rows => Value.integer(rows)),
+  }
+}
+
+fn name_of(request: Request, id: Int) -> Text {
+  request.variables[id].name else panic("only a link can lack a name")
+}
+
+// A stage has to be passed each earlier total that it or a later stage reads, and no other. A key
+// counts as read, and a property of a key is no extra key.
+fn grouping(request: Request, stage: Int) -> (Set<Text>, Int) {
+  keys = request.stages[stage - 1].keys
+  var needed = keys + request.columns.values()
+  for later in request.stages[stage..] {
+    needed += later.parts.flat_map(part => part.rules).flat_map(rule => rule.subjects())
+    needed += later.keys + later.totals.flat_map(total => total.subjects())
+  }
+
+  totals = needed.filter(
+    each => request.variables[each.id].is_total() and request.variables[each.id].stage < stage
+  )
+  others = keys
+    .filter(key => not request.variables[key.id].is_total())
+    .filter(key => not key.is_x or not keys.has(Subject { id: key.id }))
+  (Set.of(totals.map(each => name_of(request, each.id))), Set.of(others).size)
+}
