@@ -1,8 +1,8 @@
 // Writes a plan as Cypher.
-import ./carrying { Demand }
+import ./layout { Layout, StageLayout }
 import ./names { Namer, quote_schema_name, quote_variable }
-import ./paths { Edge, Hop, Path }
-import ./plan { Filter, Grouping, Part, Plan, Reading, Stage, Total, main_part }
+import ./paths { Hop, Path }
+import ./plan { Filter, Grouping, Plan, Reading, Stage, Total, main_part }
 import ./schema { Type }
 import ./values { Value }
 
@@ -14,7 +14,7 @@ pub data Statement { text: Text, parameters: Map<Text, Value>, columns: List<Col
 
 type Writer {
   plan: read Plan,
-  read_variables: Set<Int>,
+  read_variables: read Set<Int>,
   namer: Namer,
 
   // The variables that have been written so far, each with its quoted name.
@@ -23,21 +23,15 @@ type Writer {
   parameters: Map<Text, Value> = Map(),
 }
 
-pub fn write(plan: Plan, outputs: Map<Text, Reading>) -> Statement {
-  var demands = List.filled_by(plan.stages.size, at => Demand {
-    carriable: plan.stages[at].carriable,
-    reads: plan.variables_read(at),
-  })
-
-  demands[plan.last_stage()].reads.append(outputs.map((_, reading) => reading.variable))
+pub fn write(plan: Plan, layout: Layout, outputs: Map<Text, Reading>) -> Statement {
   given_names = plan.variables.filter(variable => variable.is_named).map(variable => variable.name)
   var writer = Writer {
     plan,
-    read_variables: Set.of(demands.flat_map(demand => demand.reads)),
+    read_variables: layout.read_variables,
     namer: Namer.new(Set.of(given_names)),
   }
 
-  for at, carried in carrying.carried(demands) { writer.write_stage(plan.stages[at], carried) }
+  for at, stage in plan.stages { writer.write_stage(stage, layout.stages[at]) }
   writer.write_return(outputs)
   columns = outputs.map((name, reading) => {
     Column { name, kind: plan.type_of(reading), may_be_null: plan.may_be_null(reading) }
@@ -46,19 +40,19 @@ pub fn write(plan: Plan, outputs: Map<Text, Reading>) -> Statement {
   Statement { text: writer.lines.join("\n"), parameters: writer.parameters, columns }
 }
 
-fn Writer.write_stage(edit self, stage: Stage, carried: [Int]) {
-  if stage.grouping is some(grouping) { @write_with(grouping, carried) }
+fn Writer.write_stage(edit self, stage: Stage, layout: StageLayout) {
+  if stage.grouping is some(grouping) { @write_with(grouping, layout.carried) }
 
   // A filter that only reads what WITH provides goes straight after it.
   main = stage.parts[main_part]
   early = main.filters.filter(filter => @can_write(filter))
   late = main.filters.filter(filter => not @can_write(filter))
   @write_where(early)
-  @write_match("MATCH", main)
+  @write_match("MATCH", layout.patterns[main_part])
   @write_where(late)
-  for part in stage.parts[main_part + 1..] {
-    @write_match("OPTIONAL MATCH", part)
-    @write_where(part.filters)
+  for number in main_part + 1..stage.parts.size {
+    @write_match("OPTIONAL MATCH", layout.patterns[number])
+    @write_where(stage.parts[number].filters)
   }
 }
 
@@ -88,13 +82,10 @@ fn Writer.total(edit self, total: Total) -> Text {
 
 // A part's links all go in one clause. Cypher keeps relationships distinct only within a clause, so
 // splitting it would change what matches.
-fn Writer.write_match(edit self, keyword: Str, part: Part) {
-  if part.is_empty() { return }
-  linked = Set.of(part.edges.flat_map(edge => [edge.from, edge.to].list()))
-  lone_nodes =
-    part.nodes.filter(node => not linked.has(node)).map(start => Path { start, hops: [] })
-  patterns = (lone_nodes + paths.chain(@in_standard_order(part.edges))).map(path => @path(path))
-  @lines.push("{keyword} {patterns.join(",\n{" ".repeat(keyword.size)} ")}")
+fn Writer.write_match(edit self, keyword: Str, pattern: [Path]) {
+  if pattern.is_empty() { return }
+  paths = pattern.map(path => @path(path))
+  @lines.push("{keyword} {paths.join(",\n{" ".repeat(keyword.size)} ")}")
 }
 
 fn Writer.write_where(edit self, filters: [Filter]) {
@@ -118,14 +109,6 @@ fn Writer.parameter(edit self, take value: Value) -> Text {
   name = "p{@parameters.size + 1}"
   @parameters[name] = value
   "${name}"
-}
-
-// Sorts edges so that the text doesn't depend on the order in which they were added.
-fn Writer.in_standard_order(self, edges: [Edge]) -> List<Edge> {
-  edges.sorted_by(edge => {
-    variable = @plan.variables[edge.id]
-    (edge.from, edge.to, variable.is_named, variable.name[..])
-  })
 }
 
 fn Writer.write_return(edit self, outputs: Map<Text, Reading>) {

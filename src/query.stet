@@ -2,6 +2,7 @@
 import ./conditions { Condition }
 import ./cypher { Statement }
 import ./grouping { begin_stage }
+import ./layout { lay_out }
 import ./names { check_name }
 import ./paths { Edge }
 import ./placement
@@ -164,10 +165,8 @@ pub fn Query.set_limit(edit self, rows: Size) { @plan.limit = rows }
 pub fn Query.build(self) -> Statement fails Problem {
   if @outputs.is_empty() { fail :no_columns }
   @check_stage_is_complete()
-  cypher.write(
-    @plan,
-    Map.of_pairs(@outputs.map((column, term) => (Text(column), resolve_term(@plan, term)))),
-  )
+  outputs = Map.of_pairs(@outputs.map((column, term) => (Text(column), resolve_term(@plan, term))))
+  cypher.write(@plan, lay_out(@plan, outputs.values()), outputs)
 }
 
 fn Query.check_stage_is_complete(self) fails Problem {
