@@ -64,7 +64,7 @@ pub fn carriable(scope: [Int], keys: [Int], earlier: [Dependency]) -> List<Int> 
 // What can be carried into a stage, and what that stage reads.
 pub data Demand { carriable: List<Int>, reads: List<Int> }
 
-spec fn is_read_from(stages: [Demand], first: Int, variable: Int) -> Bool {
+pub spec fn is_read_from(stages: [Demand], first: Int, variable: Int) -> Bool {
   any at, stage in stages { at >= first and stage.reads.has(variable) }
 }
 

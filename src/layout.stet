@@ -1,13 +1,46 @@
 // Decides what the text will hold: the paths of each part, and what's carried into each stage.
 import ./carrying { Demand }
-import ./paths { Edge, Path }
-import ./plan { Part, Plan, Reading }
+import ./paths { Edge, Path, arrows }
+import ./plan { Part, Plan, Reading, filters_read, grouping_reads }
 
 // A stage has a list of paths for each of its parts.
 pub data StageLayout { carried: List<Int>, patterns: List<List<Path>> }
 pub data Layout { stages: List<StageLayout>, read_variables: Set<Int> }
 
+// The paths hold each of the part's links once and the right way, and no other. No node is left
+// out.
+pub spec fn draws(pattern: [Path], part: Part) -> Bool {
+  is_permutation(pattern.flat_map(path => arrows(path)), part.edges) and every node in part.nodes {
+    (any edge in part.edges { edge.from == node or edge.to == node })
+      or any path in pattern { path.start == node }
+  }
+}
+
+// Says whether a stage reads a variable: in a filter, for the next grouping, or for a column.
+pub spec fn is_read_in(plan: Plan, outputs: [Reading], at: Int, variable: Int) -> Bool {
+  0 <= at < plan.stages.size
+    and (filters_read(plan.stages[at], variable)
+      or (at + 1 < plan.stages.size and grouping_reads(plan.stages[at + 1], variable))
+      or (at + 1 == plan.stages.size and any output in outputs { output.variable == variable }))
+}
+
+// Each part is drawn, and what can be carried is carried just if that stage or a later one reads
+// it.
+pub spec fn follows_plan(layout: Layout, plan: Plan, outputs: [Reading]) -> Bool {
+  layout.stages.size == plan.stages.size and every at, stage in plan.stages {
+    layout.stages[at].patterns.size == stage.parts.size
+      and (every number, part in stage.parts { draws(layout.stages[at].patterns[number], part) })
+      and every variable: Int {
+        layout.stages[at].carried.has(variable)
+          == (stage.carriable.has(variable)
+            and any later in at..plan.stages.size { is_read_in(plan, outputs, later, variable) })
+      }
+  }
+}
+
 pub fn lay_out(plan: Plan, outputs: [Reading]) -> Layout {
+  claim follows_plan(result, plan, outputs)
+
   demands = demands_of(plan, outputs)
   carried = carrying.carried(demands)
   Layout {
@@ -20,6 +53,13 @@ pub fn lay_out(plan: Plan, outputs: [Reading]) -> Layout {
 }
 
 fn demands_of(plan: Plan, outputs: [Reading]) -> List<Demand> {
+  claim result.size == plan.stages.size
+  claim every at, demand in result {
+    demand.carriable == plan.stages[at].carriable and every variable: Int {
+      demand.reads.has(variable) == is_read_in(plan, outputs, at, variable)
+    }
+  }
+
   var demands = List.filled_by(plan.stages.size, at => Demand {
     carriable: plan.stages[at].carriable,
     reads: plan.variables_read(at),
@@ -31,6 +71,8 @@ fn demands_of(plan: Plan, outputs: [Reading]) -> List<Demand> {
 
 // A node that has no links in its part is a path by itself.
 fn pattern_of(plan: Plan, part: Part) -> List<Path> {
+  claim draws(result, part)
+
   linked = Set.of(part.edges.flat_map(edge => [edge.from, edge.to].list()))
   lone_nodes =
     part.nodes.filter(node => not linked.has(node)).map(start => Path { start, hops: [] })

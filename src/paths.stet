@@ -10,7 +10,7 @@ pub data Hop { edge: Int, is_forward: Bool, to: Int }
 pub data Path { start: Int, hops: List<Hop> }
 
 // The edges that someone would read from a path, each from its arrow's tail to its head.
-spec fn arrows(path: Path) -> [Edge] {
+pub spec fn arrows(path: Path) -> [Edge] {
   range_list(0, path.hops.size).map(at => {
     hop = path.hops[at]
     before = if at == 0 { path.start } else { path.hops[at - 1].to }

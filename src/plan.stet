@@ -29,7 +29,12 @@ pub data Reading { variable: Int, property: Text? = none }
 pub data Filter { pieces: List<Piece> }
 pub type Piece = syntax(Text) | reading(Reading) | value(Value)
 
+pub spec fn Filter.reads(self, variable: Int) -> Bool {
+  any piece in @pieces { piece is :reading(reading) and reading.variable == variable }
+}
+
 pub fn Filter.variables(self) -> List<Int> {
+  claim every variable: Int { result.has(variable) == @reads(variable) }
   claim every piece in @pieces {
     if piece is :reading(reading) { result.has(reading.variable) }
   }
@@ -75,6 +80,19 @@ pub data Stage {
   scope: Set<Int> = Set(),
 }
 
+pub spec fn filters_read(stage: Stage, variable: Int) -> Bool {
+  any part in stage.parts {
+    any filter in part.filters { filter.reads(variable) }
+  }
+}
+
+// Says whether the grouping that begins a stage reads a variable of the stage before.
+pub spec fn grouping_reads(stage: Stage, variable: Int) -> Bool {
+  stage.grouping is some(grouping)
+    and ((any key in grouping.keys { key.source.variable == variable })
+      or any total in grouping.totals { total.source?.variable == variable })
+}
+
 pub type Order = ascending | descending
 
 pub data Plan {
@@ -116,8 +134,20 @@ pub fn Plan.may_be_null(self, reading: Reading) -> Bool {
 // Returns the variables that a stage's filters read, and those that the next stage groups or
 // totals.
 pub fn Plan.variables_read(self, stage: Int) -> List<Int> {
+  claim every variable: Int {
+    result.has(variable)
+      == (filters_read(@stages[stage], variable)
+        or (stage + 1 < @stages.size and grouping_reads(@stages[stage + 1], variable)))
+  }
+
   var found = List<Int>()
-  for part in @stages[stage].parts {
+  for at, part in @stages[stage].parts {
+    invariant every variable: Int {
+      found.has(variable) == any done in @stages[stage].parts[..at] {
+        any filter in done.filters { filter.reads(variable) }
+      }
+    }
+
     found.append(part.filters.flat_map(filter => filter.variables()))
   }
 

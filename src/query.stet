@@ -163,6 +163,19 @@ pub fn Query.set_limit(edit self, rows: Size) { @plan.limit = rows }
 
 // Writes the query. It can still be added to, and built again.
 pub fn Query.build(self) -> Statement fails Problem {
+  // What's written is this query's plan and columns, in a layout that has to follow them.
+  claim if succeeds {
+    last cypher.write returned written and identical(written, result)
+  }
+
+  claim before cypher.write(plan, _, outputs) {
+    identical(plan, @plan)
+      and (every column, _ in outputs { @outputs.has(column) })
+      and every column, term in @outputs {
+        resolve_term(@plan, term) returns reading and outputs.get(column) == reading
+      }
+  }
+
   if @outputs.is_empty() { fail :no_columns }
   @check_stage_is_complete()
   outputs = Map.of_pairs(@outputs.map((column, term) => (Text(column), resolve_term(@plan, term))))
