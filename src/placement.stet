@@ -4,6 +4,15 @@ import ./problem { Problem }
 
 // Returns the first part in which all of these variables have their values.
 pub fn home(plan: Plan, variables: [Int]) -> Int {
+  spec origins = variables.map(id => plan.variables[id].origin)
+  claim every origin in origins {
+    if origin.stage == plan.stages.size - 1 { origin.part <= result }
+  }
+
+  claim result == main_part or any origin in origins {
+    origin == Origin { stage: plan.stages.size - 1, part: result }
+  }
+
   variables.map(id => first_part(plan, plan.variables[id].origin)).max() else main_part
 }
 

@@ -6,9 +6,12 @@ import ./layout { lay_out }
 import ./names { check_name }
 import ./paths { Edge }
 import ./placement
-import ./plan { Aggregate, Filter, Order, Origin, Part, Plan, Reading, Total, Variable, main_part }
+import ./plan { Aggregate, Order, Origin, Part, Plan, Reading, Total, Variable, main_part }
 import ./problem { Problem, Signature }
 import ./resolving { resolve_condition, resolve_in_stage, resolve_term }
+import ./rules {
+  adds_no_links, has_link, holds_own_links, keeps_all, links_in, reads_only_main_parts,
+}
 import ./schema { Schema, Type }
 import ./terms { Term }
 
@@ -26,14 +29,40 @@ pub type Query {
     }
   }
 
-spec fn reads_only_main_parts(filter: Filter, variables: [Variable]) -> Bool {
-  every piece in filter.pieces {
-    if piece is :reading(reading) {
-      0 <= reading.variable < variables.size
-        and variables[reading.variable].origin.part == main_part
+  // Every link is stored once, in the part that its variable says.
+  claim every at, stage in @plan.stages {
+    every number, part in stage.parts {
+      holds_own_links(part, Origin { stage: at, part: number }, @plan.variables)
     }
   }
-}
+
+  // A link is only taken for a repeat of one that's stored, has no name, and is otherwise the same.
+  claim every link, term in @unnamed_links {
+    has_link(@plan, link.origin, term.variable, link.from, link.relationship, link.to)
+      and not @plan.variables[term.variable].is_named
+  }
+
+  // Every link that has no name is known, so a repeat of it is never stored.
+  claim every stage in @plan.stages {
+    every part in stage.parts {
+      every edge in part.edges {
+        variable = @plan.variables[edge.id]
+        if not variable.is_named and variable.kind is :relationship(relationship) {
+          link = UnnamedLink { origin: variable.origin, from: edge.from, relationship, to: edge.to }
+          @unnamed_links.get(link)?.variable == edge.id
+        }
+      }
+    }
+  }
+
+  // No call removes or alters a variable or a link, and only `link` adds a link.
+  claim every pub method { keeps_all(old @plan, @plan) }
+  claim every pub method except [link] { adds_no_links(old @plan, @plan) }
+
+  // A call that's refused changes nothing.
+  claim every pub method {
+    if fails { identical(self, old self) }
+  }
 
 // What makes two links that have no names the same link.
 type UnnamedLink { origin: Origin, from: Int, relationship: Text, to: Int }
@@ -75,6 +104,30 @@ pub fn Query.link(
   part: OptionalPart? = none,
   name: Str? = none,
 ) -> ignorable Term fails Problem {
+  // The current stage then has this link, in the part that was named or else its nodes' later one.
+  claim if succeeds {
+    origin = Origin {
+      stage: @plan.last_stage(),
+      part: part?.number else placement.home(old @plan, [from.variable, to.variable]),
+    }
+
+    has_link(@plan, origin, result.variable, from.variable, relationship, to.variable)
+      and @plan.variables[result.variable].is_named == (name is not none)
+  }
+
+  // A link that has a name is always a new one, and no other link is added.
+  claim if succeeds and name is some(given) {
+    result.variable == (old @plan).variables.size and @plan.variables[result.variable].name == given
+  }
+
+  claim every at, stage in @plan.stages {
+    every number, each in stage.parts {
+      every edge in each.edges {
+        links_in(old @plan, at, number).has(edge) or (succeeds and edge.id == result.variable)
+      }
+    }
+  }
+
   if name is some(given) { @check_new_name(given) }
   signature = Signature { from: @label_of(from), relationship, to: @label_of(to) }
   properties = @schema.link_properties(signature)
