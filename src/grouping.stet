@@ -1,14 +1,18 @@
 // Ends one stage and begins the next.
 import ./carrying { Dependency }
 import ./plan { Grouping, Key, Plan, Reading, Stage, Variable }
+import ./rules { is_grouped_by }
 
 // Begins a stage that has a row for each distinct value of the keys.
 pub fn begin_stage(edit plan: Plan, keys: [Reading]) {
+  claim plan.stages.size == (old plan).stages.size + 1
+  claim is_grouped_by(plan.stages[plan.stages.size - 1], keys)
+
   sources = without_redundant(keys)
   scope = plan.current().scope.keys()
   earlier = dependencies(plan)
   plan.stages.push(Stage {})
-  grouping = Grouping { keys: sources.map(source => add_key(edit plan, source)) }
+  grouping = Grouping { keys: add_keys(edit plan, sources) }
   edit stage = plan.current()
   stage.carriable = carrying.carriable(scope, grouping.keys.map(key => key.variable), earlier)
   stage.scope.extend(stage.carriable)
@@ -27,9 +31,29 @@ fn dependencies(plan: Plan) -> List<Dependency> {
 
 // Leaves out repeats, and the properties of anything that's a key itself. Neither splits a group.
 fn without_redundant(keys: [Reading]) -> List<Reading> {
+  claim every key in result { keys.has(key) }
+  claim every key in keys {
+    result.has(key) or result.has(Reading { variable: key.variable })
+  }
+
   unique = Set.of(keys)
   unique.keys()
     .filter(key => key.property is none or not unique.has(Reading { variable: key.variable }))
+}
+
+fn add_keys(edit plan: Plan, sources: [Reading]) -> List<Key> {
+  claim result.map(key => key.source) == sources
+  claim plan.stages.size == (old plan).stages.size
+
+  var keys = List<Key>()
+  for at, source in sources {
+    invariant keys.map(key => key.source) == sources[..at]
+    invariant plan.stages.size == (old plan).stages.size
+
+    keys.push(add_key(edit plan, source))
+  }
+
+  keys
 }
 
 fn add_key(edit plan: Plan, source: Reading) -> Key {

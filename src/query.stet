@@ -10,7 +10,8 @@ import ./plan { Aggregate, Order, Origin, Part, Plan, Reading, Total, Variable, 
 import ./problem { Problem, Signature }
 import ./resolving { resolve_condition, resolve_in_stage, resolve_term }
 import ./rules {
-  adds_no_links, has_link, holds_own_links, keeps_all, links_in, reads_only_main_parts,
+  adds_no_links, has_link, holds_own_links, is_grouped_by, totals_of, keeps_all, links_in,
+  reads_only_main_parts,
 }
 import ./schema { Schema, Type }
 import ./terms { Term }
@@ -55,7 +56,7 @@ pub type Query {
     }
   }
 
-  // No call removes or alters a variable or a link, and only `link` adds a link.
+  // No call removes or alters what an earlier one added, and only `link` adds a link.
   claim every pub method { keeps_all(old @plan, @plan) }
   claim every pub method except [link] { adds_no_links(old @plan, @plan) }
 
@@ -154,6 +155,18 @@ pub fn Query.link(
 // latest part that it reads. On an optional part, it only decides whether that part matches.
 pub fn Query.filter(edit self, take condition: Condition, part: OptionalPart? = none)
     fails Problem {
+  // The filter is added to the part that was named, or else to the latest one that it reads.
+  spec last = (old @plan).stages.size - 1
+  claim if succeeds {
+    any resolve_condition returned (wanted, _) {
+      number = part?.number else placement.home(old @plan, wanted.variables())
+      identical(
+        @plan.stages[last].parts[number].filters,
+        (old @plan).stages[last].parts[number].filters + [wanted],
+      )
+    }
+  }
+
   (filter, homes) = resolve_condition(@plan, condition)
 
   // Moving a test of the main part into an optional one would let through the rows that it was
@@ -169,6 +182,14 @@ pub fn Query.filter(edit self, take condition: Condition, part: OptionalPart? = 
 // The new stage can read the keys, and any earlier total whose own keys are among them. Anything
 // else would change the groups, and is refused where it's read.
 pub fn Query.group_by(edit self, keys: [Term]) fails Problem {
+  claim if succeeds {
+    @plan.stages.size == (old @plan).stages.size + 1
+      and is_grouped_by(
+        @plan.stages[@plan.stages.size - 1],
+        keys.map(key => resolve_term(old @plan, key)),
+      )
+  }
+
   @check_stage_is_complete()
   sources = keys.map(key => resolve_term(@plan, key))
   begin_stage(edit @plan, sources)
@@ -247,6 +268,24 @@ fn Query.check_stage_is_complete(self) fails Problem {
 }
 
 fn Query.total(edit self, name: Str, aggregate: Aggregate, term: Term?) -> Term fails Problem {
+  spec last = (old @plan).stages.size - 1
+
+  // A total is never accepted where it would miss the rows of a node or a link, in any part.
+  claim if succeeds {
+    every part in @plan.stages[last].parts { part.nodes.is_empty() and part.edges.is_empty() }
+  }
+
+  claim if succeeds {
+    totals_of(@plan.stages[last]).last() is some(added)
+      and added.variable == result.variable
+      and added.aggregate == aggregate
+      and if term is some(given) {
+        added.source == resolve_in_stage(old @plan, last - 1, given)
+      } else {
+        added.source is none
+      }
+  }
+
   @check_new_name(name)
 
   // A total wouldn't see the rows of newer links, so the caller has probably left out a group_by.

@@ -1,6 +1,6 @@
 // The terms in which a query's claims describe its plan. None of this runs.
 import ./paths { Edge }
-import ./plan { Filter, Origin, Part, Plan, Variable, main_part }
+import ./plan { Filter, Key, Origin, Part, Plan, Reading, Stage, Total, Variable, main_part }
 
 // The part's links have variables of its own, and no two have the same one.
 pub spec fn holds_own_links(part: Part, origin: Origin, variables: [Variable]) -> Bool {
@@ -36,11 +36,42 @@ pub spec fn has_link(
 }
 
 pub spec fn keeps_all(before: Plan, after: Plan) -> Bool {
-  before.variables.size <= after.variables.size
-    and (every id, variable in before.variables { identical(after.variables[id], variable) })
-    and every at, stage in before.stages {
-      every number, part in stage.parts { part.edges.is_prefix_of(links_in(after, at, number)) }
+  starts_with(after.variables, before.variables)
+    and before.stages.size <= after.stages.size
+    and every at, stage in before.stages { keeps_stage(stage, after.stages[at]) }
+}
+
+spec fn keeps_stage(before: Stage, after: Stage) -> Bool {
+  keys_of(after) == keys_of(before)
+    and starts_with(totals_of(after), totals_of(before))
+    and before.parts.size <= after.parts.size
+    and every number, part in before.parts {
+      starts_with(after.parts[number].nodes, part.nodes)
+        and starts_with(after.parts[number].edges, part.edges)
+        and starts_with(after.parts[number].filters, part.filters)
     }
+}
+
+spec fn starts_with<T: Exact>(items: [T], first: [T]) -> Bool {
+  first.size <= items.size and every at, item in first { identical(items[at], item) }
+}
+
+pub spec fn keys_of(stage: Stage) -> [Key] {
+  if stage.grouping is some(grouping) { grouping.keys } else { [] }
+}
+
+pub spec fn totals_of(stage: Stage) -> [Total] {
+  if stage.grouping is some(grouping) { grouping.totals } else { [] }
+}
+
+// The stage has no key that wasn't asked for. Each that was is a key, or else a property of one.
+pub spec fn is_grouped_by(stage: Stage, asked: [Reading]) -> Bool {
+  (every key in keys_of(stage) { asked.has(key.source) }) and every reading in asked {
+    any key in keys_of(stage) {
+      key.source.variable == reading.variable
+        and (key.source.property is none or key.source == reading)
+    }
+  }
 }
 
 pub spec fn adds_no_links(before: Plan, after: Plan) -> Bool {
