@@ -7,7 +7,7 @@
 pub data Dependency { keys: List<Int>, totals: List<Int> }
 
 // Says whether two rows could agree on just these variables.
-spec fn is_possible(agreed: Set<Int>, earlier: [Dependency]) -> Bool {
+pub spec fn is_possible(agreed: Set<Int>, earlier: [Dependency]) -> Bool {
   every dependency in earlier {
     if every key in dependency.keys { agreed.has(key) } {
       every total in dependency.totals { agreed.has(total) }

@@ -1,12 +1,14 @@
 // Ends one stage and begins the next.
-import ./carrying { Dependency }
+import ./carrying { Dependency, is_possible }
 import ./plan { Grouping, Key, Plan, Reading, Stage, Variable }
-import ./rules { is_grouped_by }
+import ./rules { could_agree, is_grouped_by, keeps_groups }
 
 // Begins a stage that has a row for each distinct value of the keys.
 pub fn begin_stage(edit plan: Plan, keys: [Reading]) {
   claim plan.stages.size == (old plan).stages.size + 1
   claim is_grouped_by(plan.stages[plan.stages.size - 1], keys)
+  claim keeps_groups(plan.stages, plan.stages.size - 1)
+  claim every at, stage in (old plan).stages { identical(plan.stages[at], stage) }
 
   sources = without_redundant(keys)
   scope = plan.current().scope.keys()
@@ -20,6 +22,10 @@ pub fn begin_stage(edit plan: Plan, keys: [Reading]) {
 }
 
 fn dependencies(plan: Plan) -> List<Dependency> {
+  claim every agreed: Set<Int> {
+    if could_agree(agreed, plan.stages, plan.stages.size) { is_possible(agreed, result) }
+  }
+
   plan.stages.filter_map(stage => {
     grouping = try stage.grouping
     Dependency {

@@ -10,8 +10,8 @@ import ./plan { Aggregate, Order, Origin, Part, Plan, Reading, Total, Variable, 
 import ./problem { Problem, Signature }
 import ./resolving { resolve_condition, resolve_in_stage, resolve_term }
 import ./rules {
-  adds_no_links, has_link, holds_own_links, is_grouped_by, totals_of, keeps_all, links_in,
-  reads_only_main_parts,
+  adds_no_links, has_link, holds_own_links, is_grouped_by, totals_of, keeps_all, keeps_groups,
+  links_in, reads_only_main_parts,
 }
 import ./schema { Schema, Type }
 import ./terms { Term }
@@ -55,6 +55,9 @@ pub type Query {
       }
     }
   }
+
+  // Nothing that can be carried into a stage changes its groups.
+  claim every at in 0..@plan.stages.size { keeps_groups(@plan.stages, at) }
 
   // No call removes or alters what an earlier one added, and only `link` adds a link.
   claim every pub method { keeps_all(old @plan, @plan) }

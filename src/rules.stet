@@ -74,6 +74,32 @@ pub spec fn is_grouped_by(stage: Stage, asked: [Reading]) -> Bool {
   }
 }
 
+// Says whether two rows could agree on just these variables. If they agree on the keys of one of
+// these stages, they come from the same group, and so have the same totals.
+pub spec fn could_agree(agreed: Set<Int>, stages: [Stage], end: Int) -> Bool {
+  every at, stage in stages {
+    if at < end and agrees_on_keys(agreed, stage) {
+      every total in totals_of(stage) { agreed.has(total.variable) }
+    }
+  }
+}
+
+spec fn agrees_on_keys(agreed: Set<Int>, stage: Stage) -> Bool {
+  every key in keys_of(stage) { agreed.has(key.variable) }
+}
+
+// Two rows in the same group agree on all that can be carried, so it can't split the group. With no
+// keys nothing can be, since it would lose the one row that there is when nothing matched.
+pub spec fn keeps_groups(stages: [Stage], at: Int) -> Bool {
+  stages.get(at) is some(stage)
+    and (stage.carriable.is_empty() or not keys_of(stage).is_empty())
+    and every agreed: Set<Int> {
+      if could_agree(agreed, stages, at) and agrees_on_keys(agreed, stage) {
+        every variable in stage.carriable { agreed.has(variable) }
+      }
+    }
+}
+
 pub spec fn adds_no_links(before: Plan, after: Plan) -> Bool {
   every at, stage in after.stages {
     every number, part in stage.parts { part.edges == links_in(before, at, number) }
