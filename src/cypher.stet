@@ -1,5 +1,5 @@
 // Writes a plan as Cypher.
-import ./layout { Layout, StageLayout, follows_plan }
+import ./layout { Layout, StageLayout, follows_plan, lacks_nothing }
 import ./names { Namer, quote_schema_name, quote_variable }
 import ./paths { Hop, Path }
 import ./plan { Filter, Grouping, Plan, Reading, Stage, Total, main_part }
@@ -25,6 +25,7 @@ type Writer {
 
 pub fn write(plan: Plan, layout: Layout, outputs: Map<Text, Reading>) -> Statement {
   proved require follows_plan(layout, plan, outputs.values())
+  proved require lacks_nothing(layout, plan, outputs.values())
 
   given_names = plan.variables.filter(variable => variable.is_named).map(variable => variable.name)
   var writer = Writer {

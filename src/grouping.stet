@@ -1,13 +1,19 @@
 // Ends one stage and begins the next.
 import ./carrying { Dependency, is_possible }
-import ./plan { Grouping, Key, Plan, Reading, Stage, Variable }
-import ./rules { could_agree, is_grouped_by, keeps_groups }
+import ./plan { Grouping, Key, Plan, Reading, Stage, Variable, filters_read, grouping_reads }
+import ./rules { binds, could_agree, holds_source, is_grouped_by, keeps_groups, reads_in_scope }
 
 // Begins a stage that has a row for each distinct value of the keys.
 pub fn begin_stage(edit plan: Plan, keys: [Reading]) {
   claim plan.stages.size == (old plan).stages.size + 1
   claim is_grouped_by(plan.stages[plan.stages.size - 1], keys)
   claim keeps_groups(plan.stages, plan.stages.size - 1)
+  claim if every key in keys {
+    (old plan).stages[(old plan).stages.size - 1].scope.has(key.variable)
+  } {
+    reads_in_scope(plan.stages, plan.stages.size - 1)
+  }
+
   claim every at, stage in (old plan).stages { identical(plan.stages[at], stage) }
 
   sources = without_redundant(keys)
@@ -19,6 +25,19 @@ pub fn begin_stage(edit plan: Plan, keys: [Reading]) {
   stage.carriable = carrying.carriable(scope, grouping.keys.map(key => key.variable), earlier)
   stage.scope.extend(stage.carriable)
   stage.grouping = grouping
+
+  spec added = plan.stages[plan.stages.size - 1]
+  prove every variable in added.scope { binds(added, variable) or added.carriable.has(variable) }
+  prove every variable: Int { not filters_read(added, variable) }
+  prove every variable in added.carriable {
+    (old plan).stages[(old plan).stages.size - 1].scope.has(variable)
+  }
+
+  prove every variable: Int {
+    if grouping_reads(added, variable) {
+      any key in keys { key.variable == variable }
+    }
+  }
 }
 
 fn dependencies(plan: Plan) -> List<Dependency> {
@@ -48,13 +67,23 @@ fn without_redundant(keys: [Reading]) -> List<Reading> {
 }
 
 fn add_keys(edit plan: Plan, sources: [Reading]) -> List<Key> {
+  proved require not plan.stages.is_empty()
+
   claim result.map(key => key.source) == sources
+  claim every key in result { holds_source(key) }
   claim plan.stages.size == (old plan).stages.size
+  claim every variable in plan.current().scope {
+    (old plan).current().scope.has(variable) or any key in result { key.variable == variable }
+  }
 
   var keys = List<Key>()
   for at, source in sources {
     invariant keys.map(key => key.source) == sources[..at]
+    invariant every key in keys { holds_source(key) }
     invariant plan.stages.size == (old plan).stages.size
+    invariant every variable in plan.current().scope {
+      (old plan).current().scope.has(variable) or any key in keys { key.variable == variable }
+    }
 
     keys.push(add_key(edit plan, source))
   }

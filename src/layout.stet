@@ -2,6 +2,7 @@
 import ./carrying { Demand }
 import ./paths { Edge, Path, arrows }
 import ./plan { Part, Plan, Reading, filters_read, grouping_reads }
+import ./rules { binds, reads_in_scope }
 
 // A stage has a list of paths for each of its parts.
 pub data StageLayout { carried: List<Int>, patterns: List<List<Path>> }
@@ -35,6 +36,52 @@ pub spec fn follows_plan(layout: Layout, plan: Plan, outputs: [Reading]) -> Bool
           == (stage.carriable.has(variable)
             and any later in at..plan.stages.size { is_read_in(plan, outputs, later, variable) })
       }
+  }
+}
+
+// Whatever a stage reads, or passes to the next one, is its own or has been carried into it.
+pub spec fn lacks_nothing(layout: Layout, plan: Plan, outputs: [Reading]) -> Bool {
+  layout.stages.size == plan.stages.size and every at, stage in plan.stages {
+    every variable: Int {
+      if is_read_in(plan, outputs, at, variable)
+          or (at + 1 < plan.stages.size and layout.stages[at + 1].carried.has(variable)) {
+        binds(stage, variable) or layout.stages[at].carried.has(variable)
+      }
+    }
+  }
+}
+
+pub proof fn nothing_is_lacking(layout: Layout, plan: Plan, outputs: [Reading]) {
+  require follows_plan(layout, plan, outputs)
+  require every at in 0..plan.stages.size { reads_in_scope(plan.stages, at) }
+  require not plan.stages.is_empty()
+  require every output in outputs { plan.stages[plan.stages.size - 1].scope.has(output.variable) }
+
+  claim lacks_nothing(layout, plan, outputs)
+
+  prove every at, stage in plan.stages {
+    every variable: Int {
+      if is_read_in(plan, outputs, at, variable) { stage.scope.has(variable) }
+    }
+  } by {
+    prove reads_in_scope(plan.stages, at)
+    prove at + 1 == plan.stages.size or reads_in_scope(plan.stages, at + 1)
+  }
+
+  prove every at, stage in plan.stages {
+    every variable: Int {
+      if at + 1 < plan.stages.size and layout.stages[at + 1].carried.has(variable) {
+        stage.scope.has(variable)
+      }
+    }
+  } by {
+    prove at + 1 == plan.stages.size or reads_in_scope(plan.stages, at + 1)
+  }
+
+  prove every at, stage in plan.stages {
+    every variable in stage.scope { binds(stage, variable) or stage.carriable.has(variable) }
+  } by {
+    prove reads_in_scope(plan.stages, at)
   }
 }
 

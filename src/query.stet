@@ -2,7 +2,7 @@
 import ./conditions { Condition }
 import ./cypher { Statement }
 import ./grouping { begin_stage }
-import ./layout { lay_out }
+import ./layout { lay_out, nothing_is_lacking }
 import ./names { check_name }
 import ./paths { Edge }
 import ./placement
@@ -10,8 +10,8 @@ import ./plan { Aggregate, Order, Origin, Part, Plan, Reading, Total, Variable, 
 import ./problem { Problem, Signature }
 import ./resolving { resolve_condition, resolve_in_stage, resolve_term }
 import ./rules {
-  adds_no_links, has_link, holds_own_links, is_grouped_by, totals_of, keeps_all, keeps_groups,
-  links_in, reads_only_main_parts,
+  adds_no_links, has_link, holds_own_links, is_grouped_by, totals_of, keeps_all, reads_in_scope,
+  keeps_groups, links_in, reads_only_main_parts,
 }
 import ./schema { Schema, Type }
 import ./terms { Term }
@@ -23,6 +23,8 @@ pub type Query {
   unnamed_links: Map<UnnamedLink, Term> = Map(),
   outputs: Map<Text, Term> = Map(),
 }
+  claim not @plan.stages.is_empty()
+
   // Only a main part's filter can discard a row, and none of those reads anything that's optional.
   claim every stage in @plan.stages {
     stage.parts.size > main_part and every filter in stage.parts[main_part].filters {
@@ -59,6 +61,9 @@ pub type Query {
   // Nothing that can be carried into a stage changes its groups.
   claim every at in 0..@plan.stages.size { keeps_groups(@plan.stages, at) }
 
+  // A stage only reads what it has, or what can be carried to it.
+  claim every at in 0..@plan.stages.size { reads_in_scope(@plan.stages, at) }
+
   // No call removes or alters what an earlier one added, and only `link` adds a link.
   claim every pub method { keeps_all(old @plan, @plan) }
   claim every pub method except [link] { adds_no_links(old @plan, @plan) }
@@ -91,7 +96,14 @@ pub fn Query.node(edit self, name: Str, label: Str, part: OptionalPart? = none) 
   @check_new_name(name)
   properties = @schema.node_properties(label)
   origin = @place([], part)
-  node = @declare(Variable { name, is_named: true, kind: :node(label), properties, origin })
+  node = declare(edit @plan, edit @given_names, Variable {
+    name,
+    is_named: true,
+    kind: :node(label),
+    properties,
+    origin,
+  })
+
   @plan.current().parts[origin.part].nodes.push(node.variable)
   node
 }
@@ -139,7 +151,7 @@ pub fn Query.link(
   unnamed = UnnamedLink { origin, from: from.variable, relationship, to: to.variable }
   if name is none and @unnamed_links.get(unnamed) is some(earlier) { return earlier }
 
-  link = @declare(Variable {
+  link = declare(edit @plan, edit @given_names, Variable {
     name: name else relationship,
     is_named: name is not none,
     kind: :relationship(relationship),
@@ -195,6 +207,10 @@ pub fn Query.group_by(edit self, keys: [Term]) fails Problem {
 
   @check_stage_is_complete()
   sources = keys.map(key => resolve_term(@plan, key))
+  prove every source in sources {
+    @plan.stages[@plan.stages.size - 1].scope.has(source.variable)
+  }
+
   begin_stage(edit @plan, sources)
 }
 
@@ -255,8 +271,24 @@ pub fn Query.build(self) -> Statement fails Problem {
 
   if @outputs.is_empty() { fail :no_columns }
   @check_stage_is_complete()
-  outputs = Map.of_pairs(@outputs.map((column, term) => (Text(column), resolve_term(@plan, term))))
-  cypher.write(@plan, lay_out(@plan, outputs.values()), outputs)
+  var outputs = Map<Text, Reading>()
+  for column, term in @outputs {
+    invariant every _, reading in outputs {
+      @plan.stages[@plan.stages.size - 1].scope.has(reading.variable)
+    }
+
+    invariant every done, _ in outputs { @outputs.has(done) }
+    invariant every done, given in @outputs {
+      _rest.has(done)
+        or (resolve_term(@plan, given) returns reading and outputs.get(done) == reading)
+    }
+
+    outputs[column] = resolve_term(@plan, term)
+  }
+
+  layout = lay_out(@plan, outputs.values())
+  proof nothing_is_lacking(layout, @plan, outputs.values())
+  cypher.write(@plan, layout, outputs)
 }
 
 fn Query.check_stage_is_complete(self) fails Problem {
@@ -303,8 +335,13 @@ fn Query.total(edit self, name: Str, aggregate: Aggregate, term: Term?) -> Term 
     else => :integer
   }
 
-  total =
-    @declare(Variable { name, is_named: true, kind, origin: Origin { stage, part: main_part } })
+  total = declare(edit @plan, edit @given_names, Variable {
+    name,
+    is_named: true,
+    kind,
+    origin: Origin { stage, part: main_part },
+  })
+
   edit grouping = @plan.current().grouping else panic("that was checked above")
   grouping.totals.push(Total { variable: total.variable, aggregate, source })
   total
@@ -315,10 +352,11 @@ fn Query.check_new_name(self, name: Str) fails Problem {
   if @given_names.has(name) { fail :duplicate_name(name) }
 }
 
-fn Query.declare(edit self, take variable: Variable) -> Term {
+// This isn't a method, since a query's claims don't hold until the variable has its place.
+fn declare(edit plan: Plan, edit given_names: Set<Text>, take variable: Variable) -> Term {
   name = variable.name
-  if variable.is_named { @given_names.add(name) }
-  Term { variable: @plan.declare(variable), name }
+  if variable.is_named { given_names.add(name) }
+  Term { variable: plan.declare(variable), name }
 }
 
 // Returns the place for something that uses these variables.

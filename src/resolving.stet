@@ -12,6 +12,8 @@ pub fn resolve_term(plan: Plan, term: Term) -> Reading fails Problem {
 }
 
 pub fn resolve_in_stage(plan: Plan, stage: Int, term: Term) -> Reading fails Problem {
+  claim if succeeds { plan.stages[stage].scope.has(result.variable) }
+
   reading = check_term(plan, term)
   scope = plan.stages[stage].scope
   if scope.has(reading.variable) { return reading }
@@ -35,8 +37,20 @@ fn check_term(plan: Plan, term: Term) -> Reading fails Problem {
 // Returns the condition as a filter, and the parts that its comparisons would go in by themselves.
 pub fn resolve_condition(plan: Plan, take condition: Condition) -> (Filter, Set<Int>)
     fails Problem {
+  proved require not plan.stages.is_empty()
+
+  claim if succeeds {
+    every variable: Int {
+      if result.0.reads(variable) { plan.current().scope.has(variable) }
+    }
+  }
+
   var pieces = List<Piece>(), homes = Set<Int>()
   for token in condition.as_conjunct() {
+    invariant every piece in pieces {
+      if piece is :reading(reading) { plan.current().scope.has(reading.variable) }
+    }
+
     match token {
       :syntax(syntax) => pieces.push(:syntax(syntax))
       :check(check) => {

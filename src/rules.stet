@@ -1,6 +1,9 @@
 // The terms in which a query's claims describe its plan. None of this runs.
 import ./paths { Edge }
-import ./plan { Filter, Key, Origin, Part, Plan, Reading, Stage, Total, Variable, main_part }
+import ./plan {
+  Filter, Key, Origin, Part, Plan, Reading, Stage, Total, Variable, filters_read, grouping_reads,
+  main_part,
+}
 
 // The part's links have variables of its own, and no two have the same one.
 pub spec fn holds_own_links(part: Part, origin: Origin, variables: [Variable]) -> Bool {
@@ -64,14 +67,19 @@ pub spec fn totals_of(stage: Stage) -> [Total] {
   if stage.grouping is some(grouping) { grouping.totals } else { [] }
 }
 
+pub spec fn holds_source(key: Key) -> Bool {
+  key.source.property is not none or key.variable == key.source.variable
+}
+
 // The stage has no key that wasn't asked for. Each that was is a key, or else a property of one.
 pub spec fn is_grouped_by(stage: Stage, asked: [Reading]) -> Bool {
-  (every key in keys_of(stage) { asked.has(key.source) }) and every reading in asked {
-    any key in keys_of(stage) {
-      key.source.variable == reading.variable
-        and (key.source.property is none or key.source == reading)
+  (every key in keys_of(stage) { asked.has(key.source) and holds_source(key) })
+    and every reading in asked {
+      any key in keys_of(stage) {
+        key.source.variable == reading.variable
+          and (key.source.property is none or key.source == reading)
+      }
     }
-  }
 }
 
 // Says whether two rows could agree on just these variables. If they agree on the keys of one of
@@ -96,6 +104,29 @@ pub spec fn keeps_groups(stages: [Stage], at: Int) -> Bool {
     and every agreed: Set<Int> {
       if could_agree(agreed, stages, at) and agrees_on_keys(agreed, stage) {
         every variable in stage.carriable { agreed.has(variable) }
+      }
+    }
+}
+
+// Says whether a stage has a variable without carrying it: as a key, a total, a node or a link.
+pub spec fn binds(stage: Stage, variable: Int) -> Bool {
+  (any key in keys_of(stage) { key.variable == variable })
+    or (any total in totals_of(stage) { total.variable == variable })
+    or any part in stage.parts {
+      part.nodes.has(variable) or any edge in part.edges { edge.id == variable }
+    }
+}
+
+// A stage's filters read what's in its scope, and it groups and carries what's in the one before.
+pub spec fn reads_in_scope(stages: [Stage], at: Int) -> Bool {
+  stages.get(at) is some(stage)
+    and (every variable in stage.scope { binds(stage, variable) or stage.carriable.has(variable) })
+    and (every variable: Int {
+      if filters_read(stage, variable) { stage.scope.has(variable) }
+    })
+    and every variable: Int {
+      if grouping_reads(stage, variable) or stage.carriable.has(variable) {
+        at > 0 and stages[at - 1].scope.has(variable)
       }
     }
 }
