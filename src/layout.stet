@@ -58,31 +58,6 @@ pub proof fn nothing_is_lacking(layout: Layout, plan: Plan, outputs: [Reading]) 
   require every output in outputs { plan.stages[plan.stages.size - 1].scope.has(output.variable) }
 
   claim lacks_nothing(layout, plan, outputs)
-
-  prove every at, stage in plan.stages {
-    every variable: Int {
-      if is_read_in(plan, outputs, at, variable) { stage.scope.has(variable) }
-    }
-  } by {
-    prove reads_in_scope(plan.stages, at)
-    prove at + 1 == plan.stages.size or reads_in_scope(plan.stages, at + 1)
-  }
-
-  prove every at, stage in plan.stages {
-    every variable: Int {
-      if at + 1 < plan.stages.size and layout.stages[at + 1].carried.has(variable) {
-        stage.scope.has(variable)
-      }
-    }
-  } by {
-    prove at + 1 == plan.stages.size or reads_in_scope(plan.stages, at + 1)
-  }
-
-  prove every at, stage in plan.stages {
-    every variable in stage.scope { binds(stage, variable) or stage.carriable.has(variable) }
-  } by {
-    prove reads_in_scope(plan.stages, at)
-  }
 }
 
 pub fn lay_out(plan: Plan, outputs: [Reading]) -> Layout {
