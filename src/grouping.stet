@@ -5,16 +5,15 @@ import ./rules { binds, could_agree, holds_source, is_grouped_by, keeps_groups, 
 
 // Begins a stage that has a row for each distinct value of the keys.
 pub fn begin_stage(edit plan: Plan, keys: [Reading]) {
-  claim plan.stages.size == (old plan).stages.size + 1
-  claim is_grouped_by(plan.stages[plan.stages.size - 1], keys)
-  claim keeps_groups(plan.stages, plan.stages.size - 1)
-  claim if every key in keys {
-    (old plan).stages[(old plan).stages.size - 1].scope.has(key.variable)
-  } {
-    reads_in_scope(plan.stages, plan.stages.size - 1)
-  }
+  proved require plan.stages.last() is some(ending)
+    and every key in keys { ending.scope.has(key.variable) }
 
-  claim every at, stage in (old plan).stages { identical(plan.stages[at], stage) }
+  spec at = (old plan).stages.size
+  claim plan.stages.size == at + 1
+  claim every before, stage in (old plan).stages { identical(plan.stages[before], stage) }
+  claim is_grouped_by(plan.stages[at], keys)
+  claim keeps_groups(plan.stages, at)
+  claim reads_in_scope(plan.stages, at)
 
   sources = without_redundant(keys)
   scope = plan.current().scope.keys()
@@ -26,16 +25,13 @@ pub fn begin_stage(edit plan: Plan, keys: [Reading]) {
   stage.scope.extend(stage.carriable)
   stage.grouping = grouping
 
-  spec added = plan.stages[plan.stages.size - 1]
+  // These are the parts of `reads_in_scope`, which is slow to prove in one go.
+  spec added = plan.stages[at]
   prove every variable in added.scope { binds(added, variable) or added.carriable.has(variable) }
   prove every variable: Int { not filters_read(added, variable) }
-  prove every variable in added.carriable {
-    (old plan).stages[(old plan).stages.size - 1].scope.has(variable)
-  }
-
   prove every variable: Int {
-    if grouping_reads(added, variable) {
-      any key in keys { key.variable == variable }
+    if grouping_reads(added, variable) or added.carriable.has(variable) {
+      plan.stages[at - 1].scope.has(variable)
     }
   }
 }
@@ -66,12 +62,21 @@ fn without_redundant(keys: [Reading]) -> List<Reading> {
     .filter(key => key.property is none or not unique.has(Reading { variable: key.variable }))
 }
 
+// No stage changes, except for the scope of the last one.
+spec fn same_stages(before: [Stage], after: [Stage]) -> Bool {
+  last = before.size - 1
+  after.size == before.size
+    and last >= 0
+    and (every at in 0..last { identical(after[at], before[at]) })
+    and identical(after[last], Stage { ..before[last], scope: after[last].scope })
+}
+
 fn add_keys(edit plan: Plan, sources: [Reading]) -> List<Key> {
   proved require not plan.stages.is_empty()
 
   claim result.map(key => key.source) == sources
   claim every key in result { holds_source(key) }
-  claim plan.stages.size == (old plan).stages.size
+  claim same_stages((old plan).stages, plan.stages)
   claim every variable in plan.current().scope {
     (old plan).current().scope.has(variable) or any key in result { key.variable == variable }
   }
@@ -80,7 +85,7 @@ fn add_keys(edit plan: Plan, sources: [Reading]) -> List<Key> {
   for at, source in sources {
     invariant keys.map(key => key.source) == sources[..at]
     invariant every key in keys { holds_source(key) }
-    invariant plan.stages.size == (old plan).stages.size
+    invariant same_stages((old plan).stages, plan.stages)
     invariant every variable in plan.current().scope {
       (old plan).current().scope.has(variable) or any key in keys { key.variable == variable }
     }
