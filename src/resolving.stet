@@ -6,13 +6,25 @@ import ./problem { Problem }
 import ./schema { Type }
 import ./terms { Term }
 
+// A term is read as itself, or else through the variable that it got when it was grouped by.
+spec fn stands_for(reading: Reading, term: Term, plan: Plan) -> Bool {
+  asked = Reading { variable: term.variable, property: term.properties.first() }
+  term.properties.size <= 1
+    and (reading == asked
+      or (reading.property is none and plan.grouped_properties.get(asked) == reading.variable))
+}
+
 // Returns how the current stage reads a term.
 pub fn resolve_term(plan: Plan, term: Term) -> Reading fails Problem {
+  claim if succeeds { stands_for(result, term, plan) }
+
   resolve_in_stage(plan, plan.last_stage(), term)
 }
 
 pub fn resolve_in_stage(plan: Plan, stage: Int, term: Term) -> Reading fails Problem {
-  claim if succeeds { plan.stages[stage].scope.has(result.variable) }
+  claim if succeeds {
+    stands_for(result, term, plan) and plan.stages[stage].scope.has(result.variable)
+  }
 
   reading = check_term(plan, term)
   scope = plan.stages[stage].scope
