@@ -22,7 +22,7 @@ test "a schema knows its labels and links" {
 
 test "a relationship can join several pairs of labels, each with its own properties" {
   var schema = library()
-  schema.add_label("Review")
+  schema.add_label("Review", [("stars", :integer)])
   schema.add_relationship("Author", "WROTE", "Review")
   expect schema.link_properties(signature("Author", "WROTE", "Review")).is_empty()
   expect schema.link_properties(signature("Author", "WROTE", "Book")).has("year")
@@ -36,6 +36,10 @@ test "a bad declaration is refused, and changes nothing" {
   expect schema.add_label("Shop", [("a", :text), ("a", :float)]) fails :duplicate_name("a")
   expect schema.add_label("Shop", [("a", :node("Book"))]) fails :invalid_property_type("a")
   expect schema.add_label("Shop", [("a", :list(:list(:text)))]) fails :invalid_property_type("a")
+  expect schema.add_label("Shop", [("a", :list(:node("Book")))]) fails :invalid_property_type("a")
+  expect schema.add_relationship("Book", "CITES", "Book", [
+    ("a", :relationship("WROTE")),
+  ]) fails :invalid_property_type("a")
   expect schema.add_relationship("Author", "WROTE", "Book") fails :duplicate_name(_)
   expect schema.add_relationship("Shop", "SELLS", "Book") fails :unknown_label("Shop")
   expect schema.add_relationship("Book", "IN", "Shop") fails :unknown_label("Shop")

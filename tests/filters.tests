@@ -56,6 +56,24 @@ test "values travel as parameters, and never change the text" (title: Text, year
   ])
 }
 
+test "a value of any type is sent as it was given" (
+  title: Text,
+  is_silent: Bool,
+  year: Int,
+  score: F64,
+) {
+  var query = movie_query()
+  movie = query.node("movie", "Movie")
+  query.filter(movie.property("title").equals(title[..]))
+  query.filter(movie.property("is_silent").equals(is_silent))
+  query.filter(movie.property("released").equals(year))
+  query.filter(movie.property("score").equals(score))
+  query.output("movie", movie)
+  sent = query.build().parameters.values()
+  expect sent[..3] == [Value.text(title), :boolean(is_silent), :integer(year)]
+  expect sent[3..] is [:float(number)] and number.bits() == score.bits()
+}
+
 test "a comparison that doesn't fit the schema is refused" {
   expect written(m => m.property("title").equals(1)) fails :type_mismatch(
     "m.title (text) = a value (integer)"

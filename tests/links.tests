@@ -141,6 +141,7 @@ test "a mistake is refused, and leaves the query as it was" {
   expect query.output("actor", movie) fails :duplicate_name("actor")
   expect query.output("", movie) fails :invalid_name("")
   expect query.output("x", actor.property("title")) fails :unknown_property("actor.title")
+  expect query.output("x", role.property("title")) fails :unknown_property("ACTED_IN.title")
   expect query.output("x", actor.property("name").property("name")) fails :unknown_property(_)
   expect query.output("x", other.node("stranger", "Person")) fails :from_another_query("stranger")
   expect query.build() == before
@@ -161,5 +162,29 @@ fn followers(pairs: [(Member, Member)]) -> Text {
   people = List.filled_by(5, n => query.node("p{n}", "Person"))
   for (from, to) in pairs { query.link(people[from], "FOLLOWS", people[to]) }
   query.output("first", people[0])
+  query.build().text
+}
+
+test "links between the same two nodes have the same text in any order" (seed: u64) {
+  links: List<(Text, Text?)> = [
+    ("ACTED_IN", none),
+    ("DIRECTED", none),
+    ("REVIEWED", none),
+    ("ACTED_IN", "lead"),
+    ("ACTED_IN", "cameo"),
+    ("REVIEWED", "DIRECTED"),
+  ]
+
+  var shuffled = copy links, rng = random.new(seed)
+  rng.shuffle(edit shuffled)
+  expect credits(shuffled) == credits(links)
+}
+
+fn credits(links: [(Text, Text?)]) -> Text {
+  var query = movie_query()
+  person = query.node("person", "Person")
+  movie = query.node("movie", "Movie")
+  for (relationship, name) in links { query.link(person, relationship, movie, name: name) }
+  query.output("person", person)
   query.build().text
 }

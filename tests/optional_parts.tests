@@ -93,4 +93,9 @@ test "an empty optional part is left out, unless that would lose a filter" {
 test "a part that this query doesn't have is refused" {
   var query = movie_query(), other = movie_query()
   expect query.node("movie", "Movie", other.optional_part()) fails :from_another_query(_)
+
+  // This query has a part with the same number, but not in that stage.
+  _ = query.optional_part()
+  other.group_by([other.node("genre", "Genre")])
+  expect query.node("movie", "Movie", other.optional_part()) fails :from_another_query(_)
 }
