@@ -97,6 +97,11 @@ fn add_keys(edit plan: Plan, sources: [Reading]) -> List<Key> {
 }
 
 fn add_key(edit plan: Plan, source: Reading) -> Key {
+  // A property of something optional is still optional, so a main part can't filter on it.
+  claim if source.property is not none {
+    plan.variables[result.variable].origin == plan.variables[source.variable].origin
+  }
+
   property = source.property else {
     plan.current().scope.add(source.variable)
     return Key { variable: source.variable, source }

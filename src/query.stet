@@ -93,6 +93,12 @@ pub fn Query.optional_part(edit self) -> OptionalPart {
 // in the text.
 pub fn Query.node(edit self, name: Str, label: Str, part: OptionalPart? = none) -> ignorable Term
     fails Problem {
+  claim if succeeds {
+    origin = Origin { stage: @plan.stages.size - 1, part: part?.number else main_part }
+    @plan.variables[result.variable].origin == origin
+      and @plan.stages[origin.stage].parts[origin.part].nodes.has(result.variable)
+  }
+
   @check_new_name(name)
   properties = @schema.node_properties(label)
   origin = @place([], part)
