@@ -24,16 +24,6 @@ pub fn begin_stage(edit plan: Plan, keys: [Reading]) {
   stage.carriable = carrying.carriable(scope, grouping.keys.map(key => key.variable), earlier)
   stage.scope.extend(stage.carriable)
   stage.grouping = grouping
-
-  // These are the parts of `reads_in_scope`, which is slow to prove in one go.
-  spec added = plan.stages[at]
-  prove every variable in added.scope { binds(added, variable) or added.carriable.has(variable) }
-  prove every variable: Int { not filters_read(added, variable) }
-  prove every variable: Int {
-    if grouping_reads(added, variable) or added.carriable.has(variable) {
-      plan.stages[at - 1].scope.has(variable)
-    }
-  }
 }
 
 fn dependencies(plan: Plan) -> List<Dependency> {
