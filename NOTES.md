@@ -7,6 +7,7 @@
   refused, and says to group by it or collect it. The package never picks one of those itself.
 - **Is the same link, added twice, one relationship or two?** One, because a second would have to
   match a different relationship, and would usually empty the result. To ask for two, name them.
+  A link in another part or stage is always another relationship.
 
 ## Rules that must always hold
 1. Every link that I asked for is in the query once, pointing the way that I gave it, whatever the

@@ -81,19 +81,46 @@ It doesn't write updates, undirected or variable-length links, or nodes with sev
 property is a text, an integer, a float, a boolean or a list of one of those.
 
 ## What's proved, and what's tested
-These are proved for every call that returns:
-- The paths that are made from a part's links hold each link exactly once, pointing the right way.
-- No filter in a main part reads an optional node or link, whatever calls were made.
-- A link or a filter on the current stage's variables is assigned to the part that you named, or
-  else to the latest one that it mentions.
-- Given the keys and totals of the earlier groupings, whatever may be carried has one value in each
-  group, and so can't split one. Nothing may be carried into a grouping with no keys.
-- Given what each stage reads, a total that may be carried is carried exactly when that stage or a
-  later one reads it.
+The proofs follow a request from your calls to the layout that `build` writes out: the paths of each
+part, and the variables to carry. They stop short of the text. They hold for any calls that return,
+in any order.
 
-The rest is only tested. That includes gathering the facts that those steps are given, writing the
-text, quoting, the checks against the schema, the parameters and columns, and that the paths are as
-few as possible. The tests run thousands of random queries on random graphs, in a small Cypher
-interpreter of their own, and compare the rows with a brute-force model. Sorting, limits, quoting
-and the text and list comparisons are only checked against expected text. Nothing has been run on a
-real database.
+**Links**
+- A link that's accepted is stored once, with its type and direction, in the current stage. It's in
+  the part that you named, or else in the later of its nodes' parts in that stage.
+- It's taken for a repeat just when it and an earlier link have no name, and have the same nodes,
+  direction, type, part and stage.
+- Each part's paths hold each of its links exactly once, pointing the right way, and no other link.
+
+**Filters**
+- A filter goes in the part that you named, or else in the latest part of its stage that it reads.
+- No filter in a main part reads an optional node or link, or a property of one.
+
+**Counts and carrying**
+- A stage's keys are the ones that you gave, less any property of something that's itself a key.
+- Whatever is carried has one value in each group, and so can't split one. Nothing is carried into a
+  grouping with no keys.
+- A total is refused once any part of its stage has a node or a link.
+- What may be carried is carried exactly when a filter, a key, a total or a column reads it, in that
+  stage or a later one.
+- Each stage has every variable that those read. That it has the nodes of its links is only tested.
+
+**Every call on a query**
+- None removes or alters a node, link, filter, key or total that's there, and a refused one changes
+  nothing.
+
+The rest is only tested:
+- Writing the layout as text, with its quoting, made-up names, parameters, columns, sorts and limit.
+- That valid calls are accepted, and the checks of names, types and the schema.
+- That a filter means what its condition says, and that each kind of total gets the right function.
+- That the paths are as few as possible, and don't depend on the order of the links.
+
+The main test makes thousands of random queries, with mistakes and odd names among their calls. A
+model decides which calls should be refused and which links are repeats. The text's links,
+groupings, sorts, limit and columns are compared with the request. It's then run on random graphs in
+a small Cypher interpreter of the tests' own, and its rows are compared with a brute-force answer.
+Those queries only have integer properties, so text and list comparisons are only checked against
+expected text, and for the types that they accept. The interpreter doesn't sort or apply a limit.
+Nothing has been run on a real database.
+
+Indexes and lookups inside the package are checked at run time, and a bug there would panic.

@@ -10,8 +10,8 @@ import ./plan { Aggregate, Order, Origin, Part, Plan, Reading, Total, Variable, 
 import ./problem { Problem, Signature }
 import ./resolving { resolve_condition, resolve_in_stage, resolve_term }
 import ./rules {
-  adds_no_links, has_link, holds_own_links, is_grouped_by, totals_of, keeps_all, reads_in_scope,
-  keeps_groups, links_in, reads_only_main_parts,
+  adds_no_links, has_link, holds_own_links, is_grouped_by, keeps_all, keeps_groups, links_in,
+  reads_in_scope, reads_only_main_parts, totals_of,
 }
 import ./schema { Schema, Type }
 import ./terms { Term }
@@ -64,7 +64,7 @@ pub type Query {
   // A stage only reads what it has, or what can be carried to it.
   claim every at in 0..@plan.stages.size { reads_in_scope(@plan.stages, at) }
 
-  // No call removes or alters what an earlier one added, and only `link` adds a link.
+  // No call removes or alters a node, link, filter, key or total, and only `link` adds a link.
   claim every pub method { keeps_all(old @plan, @plan) }
   claim every pub method except [link] { adds_no_links(old @plan, @plan) }
 
