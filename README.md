@@ -97,7 +97,7 @@ in any order.
 - No filter in a main part reads an optional node or link, or a property of one.
 
 **Counts and carrying**
-- A stage's keys are the ones that you gave, less any property of something that's itself a key.
+- A stage has no key that you didn't give, and each that you gave is a key or a property of one.
 - Whatever is carried has one value in each group, and so can't split one. Nothing is carried into a
   grouping with no keys.
 - A total is refused once any part of its stage has a node or a link.
