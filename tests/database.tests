@@ -1,6 +1,6 @@
 // Runs a statement's text on a graph, by Cypher's rules. It knows nothing of how the text was made.
 import graph_query { Column, Statement, Value }
-import ./graphs { Cell, Graph, Node, Relationship, sorted_list }
+import ./graphs { Cell, Graph, Node, Relationship }
 import ./parser { Expression, Item, NodePattern, Pattern, parse }
 
 type Row = Map<Text, Cell>
@@ -98,6 +98,7 @@ fn Database.project(self, rows: [Row], items: [Item], is_distinct: Bool) -> List
   groups.map((_, group) => Map.of(items, item => (item.name, @item(item, group))))
 }
 
+// A list is collected in the order of the rows, and lists are only equal in the same order.
 fn Database.item(self, item: Item, group: [Row]) -> Cell {
   expression = item.expression else return :integer(group.size)
   function = item.function else return @evaluate(expression, group[0])
@@ -107,7 +108,7 @@ fn Database.item(self, item: Item, group: [Row]) -> Cell {
     if cell != :null and not (item.is_distinct and cells.has(cell)) { cells.push(cell) }
   }
 
-  if function == "count" { :integer(cells.size) } else { sorted_list(cells) }
+  if function == "count" { :integer(cells.size) } else { :list(cells) }
 }
 
 fn Database.evaluate(self, expression: Expression, row: Row) -> Cell {

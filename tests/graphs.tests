@@ -4,7 +4,7 @@ pub data Node { label: Text, x: Int? }
 pub data Relationship { from: Int, kind: Text, to: Int, x: Int? }
 pub data Graph { nodes: List<Node>, relationships: List<Relationship>, x_name: Text = "x" }
 
-// A value in a row. A list is kept sorted, since `collect` has no order.
+// A value in a row.
 pub type Cell =
   | null
   | boolean(Bool)
@@ -26,5 +26,11 @@ pub fn Graph.x_of(self, owner: Cell) -> Cell {
 
 pub fn sorted_list(cells: [Cell]) -> Cell { :list(cells.sorted_by(cell => "{cell}")) }
 
-// Shows rows in a form that doesn't depend on their order.
-pub fn shown(rows: [List<Cell>]) -> List<Text> { rows.map(row => "{row}").sorted() }
+// Shows rows in a form that doesn't depend on their order, or on that of the lists in them.
+pub fn shown(rows: [List<Cell>]) -> List<Text> {
+  rows.map(row => "{row.map(cell => in_order(cell))}").sorted()
+}
+
+fn in_order(cell: Cell) -> Cell {
+  if cell is :list(items) { sorted_list(items.map(item => in_order(item))) } else { cell }
+}
