@@ -18,10 +18,11 @@ test "actors who have the same films aren't counted apart" {
   query.group_by([films]) catch Problem(_) { return }
   query.output("actors", query.count("actors", actor))
 
-  // Both actors are in both movies, but the second one's were stored the other way around.
+  // Both actors are in both movies, and the second one's may have been stored the other way around.
+  (first, second) = each((2, 3), (3, 2))
   graph = Graph {
     nodes: ["Person", "Person", "Movie", "Movie"].map(label => Node { label, x: none }),
-    relationships: [(0, 2), (0, 3), (1, 3), (1, 2)].map(((from, to)) => {
+    relationships: [(0, 2), (0, 3), (1, first), (1, second)].map(((from, to)) => {
       Relationship { from, kind: "ACTED_IN", to, x: none }
     }),
   }

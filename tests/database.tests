@@ -95,7 +95,19 @@ fn Database.project(self, rows: [Row], items: [Item], is_distinct: Bool) -> List
     ).push(row)
   }
 
-  groups.map((_, group) => Map.of(items, item => (item.name, @item(item, group))))
+  // A database may see a group's rows in any order, so neighboring lists get opposite ones.
+  var projected = List<Row>()
+  for _, group in groups {
+    var row = Row()
+    for at, item in items {
+      is_reversed = (projected.size + at) % 2 == 1
+      row[item.name] = @item(item, if is_reversed { group.reversed() } else { group })
+    }
+
+    projected.push(row)
+  }
+
+  projected
 }
 
 // A list is collected in the order of the rows, and lists are only equal in the same order.

@@ -280,6 +280,22 @@ fn Caller.any_statement(edit self) -> Statement? {
   @attempt(refusals.of_build(@request), query => query.build())
 }
 
+// Other queries seldom get as far as using a list that has several items. These match little else,
+// and then group, total and filter over and over.
+fn Caller.any_statement_of_totals(edit self) -> Statement? {
+  while @terms.size < 2 { @add_node(none) }
+  @add_link(0, 1)
+  for _ in 0..2 + @rng.below(3) {
+    if not @add_grouping() { continue }
+    for _ in 0..6 { @add_total() }
+    for _ in 0..@rng.below(4) { @add_filter() }
+  }
+
+  for _ in 0..2 * @terms.size { @add_output() }
+  for _ in 0..@rng.below(3) { @add_sort() }
+  @attempt(refusals.of_build(@request), query => query.build())
+}
+
 fn Caller.any_x(edit self) -> Int? {
   if @one_in(5) { none } else { @rng.below(3) }
 }
@@ -313,9 +329,9 @@ fn fits(graph: Graph, cell: Cell, column: Column) -> Bool {
 }
 
 // Returns the text that was checked, if it gave any rows.
-fn check_query(seed: u64) -> Text? {
+fn check_query(seed: u64, ask: fn(edit Caller) -> Statement?) -> Text? {
   var caller = Caller.new(seed), has_rows = false
-  statement = try caller.any_statement()
+  statement = try ask(edit caller)
   request = caller.request
   if outlines.of_text(statement) != outlines.of_request(request) {
     panic("seed {seed} has the wrong outline")
@@ -344,17 +360,29 @@ fn check_query(seed: u64) -> Text? {
 }
 
 test "a random query's text means what was asked for" (seed: u64) {
-  expect check_query(seed) succeeds
+  expect check_query(seed, caller => caller.any_statement()) succeeds
 }
 
 test "many queries agree with the model, and between them use every feature" {
   set_time_limit(120s)
-  texts = List.filled_by(12_000, seed => u64(seed)).filter_map(seed => check_query(seed))
+  texts = List
+    .filled_by(12_000, seed => u64(seed))
+    .filter_map(seed => { check_query(seed, caller => caller.any_statement()) })
+
   features = [
     "OPTIONAL MATCH", "<-[", ")-[:R]->(", " OR ", "NOT (", "WITH DISTINCT", "collect(", "_x",
     "count(*)", ", t", "`is-a`", "`in`", "_unit_price $p1`", "r_2", "``", " DESC", "LIMIT",
   ]
   expect features.filter(feature => texts.count(text => text.contains(feature)) < 100).is_empty()
+}
+
+test "no answer depends on the order in which a list was collected" {
+  set_time_limit(120s)
+  texts = List.filled_by(6000, seed => u64(seed)).filter_map(seed => {
+    check_query(seed, caller => caller.any_statement_of_totals())
+  })
+
+  expect texts.count(text => text.count("collect(") > 1) > 1000
 }
 
 test "calls are refused for every reason, and only when they should be" {
