@@ -8,6 +8,9 @@
 - **Is the same link, added twice, one relationship or two?** One, because a second would have to
   match a different relationship, and would usually empty the result. To ask for two, name them.
   A link in another part or stage is always another relationship.
+- **Should two collected lists be comparable?** Cypher compares them in the order that the rows were
+  found, so "actors with the same films" would be right only by luck. Such uses are refused. The
+  alternatives are to allow them, or to sort each list, which takes more stages in the text.
 
 ## Rules that must always hold
 1. Every link that I asked for is in the query once, pointing the way that I gave it, whatever the
@@ -18,6 +21,7 @@
 5. A link, label or property that my schema doesn't have is refused.
 6. No value or name of mine can change what the query does. Values travel as parameters.
 7. The parameters and columns that I get are exactly those of the text.
+8. Which rows I get, and their counts, never depend on the order in which a list was collected.
 
 ## Other rules
 - A link that points against the schema is refused, and isn't turned around.

@@ -73,6 +73,10 @@ for you, for as long as they're needed. Reading anything else could regroup the 
 refused: group by it or collect it. A `group_by([])` carries nothing, so that it still gives its one
 row when nothing matched.
 
+**Collected lists** are in no particular order, and Cypher compares lists in order. So you can
+return, carry, count and collect one, and search it with `has`, but you can't compare it, sort by
+it or give it to a `_distinct` total. It can only be a key if the other keys determine it.
+
 **Cypher's own rules apply.** Two links in one part never match the same relationship, though two
 nodes may match the same node. Nodes that no link joins are matched in every combination. Each link
 multiplies the rows that `count` and `collect` see, so prefer their `_distinct` forms.

@@ -40,6 +40,24 @@ pub fn carriable(scope: [Int], keys: [Int], earlier: [Dependency]) -> List<Int> 
   // constant would lose that row.
   if keys.is_empty() { return [] }
 
+  fixed = determined(keys, earlier)
+  scope.filter(variable => fixed.has(variable) and not keys.has(variable))
+}
+
+// Returns the keys, and the earlier totals that have one value wherever the keys do.
+pub fn determined(keys: [Int], earlier: [Dependency]) -> Set<Int> {
+  claim every agreed: Set<Int> {
+    if is_possible(agreed, earlier) and every key in keys { agreed.has(key) } {
+      agreed.has_all(result)
+    }
+  }
+
+  claim every dependency in earlier {
+    if every key in dependency.keys { keys.has(key) } {
+      every total in dependency.totals { result.has(total) }
+    }
+  }
+
   var fixed = Set.of(keys)
   for at, dependency in earlier {
     invariant every agreed: Set<Int> {
@@ -58,7 +76,7 @@ pub fn carriable(scope: [Int], keys: [Int], earlier: [Dependency]) -> List<Int> 
     if dependency.keys.all(key => fixed.has(key)) { fixed.extend(dependency.totals) }
   }
 
-  scope.filter(variable => fixed.has(variable) and not keys.has(variable))
+  fixed
 }
 
 // What can be carried into a stage, and what that stage reads.

@@ -1,7 +1,19 @@
 // Ends one stage and begins the next.
 import ./carrying { Dependency, is_possible }
 import ./plan { Grouping, Key, Plan, Reading, Stage, Variable, filters_read, grouping_reads }
+import ./problem { Problem }
+import ./resolving { check_comparable }
 import ./rules { binds, could_agree, holds_source, is_grouped_by, keeps_groups, reads_in_scope }
+
+// A collected list can only be a key if the other keys determine it. Otherwise it would split a
+// group wherever the same items happened to be collected in another order.
+pub fn check_keys(plan: Plan, keys: [Reading]) fails Problem {
+  others = keys.filter(key => key.property is none and not plan.is_collected(key))
+  fixed = carrying.determined(others.map(key => key.variable), dependencies(plan))
+  for key in keys {
+    if not fixed.has(key.variable) { check_comparable(plan, key.variable) }
+  }
+}
 
 // Begins a stage that has a row for each distinct value of the keys.
 pub fn begin_stage(edit plan: Plan, keys: [Reading]) {

@@ -20,6 +20,9 @@ pub data Variable {
   properties: Properties = Map(),
   origin: Origin,
   is_property: Bool = false,
+
+  // How many levels of its list were collected, and so are in no particular order.
+  collected_levels: Int = 0,
 }
 
 // A variable, or a property of one, where the query reads it.
@@ -123,6 +126,10 @@ pub fn Plan.declare(edit self, take variable: Variable) -> Size {
 pub fn Plan.type_of(self, reading: Reading) -> Type {
   variable = @variables[reading.variable]
   if reading.property is some(name) { variable.properties[name] } else { variable.kind }
+}
+
+pub fn Plan.is_collected(self, reading: Reading) -> Bool {
+  @variables[reading.variable].collected_levels > 0
 }
 
 // Any property may be missing from the data.

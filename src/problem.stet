@@ -18,6 +18,7 @@ pub type Problem =
   | from_another_query(Text)
   | type_mismatch(Text)
   | not_a_property(Text)
+  | unordered_list(Text)
   | ambiguous_filter
   | from_later_part(Text)
   | filter_on_empty_part
@@ -45,6 +46,8 @@ Problem is Shown {
       :type_mismatch(comparison) => "these types can't be compared in that way: {comparison}"
       :not_a_property(term) =>
         "only a property can be tested for being missing, and {term} isn't one"
+      :unordered_list(name) =>
+        "{name} is collected in no particular order, so it can't be used to tell rows apart"
       :ambiguous_filter =>
         "this filter tests several parts, so split it, or name the optional part that it's for"
       :from_later_part(name) => "{name} comes from a later optional part than the one that uses it"

@@ -1,14 +1,14 @@
 // The calls that build a query. Each one checks all that it's given before it changes anything.
 import ./conditions { Condition }
 import ./cypher { Statement }
-import ./grouping { begin_stage }
+import ./grouping { begin_stage, check_keys }
 import ./layout { lay_out, nothing_is_lacking }
 import ./names { check_name }
 import ./paths { Edge }
 import ./placement
 import ./plan { Aggregate, Order, Origin, Part, Plan, Reading, Total, Variable, main_part }
 import ./problem { Problem, Signature }
-import ./resolving { resolve_condition, resolve_in_stage, resolve_term }
+import ./resolving { check_comparable, resolve_condition, resolve_in_stage, resolve_term }
 import ./rules {
   adds_no_links, has_link, holds_own_links, is_grouped_by, keeps_all, keeps_groups, links_in,
   reads_in_scope, reads_only_main_parts, totals_of,
@@ -213,6 +213,7 @@ pub fn Query.group_by(edit self, keys: [Term]) fails Problem {
 
   @check_stage_is_complete()
   sources = keys.map(key => resolve_term(@plan, key))
+  check_keys(@plan, sources)
   prove every source in sources {
     @plan.stages[@plan.stages.size - 1].scope.has(source.variable)
   }
@@ -233,7 +234,8 @@ pub fn Query.count_distinct(edit self, name: Str, term: Term) -> Term fails Prob
   @total(name, :count_distinct, term)
 }
 
-// Lists the term's values in each group, in no particular order, and without the nulls.
+// Lists the term's values in each group, in no particular order, and without the nulls. The list
+// can be returned and searched, but a use whose answer would depend on that order is refused.
 pub fn Query.collect(edit self, name: Str, term: Term) -> Term fails Problem {
   @total(name, :collect, term)
 }
@@ -253,7 +255,8 @@ pub fn Query.output(edit self, column: Str, term: Term) fails Problem {
 
 // Sorts the result by a column that's been added. Each further call breaks the ties that are left.
 pub fn Query.sort_by(edit self, column: Str, order: Order = :ascending) fails Problem {
-  if not @outputs.has(column) { fail :unknown_column(column) }
+  term = @outputs.get(column) else fail :unknown_column(column)
+  check_comparable(@plan, term.variable)
   @plan.sorts.push((column, order))
 }
 
@@ -336,9 +339,11 @@ fn Query.total(edit self, name: Str, aggregate: Aggregate, term: Term?) -> Term 
 
   stage = @plan.last_stage()
   source = term.map(given => resolve_in_stage(@plan, stage - 1, given))
-  kind: Type = match (aggregate, source) {
-    (:collect | :collect_distinct, some(reading)) => :list(@plan.type_of(reading))
-    else => :integer
+  if aggregate.is_distinct and source is some(reading) { check_comparable(@plan, reading.variable) }
+  (kind, collected_levels) = match (aggregate, source) {
+    (:collect | :collect_distinct, some(reading)) =>
+      (Type.list(@plan.type_of(reading)), @plan.variables[reading.variable].collected_levels + 1)
+    else => (Type.integer, 0)
   }
 
   total = declare(edit @plan, edit @given_names, Variable {
@@ -346,6 +351,7 @@ fn Query.total(edit self, name: Str, aggregate: Aggregate, term: Term?) -> Term 
     is_named: true,
     kind,
     origin: Origin { stage, part: main_part },
+    collected_levels,
   })
 
   edit grouping = @plan.current().grouping else panic("that was checked above")

@@ -36,6 +36,15 @@ pub fn resolve_in_stage(plan: Plan, stage: Int, term: Term) -> Reading fails Pro
   fail :not_carried("{term}")
 }
 
+// Refuses to compare values that were collected. Cypher compares lists in order, so two that have
+// the same items would only sometimes be equal. A search of a list just compares its items.
+pub fn check_comparable(plan: Plan, id: Int, is_searched: Bool = false) fails Problem {
+  variable = plan.variables[id]
+  if variable.collected_levels > (if is_searched { 1 } else { 0 }) {
+    fail :unordered_list(variable.name)
+  }
+}
+
 fn check_term(plan: Plan, term: Term) -> Reading fails Problem {
   if plan.variables.get(term.variable)?.name != term.name { fail :from_another_query("{term}") }
   variable = plan.variables[term.variable]
@@ -85,6 +94,11 @@ fn resolve_check(plan: Plan, check: Check) -> List<Piece> fails Problem {
         fail :type_mismatch(
           "{described(left, left_type)} {operator.symbol} {described(right, right_type)}"
         )
+      }
+
+      if left_piece is :reading(reading) { check_comparable(plan, reading.variable) }
+      if right_piece is :reading(reading) {
+        check_comparable(plan, reading.variable, is_searched: operator == :is_in)
       }
 
       [left_piece, :syntax(" {operator.symbol} "), right_piece]

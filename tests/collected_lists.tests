@@ -1,31 +1,60 @@
 // A database collects a list in whatever order it finds the rows, so no answer may depend on that.
-import graph_query { Problem, Query, Schema }
-import ./database { run }
-import ./graphs { Graph, Node, Relationship, shown }
+import graph_query { Query, Term }
+import ./movies { movie_query }
 
-test "actors who have the same films aren't counted apart" {
-  var schema = Schema.new()
-  schema.add_label("Person")
-  schema.add_label("Movie")
-  schema.add_relationship("Person", "ACTED_IN", "Movie")
-  var query = Query.new(schema)
+// Lists each actor's titles, and then finds the movies that they directed.
+fn actors_with_titles() -> (Query, Term, Term, Term) {
+  var query = movie_query()
   (actor, movie) = (query.node("actor", "Person"), query.node("movie", "Movie"))
   query.link(actor, "ACTED_IN", movie)
   query.group_by([actor])
-  films = query.collect("films", movie)
+  titles = query.collect("titles", movie.property("title"))
+  directed = query.node("directed", "Movie")
+  query.link(actor, "DIRECTED", directed)
+  (query, actor, titles, directed)
+}
 
-  // If the package can't write this, it has to say so.
-  query.group_by([films]) catch Problem(_) { return }
-  query.output("actors", query.count("actors", actor))
+test "actors who have the same films aren't counted apart" {
+  var (query, actor, titles, directed) = actors_with_titles()
+  expect query.group_by([titles]) fails :unordered_list("titles")
+  expect query.group_by([titles, directed]) fails :unordered_list("titles")
+  expect query.group_by([titles, actor.property("name")]) fails :unordered_list("titles")
+  query.group_by([])
+  expect query.count_distinct("careers", titles) fails :unordered_list("titles")
+  expect query.collect_distinct("careers", titles) fails :unordered_list("titles")
+}
 
-  // Both actors are in both movies, and the second one's may have been stored the other way around.
-  (first, second) = each((2, 3), (3, 2))
-  graph = Graph {
-    nodes: ["Person", "Person", "Movie", "Movie"].map(label => Node { label, x: none }),
-    relationships: [(0, 2), (0, 3), (1, first), (1, second)].map(((from, to)) => {
-      Relationship { from, kind: "ACTED_IN", to, x: none }
-    }),
-  }
+test "a collected list can be a key beside the keys that it was collected for" {
+  var (query, actor, titles, directed) = actors_with_titles()
+  query.group_by([titles, actor])
+  _ = query.count("films", directed)
+  query.output("titles", titles)
+  expect query.build().text.contains("WITH titles, actor, count(directed) AS films")
 
-  expect shown(run(query.build(), graph)) == shown([[:integer(2)]])
+  // There's only one of these, so it needs no other key.
+  query.group_by([])
+  expect query.group_by([query.collect("actors", actor)]) succeeds
+}
+
+test "a collected list can be searched, but not compared or sorted by" {
+  var (query, _, titles, directed) = actors_with_titles()
+  tags = directed.property("tags")
+  query.output("titles", titles)
+  query.output("tags", tags)
+  expect query.filter(titles.has(directed.property("title"))) succeeds
+  expect query.filter(titles.equals(tags)) fails :unordered_list("titles")
+  expect query.filter(tags.differs_from(titles)) fails :unordered_list("titles")
+  expect query.sort_by("titles") fails :unordered_list("titles")
+  expect query.sort_by("tags") succeeds
+}
+
+test "a list of lists can only be searched if their order was stored" {
+  var (query, actor, titles, directed) = actors_with_titles()
+  tags = directed.property("tags")
+  query.group_by([actor, tags])
+  all_tags = query.collect_distinct("all_tags", tags)
+  all_titles = query.collect("all_titles", titles)
+  expect query.filter(all_tags.has(tags)) succeeds
+  expect query.filter(all_tags.has(titles)) fails :unordered_list("titles")
+  expect query.filter(all_titles.has(tags)) fails :unordered_list("all_titles")
 }

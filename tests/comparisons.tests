@@ -33,7 +33,7 @@ fn samples() -> (Query, Map<Text, Term>) {
 
 fn accepts(query: Query, condition: Condition) -> Bool {
   var trial = copy query
-  trial.filter(condition) catch :type_mismatch(_) { return false }
+  trial.filter(condition) catch :type_mismatch(_) | :unordered_list(_) { return false }
   true
 }
 
@@ -53,10 +53,10 @@ fn listed(words: Str) -> Set<Text> { Set.of(words.words().map(word => Text(word)
 
 const numbers = "integer/integer integer/float float/integer float/float"
 
-test "only like types can be equal" {
+test "only like types can be equal, and not lists that were collected" {
   expected = listed("""
     {numbers} text/text boolean/boolean A/A A/B B/A B/B R/R S/S
-    texts/texts integers/integers integers/floats floats/integers floats/floats As/As Rs/Rs
+    texts/texts integers/integers integers/floats floats/integers floats/floats
     """)
   expect accepted_pairs((a, b) => a.equals(b)) == expected
   expect accepted_pairs((a, b) => a.differs_from(b)) == expected

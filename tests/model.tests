@@ -85,7 +85,7 @@ pub fn Request.can_read(self, stage: Int, subject: Subject) -> Bool {
   not keys.is_empty() and @determines(keys, subject) and @can_read(stage - 1, subject)
 }
 
-fn Request.determines(self, keys: [Subject], subject: Subject) -> Bool {
+pub fn Request.determines(self, keys: [Subject], subject: Subject) -> Bool {
   variable = @variables[subject.id]
   keys.has(subject)
     or keys.has(Subject { id: subject.id })

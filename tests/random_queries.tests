@@ -184,7 +184,7 @@ fn Caller.add_total(edit self) {
   (id, subject, summary) = (@terms.size, @any_subject(), Summary.all[@rng.below(5)])
   (name, source) = (@any_name("t", id), @term(subject))
   total = Total { id, summary, subject }
-  term = @attempt(refusals.of_total(@request, name, total.subjects()), query => match summary {
+  term = @attempt(refusals.of_total(@request, name, total), query => match summary {
     :count_rows => query.count_rows(name)
     :count => query.count(name, source)
     :count_distinct => query.count_distinct(name, source)
@@ -387,7 +387,7 @@ test "no answer depends on the order in which a list was collected" {
 
 test "calls are refused for every reason, and only when they should be" {
   var counts = Map.of(Fault.all, fault => (fault, 0))
-  for seed in 0..2000 {
+  for seed in 0..3000 {
     var caller = Caller.new(u64(seed))
     _ = caller.any_statement()
     for fault in caller.reported { counts.increment(fault) }

@@ -2,7 +2,7 @@
 // may have several faults, and the package can report any of them. One that has none has to be
 // accepted.
 import graph_query { Problem, Type }
-import ./model { Request, Rule, Subject }
+import ./model { Request, Rule, Subject, Total }
 
 pub type Fault =
   | invalid_name
@@ -14,6 +14,7 @@ pub type Fault =
   | not_a_node
   | type_mismatch
   | not_a_property
+  | unordered_list
   | ambiguous_filter
   | from_later_part
   | filter_on_empty_part
@@ -35,6 +36,7 @@ pub table fault_of(problem: Problem) -> Fault? {
   :not_a_node(_)          => :not_a_node
   :type_mismatch(_)       => :type_mismatch
   :not_a_property(_)      => :not_a_property
+  :unordered_list(_)      => :unordered_list
   :ambiguous_filter       => :ambiguous_filter
   :from_later_part(_)     => :from_later_part
   :filter_on_empty_part   => :filter_on_empty_part
@@ -94,6 +96,7 @@ fn of_comparison(request: Request, comparison: Rule) -> List<Fault> {
   match comparison {
     :below(subject, _) => when(request.type_of(subject) != :integer, :type_mismatch)
     :same(a, b) => when(not are_alike(request.type_of(a), request.type_of(b)), :type_mismatch)
+      + of_compared(request, [a, b])
     :missing(subject) => when(not subject.is_x, :not_a_property)
     else => panic("that isn't a comparison")
   }
@@ -104,17 +107,28 @@ fn are_alike(a: Type, b: Type) -> Bool {
   a == b or (a, b) is (:node(_), :node(_))
 }
 
-pub fn of_grouping(request: Request, keys: [Subject]) -> List<Fault> {
-  of_ending_stage(request) + of_terms(request, request.last_stage(), keys)
+// The model has no list properties, so every list was collected.
+fn is_collected(request: Request, subject: Subject) -> Bool { request.type_of(subject) is :list(_) }
+
+fn of_compared(request: Request, subjects: [Subject]) -> List<Fault> {
+  when(subjects.any(subject => is_collected(request, subject)), :unordered_list)
 }
 
-// A count of rows has no subject.
-pub fn of_total(request: Request, name: Str, subjects: [Subject]) -> List<Fault> {
+pub fn of_grouping(request: Request, keys: [Subject]) -> List<Fault> {
+  others = keys.filter(key => not is_collected(request, key))
+  of_ending_stage(request)
+    + of_terms(request, request.last_stage(), keys)
+    + of_compared(request, keys.filter(key => not request.determines(others, key)))
+}
+
+pub fn of_total(request: Request, name: Str, total: Total) -> List<Fault> {
   stage = request.last_stage()
+  drops_repeats = total.summary is :count_distinct | :collect_distinct
   has_matched = request.variables.any(each => each.stage == stage and not each.is_total())
   of_variable_name(request, name)
     + when(stage == 0 or has_matched, :no_grouping)
-    + of_terms(request, max(stage - 1, 0), subjects)
+    + of_terms(request, max(stage - 1, 0), total.subjects())
+    + if drops_repeats { of_compared(request, total.subjects()) } else { [] }
 }
 
 pub fn of_output(request: Request, name: Str, subject: Subject) -> List<Fault> {
@@ -124,7 +138,8 @@ pub fn of_output(request: Request, name: Str, subject: Subject) -> List<Fault> {
 }
 
 pub fn of_sort(request: Request, column: Str) -> List<Fault> {
-  when(not request.columns.has(column), :unknown_column)
+  subject = request.columns.get(column) else return [:unknown_column]
+  of_compared(request, [subject])
 }
 
 pub fn of_build(request: Request) -> List<Fault> {
