@@ -40,4 +40,5 @@
 - A column is read at the end of the query, so `build` refuses one that a later `group_by` dropped.
 - A column that's a property, or comes from an optional part, may be null. A total never is.
 - A handle from another query is refused, unless this query has a variable of that name, or a part,
-  in the same position. Then it means that one, so handles work with a copy of their query.
+  in the same position. Then it means that one, so handles work with a copy of their query. An
+  unnamed link has to have the same type, nodes, direction, part and stage as well.

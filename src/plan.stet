@@ -12,10 +12,14 @@ pub data Origin { stage: Int, part: Int }
 
 pub fn Origin.is_optional(self) -> Bool { @part != main_part }
 
+// What a caller knows an unnamed link by, apart from its type: its part and its nodes' names.
+pub data Site { origin: Origin, from: Text, to: Text }
+
 pub data Variable {
   // If the caller gave no name, this is only a hint for making one up.
   name: Text,
   is_named: Bool,
+  site: Site? = none,
   kind: Type,
   properties: Properties = Map(),
   origin: Origin,

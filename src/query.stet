@@ -6,7 +6,7 @@ import ./layout { lay_out, nothing_is_lacking }
 import ./names { check_name }
 import ./paths { Edge }
 import ./placement
-import ./plan { Aggregate, Order, Origin, Part, Plan, Reading, Total, Variable, main_part }
+import ./plan { Aggregate, Order, Origin, Part, Plan, Reading, Site, Total, Variable, main_part }
 import ./problem { Problem, Signature }
 import ./resolving { check_comparable, resolve_condition, resolve_in_stage, resolve_term }
 import ./rules {
@@ -160,6 +160,7 @@ pub fn Query.link(
   link = declare(edit @plan, edit @given_names, Variable {
     name: name else relationship,
     is_named: name is not none,
+    site: if name is none { Site { origin, from: from.name, to: to.name } } else { none },
     kind: :relationship(relationship),
     properties,
     origin,
@@ -366,9 +367,9 @@ fn Query.check_new_name(self, name: Str) fails Problem {
 
 // This isn't a method, since a query's claims don't hold until the variable has its place.
 fn declare(edit plan: Plan, edit given_names: Set<Text>, take variable: Variable) -> Term {
-  name = variable.name
+  (name, site) = (variable.name, variable.site)
   if variable.is_named { given_names.add(name) }
-  Term { variable: plan.declare(variable), name }
+  Term { variable: plan.declare(variable), name, site }
 }
 
 // Returns the place for something that uses these variables.

@@ -46,13 +46,21 @@ pub fn check_comparable(plan: Plan, id: Int, is_searched: Bool = false) fails Pr
 }
 
 fn check_term(plan: Plan, term: Term) -> Reading fails Problem {
-  if plan.variables.get(term.variable)?.name != term.name { fail :from_another_query("{term}") }
+  if not is_known(plan, term) { fail :from_another_query("{term}") }
   variable = plan.variables[term.variable]
   match term.properties {
     [] => Reading { variable: term.variable }
     [property] if variable.properties.has(property) => Reading { variable: term.variable, property }
     else => fail :unknown_property("{term}")
   }
+}
+
+// Says whether this plan's query could have made the term. It makes none for a grouped property.
+fn is_known(plan: Plan, term: Term) -> Bool {
+  plan.variables.get(term.variable) is some(variable)
+    and not variable.is_property
+    and variable.name == term.name
+    and variable.site == term.site
 }
 
 // Returns the condition as a filter, and the parts that its comparisons would go in by themselves.

@@ -1,11 +1,19 @@
 // The handles that a query gives its caller, and the conditions that can be made from them.
 import ./conditions { Condition, Operand, Side }
 import ./operators { Operator }
+import ./plan { Site }
 import ./values { Scalar }
 
 // Stands for something that a query can read: one of its variables, or a property of one. Use it
 // only with the query that returned it, or with a copy of that query.
-pub type Term { internal variable: Size, internal name: Text, internal properties: List<Text> = [] }
+pub type Term {
+  internal variable: Size,
+
+  // These have to match the variable's, in case the term came from another query.
+  internal name: Text,
+  internal site: Site?,
+  internal properties: List<Text> = [],
+}
 
 Term is Shown {
   fn text(self) -> Text { ([@name].list() + @properties).join(".") }
