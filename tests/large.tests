@@ -1,5 +1,5 @@
 // Queries far larger than anyone writes by hand, as a program might generate them.
-import graph_query
+import graph_query { Value }
 import ./movies { movie_query }
 
 test "a chain of 20,000 links that are added backward is one path" {
@@ -19,6 +19,17 @@ test "a filter can have 20,000 alternatives" {
   query.filter(condition)
   query.output("born", born)
   expect query.build().parameters.size == 20_000
+}
+
+test "a filter can have 100,000 alternatives that are each put in front" {
+  var query = movie_query()
+  born = query.node("person", "Person").property("born")
+  var condition = born.equals(0)
+  for year in 1..100_000 { condition = born.equals(year).or_else(condition) }
+  query.filter(condition)
+  query.output("born", born)
+  expect query.build().parameters.values()
+    == List.filled_by(100_000, n => Value.integer(99_999 - n))
 }
 
 test "the first of 500 stages' counts reaches the end, and the others aren't carried" {
