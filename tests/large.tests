@@ -1,5 +1,5 @@
 // Queries far larger than anyone writes by hand, as a program might generate them.
-import graph_query { Value }
+import graph_query { Condition, Value }
 import ./movies { movie_query }
 
 test "a chain of 20,000 links that are added backward is one path" {
@@ -30,6 +30,36 @@ test "a filter can have 100,000 alternatives that are each put in front" {
   query.output("born", born)
   expect query.build().parameters.values()
     == List.filled_by(100_000, n => Value.integer(99_999 - n))
+}
+
+type Growth = or_after | or_before | and_after | and_before | negation
+
+fn grown(take long: Condition, growth: Growth, take short: Condition) -> Condition {
+  match growth {
+    :or_after => long.or_else(short)
+    :or_before => short.or_else(long)
+    :and_after => long.and_also(short)
+    :and_before => short.and_also(long)
+    :negation => long.negated()
+  }
+}
+
+// If any of these moved the whole condition each time, the test would run out of time.
+test "a condition can grow for 100,000 steps, in any two ways by turns" {
+  ways = [each(Growth.all), each(Growth.all)]
+  var query = movie_query()
+  born = query.node("person", "Person").property("born")
+  var condition = born.equals(0)
+  for step in 0..100_000 {
+    condition = grown(condition, ways[step % 2], born.equals(step))
+  }
+
+  query.filter(condition)
+  query.output("born", born)
+  statement = query.build()
+  negations = 50_000 * ways.count(way => way == :negation)
+  expect statement.text.count("NOT (") == negations
+  expect statement.parameters.size == 100_001 - negations
 }
 
 test "the first of 500 stages' counts reaches the end, and the others aren't carried" {
