@@ -41,10 +41,12 @@ internal type Token = syntax(Text) | check(Check)
 type Joiner = all | either
 
 // A condition is kept in the order that it's written and not as a tree, so a long one needs no
-// recursion. The joiner is its outermost AND or OR, if it has one.
-pub type Condition { tokens: List<Token>, joiner: Joiner? = none }
+// recursion. It can grow at either end. The joiner is its outermost AND or OR, if it has one.
+pub type Condition { tokens: Deque<Token>, joiner: Joiner? = none }
 
-internal fn Condition.of(take check: Check) -> Condition { Condition { tokens: [:check(check)] } }
+internal fn Condition.of(take check: Check) -> Condition {
+  Condition { tokens: Deque.of([Token.check(check)]) }
+}
 
 pub fn Condition.and_also(take self, take other: Condition) -> Condition { @joined(:all, other) }
 pub fn Condition.or_else(take self, take other: Condition) -> Condition { @joined(:either, other) }
@@ -54,25 +56,35 @@ pub fn Condition.negated(take self) -> Condition {
 }
 
 // Returns tokens that keep their meaning when an AND is put beside them.
-internal fn Condition.as_conjunct(take self) -> List<Token> { @as_operand_of(:all) }
+internal fn Condition.as_conjunct(take self) -> List<Token> { @as_operand_of(:all).into_list() }
 
 fn Condition.joined(take self, joiner: Joiner, take other: Condition) -> Condition {
   var tokens = @as_operand_of(joiner)
-  tokens.push(:syntax(match joiner {
+  tokens.push_back(:syntax(match joiner {
     :all => " AND "
     :either => " OR "
   }))
 
-  tokens.append(other.as_operand_of(joiner))
-  Condition { tokens, joiner }
+  Condition { tokens: concatenated(tokens, other.as_operand_of(joiner)), joiner }
 }
 
-fn Condition.as_operand_of(take self, joiner: Joiner) -> List<Token> {
+// Only the shorter side is moved, so adding to a long condition doesn't take longer as it grows.
+fn concatenated(take left: Deque<Token>, take right: Deque<Token>) -> Deque<Token> {
+  if left.size < right.size {
+    while left.pop_back() is some(token) { right.push_front(token) }
+    return right
+  }
+
+  while right.pop_front() is some(token) { left.push_back(token) }
+  left
+}
+
+fn Condition.as_operand_of(take self, joiner: Joiner) -> Deque<Token> {
   if @joiner is none or @joiner == joiner { @tokens } else { enclosed("(", @tokens) }
 }
 
-fn enclosed(opening: Str, take tokens: List<Token>) -> List<Token> {
-  tokens.insert(0, :syntax(opening))
-  tokens.push(:syntax(")"))
+fn enclosed(opening: Str, take tokens: Deque<Token>) -> Deque<Token> {
+  tokens.push_front(:syntax(opening))
+  tokens.push_back(:syntax(")"))
   tokens
 }
