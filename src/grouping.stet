@@ -3,7 +3,10 @@ import ./carrying { Dependency, is_possible }
 import ./plan { Grouping, Key, Plan, Reading, Stage, Variable, filters_read, grouping_reads }
 import ./problem { Problem }
 import ./resolving { check_comparable }
-import ./rules { binds, could_agree, holds_source, is_grouped_by, keeps_groups, reads_in_scope }
+import ./rules {
+  binds, could_agree, finds_properties, holds_property, holds_source, is_grouped_by, keeps_groups,
+  keys_hold_properties, keys_of, reads_in_scope, starts_with,
+}
 
 // A collected list can only be a key if the other keys determine it. Otherwise it would split a
 // group wherever the same items happened to be collected in another order.
@@ -24,6 +27,8 @@ pub fn begin_stage(edit plan: Plan, keys: [Reading]) {
   claim plan.stages.size == at + 1
   claim every before, stage in (old plan).stages { identical(plan.stages[before], stage) }
   claim is_grouped_by(plan.stages[at], keys)
+  claim keys_hold_properties(keys_of(plan.stages[at]), plan.variables)
+  claim keeps_properties(old plan, plan)
   claim keeps_groups(plan.stages, at)
   claim reads_in_scope(plan.stages, at)
 
@@ -73,11 +78,18 @@ spec fn same_stages(before: [Stage], after: [Stage]) -> Bool {
     and identical(after[last], Stage { ..before[last], scope: after[last].scope })
 }
 
+spec fn keeps_properties(before: Plan, after: Plan) -> Bool {
+  starts_with(after.variables, before.variables)
+    and (finds_properties(after) or not finds_properties(before))
+}
+
 fn add_keys(edit plan: Plan, sources: [Reading]) -> List<Key> {
   proved require not plan.stages.is_empty()
 
   claim result.map(key => key.source) == sources
   claim every key in result { holds_source(key) }
+  claim keys_hold_properties(result, plan.variables)
+  claim keeps_properties(old plan, plan)
   claim same_stages((old plan).stages, plan.stages)
   claim every variable in plan.current().scope {
     (old plan).current().scope.has(variable) or any key in result { key.variable == variable }
@@ -87,6 +99,8 @@ fn add_keys(edit plan: Plan, sources: [Reading]) -> List<Key> {
   for at, source in sources {
     invariant keys.map(key => key.source) == sources[..at]
     invariant every key in keys { holds_source(key) }
+    invariant keys_hold_properties(keys, plan.variables)
+    invariant keeps_properties(old plan, plan)
     invariant same_stages((old plan).stages, plan.stages)
     invariant every variable in plan.current().scope {
       (old plan).current().scope.has(variable) or any key in keys { key.variable == variable }
@@ -100,9 +114,7 @@ fn add_keys(edit plan: Plan, sources: [Reading]) -> List<Key> {
 
 fn add_key(edit plan: Plan, source: Reading) -> Key {
   // A property of something optional is still optional, so a main part can't filter on it.
-  claim if source.property is not none {
-    plan.variables[result.variable].origin == plan.variables[source.variable].origin
-  }
+  claim if source.property is not none { holds_property(plan.variables, result.variable, source) }
 
   property = source.property else {
     plan.current().scope.add(source.variable)
@@ -115,7 +127,7 @@ fn add_key(edit plan: Plan, source: Reading) -> Key {
     is_named: false,
     kind: plan.type_of(source),
     origin: owner.origin,
-    is_property: true,
+    property: source,
   })
 
   plan.grouped_properties[source] = variable

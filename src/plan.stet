@@ -23,7 +23,9 @@ pub data Variable {
   kind: Type,
   properties: Properties = Map(),
   origin: Origin,
-  is_property: Bool = false,
+
+  // The property that it holds, if it was made to group by one.
+  property: Reading? = none,
 
   // How many levels of its list were collected, and so are in no particular order.
   collected_levels: Int = 0,
@@ -139,7 +141,7 @@ pub fn Plan.is_collected(self, reading: Reading) -> Bool {
 // Any property may be missing from the data.
 pub fn Plan.may_be_null(self, reading: Reading) -> Bool {
   variable = @variables[reading.variable]
-  reading.property is not none or variable.is_property or variable.origin.is_optional()
+  reading.property is not none or variable.property is not none or variable.origin.is_optional()
 }
 
 // Returns the variables that a stage's filters read, and those that the next stage groups or

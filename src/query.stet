@@ -10,8 +10,9 @@ import ./plan { Aggregate, Order, Origin, Part, Plan, Reading, Site, Total, Vari
 import ./problem { Problem, Signature }
 import ./resolving { check_comparable, resolve_condition, resolve_in_stage, resolve_term }
 import ./rules {
-  adds_no_links, has_link, holds_own_links, is_grouped_by, keeps_all, keeps_groups, links_in,
-  reads_in_scope, reads_only_main_parts, totals_of,
+  adds_no_links, finds_properties, keys_hold_properties, keys_of, has_link, holds_own_links,
+  is_grouped_by, keeps_all, keeps_groups, links_in, reads_in_scope, reads_only_main_parts,
+  totals_of,
 }
 import ./schema { Schema, Type }
 import ./terms { Term }
@@ -57,6 +58,11 @@ pub type Query {
       }
     }
   }
+
+  // A property that's grouped by has its own variable, so it's never taken for its owner or for
+  // another property, whether as a key or where it's read later.
+  claim every stage in @plan.stages { keys_hold_properties(keys_of(stage), @plan.variables) }
+  claim finds_properties(@plan)
 
   // Nothing that can be carried into a stage changes its groups.
   claim every at in 0..@plan.stages.size { keeps_groups(@plan.stages, at) }

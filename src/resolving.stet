@@ -58,7 +58,7 @@ fn check_term(plan: Plan, term: Term) -> Reading fails Problem {
 // Says whether this plan's query could have made the term. It makes none for a grouped property.
 fn is_known(plan: Plan, term: Term) -> Bool {
   plan.variables.get(term.variable) is some(variable)
-    and not variable.is_property
+    and variable.property is none
     and variable.name == term.name
     and variable.site == term.site
 }

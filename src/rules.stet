@@ -55,7 +55,7 @@ spec fn keeps_stage(before: Stage, after: Stage) -> Bool {
     }
 }
 
-spec fn starts_with<T: Exact>(items: [T], first: [T]) -> Bool {
+pub spec fn starts_with<T: Exact>(items: [T], first: [T]) -> Bool {
   first.size <= items.size and every at, item in first { identical(items[at], item) }
 }
 
@@ -69,6 +69,24 @@ pub spec fn totals_of(stage: Stage) -> [Total] {
 
 pub spec fn holds_source(key: Key) -> Bool {
   key.source.property is not none or key.variable == key.source.variable
+}
+
+// The variable was made for just this property, and is optional if the property's owner is.
+pub spec fn holds_property(variables: [Variable], id: Int, source: Reading) -> Bool {
+  source.property is not none
+    and 0 <= source.variable < id < variables.size
+    and variables[id].property == source
+    and variables[id].origin == variables[source.variable].origin
+}
+
+pub spec fn keys_hold_properties(keys: [Key], variables: [Variable]) -> Bool {
+  every key in keys {
+    if key.source.property is not none { holds_property(variables, key.variable, key.source) }
+  }
+}
+
+pub spec fn finds_properties(plan: Plan) -> Bool {
+  every source, id in plan.grouped_properties { holds_property(plan.variables, id, source) }
 }
 
 // The stage has no key that wasn't asked for. Each that was is a key, or else a property of one.
