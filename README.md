@@ -105,9 +105,9 @@ in any order.
 - Whatever is carried has one value in each group, and so can't split one. Nothing is carried into a
   grouping with no keys.
 - A total is refused once any part of its stage has a node or a link.
-- What may be carried is carried exactly when a filter, a key, a total or a column reads it, in that
-  stage or a later one.
-- Each stage has every variable that those read. That it has the nodes of its links is only tested.
+- What may be carried is carried exactly when a link, a filter, a key, a total or a column reads it,
+  in that stage or a later one.
+- Each stage has every variable that those read, including the nodes of its links.
 
 **Every call on a query**
 - None removes or alters a node, link, filter, key or total that's there, and a refused one changes

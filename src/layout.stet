@@ -1,7 +1,7 @@
 // Decides what the text will hold: the paths of each part, and what's carried into each stage.
 import ./carrying { Demand }
 import ./paths { Edge, Path, arrows }
-import ./plan { Part, Plan, Reading, filters_read, grouping_reads }
+import ./plan { Part, Plan, Reading, parts_read, grouping_reads }
 import ./rules { binds, reads_in_scope }
 
 // A stage has a list of paths for each of its parts.
@@ -17,10 +17,11 @@ pub spec fn draws(pattern: [Path], part: Part) -> Bool {
   }
 }
 
-// Says whether a stage reads a variable: in a filter, for the next grouping, or for a column.
+// Says whether a stage reads a variable: in a link or a filter, for the next grouping, or for a
+// column.
 pub spec fn is_read_in(plan: Plan, outputs: [Reading], at: Int, variable: Int) -> Bool {
   0 <= at < plan.stages.size
-    and (filters_read(plan.stages[at], variable)
+    and (parts_read(plan.stages[at], variable)
       or (at + 1 < plan.stages.size and grouping_reads(plan.stages[at + 1], variable))
       or (at + 1 == plan.stages.size and any output in outputs { output.variable == variable }))
 }

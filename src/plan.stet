@@ -56,6 +56,20 @@ pub data Part { nodes: List<Int> = [], edges: List<Edge> = [], filters: List<Fil
 
 pub fn Part.is_empty(self) -> Bool { @nodes.is_empty() and @edges.is_empty() }
 
+// A part reads the nodes that its links join, and whatever its filters test.
+spec fn Part.reads(self, variable: Int) -> Bool {
+  (any edge in @edges { edge.from == variable or edge.to == variable })
+    or any filter in @filters { filter.reads(variable) }
+}
+
+fn Part.variables_read(self) -> List<Int> {
+  claim every variable: Int { result.has(variable) == @reads(variable) }
+
+  @edges.map(edge => edge.from)
+    + @edges.map(edge => edge.to)
+    + @filters.flat_map(filter => filter.variables())
+}
+
 // Something that rows are grouped by, and the variable that holds it afterward. That's a new
 // variable if the source is a property, and otherwise it's the source itself.
 pub data Key { variable: Int, source: Reading }
@@ -89,10 +103,8 @@ pub data Stage {
   scope: Set<Int> = Set(),
 }
 
-pub spec fn filters_read(stage: Stage, variable: Int) -> Bool {
-  any part in stage.parts {
-    any filter in part.filters { filter.reads(variable) }
-  }
+pub spec fn parts_read(stage: Stage, variable: Int) -> Bool {
+  any part in stage.parts { part.reads(variable) }
 }
 
 // Says whether the grouping that begins a stage reads a variable of the stage before.
@@ -144,24 +156,22 @@ pub fn Plan.may_be_null(self, reading: Reading) -> Bool {
   reading.property is not none or variable.property is not none or variable.origin.is_optional()
 }
 
-// Returns the variables that a stage's filters read, and those that the next stage groups or
+// Returns the variables that a stage's parts read, and those that the next stage groups or
 // totals.
 pub fn Plan.variables_read(self, stage: Int) -> List<Int> {
   claim every variable: Int {
     result.has(variable)
-      == (filters_read(@stages[stage], variable)
+      == (parts_read(@stages[stage], variable)
         or (stage + 1 < @stages.size and grouping_reads(@stages[stage + 1], variable)))
   }
 
   var found = List<Int>()
   for at, part in @stages[stage].parts {
     invariant every variable: Int {
-      found.has(variable) == any done in @stages[stage].parts[..at] {
-        any filter in done.filters { filter.reads(variable) }
-      }
+      found.has(variable) == any done in @stages[stage].parts[..at] { done.reads(variable) }
     }
 
-    found.append(part.filters.flat_map(filter => filter.variables()))
+    found.append(part.variables_read())
   }
 
   if @stages.get(stage + 1)?.grouping is some(grouping) { found.append(grouping.variables_read()) }

@@ -398,6 +398,9 @@ fn Query.place(self, variables: [Int], part: OptionalPart?) -> Origin fails Prob
 }
 
 fn Query.label_of(self, term: Term) -> Text fails Problem {
-  :node(label) = @plan.type_of(resolve_term(@plan, term)) else fail :not_a_node("{term}")
+  claim if succeeds { @plan.stages[@plan.stages.size - 1].scope.has(term.variable) }
+
+  kind = @plan.type_of(resolve_term(@plan, term))
+  ([], :node(label)) = (term.properties, kind) else fail :not_a_node("{term}")
   label
 }

@@ -1,7 +1,7 @@
 // The terms in which a query's claims describe its plan. None of this runs.
 import ./paths { Edge }
 import ./plan {
-  Filter, Key, Origin, Part, Plan, Reading, Stage, Total, Variable, filters_read, grouping_reads,
+  Filter, Key, Origin, Part, Plan, Reading, Stage, Total, Variable, parts_read, grouping_reads,
   main_part,
 }
 
@@ -135,12 +135,12 @@ pub spec fn binds(stage: Stage, variable: Int) -> Bool {
     }
 }
 
-// A stage's filters read what's in its scope, and it groups and carries what's in the one before.
+// A stage's parts read what's in its scope, and it groups and carries what's in the one before.
 pub spec fn reads_in_scope(stages: [Stage], at: Int) -> Bool {
   stages.get(at) is some(stage)
     and (every variable in stage.scope { binds(stage, variable) or stage.carriable.has(variable) })
     and (every variable: Int {
-      if filters_read(stage, variable) { stage.scope.has(variable) }
+      if parts_read(stage, variable) { stage.scope.has(variable) }
     })
     and every variable: Int {
       if grouping_reads(stage, variable) or stage.carriable.has(variable) {
