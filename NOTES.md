@@ -11,6 +11,10 @@
 - **Should two collected lists be comparable?** Cypher compares them in the order that the rows were
   found, so "actors with the same films" would be right only by luck. Such uses are refused. The
   alternatives are to allow them, or to sort each list, which takes more stages in the text.
+- **Should a handle ever work with an unrelated query?** Today it does if that query has the same
+  name, or any optional part, in the same position. So a filter for one query's optional `critic`
+  can discard rows of another whose `critic` isn't optional. The alternative is to refuse a handle
+  unless both queries had the same calls up to the one that made it.
 
 ## Rules that must always hold
 1. Every link that I asked for is in the query once, pointing the way that I gave it, whatever the
@@ -37,6 +41,7 @@
   one is left out, or refused if it has a filter.
 - A total has to be added before its new stage has any nodes or links. A `group_by` with no totals
   removes repeated rows, and one with neither keys nor totals is refused.
+- A link that's a key doesn't bring its nodes, or their totals, into the next stage.
 - A column is read at the end of the query, so `build` refuses one that a later `group_by` dropped.
 - A column that's a property, or comes from an optional part, may be null. A total never is.
 - A handle from another query is refused, unless this query has a variable of that name, or a part,

@@ -82,7 +82,8 @@ nodes may match the same node. Nodes that no link joins are matched in every com
 multiplies the rows that `count` and `collect` see, so prefer their `_distinct` forms.
 
 It doesn't write updates, undirected or variable-length links, or nodes with several labels. A
-property is a text, an integer, a float, a boolean or a list of one of those.
+property is a text, an integer, a float, a boolean or a list of one of those. Memory grows with the
+square of the number of stages that keep the same keys: about 30 MB for 1,000 of them.
 
 ## What's proved, and what's tested
 The proofs follow a request from your calls to the layout that `build` writes out: the paths of each
@@ -102,6 +103,7 @@ in any order.
 
 **Counts and carrying**
 - A stage has no key that you didn't give, and each that you gave is a key or a property of one.
+- A property that's grouped by is never taken for its owner, or for another property.
 - Whatever is carried has one value in each group, and so can't split one. Nothing is carried into a
   grouping with no keys.
 - A total is refused once any part of its stage has a node or a link.
@@ -116,6 +118,7 @@ in any order.
 The rest is only tested:
 - Writing the layout as text, with its quoting, made-up names, parameters, columns, sorts and limit.
 - That valid calls are accepted, and the checks of names, types and the schema.
+- That a use of a collected list's order is refused, and so is another query's handle.
 - That a filter means what its condition says, and that each kind of total gets the right function.
 - That the paths are as few as possible, and don't depend on the order of the links.
 
@@ -123,8 +126,8 @@ The main test makes thousands of random queries, with mistakes and odd names amo
 model decides which calls should be refused and which links are repeats. The text's links,
 groupings, sorts, limit and columns are compared with the request. It's then run on random graphs in
 a small Cypher interpreter of the tests' own, and its rows are compared with a brute-force answer.
-Those queries only have integer properties, so text and list comparisons are only checked against
-expected text, and for the types that they accept. The interpreter doesn't sort or apply a limit.
-Nothing has been run on a real database.
+The interpreter collects lists in differing orders, and doesn't sort or apply a limit. Those queries
+only have integer properties, so text and list comparisons are only checked against expected text,
+and for the types that they accept. Nothing has been run on a real database.
 
 Indexes and lookups inside the package are checked at run time, and a bug there would panic.

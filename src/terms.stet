@@ -47,7 +47,8 @@ pub fn Term.contains(self, other: any Operand) -> Condition { compare(self, :con
 // Tests whether this list has an item.
 pub fn Term.has(self, item: any Operand) -> Condition { compare(item, :is_in, self) }
 
-// Tests whether this is one of the values, which are sent as one parameter.
+// Tests whether this is one of the values, which are sent as one parameter. If there are no values,
+// its negation passes even where this is missing.
 pub fn Term.is_in<T: Scalar>(self, values: [T]) -> Condition {
   list = Side.value(:list(values.map(value => value.value())), :list(T.kind()))
   Condition.of(:compare(:term(self), :is_in, list))
