@@ -60,6 +60,7 @@ pub fn determined(keys: [Int], earlier: [Dependency]) -> Set<Int> {
 
   var fixed = Set.of(keys)
   for at, dependency in earlier {
+    // Two rows that agree on the keys agree on all that has been found so far.
     invariant every agreed: Set<Int> {
       if is_possible(agreed, earlier) and every key in keys { agreed.has(key) } {
         agreed.has_all(fixed)
