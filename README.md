@@ -118,7 +118,7 @@ in any order.
 The rest is only tested:
 - Writing the layout as text, with its quoting, made-up names, parameters, columns, sorts and limit.
 - That valid calls are accepted, and the checks of names, types and the schema.
-- That a use of a collected list's order is refused, and so is another query's handle.
+- That a use of a collected list's order is refused, and which handles a query accepts.
 - That a filter means what its condition says, and that each kind of total gets the right function.
 - That the paths are as few as possible, and don't depend on the order of the links.
 

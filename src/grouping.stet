@@ -1,6 +1,6 @@
 // Ends one stage and begins the next.
 import ./carrying { Dependency, is_possible }
-import ./plan { Grouping, Key, Plan, Reading, Stage, Variable, parts_read, grouping_reads }
+import ./plan { Grouping, Key, Plan, Reading, Stage, Variable, grouping_reads, parts_read }
 import ./problem { Problem }
 import ./resolving { check_comparable }
 import ./rules {

@@ -1,7 +1,7 @@
 // Decides what the text will hold: the paths of each part, and what's carried into each stage.
 import ./carrying { Demand }
 import ./paths { Edge, Path, arrows }
-import ./plan { Part, Plan, Reading, parts_read, grouping_reads }
+import ./plan { Part, Plan, Reading, grouping_reads, parts_read }
 import ./rules { binds, reads_in_scope }
 
 // A stage has a list of paths for each of its parts.

@@ -156,8 +156,7 @@ pub fn Plan.may_be_null(self, reading: Reading) -> Bool {
   reading.property is not none or variable.property is not none or variable.origin.is_optional()
 }
 
-// Returns the variables that a stage's parts read, and those that the next stage groups or
-// totals.
+// Returns the variables that a stage's parts read, and those that the next stage groups or totals.
 pub fn Plan.variables_read(self, stage: Int) -> List<Int> {
   claim every variable: Int {
     result.has(variable)

@@ -10,8 +10,8 @@ import ./plan { Aggregate, Order, Origin, Part, Plan, Reading, Site, Total, Vari
 import ./problem { Problem, Signature }
 import ./resolving { check_comparable, resolve_condition, resolve_in_stage, resolve_term }
 import ./rules {
-  adds_no_links, finds_properties, keys_hold_properties, keys_of, has_link, holds_own_links,
-  is_grouped_by, keeps_all, keeps_groups, links_in, reads_in_scope, reads_only_main_parts,
+  adds_no_links, finds_properties, has_link, holds_own_links, is_grouped_by, keeps_all,
+  keeps_groups, keys_hold_properties, keys_of, links_in, reads_in_scope, reads_only_main_parts,
   totals_of,
 }
 import ./schema { Schema, Type }

@@ -1,8 +1,8 @@
 // The terms in which a query's claims describe its plan. None of this runs.
 import ./paths { Edge }
 import ./plan {
-  Filter, Key, Origin, Part, Plan, Reading, Stage, Total, Variable, parts_read, grouping_reads,
-  main_part,
+  Filter, Key, Origin, Part, Plan, Reading, Stage, Total, Variable, grouping_reads, main_part,
+  parts_read,
 }
 
 // The part's links have variables of its own, and no two have the same one.
