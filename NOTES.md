@@ -1,20 +1,13 @@
 # Notes
 
 ## Open questions
-- **Which query language?** SPEC.md doesn't name one. The package writes Cypher, since that has
-  arrow patterns, optional parts and stages.
-- **What if a later stage needs a variable that would regroup a count?** The call that reads it is
-  refused, and says to group by it or collect it. The package never picks one of those itself.
-- **Is the same link, added twice, one relationship or two?** One, because a second would have to
-  match a different relationship, and would usually empty the result. To ask for two, name them.
-  A link in another part or stage is always another relationship.
-- **Should two collected lists be comparable?** Cypher compares them in the order that the rows were
-  found, so "actors with the same films" would be right only by luck. Such uses are refused. The
-  alternatives are to allow them, or to sort each list, which takes more stages in the text.
-- **Should a handle ever work with an unrelated query?** Today it does if that query has the same
-  name, or any optional part, in the same position. So a filter for one query's optional `critic`
-  can discard rows of another whose `critic` isn't optional. The alternative is to refuse a handle
-  unless both queries had the same calls up to the one that made it.
+- **Does a side part use what only one of its answers totals?** Here it does, so one answer that
+  collects an optional node's name makes all of that part's answers optional. If a filter already
+  discards rows by one of them, or by an answer that depends on one, it's the new answer that's
+  refused. The alternative is to judge each answer by itself, for filters and for carrying.
+- **Should a side part that uses nothing from outside be carried past `group_by([])`?** No keys are
+  needed to determine it, but it isn't carried, since that would lose the one row, with its counts
+  of 0, that there is when nothing matched. Ask the question after the grouping instead.
 
 ## Rules that must always hold
 1. Every link that I asked for is in the query once, pointing the way that I gave it, whatever the
@@ -26,12 +19,18 @@
 6. No value or name of mine can change what the query does. Values travel as parameters.
 7. The parameters and columns that I get are exactly those of the text.
 8. Which rows I get, and their counts, never depend on the order in which a list was collected.
+9. A side part never adds, removes or repeats a row, or changes another count. Only my filter on its
+   answer can discard one.
+10. Each of a side part's links is in the text once, pointing the right way, however many answers I
+    ask for and however often they're read.
 
 ## Other rules
+- The same link, added twice with no name, is one relationship. To ask for two, name them. A link in
+  another part or stage is always another relationship.
 - A link that points against the schema is refused, and isn't turned around.
 - A comparison between types that don't fit is refused. Integers and floats fit each other.
 - A name can be any text that isn't empty and has no backslash or ASCII control character.
-- Nodes, named links and totals share one set of names. Columns have their own.
+- Nodes, named links, totals and answers share one set of names. Columns have their own.
 - An unnamed link only gets a variable if something reads it. That's its type in lower case, with a
   number if it's taken. A property that's grouped by is named in the same way, as `person_city`.
 - Parameters are `$p1`, `$p2` and so on, in the order of the text. Values never affect the text.
@@ -39,11 +38,26 @@
 - `is_missing` is only for properties, since a node is never null in the part that matches it.
 - An optional part can use earlier ones and not later ones, and is closed by `group_by`. An empty
   one is left out, or refused if it has a filter.
-- A total has to be added before its new stage has any nodes or links. A `group_by` with no totals
-  removes repeated rows, and one with neither keys nor totals is refused.
+- A total has to be added before its new stage has any nodes or links, even in a side part. A
+  `group_by` with no totals removes repeated rows, and one with neither keys nor totals is refused.
 - A link that's a key doesn't bring its nodes, or their totals, into the next stage.
 - A column is read at the end of the query, so `build` refuses one that a later `group_by` dropped.
-- A column that's a property, or comes from an optional part, may be null. A total never is.
-- A handle from another query is refused, unless this query has a variable of that name, or a part,
-  in the same position. Then it means that one, so handles work with a copy of their query. An
-  unnamed link has to have the same type, nodes, direction, part and stage as well.
+- A column that's a property, or comes from an optional part, may be null. A total or an answer
+  never is.
+- A handle from another query is refused, unless this query has a variable of that name, or a part
+  of that kind, in the same position. Then it means that one, so handles work with a copy of their
+  query. An unnamed link has to have the same type, nodes, direction, part and stage as well.
+- Side parts and optional parts stand in the order that they were started. Each can use the main
+  part, what its stage was given, earlier optional parts and earlier side parts' answers. A side
+  part's own nodes and links can't be used outside it.
+- A side part's first answer closes it to nodes, links, filters, sorts and cuts, and `group_by`
+  closes it to answers. It needs a node or a link to answer. One with nothing in it is left out, and
+  one with something in it but no answer is refused by `group_by` and `build`.
+- A total is only an answer if the call names the side part.
+- A cut is refused unless its side part already has a sort. It applies after all the sorts, even
+  later ones, and a second cut replaces the first.
+- An answer doesn't decide which part a filter goes in. If its side part uses anything optional,
+  even through another answer, only a later optional or side part can filter on it, in any stage.
+- A boolean or a count from an uncut side part is carried if the keys determine all that the part
+  uses from outside. If it only uses a property of a node, that property is enough of a key. No
+  other answer is carried unless it's a key, and a side part's list can't be one.
