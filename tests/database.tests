@@ -1,14 +1,13 @@
 // Runs a statement's text on a graph, by Cypher's rules. It knows nothing of how the text was made.
 import graph_query { Column, Statement, Value }
-import ./graphs { Cell, Graph, Node, Relationship }
+import ./graphs { Cell, Graph, Node, Relationship, with_number }
 import ./parser { Expression, Item, NodePattern, Pattern, parse }
 
 type Row = Map<Text, Cell>
 type Database { graph: read Graph, parameters: read Map<Text, Value> }
 
-// Returns the rows, before any sorting or limit. It panics unless the statement's parameters and
-// columns are those of its text.
-pub fn run(statement: Statement, graph: Graph) -> List<List<Cell>> {
+// Returns the rows. It panics unless the statement's parameters and columns are those of its text.
+pub fn run(statement: Statement, graph: Graph, ignores_limit: Bool = false) -> List<List<Cell>> {
   parsed = parse(statement.text)
   database = Database { graph, parameters: statement.parameters }
   var rows: List<Row> = [Row()]
@@ -33,7 +32,39 @@ pub fn run(statement: Statement, graph: Graph) -> List<List<Cell>> {
   columns = parsed.clauses[parsed.clauses.size - 1].scope
   if columns != statement.columns.map(column => column.name) { panic("the columns are wrong") }
   if parsed.parameters != statement.parameters.keys() { panic("the parameters are wrong") }
-  rows.map(row => columns.map(name => row[name]))
+  database.arrange(rows, parsed.sorts, if ignores_limit { none } else { parsed.limit })
+    .map(row => columns.map(name => row[name]))
+}
+
+// A database may leave ties in any order, so these aren't left in the one that they were found in.
+fn Database.arrange(self, rows: [Row], sorts: [(Expression, Bool)], limit: Text?) -> List<Row> {
+  var sorted = rows.reversed()
+  for (expression, descends) in sorts.reversed() {
+    sorted.sort_with((a, b) => {
+      (left, right) = (@evaluate(expression, a), @evaluate(expression, b))
+      if descends { precedes(right, left) } else { precedes(left, right) }
+    })
+  }
+
+  if limit is some(name) {
+    :integer(count) = @parameters[name] else panic("a limit has to be an integer")
+    sorted.truncate(count)
+  }
+
+  sorted
+}
+
+// Cypher sorts null after everything else.
+fn precedes(left: Cell, right: Cell) -> Bool {
+  match (left, right) {
+    (:null, _) => false
+    (_, :null) => true
+    (:boolean(a), :boolean(b)) => b and not a
+    (:text(a), :text(b)) => a < b
+    (:integer(a), :integer(b)) | (:node(a), :node(b)) | (:relationship(a), :relationship(b)) =>
+      a < b
+    else => panic("the tests don't sort {left} and {right}")
+  }
 }
 
 fn Database.passing(self, rows: [Row], condition: Expression?) -> List<Row> {
@@ -126,15 +157,12 @@ fn Database.item(self, item: Item, group: [Row]) -> Cell {
 fn Database.evaluate(self, expression: Expression, row: Row) -> Cell {
   match expression {
     :variable(name) => row[name]
-    :property(name, property) => if property == @graph.x_name {
-      @graph.x_of(row[name])
-    } else {
-      :null
-    }
-    :parameter(name) => if @parameters[name] is :integer(n) {
-      :integer(n)
-    } else {
-      panic("not an integer")
+    :property(name, property) => @graph.property(row[name], property)
+    :parameter(name) => match @parameters[name] {
+      :boolean(truth) => :boolean(truth)
+      :integer(n) => :integer(n)
+      :text(text) => :text(text)
+      else => panic("the tests don't send {@parameters[name]}")
     }
     :is_null(inner) => :boolean(@evaluate(inner, row) == :null)
     :negation(inner) => if @evaluate(inner, row) is :boolean(truth) {
@@ -164,14 +192,14 @@ fn apply(left: Cell, operator: Str, right: Cell) -> Cell {
 fn answer(text: Str) -> List<Int> {
   graph = Graph {
     nodes: [
-      Node { label: "A", x: 1 },
-      Node { label: "A", x: none },
-      Node { label: "B", x: 1 },
-      Node { label: "B", x: 2 },
+      Node { label: "A", properties: with_number("x", 1) },
+      Node { label: "A" },
+      Node { label: "B", properties: with_number("x", 1) },
+      Node { label: "B", properties: with_number("x", 2) },
     ],
     relationships: [
-      Relationship { from: 0, kind: "R", to: 2, x: none },
-      Relationship { from: 0, kind: "R", to: 3, x: none },
+      Relationship { from: 0, kind: "R", to: 2 },
+      Relationship { from: 0, kind: "R", to: 3 },
     ],
   }
 

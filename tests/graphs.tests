@@ -1,7 +1,7 @@
-// A small graph database's data. Everything has at most one property, an integer. The tests call it
-// x, and the graph has its name in the schema.
-pub data Node { label: Text, x: Int? }
-pub data Relationship { from: Int, kind: Text, to: Int, x: Int? }
+// A small graph database's data. A random graph has just one property, an integer. The tests call
+// it x, and the graph has its name in the schema.
+pub data Node { label: Text, properties: Map<Text, Cell> = Map() }
+pub data Relationship { from: Int, kind: Text, to: Int, properties: Map<Text, Cell> = Map() }
 pub data Graph { nodes: List<Node>, relationships: List<Relationship>, x_name: Text = "x" }
 
 // A value in a row.
@@ -9,19 +9,22 @@ pub type Cell =
   | null
   | boolean(Bool)
   | integer(Int)
+  | text(Text)
   | node(Int)
   | relationship(Int)
   | list(List<Cell>)
 
-pub fn Graph.x_of(self, owner: Cell) -> Cell {
-  x = match owner {
-    :node(id) => @nodes[id].x
-    :relationship(id) => @relationships[id].x
-    :null => none
+pub fn Graph.property(self, owner: Cell, name: Str) -> Cell {
+  match owner {
+    :node(id) => @nodes[id].properties.get(name) else :null
+    :relationship(id) => @relationships[id].properties.get(name) else :null
+    :null => :null
     else => panic("{owner} has no properties")
   }
+}
 
-  if x is some(number) { :integer(number) } else { :null }
+pub fn with_number(name: Str, number: Int) -> Map<Text, Cell> {
+  Map<Text, Cell>.of_pairs([(name, :integer(number))])
 }
 
 pub fn sorted_list(cells: [Cell]) -> Cell { :list(cells.sorted_by(cell => "{cell}")) }

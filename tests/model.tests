@@ -1,7 +1,7 @@
 // Works out what a caller asked for by brute force, with no paths, no text and no carrying. It
 // never forgets a variable: after a grouping, each one has the value from its group's first row.
 import graph_query { Type }
-import ./graphs { Cell, Graph, sorted_list }
+import ./graphs { Cell, Graph, shown, sorted_list }
 
 // A node, a link or a total, by the order in which they were added, or else its property x.
 pub data Subject { id: Int, is_x: Bool = false }
@@ -94,6 +94,7 @@ pub fn Request.determines(self, keys: [Subject], subject: Subject) -> Bool {
 
 type Row = Map<Int, Cell>
 
+// Returns all of the rows, in any order.
 pub fn Request.answer(self, graph: Graph) -> List<List<Cell>> {
   var rows: List<Row> = [Row()]
   for at, stage in @stages {
@@ -111,9 +112,35 @@ pub fn Request.answer(self, graph: Graph) -> List<List<Cell>> {
   rows.map(row => @columns.map((_, column) => cell(graph, row, column)))
 }
 
+// Says whether these could be the result, given all of its rows. Rows that tie may come in any
+// order, and the limit may keep any of them.
+pub fn Request.is_sorted_and_cut(self, result: [List<Cell>], all: [List<Cell>]) -> Bool {
+  wanted = all.map(row => @standing(row)).sorted().first_items(@limit else all.size).list()
+  (kept, offered) = (shown(result), shown(all))
+  result.map(row => @standing(row)) == wanted
+    and kept.all(row => kept.count(each => each == row) <= offered.count(each => each == row))
+}
+
+fn Request.standing(self, row: [Cell]) -> List<Int> {
+  cells = Map.of_pairs(List.filled_by(row.size, at => (@columns.keys()[at], row[at])))
+  @sorts.map(((column, descends)) => rank(cells[column], descends))
+}
+
+// A cell with a lower rank comes first. A missing value counts as the largest.
+fn rank(value: Cell, descends: Bool) -> Int {
+  size = match value {
+    :integer(n) | :node(n) | :relationship(n) => n
+    :boolean(is_true) => if is_true { 1 } else { 0 }
+    :null => Int.max_value()
+    else => panic("the model doesn't sort by {value}")
+  }
+
+  if descends { -size } else { size }
+}
+
 fn cell(graph: Graph, row: Row, subject: Subject) -> Cell {
   whole = row.get(subject.id) else :null
-  if subject.is_x { graph.x_of(whole) } else { whole }
+  if subject.is_x { graph.property(whole, graph.x_name) } else { whole }
 }
 
 // Tries every node for each of the part's nodes, and then a different relationship for each link.

@@ -1,5 +1,7 @@
-// The schema that the examples share.
+// The schema and the graph that the examples share.
 import graph_query { Query, Schema }
+import ./database { run }
+import ./graphs { Cell, Graph, Node, Relationship, with_number }
 
 pub fn movie_query() -> Query {
   var schema = Schema.new()
@@ -18,4 +20,61 @@ pub fn movie_query() -> Query {
   schema.add_relationship("Person", "FOLLOWS", "Person", [("since", :integer)])
   schema.add_relationship("Movie", "IN_GENRE", "Genre")
   Query.new(schema)
+}
+
+// Runs a query on the movies, and returns each row as text, such as "Alpha, 3, [5, 2]".
+pub fn rows_in_order(query: Query) -> List<Text> {
+  run(query.build(), movie_graph()).map(row => listed(row))
+}
+
+fn listed(cells: [Cell]) -> Text {
+  cells
+    .map(cell => match cell {
+      :null => Text("null")
+      :boolean(truth) => "{truth}"
+      :integer(number) => "{number}"
+      :text(text) => text
+      :list(items) => "[{listed(items)}]"
+      :node(_) | :relationship(_) => "{cell}"
+    })
+    .join(", ")
+}
+
+fn movie_graph() -> Graph {
+  var graph = Graph { nodes: [], relationships: [] }
+  alpha = add_movie(edit graph, "Alpha", 1990)
+  beta = add_movie(edit graph, "Beta", 2000)
+  gamma = add_movie(edit graph, "Gamma", 2010)
+  [ann, bob, cy, di, eve] = ["Ann", "Bob", "Cy", "Di", "Eve"].map(
+    name => add_named(edit graph, "Person", name)
+  ) else panic("there are five names")
+
+  for (from, to) in [(ann, alpha), (ann, beta), (ann, gamma), (bob, alpha), (cy, alpha)] {
+    graph.relationships.push(Relationship { from, kind: "ACTED_IN", to })
+  }
+
+  for name in ["Crime", "Drama"] {
+    genre = add_named(edit graph, "Genre", name)
+    graph.relationships.push(Relationship { from: alpha, kind: "IN_GENRE", to: genre })
+  }
+
+  for (from, to, stars) in [(di, alpha, 5), (di, beta, 3), (eve, alpha, 2)] {
+    properties = with_number("stars", stars)
+    graph.relationships.push(Relationship { from, kind: "REVIEWED", to, properties })
+  }
+
+  graph.relationships.push(Relationship { from: eve, kind: "FOLLOWS", to: di })
+  graph
+}
+
+fn add_movie(edit graph: Graph, title: Str, released: Int) -> Int {
+  var properties = with_number("released", released)
+  properties["title"] = :text(title)
+  graph.nodes.push(Node { label: "Movie", properties })
+  graph.nodes.size - 1
+}
+
+fn add_named(edit graph: Graph, label: Str, name: Str) -> Int {
+  graph.nodes.push(Node { label, properties: Map<Text, Cell>.of_pairs([("name", :text(name))]) })
+  graph.nodes.size - 1
 }

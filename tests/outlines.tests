@@ -2,7 +2,7 @@
 // variable that's carried needlessly leaves them the same, and so may a lost link.
 import graph_query { Statement, Value }
 import ./model { Request, Subject }
-import ./parser { Pattern, parse }
+import ./parser { Expression, Pattern, parse }
 
 pub data Outline {
   // Each link as "stage: from -type-> to", in sorted order.
@@ -10,7 +10,7 @@ pub data Outline {
 
   // For each WITH, the totals that it passes on, and how many other things it groups by.
   groupings: List<(Set<Text>, Int)>,
-  sorts: List<(Text, Bool)>,
+  sorts: List<(Expression, Bool)>,
   limit: Value?,
 }
 
@@ -56,7 +56,7 @@ pub fn of_request(request: Request) -> Outline {
   Outline {
     links: links.sorted(),
     groupings: List.filled_by(request.last_stage(), before => grouping(request, before + 1)),
-    sorts: request.sorts,
+    sorts: request.sorts.map(((column, descends)) => (Expression.variable(column), descends)),
     limit: request.limit.map(rows => Value.integer(rows)),
   }
 }

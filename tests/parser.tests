@@ -26,10 +26,10 @@ pub type Action =
 // The scope is the variables that there are after the clause.
 pub data Clause { action: Action, condition: Expression?, scope: List<Text> }
 
-// Each sort is a column, and whether it descends. The limit is a parameter's name.
+// Each sort is what to sort by, and whether it descends. The limit is a parameter's name.
 pub data Parsed {
   clauses: List<Clause>,
-  sorts: List<(Text, Bool)>,
+  sorts: List<(Expression, Bool)>,
   limit: Text?,
   parameters: List<Text>,
 }
@@ -52,7 +52,7 @@ pub fn parse(text: Str) -> Parsed {
   }
 
   clauses.push(Clause { action: :project(parser.items()), condition: none, scope: parser.scope })
-  sorts = if parser.keyword("ORDER BY") { parser.sorts() } else { List<(Text, Bool)>() }
+  sorts = if parser.keyword("ORDER BY") { parser.sorts() } else { List<(Expression, Bool)>() }
   limit = if parser.keyword("LIMIT") { parser.parameter() } else { none }
   parser.input.expect_end()
   Parsed { clauses, sorts, limit, parameters: parser.parameters }
@@ -205,13 +205,8 @@ fn Parser.parameter(edit self) -> Text {
   name
 }
 
-fn Parser.sorts(edit self) -> List<(Text, Bool)> {
-  var sorts = List<(Text, Bool)>()
-  while sorts.is_empty() or @input.eat_token(",") {
-    column = @variable()
-    @use(column)
-    sorts.push((column, @keyword("DESC")))
-  }
-
+fn Parser.sorts(edit self) -> List<(Expression, Bool)> {
+  var sorts = List<(Expression, Bool)>()
+  while sorts.is_empty() or @input.eat_token(",") { sorts.push((@operand(), @keyword("DESC"))) }
   sorts
 }

@@ -5,7 +5,7 @@ import graph_query {
 }
 import random { Rng }
 import ./database { run }
-import ./graphs { Cell, Graph, Node, Relationship, shown }
+import ./graphs { Cell, Graph, Node, Relationship, shown, with_number }
 import ./model { Link, Part, Request, Rule, Stage, Subject, Summary, Total, Variable }
 import ./outlines
 import ./refusals { Fault, Place, fault_of }
@@ -296,19 +296,19 @@ fn Caller.any_statement_of_totals(edit self) -> Statement? {
   @attempt(refusals.of_build(@request), query => query.build())
 }
 
-fn Caller.any_x(edit self) -> Int? {
-  if @one_in(5) { none } else { @rng.below(3) }
+fn Caller.any_x(edit self) -> Map<Text, Cell> {
+  if @one_in(5) { Map() } else { with_number(@words.x, @rng.below(3)) }
 }
 
 // Some graphs lack a label altogether, so that a stage has no rows.
 fn Caller.any_graph(edit self) -> Graph {
-  nodes = List.filled_by(2 + @rng.below(4), _ => Node { label: @any_label(), x: @any_x() })
+  nodes = List.filled_by(2 + @rng.below(4), _ => Node { label: @any_label(), properties: @any_x() })
 
   relationships = List.filled_by(@rng.below(5 * nodes.size), _ => Relationship {
     from: @rng.below(nodes.size),
     kind: @any_kind(),
     to: @rng.below(nodes.size),
-    x: @any_x(),
+    properties: @any_x(),
   })
 
   Graph { nodes, relationships, x_name: @words.x }
@@ -344,8 +344,10 @@ fn check_query(seed: u64, ask: fn(edit Caller) -> Statement?) -> Text? {
   if statement.columns != columns { panic("seed {seed} has the wrong columns") }
   for _ in 0..3 {
     graph = caller.any_graph()
-    rows = run(statement, graph)
-    if shown(rows) != shown(request.answer(graph)) { panic("seed {seed} gives the wrong rows") }
+    (rows, expected) = (run(statement, graph, ignores_limit: true), request.answer(graph))
+    if shown(rows) != shown(expected) { panic("seed {seed} gives the wrong rows") }
+    result = if request.limit is none { rows } else { run(statement, graph) }
+    if not request.is_sorted_and_cut(result, expected) { panic("seed {seed} is wrongly sorted") }
 
     for row in rows {
       for at, column in statement.columns {

@@ -1,5 +1,5 @@
 import graph_query
-import ./movies { movie_query }
+import ./movies { movie_query, rows_in_order }
 
 test "the result can be sorted by its columns, and cut short" {
   var query = movie_query()
@@ -29,4 +29,25 @@ test "the last limit that's set is the one that's sent, even if it's 0" {
   statement = query.build()
   expect statement.text == "MATCH (movie:Movie)\nRETURN movie\nLIMIT $p1"
   expect statement.parameters.values() == [:integer(rows)]
+}
+
+test "a missing value sorts as the largest, later sorts break ties, and the limit comes last" {
+  var query = movie_query()
+  movie = query.node("movie", "Movie")
+  critic = query.node("critic", "Person", query.optional_part())
+  query.link(critic, "REVIEWED", movie)
+  query.output("critic", critic.property("name"))
+  query.output("title", movie.property("title"))
+
+  var backward = copy query
+  backward.set_limit(3)
+  backward.sort_by("critic", :descending)
+  backward.sort_by("title")
+  expect rows_in_order(backward) == ["null, Gamma", "Eve, Alpha", "Di, Alpha"]
+
+  query.sort_by("critic")
+  query.sort_by("title", :descending)
+  expect rows_in_order(query) == ["Di, Beta", "Di, Alpha", "Eve, Alpha", "null, Gamma"]
+  query.set_limit(0)
+  expect rows_in_order(query).is_empty()
 }
