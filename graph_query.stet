@@ -17,7 +17,8 @@ pub type Type = schema.Type
 
 // What a caller asks for.
 pub type Query = query.Query
-pub type OptionalPart = query.OptionalPart
+pub type OptionalPart = query.PartHandle
+pub type SidePart = query.PartHandle
 pub type Term = terms.Term
 pub type Condition = conditions.Condition
 pub type Order = plan.Order

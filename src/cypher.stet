@@ -2,7 +2,7 @@
 import ./layout { Layout, StageLayout, follows_plan, lacks_nothing }
 import ./names { Namer, quote_schema_name, quote_variable }
 import ./paths { Hop, Path }
-import ./plan { Filter, Grouping, Plan, Reading, Stage, Total, main_part }
+import ./plan { Filter, Grouping, Part, Plan, Reading, Stage, Total, main_part }
 import ./schema { Type }
 import ./values { Value }
 
@@ -54,9 +54,31 @@ fn Writer.write_stage(edit self, stage: Stage, layout: StageLayout) {
   @write_match("MATCH", layout.patterns[main_part])
   @write_where(late)
   for number in main_part + 1..stage.parts.size {
-    @write_match("OPTIONAL MATCH", layout.patterns[number])
-    @write_where(stage.parts[number].filters)
+    part = stage.parts[number]
+    if part.is_side {
+      @write_side_part(part, layout.patterns[number], layout.imports[number])
+    } else {
+      @write_match("OPTIONAL MATCH", layout.patterns[number])
+      @write_where(part.filters)
+    }
   }
+}
+
+// A subquery that returns nothing but totals gives exactly one row, even if it has no match.
+fn Writer.write_side_part(edit self, part: Part, pattern: [Path], imports: [Int]) {
+  if part.answers.is_empty() { return }
+  @lines.push("CALL \{")
+  first_line = @lines.size
+  if not imports.is_empty() {
+    @lines.push("WITH {imports.map(id => @names[id]).join(", ")}")
+  }
+
+  @write_match("MATCH", pattern)
+  @write_where(part.filters)
+  answers = part.answers.map(answer => @total(answer))
+  @lines.push("RETURN {answers.join(", ")}")
+  for edit line in @lines[first_line..] { line = "  " + line.replace("\n", "\n  ") }
+  @lines.push("}")
 }
 
 fn Writer.can_write(self, filter: Filter) -> Bool { filter.variables().all(id => @names.has(id)) }
@@ -80,7 +102,8 @@ fn Writer.write_with(edit self, grouping: Grouping, carried: [Int]) {
 fn Writer.total(edit self, total: Total) -> Text {
   distinct = if total.aggregate.is_distinct { "DISTINCT " } else { "" }
   source = if total.source is some(reading) { @reading(reading) } else { "*" }
-  "{total.aggregate.function}({distinct}{source}) AS {@introduce(total.variable)}"
+  comparison = if total.aggregate == :has_match { " > 0" } else { "" }
+  "{total.aggregate.function}({distinct}{source}){comparison} AS {@introduce(total.variable)}"
 }
 
 // A part's links all go in one clause. Cypher keeps relationships distinct only within a clause, so

@@ -4,8 +4,8 @@ import ./paths { Edge, Path, arrows }
 import ./plan { Part, Plan, Reading, grouping_reads, parts_read }
 import ./rules { binds, reads_in_scope }
 
-// A stage has a list of paths for each of its parts.
-pub data StageLayout { carried: List<Int>, patterns: List<List<Path>> }
+// For each of its parts, a stage has a list of paths, and what a side part has to be handed.
+pub data StageLayout { carried: List<Int>, patterns: List<List<Path>>, imports: List<List<Int>> }
 pub data Layout { stages: List<StageLayout>, read_variables: Set<Int> }
 
 // The paths hold each of the part's links once and the right way, and no other. No node is left
@@ -70,6 +70,7 @@ pub fn lay_out(plan: Plan, outputs: [Reading]) -> Layout {
     stages: List.filled_by(plan.stages.size, at => StageLayout {
       carried: carried[at],
       patterns: plan.stages[at].parts.map(part => pattern_of(plan, part)),
+      imports: plan.stages[at].parts.map(part => imports_of(plan, part)),
     }),
     read_variables: Set.of(demands.flat_map(demand => demand.reads)),
   }
@@ -90,6 +91,12 @@ fn demands_of(plan: Plan, outputs: [Reading]) -> List<Demand> {
 
   demands[plan.last_stage()].reads.append(outputs.map(reading => reading.variable))
   demands
+}
+
+// Returns what a side part reads from outside, sorted so that the order of its links doesn't show.
+fn imports_of(plan: Plan, part: Part) -> List<Int> {
+  if not part.is_side { return [] }
+  Set.of(part.variables_read()).keys().filter(id => plan.variables[id].role != :private).sorted()
 }
 
 // A node that has no links in its part is a path by itself.

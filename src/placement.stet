@@ -1,8 +1,8 @@
 // Decides which part of the current stage a link or a filter goes in.
-import ./plan { Origin, Plan, main_part }
+import ./plan { Origin, Plan, Variable, main_part }
 import ./problem { Problem }
 
-// Returns the first part in which all of these variables have their values.
+// Returns the latest part of this stage that matches any of these variables. Answers have no say.
 pub fn home(plan: Plan, variables: [Int]) -> Int {
   spec origins = variables.map(id => plan.variables[id].origin)
   claim every origin in origins {
@@ -13,7 +13,7 @@ pub fn home(plan: Plan, variables: [Int]) -> Int {
     origin == Origin { stage: plan.stages.size - 1, part: result }
   }
 
-  variables.map(id => first_part(plan, plan.variables[id].origin)).max() else main_part
+  variables.map(id => home_of(plan, plan.variables[id])).max() else main_part
 }
 
 // Returns the part for something that uses these variables: the one that the caller named, or else
@@ -41,10 +41,15 @@ pub fn place(plan: Plan, variables: [Int], named: Int?) -> Int fails Problem {
   part = named else home(plan, variables)
   for id in variables {
     variable = plan.variables[id]
-    if first_part(plan, variable.origin) > part { fail :from_later_part(variable.name) }
+    if variable.role == :private and variable.origin != Origin { stage: plan.last_stage(), part } {
+      fail :inside_side_part(variable.name)
+    }
 
-    // This can only be from an earlier stage, whose parts are closed. A main part that used it
-    // would discard every row in which it's null.
+    if part != main_part and first_part(plan, variable) > part {
+      fail :from_later_part(variable.name)
+    }
+
+    // A main part that used it would discard every row in which it's null.
     if part == main_part and variable.origin.is_optional() {
       fail :needs_optional_part(variable.name)
     }
@@ -53,6 +58,12 @@ pub fn place(plan: Plan, variables: [Int], named: Int?) -> Int fails Problem {
   part
 }
 
-fn first_part(plan: Plan, origin: Origin) -> Int {
-  if origin.stage == plan.last_stage() { origin.part } else { main_part }
+fn home_of(plan: Plan, variable: Variable) -> Int {
+  if variable.role == :answer { main_part } else { first_part(plan, variable) }
+}
+
+// Returns the first part of the current stage in which a variable has its value.
+fn first_part(plan: Plan, variable: Variable) -> Int {
+  if variable.origin.stage != plan.last_stage() { return main_part }
+  if variable.role == :answer { variable.origin.part + 1 } else { variable.origin.part }
 }

@@ -4,7 +4,7 @@ import ./schema { Properties, Type }
 import ./values { Value }
 
 // A stage's parts are numbered in the order that they're matched. The main part is first, and the
-// rest are optional.
+// rest are optional parts and side parts.
 pub const main_part = 0
 
 // Where a variable gets its value. A property that's grouped by keeps the origin of its owner.
@@ -15,6 +15,10 @@ pub fn Origin.is_optional(self) -> Bool { @part != main_part }
 // What a caller knows an unnamed link by, apart from its type: its part and its nodes' names.
 pub data Site { origin: Origin, from: Text, to: Text }
 
+// A stage's rows have its ordinary variables and its answers. A side part's own nodes and links are
+// private to it.
+pub type Role = ordinary | private | answer
+
 pub data Variable {
   // If the caller gave no name, this is only a hint for making one up.
   name: Text,
@@ -23,6 +27,7 @@ pub data Variable {
   kind: Type,
   properties: Properties = Map(),
   origin: Origin,
+  role: Role = :ordinary,
 
   // The property that it holds, if it was made to group by one.
   property: Reading? = none,
@@ -52,22 +57,36 @@ pub fn Filter.variables(self) -> List<Int> {
 }
 
 // What one MATCH clause finds. An edge's id is the variable of its relationship.
-pub data Part { nodes: List<Int> = [], edges: List<Edge> = [], filters: List<Filter> = [] }
+pub data Part {
+  nodes: List<Int> = [],
+  edges: List<Edge> = [],
+  filters: List<Filter> = [],
+
+  // A side part is matched by itself for each row, and only adds its answers to that row.
+  is_side: Bool = false,
+  answers: List<Total> = [],
+}
 
 pub fn Part.is_empty(self) -> Bool { @nodes.is_empty() and @edges.is_empty() }
 
-// A part reads the nodes that its links join, and whatever its filters test.
-spec fn Part.reads(self, variable: Int) -> Bool {
-  (any edge in @edges { edge.from == variable or edge.to == variable })
-    or any filter in @filters { filter.reads(variable) }
+pub fn Part.awaits_answer(self) -> Bool {
+  @is_side and @answers.is_empty() and not (@is_empty() and @filters.is_empty())
 }
 
-fn Part.variables_read(self) -> List<Int> {
+// A part reads the nodes that its links join, and whatever its filters test and its answers total.
+pub spec fn Part.reads(self, variable: Int) -> Bool {
+  (any edge in @edges { edge.from == variable or edge.to == variable })
+    or (any filter in @filters { filter.reads(variable) })
+    or any answer in @answers { answer.source?.variable == variable }
+}
+
+pub fn Part.variables_read(self) -> List<Int> {
   claim every variable: Int { result.has(variable) == @reads(variable) }
 
   @edges.map(edge => edge.from)
     + @edges.map(edge => edge.to)
     + @filters.flat_map(filter => filter.variables())
+    + @answers.filter_map(answer => answer.source?.variable)
 }
 
 // Something that rows are grouped by, and the variable that holds it afterward. That's a new
@@ -79,9 +98,10 @@ pub table Aggregate | function: Str | is_distinct: Bool {
   count_distinct    | "count"       | true
   collect           | "collect"     | false
   collect_distinct  | "collect"     | true
+  has_match         | "count"       | false
 }
 
-// A count or a collection, which has one value for each group. With no source, it counts rows.
+// A summary of a group's rows, or of a side part's matches. With no source, it counts them.
 pub data Total { variable: Int, aggregate: Aggregate, source: Reading? }
 
 // One WITH clause. Its sources are read in the stage before.
@@ -99,7 +119,7 @@ pub data Stage {
   // Earlier totals that can be carried into this stage, if anything turns out to need them.
   carriable: List<Int> = [],
 
-  // The variables that this stage may read.
+  // The variables that any part of this stage may read, which leaves out the private ones.
   scope: Set<Int> = Set(),
 }
 
@@ -136,8 +156,8 @@ pub fn Plan.current(self) -> edit Stage { @stages[@last_stage()] }
 // Adds a variable to the current stage, and returns its id.
 pub fn Plan.declare(edit self, take variable: Variable) -> Size {
   id = @variables.size
+  if variable.role != :private { @current().scope.add(id) }
   @variables.push(variable)
-  @current().scope.add(id)
   id
 }
 
@@ -153,7 +173,9 @@ pub fn Plan.is_collected(self, reading: Reading) -> Bool {
 // Any property may be missing from the data.
 pub fn Plan.may_be_null(self, reading: Reading) -> Bool {
   variable = @variables[reading.variable]
-  reading.property is not none or variable.property is not none or variable.origin.is_optional()
+  reading.property is not none
+    or variable.property is not none
+    or (variable.origin.is_optional() and variable.role != :answer)
 }
 
 // Returns the variables that a stage's parts read, and those that the next stage groups or totals.

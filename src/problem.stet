@@ -24,6 +24,11 @@ pub type Problem =
   | filter_on_empty_part
   | from_earlier_stage
   | needs_optional_part(Text)
+  | inside_side_part(Text)
+  | not_a_side_part
+  | closed_side_part
+  | empty_side_part
+  | unanswered_side_part
   | not_carried(Text)
   | no_grouping
   | empty_grouping
@@ -50,11 +55,17 @@ Problem is Shown {
         "{name} is collected in no particular order, so it can't be used to tell rows apart"
       :ambiguous_filter =>
         "this filter tests several parts, so split it, or name the optional part that it's for"
-      :from_later_part(name) => "{name} comes from a later optional part than the one that uses it"
+      :from_later_part(name) => "{name} comes from a part that isn't before the one that uses it"
       :filter_on_empty_part => "an optional part has a filter, but no nodes or links"
-      :from_earlier_stage => "the optional part belongs to a stage that group_by has ended"
+      :from_earlier_stage => "the part belongs to a stage that group_by has ended"
       :needs_optional_part(name) =>
         "{name} is optional, so using it outside an optional part would discard rows"
+      :inside_side_part(name) =>
+        "{name} belongs to a side part, and only that part's answers can be used outside it"
+      :not_a_side_part => "this call takes a side part, and was given an optional part"
+      :closed_side_part => "a side part can't be changed once it has an answer"
+      :empty_side_part => "a side part needs a node or a link before it can answer"
+      :unanswered_side_part => "a side part has something in it, but no answer"
       :not_carried(term) => "carrying {term} past group_by would change the groups: use it earlier, group by it or collect it"
       :no_grouping =>
         "a count or a collection has to follow its group_by, before any more nodes or links"

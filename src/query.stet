@@ -6,9 +6,13 @@ import ./layout { lay_out, nothing_is_lacking }
 import ./names { check_name }
 import ./paths { Edge }
 import ./placement
-import ./plan { Aggregate, Order, Origin, Part, Plan, Reading, Site, Total, Variable, main_part }
+import ./plan {
+  Aggregate, Order, Origin, Part, Plan, Reading, Role, Site, Total, Variable, main_part,
+}
 import ./problem { Problem, Signature }
-import ./resolving { check_comparable, resolve_condition, resolve_in_stage, resolve_term }
+import ./resolving {
+  check_comparable, resolve_condition, resolve_for_part, resolve_in_stage, resolve_term,
+}
 import ./rules {
   adds_no_links, finds_properties, has_link, holds_own_links, is_grouped_by, keeps_all,
   keeps_groups, keys_hold_properties, keys_of, links_in, reads_in_scope, reads_only_main_parts,
@@ -82,22 +86,23 @@ pub type Query {
 // What makes two links that have no names the same link.
 type UnnamedLink { origin: Origin, from: Int, relationship: Text, to: Int }
 
-// Stands for an optional part. Like a Term, it's only for the query that returned it.
-pub type OptionalPart { stage: Int, number: Size }
+// Stands for an optional part or a side part. Like a Term, it's only for the query that returned
+// it.
+pub type PartHandle { stage: Int, number: Size, is_side: Bool }
 
 pub fn Query.new(take schema: Schema) -> Query { Query { schema } }
 
 // Starts an optional part. It matches as a whole or not at all, and where it doesn't, the row is
 // kept with nulls for its nodes and links. It can use the nodes of the parts that came before it.
-pub fn Query.optional_part(edit self) -> OptionalPart {
-  part = OptionalPart { stage: @plan.last_stage(), number: @plan.current().parts.size }
-  @plan.current().parts.push(Part {})
-  part
-}
+pub fn Query.optional_part(edit self) -> PartHandle { @start_part(is_side: false) }
 
-// Adds a node that has this label, to the main part or to an optional one. The name is its variable
-// in the text.
-pub fn Query.node(edit self, name: Str, label: Str, part: OptionalPart? = none) -> ignorable Term
+// Starts a side part, which is matched by itself for each row, and gives answers and no rows. Add
+// its nodes, links and filters, and then pass it to `has_match` or to a total for each answer.
+pub fn Query.side_part(edit self) -> PartHandle { @start_part(is_side: true) }
+
+// Adds a node that has this label, to the main part or to the one that's given. The name is its
+// variable in the text.
+pub fn Query.node(edit self, name: Str, label: Str, part: PartHandle? = none) -> ignorable Term
     fails Problem {
   claim if succeeds {
     origin = Origin { stage: @plan.stages.size - 1, part: part?.number else main_part }
@@ -114,6 +119,7 @@ pub fn Query.node(edit self, name: Str, label: Str, part: OptionalPart? = none) 
     kind: :node(label),
     properties,
     origin,
+    role: @role_in(origin),
   })
 
   @plan.current().parts[origin.part].nodes.push(node.variable)
@@ -129,7 +135,7 @@ pub fn Query.link(
   from: Term,
   relationship: Str,
   to: Term,
-  part: OptionalPart? = none,
+  part: PartHandle? = none,
   name: Str? = none,
 ) -> ignorable Term fails Problem {
   // The current stage then has this link, in the part that was named or else its nodes' later one.
@@ -170,6 +176,7 @@ pub fn Query.link(
     kind: :relationship(relationship),
     properties,
     origin,
+    role: @role_in(origin),
   })
 
   @plan.current().parts[origin.part].edges
@@ -181,8 +188,7 @@ pub fn Query.link(
 
 // Keeps only the matches that pass a condition. Unless a part is named, the filter goes with the
 // latest part that it reads. On an optional part, it only decides whether that part matches.
-pub fn Query.filter(edit self, take condition: Condition, part: OptionalPart? = none)
-    fails Problem {
+pub fn Query.filter(edit self, take condition: Condition, part: PartHandle? = none) fails Problem {
   // The filter is added to the part that was named, or else to the latest one that it reads.
   spec last = (old @plan).stages.size - 1
   claim if succeeds {
@@ -228,28 +234,45 @@ pub fn Query.group_by(edit self, keys: [Term]) fails Problem {
   begin_stage(edit @plan, sources)
 }
 
-// Counts the rows in each group.
-pub fn Query.count_rows(edit self, name: Str) -> Term fails Problem { @total(name, :count, none) }
+// Says whether a side part has a match. A side part's first answer closes it to all but more
+// answers.
+pub fn Query.has_match(edit self, name: Str, side_part: PartHandle) -> Term fails Problem {
+  @answer(name, :has_match, none, side_part)
+}
+
+// Counts the rows in each group. Given a side part, this and the other four totals are of its
+// matches instead, and are among its answers.
+pub fn Query.count_rows(edit self, name: Str, side_part: PartHandle? = none) -> Term fails Problem {
+  @summarize(name, :count, none, side_part)
+}
 
 // Counts the rows in each group in which the term isn't null.
-pub fn Query.count(edit self, name: Str, term: Term) -> Term fails Problem {
-  @total(name, :count, term)
+pub fn Query.count(edit self, name: Str, term: Term, side_part: PartHandle? = none) -> Term
+    fails Problem {
+  @summarize(name, :count, term, side_part)
 }
 
 // Counts the term's different values in each group. Use this when other links repeat its rows.
-pub fn Query.count_distinct(edit self, name: Str, term: Term) -> Term fails Problem {
-  @total(name, :count_distinct, term)
+pub fn Query.count_distinct(edit self, name: Str, term: Term, side_part: PartHandle? = none) -> Term
+    fails Problem {
+  @summarize(name, :count_distinct, term, side_part)
 }
 
 // Lists the term's values in each group, in no particular order, and without the nulls. The list
 // can be returned and searched, but a use whose answer would depend on that order is refused.
-pub fn Query.collect(edit self, name: Str, term: Term) -> Term fails Problem {
-  @total(name, :collect, term)
+pub fn Query.collect(edit self, name: Str, term: Term, side_part: PartHandle? = none) -> Term
+    fails Problem {
+  @summarize(name, :collect, term, side_part)
 }
 
 // The same, without repeats.
-pub fn Query.collect_distinct(edit self, name: Str, term: Term) -> Term fails Problem {
-  @total(name, :collect_distinct, term)
+pub fn Query.collect_distinct(
+  edit self,
+  name: Str,
+  term: Term,
+  side_part: PartHandle? = none,
+) -> Term fails Problem {
+  @summarize(name, :collect_distinct, term, side_part)
 }
 
 // Adds a column to the result. It's read at the end of the query, whenever it's added.
@@ -307,14 +330,35 @@ pub fn Query.build(self) -> Statement fails Problem {
   cypher.write(@plan, layout, outputs)
 }
 
+fn Query.start_part(edit self, is_side: Bool) -> PartHandle {
+  part = PartHandle { stage: @plan.last_stage(), number: @plan.current().parts.size, is_side }
+  @plan.current().parts.push(Part { is_side })
+  part
+}
+
 fn Query.check_stage_is_complete(self) fails Problem {
   stage = @plan.current()
   if stage.grouping is some(grouping) and grouping.keys.is_empty() and grouping.totals.is_empty() {
     fail :empty_grouping
   }
 
+  if stage.parts.any(part => part.awaits_answer()) { fail :unanswered_side_part }
   if stage.parts[main_part + 1..].any(part => part.is_empty() and not part.filters.is_empty()) {
     fail :filter_on_empty_part
+  }
+}
+
+fn Query.summarize(
+  edit self,
+  name: Str,
+  aggregate: Aggregate,
+  term: Term?,
+  part: PartHandle?,
+) -> Term fails Problem {
+  if part is some(side) {
+    @answer(name, aggregate, term, side)
+  } else {
+    @total(name, aggregate, term)
   }
 }
 
@@ -346,13 +390,7 @@ fn Query.total(edit self, name: Str, aggregate: Aggregate, term: Term?) -> Term 
 
   stage = @plan.last_stage()
   source = term.map(given => resolve_in_stage(@plan, stage - 1, given))
-  if aggregate.is_distinct and source is some(reading) { check_comparable(@plan, reading.variable) }
-  (kind, collected_levels) = match (aggregate, source) {
-    (:collect | :collect_distinct, some(reading)) =>
-      (Type.list(@plan.type_of(reading)), @plan.variables[reading.variable].collected_levels + 1)
-    else => (Type.integer, 0)
-  }
-
+  (kind, collected_levels) = type_of_total(@plan, aggregate, source)
   total = declare(edit @plan, edit @given_names, Variable {
     name,
     is_named: true,
@@ -364,6 +402,40 @@ fn Query.total(edit self, name: Str, aggregate: Aggregate, term: Term?) -> Term 
   edit grouping = @plan.current().grouping else panic("that was checked above")
   grouping.totals.push(Total { variable: total.variable, aggregate, source })
   total
+}
+
+fn Query.answer(edit self, name: Str, aggregate: Aggregate, term: Term?, part: PartHandle) -> Term
+    fails Problem {
+  @check_new_name(name)
+  origin = @origin_of_side(part)
+  if @plan.current().parts[origin.part].is_empty() { fail :empty_side_part }
+  source = term.map(given => resolve_for_part(@plan, given))
+  if source is some(reading) { _ = placement.place(@plan, [reading.variable], origin.part) }
+  (kind, collected_levels) = type_of_total(@plan, aggregate, source)
+  answer = declare(edit @plan, edit @given_names, Variable {
+    name,
+    is_named: true,
+    kind,
+    origin,
+    role: :answer,
+    collected_levels,
+  })
+
+  @plan.current().parts[origin.part].answers
+    .push(Total { variable: answer.variable, aggregate, source })
+
+  answer
+}
+
+// Returns a total's type, and how many levels of it are collected.
+fn type_of_total(plan: Plan, aggregate: Aggregate, source: Reading?) -> (Type, Int) fails Problem {
+  if aggregate.is_distinct and source is some(reading) { check_comparable(plan, reading.variable) }
+  match (aggregate, source) {
+    (:collect | :collect_distinct, some(reading)) =>
+      (Type.list(plan.type_of(reading)), plan.variables[reading.variable].collected_levels + 1)
+    (:has_match, _) => (Type.boolean, 0)
+    else => (Type.integer, 0)
+  }
 }
 
 fn Query.check_new_name(self, name: Str) fails Problem {
@@ -379,28 +451,42 @@ fn declare(edit plan: Plan, edit given_names: Set<Text>, take variable: Variable
 }
 
 // Returns the place for something that uses these variables.
-fn Query.place(self, variables: [Int], part: OptionalPart?) -> Origin fails Problem {
+fn Query.place(self, variables: [Int], part: PartHandle?) -> Origin fails Problem {
   claim if succeeds and result.part == main_part {
     every id in variables {
       0 <= id < @plan.variables.size and @plan.variables[id].origin.part == main_part
     }
   }
 
-  stage = @plan.last_stage()
-  if part is some(named) {
-    if named.stage < stage { fail :from_earlier_stage }
-    if named.stage > stage or named.number >= @plan.current().parts.size {
-      fail :from_another_query("the optional part")
-    }
-  }
+  if part is some(named) { @check_handle(named) }
+  number = placement.place(@plan, variables, part?.number)
+  if not @plan.current().parts[number].answers.is_empty() { fail :closed_side_part }
+  Origin { stage: @plan.last_stage(), part: number }
+}
 
-  Origin { stage, part: placement.place(@plan, variables, part?.number) }
+fn Query.check_handle(self, part: PartHandle) fails Problem {
+  stage = @plan.last_stage()
+  if part.stage < stage { fail :from_earlier_stage }
+  if part.stage > stage or @plan.current().parts.get(part.number)?.is_side != part.is_side {
+    fail :from_another_query(if part.is_side { "the side part" } else { "the optional part" })
+  }
+}
+
+fn Query.origin_of_side(self, part: PartHandle) -> Origin fails Problem {
+  if not part.is_side { fail :not_a_side_part }
+  @check_handle(part)
+  Origin { stage: part.stage, part: part.number }
+}
+
+// Returns the role of a node or a link that's matched there.
+fn Query.role_in(self, origin: Origin) -> Role {
+  if @plan.stages[origin.stage].parts[origin.part].is_side { :private } else { :ordinary }
 }
 
 fn Query.label_of(self, term: Term) -> Text fails Problem {
   claim if succeeds { @plan.stages[@plan.stages.size - 1].scope.has(term.variable) }
 
-  kind = @plan.type_of(resolve_term(@plan, term))
+  kind = @plan.type_of(resolve_for_part(@plan, term))
   ([], :node(label)) = (term.properties, kind) else fail :not_a_node("{term}")
   label
 }

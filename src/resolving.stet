@@ -33,7 +33,15 @@ pub fn resolve_in_stage(plan: Plan, stage: Int, term: Term) -> Reading fails Pro
     return Reading { variable }
   }
 
+  if plan.variables[term.variable].role == :private { fail :inside_side_part("{term}") }
   fail :not_carried("{term}")
+}
+
+// Returns how a part of the current stage reads a term. This lets a side part's own nodes and links
+// through, so `placement` still has to check that it's that part.
+pub fn resolve_for_part(plan: Plan, term: Term) -> Reading fails Problem {
+  reading = check_term(plan, term)
+  if plan.variables[reading.variable].role == :private { reading } else { resolve_term(plan, term) }
 }
 
 // Refuses to compare values that were collected. Cypher compares lists in order, so two that have
@@ -113,7 +121,7 @@ fn resolve_check(plan: Plan, check: Check) -> List<Piece> fails Problem {
     }
     :is_missing(term) => {
       // A node or a relationship is never null in the clause that matches it.
-      reading = resolve_term(plan, term)
+      reading = resolve_for_part(plan, term)
       if term.properties.is_empty() { fail :not_a_property("{term}") }
       [:reading(reading), :syntax(" IS NULL")]
     }
@@ -124,7 +132,7 @@ fn resolve_side(plan: Plan, side: Side) -> (Piece, Type) fails Problem {
   match side {
     :value(value, kind) => (:value(value), kind)
     :term(term) => {
-      reading = resolve_term(plan, term)
+      reading = resolve_for_part(plan, term)
       (:reading(reading), plan.type_of(reading))
     }
   }

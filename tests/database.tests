@@ -1,7 +1,7 @@
 // Runs a statement's text on a graph, by Cypher's rules. It knows nothing of how the text was made.
 import graph_query { Column, Statement, Value }
 import ./graphs { Cell, Graph, Node, Relationship, with_number }
-import ./parser { Expression, Item, NodePattern, Pattern, parse }
+import ./parser { Clause, Expression, Item, NodePattern, Pattern, Subquery, parse }
 
 type Row = Map<Text, Cell>
 type Database { graph: read Graph, parameters: read Map<Text, Value> }
@@ -10,30 +10,44 @@ type Database { graph: read Graph, parameters: read Map<Text, Value> }
 pub fn run(statement: Statement, graph: Graph, ignores_limit: Bool = false) -> List<List<Cell>> {
   parsed = parse(statement.text)
   database = Database { graph, parameters: statement.parameters }
-  var rows: List<Row> = [Row()]
-  for clause in parsed.clauses {
+  rows = database.run_clauses(parsed.clauses, Row())
+  columns = parsed.clauses[parsed.clauses.size - 1].scope
+  if columns != statement.columns.map(column => column.name) { panic("the columns are wrong") }
+  if parsed.parameters != statement.parameters.keys() { panic("the parameters are wrong") }
+  database.arrange(rows, parsed.sorts, if ignores_limit { none } else { parsed.limit })
+    .map(row => columns.map(name => row[name]))
+}
+
+fn Database.run_clauses(self, clauses: [Clause], start: Row) -> List<Row> {
+  var rows: List<Row> = [start]
+  for clause in clauses {
     condition = clause.condition
     rows = match clause.action {
-      :find(patterns) =>
-        database.passing(rows.flat_map(row => database.find(row, patterns)), condition)
+      :find(patterns) => @passing(rows.flat_map(row => @find(row, patterns)), condition)
       :find_optional(patterns) => rows.flat_map(row => {
-        var found = database.passing(database.find(row, patterns), condition)
+        var found = @passing(@find(row, patterns), condition)
         if found.is_empty() {
           found.push(Map.of(clause.scope, name => (name, row.get(name) else :null)))
         }
 
         found
       })
-      :project(items) => database.passing(database.project(rows, items, false), condition)
-      :project_distinct(items) => database.passing(database.project(rows, items, true), condition)
+      :project(items) => @passing(@project(rows, items, false), condition)
+      :project_distinct(items) => @passing(@project(rows, items, true), condition)
+      :call(subquery) => rows.flat_map(row => @call(row, subquery))
     }
   }
 
-  columns = parsed.clauses[parsed.clauses.size - 1].scope
-  if columns != statement.columns.map(column => column.name) { panic("the columns are wrong") }
-  if parsed.parameters != statement.parameters.keys() { panic("the parameters are wrong") }
-  database.arrange(rows, parsed.sorts, if ignores_limit { none } else { parsed.limit })
-    .map(row => columns.map(name => row[name]))
+  rows
+}
+
+// A row is repeated for each row that the subquery gives, and so is lost if it gives none.
+fn Database.call(self, row: Row, subquery: Subquery) -> List<Row> {
+  @run_clauses(subquery.clauses, Map.of(subquery.imports, name => (name, row[name]))).map(found => {
+    var joined = copy row
+    for name, cell in found { joined[name] = cell }
+    joined
+  })
 }
 
 // A database may leave ties in any order, so these aren't left in the one that they were found in.
@@ -132,7 +146,8 @@ fn Database.project(self, rows: [Row], items: [Item], is_distinct: Bool) -> List
     var row = Row()
     for at, item in items {
       is_reversed = (projected.size + at) % 2 == 1
-      row[item.name] = @item(item, if is_reversed { group.reversed() } else { group })
+      cell = @item(item, if is_reversed { group.reversed() } else { group })
+      row[item.name] = if item.tests_count { :boolean(cell != :integer(0)) } else { cell }
     }
 
     projected.push(row)
@@ -184,6 +199,8 @@ fn apply(left: Cell, operator: Str, right: Cell) -> Cell {
     ("=", _, _) => :boolean(left == right)
     ("<>", _, _) => :boolean(left != right)
     ("<", :integer(a), :integer(b)) => :boolean(a < b)
+    (">", :integer(a), :integer(b)) => :boolean(a > b)
+    (">=", :integer(a), :integer(b)) => :boolean(a >= b)
     else => panic("the tests don't use {left} {operator} {right}")
   }
 }
@@ -209,12 +226,14 @@ fn answer(text: Str) -> List<Int> {
 }
 
 test answer {
-  "MATCH (a:A)-[:R]->(b:B) WITH count(*) AS n"                                       => [2]
-  "MATCH (a:A)<-[:R]-(b:B) WITH count(*) AS n"                                       => [0]
-  "MATCH (a:A)-[:R]->(b:B), (a)-[:R]->(b) WITH count(*) AS n"                        => [0]
-  "MATCH (a:A)-[:R]->(b:B) WITH a, count(b) AS n"                                    => [2]
-  "MATCH (a:A)-[:R]->(b:B) WITH a, b, count(b) AS n"                                 => [1, 1]
-  "MATCH (a:A)<-[:R]-(b:B) WITH a, count(b) AS n"                                    => []
-  "MATCH (a:A) OPTIONAL MATCH (a)-[:R]->(b:B) WHERE a.x < b.x WITH a, count(b) AS n" => [0, 1]
+  "MATCH (a:A)-[:R]->(b:B) WITH count(*) AS n"                                        => [2]
+  "MATCH (a:A)<-[:R]-(b:B) WITH count(*) AS n"                                        => [0]
+  "MATCH (a:A)-[:R]->(b:B), (a)-[:R]->(b) WITH count(*) AS n"                         => [0]
+  "MATCH (a:A)-[:R]->(b:B) WITH a, count(b) AS n"                                     => [2]
+  "MATCH (a:A)-[:R]->(b:B) WITH a, b, count(b) AS n"                                  => [1, 1]
+  "MATCH (a:A)<-[:R]-(b:B) WITH a, count(b) AS n"                                     => []
+  "MATCH (a:A) OPTIONAL MATCH (a)-[:R]->(b:B) WHERE a.x < b.x WITH a, count(b) AS n"  => [0, 1]
   "MATCH (a:A) OPTIONAL MATCH (a)-[:R]->(b:B) WITH a, b WHERE a.x < b.x WITH a, count(b) AS n" => [1]
+  "MATCH (a:A) CALL \{ WITH a MATCH (a)-[:R]->(b:B) RETURN count(*) AS n }"           => [0, 2]
+  "MATCH (a:A) CALL \{ WITH a MATCH (a)-[:R]->(b:B) RETURN b.x AS y, count(*) AS n }" => [1, 1]
 }

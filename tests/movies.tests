@@ -27,6 +27,8 @@ pub fn rows_in_order(query: Query) -> List<Text> {
   run(query.build(), movie_graph()).map(row => listed(row))
 }
 
+pub fn rows_of(query: Query) -> List<Text> { rows_in_order(query).sorted() }
+
 fn listed(cells: [Cell]) -> Text {
   cells
     .map(cell => match cell {

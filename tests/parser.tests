@@ -15,13 +15,26 @@ pub data Arrow { name: Text, kind: Text, points_right: Bool, node: NodePattern }
 pub data Pattern { start: NodePattern, arrows: List<Arrow> }
 
 // An item of a WITH or a RETURN. A function with no expression is count(*).
-pub data Item { name: Text, function: Text?, is_distinct: Bool, expression: Expression? }
+pub data Item {
+  name: Text,
+  function: Text?,
+  is_distinct: Bool = false,
+  expression: Expression?,
+
+  // Whether the function is followed by "> 0".
+  tests_count: Bool = false,
+}
+
+// What's inside a CALL. It only sees the variables that it imports, and its last clause is a
+// RETURN.
+pub data Subquery { imports: List<Text>, clauses: List<Clause> }
 
 pub type Action =
   | find(List<Pattern>)
   | find_optional(List<Pattern>)
   | project(List<Item>)
   | project_distinct(List<Item>)
+  | call(Subquery)
 
 // The scope is the variables that there are after the clause.
 pub data Clause { action: Action, condition: Expression?, scope: List<Text> }
@@ -44,18 +57,37 @@ type Parser {
 const word = ascii_set_where(byte => byte is 'a'..='z' | 'A'..='Z' | '0'..='9' | '_')
 
 pub fn parse(text: Str) -> Parsed {
-  var parser = Parser { input: scan.new(text) }, clauses = List<Clause>()
-  while not parser.keyword("RETURN") {
-    action = parser.action()
-    condition = if parser.keyword("WHERE") { parser.either() } else { none }
-    clauses.push(Clause { action, condition, scope: parser.scope })
-  }
-
-  clauses.push(Clause { action: :project(parser.items()), condition: none, scope: parser.scope })
+  var parser = Parser { input: scan.new(text) }
+  clauses = parser.clauses()
   sorts = if parser.keyword("ORDER BY") { parser.sorts() } else { List<(Expression, Bool)>() }
   limit = if parser.keyword("LIMIT") { parser.parameter() } else { none }
   parser.input.expect_end()
   Parsed { clauses, sorts, limit, parameters: parser.parameters }
+}
+
+// Reads clauses up to the end of a RETURN's items.
+fn Parser.clauses(edit self) -> List<Clause> {
+  var clauses = List<Clause>()
+  while not @keyword("RETURN") {
+    action = @action()
+    condition = if action is not :call(_) and @keyword("WHERE") { @either() } else { none }
+    clauses.push(Clause { action, condition, scope: @scope })
+  }
+
+  clauses.push(Clause { action: :project(@items()), condition: none, scope: @scope })
+  clauses
+}
+
+fn Parser.subquery(edit self) -> Subquery {
+  @input.expect_token("\{")
+  outer = copy @scope
+  imports = if @keyword("WITH") { @items().map(item => item.name) } else { List<Text>() }
+  if not imports.all(name => outer.has(name)) { panic("an import can't be renamed") }
+  @scope = imports
+  clauses = @clauses()
+  @input.expect_token("}")
+  for name in replace(edit @scope, outer) { @define(name) }
+  Subquery { imports, clauses }
 }
 
 fn Parser.keyword(edit self, keyword: Str) -> Bool { @input.eat_keyword(keyword, word) }
@@ -100,6 +132,7 @@ fn Parser.use(self, name: Str) {
 fn Parser.action(edit self) -> Action {
   if @keyword("MATCH") { return :find(@patterns()) }
   if @keyword("OPTIONAL MATCH") { return :find_optional(@patterns()) }
+  if @keyword("CALL") { return :call(@subquery()) }
   @input.expect_token("WITH")
   if @keyword("DISTINCT") { :project_distinct(@items()) } else { :project(@items()) }
 }
@@ -156,8 +189,9 @@ fn Parser.item(edit self) -> Item {
   is_distinct = @keyword("DISTINCT")
   expression = if @input.eat_token("*") { none } else { @operand() }
   if function is not none { @input.expect_token(")") }
+  tests_count = function == "count" and @input.eat_token("> 0")
   if @keyword("AS") {
-    return Item { name: @variable(), function, is_distinct, expression }
+    return Item { name: @variable(), function, is_distinct, expression, tests_count }
   }
 
   (none, some(:variable(name))) = (function, expression) else panic("an expression needs an alias")
