@@ -46,17 +46,19 @@ pub fn write(plan: Plan, layout: Layout, outputs: Map<Text, Reading>) -> Stateme
 fn Writer.write_stage(edit self, stage: Stage, layout: StageLayout) {
   if stage.grouping is some(grouping) { @write_with(grouping, layout.carried) }
 
-  // A filter that only reads what WITH provides goes straight after it.
-  main = stage.parts[main_part]
-  early = main.filters.filter(filter => @can_write(filter))
-  late = main.filters.filter(filter => not @can_write(filter))
-  @write_where(early)
+  // A main part's filter goes straight after the last clause that it has to wait for.
+  waiting = stage.parts[main_part].filters.group_by(filter => @last_part_needed(filter))
+  if waiting.get(none) is some(filters) { @write_where(filters) }
   @write_match("MATCH", layout.patterns[main_part])
-  @write_where(late)
+  if waiting.get(main_part) is some(filters) { @write_where(filters) }
   for number in main_part + 1..stage.parts.size {
     part = stage.parts[number]
     if part.is_side {
       @write_side_part(part, layout.patterns[number], layout.imports[number])
+      if waiting.get(number) is some(filters) {
+        @lines.push("WITH *")
+        @write_where(filters)
+      }
     } else {
       @write_match("OPTIONAL MATCH", layout.patterns[number])
       @write_where(part.filters)
@@ -81,7 +83,13 @@ fn Writer.write_side_part(edit self, part: Part, pattern: [Path], imports: [Int]
   @lines.push("}")
 }
 
-fn Writer.can_write(self, filter: Filter) -> Bool { filter.variables().all(id => @names.has(id)) }
+// Returns none if the filter only reads what has been written already.
+fn Writer.last_part_needed(self, filter: Filter) -> Int? {
+  filter.variables()
+    .filter(id => not @names.has(id))
+    .map(id => @plan.variables[id].origin.part)
+    .max()
+}
 
 // Cypher groups by every item that isn't a total, so a key is written even if nothing reads it. If
 // there are no totals, it only groups when it's told DISTINCT.

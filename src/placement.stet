@@ -1,5 +1,5 @@
-// Decides which part of the current stage a link or a filter goes in.
-import ./plan { Origin, Plan, Variable, main_part }
+// Decides which part of the current stage a link or a filter goes in, and what each part may use.
+import ./plan { Origin, Part, Plan, Reading, Variable, main_part }
 import ./problem { Problem }
 
 // Returns the latest part of this stage that matches any of these variables. Answers have no say.
@@ -49,13 +49,47 @@ pub fn place(plan: Plan, variables: [Int], named: Int?) -> Int fails Problem {
       fail :from_later_part(variable.name)
     }
 
-    // A main part that used it would discard every row in which it's null.
-    if part == main_part and variable.origin.is_optional() {
+    // A main part that used it would discard the rows in which an optional part had no match.
+    if part == main_part and plan.is_optional(id) {
+      if variable.role == :answer { fail :optional_answer(variable.name) }
       fail :needs_optional_part(variable.name)
     }
   }
 
   part
+}
+
+// Returns the side parts that become optional when this one gets an answer that totals the source.
+// That's refused if a main part has already filtered on any of their answers.
+pub fn newly_optional(plan: Plan, origin: Origin, source: Reading?) -> Set<Origin> fails Problem {
+  if plan.optional_sides.has(origin) { return Set() }
+  parts = plan.current().parts
+  is_optional = source is some(reading) and plan.is_optional(reading.variable)
+
+  // Nothing can depend on a side part before its first answer.
+  if parts[origin.part].answers.is_empty() {
+    uses_optional =
+      is_optional or parts[origin.part].variables_read().any(id => plan.is_optional(id))
+    return if uses_optional { Set.of([origin]) } else { Set() }
+  }
+
+  if not is_optional { return Set() }
+  var found = Set.of([origin])
+  for number in origin.part + 1..parts.size {
+    if parts[number].is_side and first_read_from(plan, parts[number], found) is not none {
+      found.add(Origin { stage: origin.stage, part: number })
+    }
+  }
+
+  if first_read_from(plan, parts[main_part], found) is some(id) {
+    fail :optional_answer(plan.variables[id].name)
+  }
+
+  found
+}
+
+fn first_read_from(plan: Plan, part: Part, origins: Set<Origin>) -> Int? {
+  part.variables_read().first_where(id => origins.has(plan.variables[id].origin))
 }
 
 fn home_of(plan: Plan, variable: Variable) -> Int {

@@ -143,6 +143,10 @@ pub data Plan {
   // The variable that stands for each property that has been grouped by.
   grouped_properties: Map<Reading, Int> = Map(),
 
+  // The side parts that are known to use something optional, directly or through an answer. That's
+  // worked out whenever one is asked for an answer.
+  optional_sides: Set<Origin> = Set(),
+
   // The columns that the result is sorted by, most important first.
   sorts: List<(Text, Order)> = [],
   limit: Size? = none,
@@ -168,6 +172,16 @@ pub fn Plan.type_of(self, reading: Reading) -> Type {
 
 pub fn Plan.is_collected(self, reading: Reading) -> Bool {
   @variables[reading.variable].collected_levels > 0
+}
+
+// Says whether a variable comes from an optional part, or is an answer that depends on one.
+pub fn Plan.is_optional(self, id: Int) -> Bool {
+  variable = @variables[id]
+  match variable.role {
+    :ordinary => variable.origin.is_optional()
+    :private => false
+    :answer => @optional_sides.has(variable.origin)
+  }
 }
 
 // Any property may be missing from the data.

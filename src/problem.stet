@@ -24,6 +24,7 @@ pub type Problem =
   | filter_on_empty_part
   | from_earlier_stage
   | needs_optional_part(Text)
+  | optional_answer(Text)
   | inside_side_part(Text)
   | not_a_side_part
   | closed_side_part
@@ -60,6 +61,8 @@ Problem is Shown {
       :from_earlier_stage => "the part belongs to a stage that group_by has ended"
       :needs_optional_part(name) =>
         "{name} is optional, so using it outside an optional part would discard rows"
+      :optional_answer(name) =>
+        "a main part can't filter on {name} if its side part uses anything that's optional"
       :inside_side_part(name) =>
         "{name} belongs to a side part, and only that part's answers can be used outside it"
       :not_a_side_part => "this call takes a side part, and was given an optional part"

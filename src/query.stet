@@ -187,7 +187,8 @@ pub fn Query.link(
 }
 
 // Keeps only the matches that pass a condition. Unless a part is named, the filter goes with the
-// latest part that it reads. On an optional part, it only decides whether that part matches.
+// latest part that it reads. On an optional part or a side part, it only decides what that part
+// matches. An answer doesn't count as reading its side part, so a filter on one discards rows.
 pub fn Query.filter(edit self, take condition: Condition, part: PartHandle? = none) fails Problem {
   // The filter is added to the part that was named, or else to the latest one that it reads.
   spec last = (old @plan).stages.size - 1
@@ -412,6 +413,8 @@ fn Query.answer(edit self, name: Str, aggregate: Aggregate, term: Term?, part: P
   source = term.map(given => resolve_for_part(@plan, given))
   if source is some(reading) { _ = placement.place(@plan, [reading.variable], origin.part) }
   (kind, collected_levels) = type_of_total(@plan, aggregate, source)
+  optional_sides = placement.newly_optional(@plan, origin, source)
+  @plan.optional_sides.add_all(optional_sides)
   answer = declare(edit @plan, edit @given_names, Variable {
     name,
     is_named: true,

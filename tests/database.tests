@@ -34,6 +34,7 @@ fn Database.run_clauses(self, clauses: [Clause], start: Row) -> List<Row> {
       })
       :project(items) => @passing(@project(rows, items, false), condition)
       :project_distinct(items) => @passing(@project(rows, items, true), condition)
+      :keep_all => @passing(rows, condition)
       :call(subquery) => rows.flat_map(row => @call(row, subquery))
     }
   }

@@ -34,6 +34,7 @@ pub type Action =
   | find_optional(List<Pattern>)
   | project(List<Item>)
   | project_distinct(List<Item>)
+  | keep_all
   | call(Subquery)
 
 // The scope is the variables that there are after the clause.
@@ -134,6 +135,7 @@ fn Parser.action(edit self) -> Action {
   if @keyword("OPTIONAL MATCH") { return :find_optional(@patterns()) }
   if @keyword("CALL") { return :call(@subquery()) }
   @input.expect_token("WITH")
+  if @input.eat_token("*") { return :keep_all }
   if @keyword("DISTINCT") { :project_distinct(@items()) } else { :project(@items()) }
 }
 
