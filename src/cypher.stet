@@ -2,7 +2,7 @@
 import ./layout { Layout, StageLayout, follows_plan, lacks_nothing }
 import ./names { Namer, quote_schema_name, quote_variable }
 import ./paths { Hop, Path }
-import ./plan { Filter, Grouping, Part, Plan, Reading, Stage, Total, main_part }
+import ./plan { Filter, Grouping, Order, Part, Plan, Reading, Stage, Total, main_part }
 import ./schema { Type }
 import ./values { Value }
 
@@ -77,6 +77,8 @@ fn Writer.write_side_part(edit self, part: Part, pattern: [Path], imports: [Int]
 
   @write_match("MATCH", pattern)
   @write_where(part.filters)
+  if not part.sorts.is_empty() { @lines.push("WITH *") }
+  @write_order(part.sorts.map(sort => (@reading(sort.source), sort.order)), part.cut)
   answers = part.answers.map(answer => @total(answer))
   @lines.push("RETURN {answers.join(", ")}")
   for edit line in @lines[first_line..] { line = "  " + line.replace("\n", "\n  ") }
@@ -148,14 +150,18 @@ fn Writer.parameter(edit self, take value: Value) -> Text {
 fn Writer.write_return(edit self, outputs: Map<Text, Reading>) {
   items = outputs.map((name, reading) => aliased(@reading(reading), quote_variable(name)))
   @lines.push("RETURN {items.join(", ")}")
-  sorts = @plan.sorts.map(
-    ((column, order)) => quote_variable(column) + match order {
+  @write_order(@plan.sorts.map(((column, order)) => (quote_variable(column), order)), @plan.limit)
+}
+
+fn Writer.write_order(edit self, sorts: [(Text, Order)], limit: Size?) {
+  items = sorts.map(
+    ((expression, order)) => expression + match order {
       :ascending => ""
       :descending => " DESC"
     }
   )
-  if not sorts.is_empty() { @lines.push("ORDER BY {sorts.join(", ")}") }
-  if @plan.limit is some(rows) { @lines.push("LIMIT {@parameter(:integer(rows))}") }
+  if not items.is_empty() { @lines.push("ORDER BY {items.join(", ")}") }
+  if limit is some(rows) { @lines.push("LIMIT {@parameter(:integer(rows))}") }
 }
 
 fn aliased(expression: Str, name: Str) -> Text {

@@ -64,19 +64,28 @@ pub data Part {
 
   // A side part is matched by itself for each row, and only adds its answers to that row.
   is_side: Bool = false,
+
+  // How its matches are sorted, most important first, and how many of them it then keeps.
+  sorts: List<Sort> = [],
+  cut: Size? = none,
   answers: List<Total> = [],
 }
+
+pub data Sort { source: Reading, order: Order }
 
 pub fn Part.is_empty(self) -> Bool { @nodes.is_empty() and @edges.is_empty() }
 
 pub fn Part.awaits_answer(self) -> Bool {
-  @is_side and @answers.is_empty() and not (@is_empty() and @filters.is_empty())
+  @is_side
+    and @answers.is_empty()
+    and not (@is_empty() and @filters.is_empty() and @sorts.is_empty())
 }
 
-// A part reads the nodes that its links join, and whatever its filters test and its answers total.
+// A part reads the nodes that its links join, and whatever it tests, sorts by or totals.
 pub spec fn Part.reads(self, variable: Int) -> Bool {
   (any edge in @edges { edge.from == variable or edge.to == variable })
     or (any filter in @filters { filter.reads(variable) })
+    or (any sort in @sorts { sort.source.variable == variable })
     or any answer in @answers { answer.source?.variable == variable }
 }
 
@@ -86,6 +95,7 @@ pub fn Part.variables_read(self) -> List<Int> {
   @edges.map(edge => edge.from)
     + @edges.map(edge => edge.to)
     + @filters.flat_map(filter => filter.variables())
+    + @sorts.map(sort => sort.source.variable)
     + @answers.filter_map(answer => answer.source?.variable)
 }
 

@@ -30,6 +30,7 @@ pub type Problem =
   | closed_side_part
   | empty_side_part
   | unanswered_side_part
+  | cut_without_sort
   | not_carried(Text)
   | no_grouping
   | empty_grouping
@@ -69,6 +70,7 @@ Problem is Shown {
       :closed_side_part => "a side part can't be changed once it has an answer"
       :empty_side_part => "a side part needs a node or a link before it can answer"
       :unanswered_side_part => "a side part has something in it, but no answer"
+      :cut_without_sort => "a side part has to be sorted before it's cut"
       :not_carried(term) => "carrying {term} past group_by would change the groups: use it earlier, group by it or collect it"
       :no_grouping =>
         "a count or a collection has to follow its group_by, before any more nodes or links"

@@ -7,7 +7,7 @@ import ./names { check_name }
 import ./paths { Edge }
 import ./placement
 import ./plan {
-  Aggregate, Order, Origin, Part, Plan, Reading, Role, Site, Total, Variable, main_part,
+  Aggregate, Order, Origin, Part, Plan, Reading, Role, Site, Sort, Total, Variable, main_part,
 }
 import ./problem { Problem, Signature }
 import ./resolving {
@@ -211,6 +211,25 @@ pub fn Query.filter(edit self, take condition: Condition, part: PartHandle? = no
   @plan.current().parts[origin.part].filters.push(filter)
 }
 
+// Sorts a side part's matches, and so its lists. Each further call breaks the ties that are left.
+pub fn Query.sort_matches(edit self, term: Term, side_part: PartHandle, order: Order = :ascending)
+    fails Problem {
+  if not side_part.is_side { fail :not_a_side_part }
+  source = resolve_for_part(@plan, term)
+  check_comparable(@plan, source.variable)
+  origin = @place([source.variable], side_part)
+  @plan.current().parts[origin.part].sorts.push(Sort { source, order })
+}
+
+// Keeps only the first matches of a side part that's been sorted. Its answers are all of those.
+pub fn Query.cut_matches(edit self, matches: Size, side_part: PartHandle) fails Problem {
+  if not side_part.is_side { fail :not_a_side_part }
+  origin = @place([], side_part)
+  edit part = @plan.current().parts[origin.part]
+  if part.sorts.is_empty() { fail :cut_without_sort }
+  part.cut = matches
+}
+
 // Ends the current stage, and begins one that has a row for each distinct value of the keys. With
 // no keys, it has exactly one row. The counts and collections that follow are of these groups.
 //
@@ -259,8 +278,9 @@ pub fn Query.count_distinct(edit self, name: Str, term: Term, side_part: PartHan
   @summarize(name, :count_distinct, term, side_part)
 }
 
-// Lists the term's values in each group, in no particular order, and without the nulls. The list
-// can be returned and searched, but a use whose answer would depend on that order is refused.
+// Lists the term's values in each group, without the nulls. They're in no particular order, unless
+// a side part sorts them, and even then ties aren't. So the list can be returned and searched, but
+// a use whose answer would depend on its order is refused.
 pub fn Query.collect(edit self, name: Str, term: Term, side_part: PartHandle? = none) -> Term
     fails Problem {
   @summarize(name, :collect, term, side_part)
@@ -408,7 +428,9 @@ fn Query.total(edit self, name: Str, aggregate: Aggregate, term: Term?) -> Term 
 fn Query.answer(edit self, name: Str, aggregate: Aggregate, term: Term?, part: PartHandle) -> Term
     fails Problem {
   @check_new_name(name)
-  origin = @origin_of_side(part)
+  if not part.is_side { fail :not_a_side_part }
+  @check_handle(part)
+  origin = Origin { stage: part.stage, part: part.number }
   if @plan.current().parts[origin.part].is_empty() { fail :empty_side_part }
   source = term.map(given => resolve_for_part(@plan, given))
   if source is some(reading) { _ = placement.place(@plan, [reading.variable], origin.part) }
@@ -473,12 +495,6 @@ fn Query.check_handle(self, part: PartHandle) fails Problem {
   if part.stage > stage or @plan.current().parts.get(part.number)?.is_side != part.is_side {
     fail :from_another_query(if part.is_side { "the side part" } else { "the optional part" })
   }
-}
-
-fn Query.origin_of_side(self, part: PartHandle) -> Origin fails Problem {
-  if not part.is_side { fail :not_a_side_part }
-  @check_handle(part)
-  Origin { stage: part.stage, part: part.number }
 }
 
 // Returns the role of a node or a link that's matched there.

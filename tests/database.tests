@@ -1,7 +1,7 @@
 // Runs a statement's text on a graph, by Cypher's rules. It knows nothing of how the text was made.
 import graph_query { Column, Statement, Value }
 import ./graphs { Cell, Graph, Node, Relationship, with_number }
-import ./parser { Clause, Expression, Item, NodePattern, Pattern, Subquery, parse }
+import ./parser { Clause, Expression, Item, NodePattern, Ordering, Pattern, Subquery, parse }
 
 type Row = Map<Text, Cell>
 type Database { graph: read Graph, parameters: read Map<Text, Value> }
@@ -14,12 +14,17 @@ pub fn run(statement: Statement, graph: Graph, ignores_limit: Bool = false) -> L
   columns = parsed.clauses[parsed.clauses.size - 1].scope
   if columns != statement.columns.map(column => column.name) { panic("the columns are wrong") }
   if parsed.parameters != statement.parameters.keys() { panic("the parameters are wrong") }
-  database.arrange(rows, parsed.sorts, if ignores_limit { none } else { parsed.limit })
-    .map(row => columns.map(name => row[name]))
+  ordering = if ignores_limit {
+    Ordering { ..parsed.ordering, limit: none }
+  } else {
+    parsed.ordering
+  }
+
+  database.arrange(rows, ordering).map(row => columns.map(name => row[name]))
 }
 
 fn Database.run_clauses(self, clauses: [Clause], start: Row) -> List<Row> {
-  var rows: List<Row> = [start]
+  var rows: List<Row> = [start], is_sorted = false
   for clause in clauses {
     condition = clause.condition
     rows = match clause.action {
@@ -32,11 +37,14 @@ fn Database.run_clauses(self, clauses: [Clause], start: Row) -> List<Row> {
 
         found
       })
-      :project(items) => @passing(@project(rows, items, false), condition)
-      :project_distinct(items) => @passing(@project(rows, items, true), condition)
-      :keep_all => @passing(rows, condition)
+      :project(items) => @passing(@project(rows, items, false, is_sorted), condition)
+      :project_distinct(items) => @passing(@project(rows, items, true, is_sorted), condition)
+      :pass_all(ordering) => @passing(@arrange(rows, ordering), condition)
       :call(subquery) => rows.flat_map(row => @call(row, subquery))
     }
+
+    // An order only lasts until the next clause.
+    is_sorted = clause.action is :pass_all(ordering) and not ordering.sorts.is_empty()
   }
 
   rows
@@ -52,16 +60,16 @@ fn Database.call(self, row: Row, subquery: Subquery) -> List<Row> {
 }
 
 // A database may leave ties in any order, so these aren't left in the one that they were found in.
-fn Database.arrange(self, rows: [Row], sorts: [(Expression, Bool)], limit: Text?) -> List<Row> {
+fn Database.arrange(self, rows: [Row], ordering: Ordering) -> List<Row> {
   var sorted = rows.reversed()
-  for (expression, descends) in sorts.reversed() {
+  for (expression, descends) in ordering.sorts.reversed() {
     sorted.sort_with((a, b) => {
       (left, right) = (@evaluate(expression, a), @evaluate(expression, b))
       if descends { precedes(right, left) } else { precedes(left, right) }
     })
   }
 
-  if limit is some(name) {
+  if ordering.limit is some(name) {
     :integer(count) = @parameters[name] else panic("a limit has to be an integer")
     sorted.truncate(count)
   }
@@ -129,7 +137,13 @@ fn Database.bind(self, row: Row, node: NodePattern, id: Int) -> Row? {
 }
 
 // If there's an aggregate, every other item is a key.
-fn Database.project(self, rows: [Row], items: [Item], is_distinct: Bool) -> List<Row> {
+fn Database.project(
+  self,
+  rows: [Row],
+  items: [Item],
+  is_distinct: Bool,
+  is_sorted: Bool,
+) -> List<Row> {
   keys = items.filter(item => item.function is none)
   var groups = Map<Text, List<Row>>()
   if keys.is_empty() { groups["[]"] = [] }
@@ -141,12 +155,12 @@ fn Database.project(self, rows: [Row], items: [Item], is_distinct: Bool) -> List
     ).push(row)
   }
 
-  // A database may see a group's rows in any order, so neighboring lists get opposite ones.
+  // A database may see unsorted rows in any order, so neighboring lists get opposite ones.
   var projected = List<Row>()
   for _, group in groups {
     var row = Row()
     for at, item in items {
-      is_reversed = (projected.size + at) % 2 == 1
+      is_reversed = not is_sorted and (projected.size + at) % 2 == 1
       cell = @item(item, if is_reversed { group.reversed() } else { group })
       row[item.name] = if item.tests_count { :boolean(cell != :integer(0)) } else { cell }
     }

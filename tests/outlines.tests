@@ -21,7 +21,7 @@ pub fn of_text(statement: Statement) -> Outline {
     match clause.action {
       :find(patterns) | :find_optional(patterns) =>
         links += patterns.flat_map(pattern => links_in(groupings.size, pattern))
-      :keep_all | :call(_) => panic("the random queries have no side parts")
+      :pass_all(_) | :call(_) => panic("the random queries have no side parts")
       :project(items) | :project_distinct(items) => {
         passed = Set.of(items.filter(item => item.function is none).map(item => item.name))
         groupings.push((passed.intersection(totals), passed.difference(totals).size))
@@ -30,8 +30,8 @@ pub fn of_text(statement: Statement) -> Outline {
     }
   }
 
-  limit = parsed.limit.map(name => statement.parameters[name])
-  Outline { links: links.sorted(), groupings, sorts: parsed.sorts, limit }
+  limit = parsed.ordering.limit.map(name => statement.parameters[name])
+  Outline { links: links.sorted(), groupings, sorts: parsed.ordering.sorts, limit }
 }
 
 fn links_in(stage: Int, pattern: Pattern) -> List<Text> {

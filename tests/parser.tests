@@ -34,19 +34,15 @@ pub type Action =
   | find_optional(List<Pattern>)
   | project(List<Item>)
   | project_distinct(List<Item>)
-  | keep_all
+  | pass_all(Ordering)
   | call(Subquery)
 
 // The scope is the variables that there are after the clause.
 pub data Clause { action: Action, condition: Expression?, scope: List<Text> }
 
 // Each sort is what to sort by, and whether it descends. The limit is a parameter's name.
-pub data Parsed {
-  clauses: List<Clause>,
-  sorts: List<(Expression, Bool)>,
-  limit: Text?,
-  parameters: List<Text>,
-}
+pub data Ordering { sorts: List<(Expression, Bool)>, limit: Text? }
+pub data Parsed { clauses: List<Clause>, ordering: Ordering, parameters: List<Text> }
 
 type Parser {
   input: Scanner,
@@ -60,10 +56,9 @@ const word = ascii_set_where(byte => byte is 'a'..='z' | 'A'..='Z' | '0'..='9' |
 pub fn parse(text: Str) -> Parsed {
   var parser = Parser { input: scan.new(text) }
   clauses = parser.clauses()
-  sorts = if parser.keyword("ORDER BY") { parser.sorts() } else { List<(Expression, Bool)>() }
-  limit = if parser.keyword("LIMIT") { parser.parameter() } else { none }
+  ordering = parser.ordering()
   parser.input.expect_end()
-  Parsed { clauses, sorts, limit, parameters: parser.parameters }
+  Parsed { clauses, ordering, parameters: parser.parameters }
 }
 
 // Reads clauses up to the end of a RETURN's items.
@@ -135,7 +130,7 @@ fn Parser.action(edit self) -> Action {
   if @keyword("OPTIONAL MATCH") { return :find_optional(@patterns()) }
   if @keyword("CALL") { return :call(@subquery()) }
   @input.expect_token("WITH")
-  if @input.eat_token("*") { return :keep_all }
+  if @input.eat_token("*") { return :pass_all(@ordering()) }
   if @keyword("DISTINCT") { :project_distinct(@items()) } else { :project(@items()) }
 }
 
@@ -239,6 +234,11 @@ fn Parser.parameter(edit self) -> Text {
   name = @name()
   @parameters.push(name)
   name
+}
+
+fn Parser.ordering(edit self) -> Ordering {
+  sorts = if @keyword("ORDER BY") { @sorts() } else { List<(Expression, Bool)>() }
+  Ordering { sorts, limit: if @keyword("LIMIT") { @parameter() } else { none } }
 }
 
 fn Parser.sorts(edit self) -> List<(Expression, Bool)> {

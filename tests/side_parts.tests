@@ -12,6 +12,26 @@ fn movies_and_critics() -> (Query, Term, SidePart, Term) {
   (query, movie, reviews, critic)
 }
 
+test "side parts don't multiply each other" {
+  var query = movie_query()
+  movie = query.node("movie", "Movie")
+  (cast, genres, reviews) = (query.side_part(), query.side_part(), query.side_part())
+  query.link(query.node("actor", "Person", cast), "ACTED_IN", movie)
+  query.link(movie, "IN_GENRE", query.node("genre", "Genre", genres))
+  stars = query.link(query.node("critic", "Person", reviews), "REVIEWED", movie).property("stars")
+  query.sort_matches(stars, reviews, :descending)
+  query.output("title", movie.property("title"))
+  query.output("actors", query.count_rows("actors", cast))
+  query.output("genres", query.count_rows("genres", genres))
+  query.output("reviews", query.count_rows("reviews", reviews))
+  query.output("stars", query.collect("stars", stars, reviews))
+  expect rows_of(query) == ["Alpha, 3, 2, 2, [5, 2]", "Beta, 1, 0, 1, [3]", "Gamma, 1, 0, 0, []"]
+
+  statement = query.build()
+  expect ["ACTED_IN", "IN_GENRE", "REVIEWED"].all(link => statement.text.count(link) == 1)
+  expect statement.columns[1..].all(column => not column.may_be_null)
+}
+
 test "a side part gives each kind of answer from one match, and never a null" {
   var (query, movie, reviews, critic) = movies_and_critics()
   genre = query.node("genre", "Genre", reviews)

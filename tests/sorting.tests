@@ -1,5 +1,5 @@
-import graph_query
-import ./movies { movie_query, rows_in_order }
+import graph_query { Order, Query, SidePart, Term }
+import ./movies { movie_query, rows_in_order, rows_of }
 
 test "the result can be sorted by its columns, and cut short" {
   var query = movie_query()
@@ -50,4 +50,97 @@ test "a missing value sorts as the largest, later sorts break ties, and the limi
   expect rows_in_order(query) == ["Di, Beta", "Di, Alpha", "Eve, Alpha", "null, Gamma"]
   query.set_limit(0)
   expect rows_in_order(query).is_empty()
+}
+
+// Asks for each person's latest films, and returns the list of their titles.
+fn latest_films(films: Size) -> (Query, Term, Term) {
+  var query = movie_query()
+  person = query.node("person", "Person")
+  latest = query.side_part()
+  movie = query.node("movie", "Movie", latest)
+  query.link(person, "ACTED_IN", movie)
+  query.sort_matches(movie.property("released"), latest, :descending)
+  query.cut_matches(films, latest)
+  titles = query.collect("titles", movie.property("title"), latest)
+  query.output("name", person.property("name"))
+  query.output("titles", titles)
+  query.output("films", query.count_rows("films", latest))
+  (query, person, titles)
+}
+
+test "a side part's answers are of the matches that its cut keeps" {
+  (two, none_at_all) = (latest_films(2).0, latest_films(0).0)
+  expect rows_of(two)
+    == ["Ann, [Gamma, Beta], 2", "Bob, [Alpha], 1", "Cy, [Alpha], 1", "Di, [], 0", "Eve, [], 0"]
+  expect rows_of(none_at_all) == ["Ann", "Bob", "Cy", "Di", "Eve"].map(name => "{name}, [], 0")
+  expect none_at_all.build().text == two.build().text
+  expect two.build().parameters.values() == [:integer(2)]
+  expect two.build().text == """
+    MATCH (person:Person)
+    CALL \{
+      WITH person
+      MATCH (person)-[:ACTED_IN]->(movie:Movie)
+      WITH *
+      ORDER BY movie.released DESC
+      LIMIT $p1
+      RETURN collect(movie.title) AS titles, count(*) AS films
+    }
+    RETURN person.name AS name, titles, films
+    """
+}
+
+test "a sorted list has the same limits as any that's collected" {
+  var (query, person, titles) = latest_films(2)
+  before = query
+  expect query.sort_by("titles") fails :unordered_list("titles")
+  expect query.filter(titles.equals(titles)) fails :unordered_list("titles")
+  expect query.group_by([person, titles]) fails :unordered_list("titles")
+  expect query == before
+
+  var later = copy query
+  expect later.sort_matches(titles, later.side_part()) fails :unordered_list("titles")
+}
+
+// Returns a side part that has every review.
+fn all_reviews() -> (Query, SidePart, Term, Term) {
+  var query = movie_query()
+  reviews = query.side_part()
+  critic = query.node("critic", "Person", reviews)
+  review = query.link(critic, "REVIEWED", query.node("movie", "Movie", reviews))
+  (query, reviews, critic.property("name"), review.property("stars"))
+}
+
+fn top_stars(by_critic: Order, by_stars: Order) -> List<Text> {
+  var (query, reviews, critic, stars) = all_reviews()
+  query.sort_matches(critic, reviews, by_critic)
+  query.cut_matches(1, reviews)
+  query.sort_matches(stars, reviews, by_stars)
+  query.cut_matches(2, reviews)
+  query.output("stars", query.collect("stars", stars, reviews))
+  rows_of(query)
+}
+
+test "later sorts of a side part break ties, and its last cut applies after them all" {
+  expect top_stars(:ascending, :ascending) == ["[3, 5]"]
+  expect top_stars(:ascending, :descending) == ["[5, 3]"]
+  expect top_stars(:descending, :ascending) == ["[2, 3]"]
+  expect top_stars(:descending, :descending) == ["[2, 5]"]
+}
+
+test "only a side part that's still open can be sorted, and only a sorted one can be cut" {
+  var (query, reviews, _, stars) = all_reviews()
+  optional = query.optional_part()
+  expect query.cut_matches(1, reviews) fails :cut_without_sort
+  expect query.cut_matches(1, optional) fails :not_a_side_part
+  expect query.sort_matches(stars, optional) fails :not_a_side_part
+  query.sort_matches(stars, reviews)
+  reviewed = query.has_match("reviewed", reviews)
+  expect query.cut_matches(1, reviews) fails :closed_side_part
+  expect query.sort_matches(stars, reviews) fails :closed_side_part
+
+  query.output("reviewed", reviewed)
+  other = query.side_part()
+  expect query.sort_matches(stars, other) fails :inside_side_part("REVIEWED")
+  query.sort_matches(reviewed, other)
+  expect query.build() fails :unanswered_side_part
 }
