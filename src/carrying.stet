@@ -3,7 +3,7 @@
 // Cypher groups by every variable that a WITH clause passes on. So one that isn't a key may only be
 // carried if it has the same value throughout each group, and then it can't split one.
 
-// An earlier grouping. Rows that agree on its keys also agree on its totals.
+// An earlier grouping or side part. Rows that agree on its keys also agree on its totals.
 pub data Dependency { keys: List<Int>, totals: List<Int> }
 
 // Says whether two rows could agree on just these variables.

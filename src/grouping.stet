@@ -1,6 +1,6 @@
 // Ends one stage and begins the next.
 import ./carrying { Dependency, is_possible }
-import ./plan { Grouping, Key, Plan, Reading, Stage, Variable, grouping_reads, parts_read }
+import ./plan { Grouping, Key, Part, Plan, Reading, Stage, Variable, grouping_reads, parts_read }
 import ./problem { Problem }
 import ./resolving { check_comparable }
 import ./rules {
@@ -34,27 +34,50 @@ pub fn begin_stage(edit plan: Plan, keys: [Reading]) {
 
   sources = without_redundant(keys)
   scope = plan.current().scope.keys()
-  earlier = dependencies(plan)
   plan.stages.push(Stage {})
   grouping = Grouping { keys: add_keys(edit plan, sources) }
+
+  // This has to follow the keys, since one of them may be a property that a side part reads.
+  earlier = dependencies(plan)
   edit stage = plan.current()
   stage.carriable = carrying.carriable(scope, grouping.keys.map(key => key.variable), earlier)
   stage.scope.extend(stage.carriable)
   stage.grouping = grouping
 }
 
+// Each one comes after those that its keys depend on.
 fn dependencies(plan: Plan) -> List<Dependency> {
   claim every agreed: Set<Int> {
     if could_agree(agreed, plan.stages, plan.stages.size) { is_possible(agreed, result) }
   }
 
-  plan.stages.filter_map(stage => {
-    grouping = try stage.grouping
-    Dependency {
-      keys: grouping.keys.map(key => key.variable),
-      totals: grouping.totals.map(total => total.variable),
+  var found = List<Dependency>()
+  for stage in plan.stages {
+    if stage.grouping is some(grouping) {
+      found.push(Dependency {
+        keys: grouping.keys.map(key => key.variable),
+        totals: grouping.totals.map(total => total.variable),
+      })
     }
-  })
+
+    found.append(stage.parts.filter_map(part => side_dependency(plan, part)))
+  }
+
+  found
+}
+
+// Rows that hand a side part the same values get the same matches. But ties may fall differently
+// for each row, and that can change the order of a list, or which matches a cut keeps.
+fn side_dependency(plan: Plan, part: Part) -> Dependency? {
+  if part.answers.is_empty() or part.cut is not none { return none }
+  outside = part.readings().filter(reading => plan.variables[reading.variable].role != :private)
+  Dependency {
+    // Once a property has been grouped by, its owner is gone, and its own variable stands for it.
+    keys: outside.map(reading => plan.grouped_properties.get(reading) else reading.variable),
+    totals: part.answers
+      .filter(answer => not answer.aggregate.is_list)
+      .map(answer => answer.variable),
+  }
 }
 
 // Leaves out repeats, and the properties of anything that's a key itself. Neither splits a group.

@@ -53,7 +53,11 @@ pub fn Filter.variables(self) -> List<Int> {
     if piece is :reading(reading) { result.has(reading.variable) }
   }
 
-  @pieces.filter_map(piece => if piece is :reading(reading) { reading.variable } else { none })
+  @readings().map(reading => reading.variable)
+}
+
+fn Filter.readings(self) -> List<Reading> {
+  @pieces.filter_map(piece => if piece is :reading(reading) { reading } else { none })
 }
 
 // What one MATCH clause finds. An edge's id is the variable of its relationship.
@@ -89,26 +93,30 @@ pub spec fn Part.reads(self, variable: Int) -> Bool {
     or any answer in @answers { answer.source?.variable == variable }
 }
 
+pub fn Part.readings(self) -> List<Reading> {
+  @edges.map(edge => Reading { variable: edge.from })
+    + @edges.map(edge => Reading { variable: edge.to })
+    + @filters.flat_map(filter => filter.readings())
+    + @sorts.map(sort => sort.source)
+    + @answers.filter_map(answer => answer.source)
+}
+
 pub fn Part.variables_read(self) -> List<Int> {
   claim every variable: Int { result.has(variable) == @reads(variable) }
 
-  @edges.map(edge => edge.from)
-    + @edges.map(edge => edge.to)
-    + @filters.flat_map(filter => filter.variables())
-    + @sorts.map(sort => sort.source.variable)
-    + @answers.filter_map(answer => answer.source?.variable)
+  @readings().map(reading => reading.variable)
 }
 
 // Something that rows are grouped by, and the variable that holds it afterward. That's a new
 // variable if the source is a property, and otherwise it's the source itself.
 pub data Key { variable: Int, source: Reading }
 
-pub table Aggregate | function: Str | is_distinct: Bool {
-  count             | "count"       | false
-  count_distinct    | "count"       | true
-  collect           | "collect"     | false
-  collect_distinct  | "collect"     | true
-  has_match         | "count"       | false
+pub table Aggregate | function: Str | is_distinct: Bool | is_list: Bool {
+  count             | "count"       | false             | false
+  count_distinct    | "count"       | true              | false
+  collect           | "collect"     | false             | true
+  collect_distinct  | "collect"     | true              | true
+  has_match         | "count"       | false             | false
 }
 
 // A summary of a group's rows, or of a side part's matches. With no source, it counts them.
@@ -126,7 +134,8 @@ pub data Stage {
   grouping: Grouping? = none,
   parts: List<Part> = [Part {}],
 
-  // Earlier totals that can be carried into this stage, if anything turns out to need them.
+  // Earlier totals and answers that can be carried into this stage, if anything turns out to need
+  // them.
   carriable: List<Int> = [],
 
   // The variables that any part of this stage may read, which leaves out the private ones.

@@ -233,8 +233,9 @@ pub fn Query.cut_matches(edit self, matches: Size, side_part: PartHandle) fails 
 // Ends the current stage, and begins one that has a row for each distinct value of the keys. With
 // no keys, it has exactly one row. The counts and collections that follow are of these groups.
 //
-// The new stage can read the keys, and any earlier total whose own keys are among them. Anything
-// else would change the groups, and is refused where it's read.
+// The new stage can read the keys, any earlier total whose own keys are among them, and a boolean
+// or a count from an uncut side part if they determine all that it uses. Anything else could change
+// the groups, and is refused where it's read.
 pub fn Query.group_by(edit self, keys: [Term]) fails Problem {
   claim if succeeds {
     @plan.stages.size == (old @plan).stages.size + 1

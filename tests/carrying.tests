@@ -1,5 +1,5 @@
 import graph_query { Query, Term }
-import ./movies { movie_query }
+import ./movies { movie_query, rows_of }
 
 // Counts each actor's films, and then finds their fans.
 fn films_then_fans() -> (Query, Term, Term, Term) {
@@ -69,4 +69,95 @@ test "a grand total is carried into any groups that have keys" {
   query.output("people", people)
   expect with_clauses(query)[1]
     == "WITH movie.released AS movie_released, people, count(movie) AS movies"
+}
+
+// Asks about the reviews of each actor's movies, and returns their count and their stars.
+fn roles_with_reviews(is_cut: Bool = false) -> (Query, Term, Term, Term, Term) {
+  var query = movie_query()
+  (actor, movie) = (query.node("actor", "Person"), query.node("movie", "Movie"))
+  query.link(actor, "ACTED_IN", movie)
+  side = query.side_part()
+  stars = query.link(query.node("critic", "Person", side), "REVIEWED", movie).property("stars")
+  query.sort_matches(stars, side)
+  if is_cut { query.cut_matches(1, side) }
+  (reviews, all_stars) = (query.count_rows("reviews", side), query.collect("stars", stars, side))
+  (query, actor, movie, reviews, all_stars)
+}
+
+test "a side part's count is carried if the keys determine it, and its list never is" {
+  var (query, actor, movie, reviews, stars) = roles_with_reviews()
+  var by_actor = copy query
+  by_actor.group_by([actor])
+  expect by_actor.output("reviews", reviews) fails :not_carried("reviews")
+
+  expect query.group_by([movie, stars]) fails :unordered_list("stars")
+  query.group_by([movie])
+  query.output("title", movie.property("title"))
+  query.output("actors", query.count("actors", actor))
+  expect with_clauses(query) == ["WITH movie, count(actor) AS actors"]
+  query.output("reviews", reviews)
+  expect rows_of(query) == ["Alpha, 3, 2", "Beta, 1, 1", "Gamma, 1, 0"]
+  expect query.output("stars", stars) fails :not_carried("stars")
+}
+
+test "a cut side part's count only gets past a grouping as a key" {
+  var (query, _, movie, reviews, _) = roles_with_reviews(is_cut: true)
+  var keyed = copy query
+  query.group_by([movie])
+  expect query.output("reviews", reviews) fails :not_carried("reviews")
+  keyed.group_by([reviews])
+  keyed.output("reviews", reviews)
+  keyed.output("roles", keyed.count_rows("roles"))
+  expect rows_of(keyed) == ["0, 1", "1, 4"]
+}
+
+test "an answer that depends on another is only carried if that one could be" {
+  var (query, _, movie, reviews, stars) = roles_with_reviews()
+  (by_count, by_list) = (query.side_part(), query.side_part())
+  query.link(movie, "IN_GENRE", query.node("genre", "Genre", by_count))
+  query.filter(reviews.at_least(1), by_count)
+  genres = query.count_rows("genres", by_count)
+  query.node("anyone", "Person", by_list)
+  query.filter(stars.has(5), by_list)
+  is_loved = query.has_match("is_loved", by_list)
+  query.group_by([movie])
+  query.output("genres", genres)
+  expect with_clauses(query) == ["WITH DISTINCT movie, genres"]
+  expect query.output("is_loved", is_loved) fails :not_carried("is_loved")
+}
+
+test "a property is enough of a key for a side part that only uses that property" {
+  var query = movie_query()
+  movie = query.node("movie", "Movie")
+  (released, title) = (movie.property("released"), movie.property("title"))
+  side = query.side_part()
+  query.filter(query.node("other", "Movie", side).property("released").less_than(released))
+  older = query.count_rows("older", side)
+
+  var by_title = copy query, wider = copy query
+  by_title.group_by([title])
+  expect by_title.output("older", older) fails :not_carried("older")
+  _ = wider.count("titles", title, side)
+  wider.group_by([released])
+  expect wider.output("older", older) fails :not_carried("older")
+
+  query.group_by([released, title])
+  query.group_by([released])
+  query.output("released", released)
+  query.output("older", older)
+  expect rows_of(query) == ["1990, 0", "2000, 1", "2010, 2"]
+}
+
+test "an answer that uses nothing from outside is carried into any groups that have keys" {
+  var query = movie_query()
+  movie = query.node("movie", "Movie")
+  side = query.side_part()
+  people = query.count("people", query.node("person", "Person", side), side)
+  var keyless = copy query
+  keyless.group_by([])
+  expect keyless.output("people", people) fails :not_carried("people")
+  query.group_by([movie.property("score")])
+  query.output("people", people)
+  query.output("movies", query.count_rows("movies"))
+  expect rows_of(query) == ["5, 3"]
 }
