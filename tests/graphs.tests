@@ -27,7 +27,7 @@ pub fn with_number(name: Str, number: Int) -> Map<Text, Cell> {
   Map<Text, Cell>.of_pairs([(name, :integer(number))])
 }
 
-pub fn sorted_list(cells: [Cell]) -> Cell { :list(cells.sorted_by(cell => "{cell}")) }
+fn sorted_list(cells: [Cell]) -> Cell { :list(cells.sorted_by(cell => "{cell}")) }
 
 // Shows rows in a form that doesn't depend on their order, or on that of the lists in them.
 pub fn shown(rows: [List<Cell>]) -> List<Text> {

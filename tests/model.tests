@@ -1,15 +1,16 @@
 // Works out what a caller asked for by brute force, with no paths, no text and no carrying. It
 // never forgets a variable: after a grouping, each one has the value from its group's first row.
 import graph_query { Type }
-import ./graphs { Cell, Graph, shown, sorted_list }
+import ./graphs { Cell, Graph, shown }
 
-// A node, a link or a total, by the order in which they were added, or else its property x.
+// A variable, by the order in which they were added, or else its property x.
 pub data Subject { id: Int, is_x: Bool = false }
 
 pub type Rule =
   | below(Subject, Int)
   | same(Subject, Subject)
   | missing(Subject)
+  | equals(Subject, Bool)
   | both(Rule, Rule)
   | either(Rule, Rule)
   | negated(Rule)
@@ -25,24 +26,43 @@ pub fn Rule.comparisons(self) -> List<Rule> {
 
 pub fn Rule.subjects(self) -> List<Subject> {
   match self {
-    :below(subject, _) | :missing(subject) => [subject]
+    :below(subject, _) | :missing(subject) | :equals(subject, _) => [subject]
     :same(a, b) => [a, b]
     else => @comparisons().flat_map(each => each.subjects())
   }
 }
 
-// A node, a link or a total. Only a link can lack a name.
+// A node, a link or a total, which is an answer if it isn't in the main part. Only a link can lack
+// a name.
 pub data Variable { name: Text?, kind: Type, stage: Int, part: Int }
 
-pub fn Variable.is_total(self) -> Bool { @kind is :integer | :list(_) }
+pub fn Variable.is_total(self) -> Bool { @kind is :integer | :boolean | :list(_) }
+pub fn Variable.is_answer(self) -> Bool { @is_total() and @part > 0 }
 
 pub data Link { id: Int, from: Int, kind: Text, to: Int }
-pub data Part { labels: Map<Int, Text> = Map(), links: List<Link> = [], rules: List<Rule> = [] }
-pub type Summary = count_rows | count | count_distinct | collect | collect_distinct
+
+pub data Part {
+  labels: Map<Int, Text> = Map(),
+  links: List<Link> = [],
+  rules: List<Rule> = [],
+  is_side: Bool = false,
+  sorts: List<(Subject, Bool)> = [],
+  cut: Int? = none,
+  answers: List<Total> = [],
+}
+
+pub fn Part.subjects(self) -> List<Subject> {
+  @links.flat_map(link => [Subject { id: link.from }, Subject { id: link.to }].list())
+    + @rules.flat_map(rule => rule.subjects())
+    + @sorts.map(sort => sort.0)
+    + @answers.flat_map(answer => answer.subjects())
+}
+
+pub type Summary = count_rows | count | count_distinct | collect | collect_distinct | has_match
 pub data Total { id: Int, summary: Summary, subject: Subject }
 
 pub fn Total.subjects(self) -> List<Subject> {
-  if @summary == :count_rows { [] } else { [@subject] }
+  if @summary is :count_rows | :has_match { [] } else { [@subject] }
 }
 
 // The first part is the main one. The keys and totals end the stage, unless it's the last.
@@ -68,13 +88,36 @@ pub fn Request.type_of(self, subject: Subject) -> Type {
 }
 
 pub fn Request.may_be_null(self, subject: Subject) -> Bool {
-  subject.is_x or @variables[subject.id].part > 0
+  variable = @variables[subject.id]
+  subject.is_x or (variable.part > 0 and not variable.is_answer())
 }
 
-// Returns the latest part of the current stage that any of these variables comes from.
+pub fn Request.part_of(self, id: Int) -> Part {
+  @stages[@variables[id].stage].parts[@variables[id].part]
+}
+
+// Says whether it's one of a side part's own nodes or links.
+pub fn Request.is_private(self, id: Int) -> Bool {
+  @part_of(id).is_side and not @variables[id].is_total()
+}
+
+// Returns what a side part uses from outside.
+pub fn Request.used_by(self, part: Part) -> List<Subject> {
+  part.subjects().filter(subject => not @is_private(subject.id))
+}
+
+pub fn Request.is_optional(self, id: Int) -> Bool {
+  if @variables[id].is_answer() {
+    return @used_by(@part_of(id)).any(used => @is_optional(used.id))
+  }
+
+  @variables[id].part > 0 and not @is_private(id)
+}
+
+// Returns the latest part of the current stage that any of these nodes and links comes from.
 pub fn Request.home(self, ids: [Int]) -> Int {
   current = ids.map(id => @variables[id]).filter(each => each.stage == @last_stage())
-  current.map(each => each.part).max() else 0
+  current.filter(each => not each.is_total()).map(each => each.part).max() else 0
 }
 
 // A stage can read its own variables, and whatever the stage before could that its keys determine.
@@ -87,29 +130,88 @@ pub fn Request.can_read(self, stage: Int, subject: Subject) -> Bool {
 
 pub fn Request.determines(self, keys: [Subject], subject: Subject) -> Bool {
   variable = @variables[subject.id]
-  keys.has(subject)
-    or keys.has(Subject { id: subject.id })
-    or (variable.is_total() and @stages[variable.stage - 1].keys.all(key => @determines(keys, key)))
+  if keys.has(subject) or keys.has(Subject { id: subject.id }) { return true }
+  if not variable.is_answer() {
+    return variable.is_total()
+      and @stages[variable.stage - 1].keys.all(key => @determines(keys, key))
+  }
+
+  part = @part_of(subject.id)
+  variable.kind is :integer | :boolean
+    and part.cut is none
+    and @used_by(part).all(used => @determines(keys, used))
 }
 
 type Row = Map<Int, Cell>
 
+// Ties in a side part may fall in any order. These say whether that could change a list's order,
+// and whether it could change what a cut keeps.
+pub data Ties { reorder: Bool = false, change_cut: Bool = false }
+
 // Returns all of the rows, in any order.
-pub fn Request.answer(self, graph: Graph) -> List<List<Cell>> {
+pub fn Request.answer(self, graph: Graph, edit ties: Ties) -> List<List<Cell>> {
   var rows: List<Row> = [Row()]
   for at, stage in @stages {
-    for number, part in stage.parts {
-      rows = rows.flat_map(row => {
-        var found = matches(graph, part, row)
-        if found.is_empty() and number > 0 { found.push(row) }
-        found
-      })
+    main = stage.parts[0]
+    on_answers =
+      main.rules.filter(rule => rule.subjects().any(each => @variables[each.id].is_answer()))
+    others = main.rules.filter(rule => not on_answers.has(rule))
+    rows = rows.flat_map(row => matches(graph, Part { ..main, rules: others }, row))
+    for part in stage.parts[1..] {
+      if part.is_side {
+        rows = rows.map(row => with_answers(graph, part, row, edit ties))
+      } else {
+        rows = rows.flat_map(row => {
+          var found = matches(graph, part, row)
+          if found.is_empty() { found.push(row) }
+          found
+        })
+      }
     }
 
+    rows.retain(row => on_answers.all(rule => truth(graph, row, rule) == 2))
     if at + 1 < @stages.size { rows = grouped(graph, stage, rows) }
   }
 
   rows.map(row => @columns.map((_, column) => cell(graph, row, column)))
+}
+
+fn with_answers(graph: Graph, part: Part, row: Row, edit ties: Ties) -> Row {
+  sources = part.answers.flat_map(answer => answer.subjects())
+  found = matches(graph, part, row).sorted_by(each => ranks(graph, part, each))
+  kept = found.first_items(part.cut else found.size)
+  for at, first in kept {
+    for later in at + 1..found.size {
+      second = found[later]
+      if part.sorts.is_empty() or ranks(graph, part, first) != ranks(graph, part, second) { break }
+      if sources.all(source => cell(graph, first, source) == cell(graph, second, source)) {
+        continue
+      }
+
+      if later < kept.size { ties.reorder = true } else { ties.change_cut = true }
+    }
+  }
+
+  var answered = copy row
+  for answer in part.answers { answered[answer.id] = summed(graph, answer, kept) }
+  answered
+}
+
+fn ranks(graph: Graph, part: Part, row: Row) -> List<Int> {
+  part.sorts.map(((subject, descends)) => rank(cell(graph, row, subject), descends))
+}
+
+// Returns the rows of just the columns that a side part has sorted, with their lists as they are.
+pub fn Request.sorted_lists(self, rows: [List<Cell>]) -> List<Text> {
+  subjects = @columns.values()
+  positions = List.filled_by(subjects.size, at => at).filter(at => {
+    id = subjects[at].id
+    @variables[id].kind is :list(item)
+      and item is not :list(_)
+      and not @part_of(id).sorts.is_empty()
+  })
+
+  rows.map(row => "{positions.map(at => row[at])}").sorted()
 }
 
 // Says whether these could be the result, given all of its rows. Rows that tie may come in any
@@ -190,6 +292,7 @@ fn truth(graph: Graph, row: Row, rule: Rule) -> Int {
       if left == :null or right == :null { 1 } else if left == right { 2 } else { 0 }
     }
     :missing(subject) => if cell(graph, row, subject) == :null { 2 } else { 0 }
+    :equals(subject, value) => if cell(graph, row, subject) == :boolean(value) { 2 } else { 0 }
     :both(a, b) => min(truth(graph, row, a), truth(graph, row, b))
     :either(a, b) => max(truth(graph, row, a), truth(graph, row, b))
     :negated(a) => 2 - truth(graph, row, a)
@@ -204,21 +307,23 @@ fn grouped(graph: Graph, stage: Stage, rows: [Row]) -> List<Row> {
   }
 
   groups.map((_, group) => {
-    var summed = group.first() else Row()
-    for total in stage.totals {
-      cells = group
-        .flat_map(row => total.subjects().map(subject => cell(graph, row, subject)))
-        .filter(found => found != :null)
-      unique = Map.of(cells, found => ("{found}", found)).values()
-      summed[total.id] = match total.summary {
-        :count_rows => :integer(group.size)
-        :count => :integer(cells.size)
-        :count_distinct => :integer(unique.size)
-        :collect => sorted_list(cells)
-        :collect_distinct => sorted_list(unique)
-      }
-    }
-
-    summed
+    var first = group.first() else Row()
+    for total in stage.totals { first[total.id] = summed(graph, total, group) }
+    first
   })
+}
+
+fn summed(graph: Graph, total: Total, rows: [Row]) -> Cell {
+  cells = rows
+    .flat_map(row => total.subjects().map(subject => cell(graph, row, subject)))
+    .filter(found => found != :null)
+  unique = Map.of(cells, found => ("{found}", found)).values()
+  match total.summary {
+    :has_match => :boolean(not rows.is_empty())
+    :count_rows => :integer(rows.size)
+    :count => :integer(cells.size)
+    :count_distinct => :integer(unique.size)
+    :collect => :list(cells)
+    :collect_distinct => :list(unique)
+  }
 }

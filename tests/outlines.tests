@@ -10,6 +10,9 @@ pub data Outline {
 
   // For each WITH, the totals that it passes on, and how many other things it groups by.
   groupings: List<(Set<Text>, Int)>,
+
+  // For each side part, how many variables it's handed.
+  imports: List<Int>,
   sorts: List<(Expression, Bool)>,
   limit: Value?,
 }
@@ -17,11 +20,22 @@ pub data Outline {
 pub fn of_text(statement: Statement) -> Outline {
   parsed = parse(statement.text)
   var links = List<Text>(), groupings = List<(Set<Text>, Int)>(), totals = Set<Text>()
+  var imports = List<Int>()
   for clause in parsed.clauses[..parsed.clauses.size - 1] {
     match clause.action {
       :find(patterns) | :find_optional(patterns) =>
         links += patterns.flat_map(pattern => links_in(groupings.size, pattern))
-      :pass_all(_) | :call(_) => panic("the random queries have no side parts")
+      :pass_all(_) => {}
+      :call(subquery) => {
+        imports.push(subquery.imports.size)
+        for inner in subquery.clauses {
+          if inner.action is :find(patterns) {
+            links += patterns.flat_map(pattern => links_in(groupings.size, pattern))
+          }
+        }
+
+        totals.extend(subquery.clauses[subquery.clauses.size - 1].scope)
+      }
       :project(items) | :project_distinct(items) => {
         passed = Set.of(items.filter(item => item.function is none).map(item => item.name))
         groupings.push((passed.intersection(totals), passed.difference(totals).size))
@@ -31,7 +45,7 @@ pub fn of_text(statement: Statement) -> Outline {
   }
 
   limit = parsed.ordering.limit.map(name => statement.parameters[name])
-  Outline { links: links.sorted(), groupings, sorts: parsed.ordering.sorts, limit }
+  Outline { links: links.sorted(), groupings, imports, sorts: parsed.ordering.sorts, limit }
 }
 
 fn links_in(stage: Int, pattern: Pattern) -> List<Text> {
@@ -57,6 +71,9 @@ pub fn of_request(request: Request) -> Outline {
   Outline {
     links: links.sorted(),
     groupings: List.filled_by(request.last_stage(), before => grouping(request, before + 1)),
+    imports: request.stages
+      .flat_map(stage => stage.parts.filter(part => not part.answers.is_empty()))
+      .map(part => Set.of(request.used_by(part).map(used => used.id)).size),
     sorts: request.sorts.map(((column, descends)) => (Expression.variable(column), descends)),
     limit: request.limit.map(rows => Value.integer(rows)),
   }
@@ -72,7 +89,7 @@ fn grouping(request: Request, stage: Int) -> (Set<Text>, Int) {
   keys = request.stages[stage - 1].keys
   var needed = keys + request.columns.values()
   for later in request.stages[stage..] {
-    needed += later.parts.flat_map(part => part.rules).flat_map(rule => rule.subjects())
+    needed += later.parts.flat_map(part => part.subjects())
     needed += later.keys + later.totals.flat_map(total => total.subjects())
   }
 

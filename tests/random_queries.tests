@@ -1,12 +1,12 @@
 // Makes random calls, and notes the valid ones in a model's request. The package has to accept just
 // those, and running its text on a random graph then has to give the model's answer.
 import graph_query {
-  Column, Condition, OptionalPart, Order, Problem, Query, Schema, Statement, Term, Type,
+  Column, Condition, OptionalPart, Order, Problem, Query, Schema, SidePart, Statement, Term, Type,
 }
 import random { Rng }
 import ./database { run }
 import ./graphs { Cell, Graph, Node, Relationship, shown, with_number }
-import ./model { Link, Part, Request, Rule, Stage, Subject, Summary, Total, Variable }
+import ./model { Link, Part, Request, Rule, Stage, Subject, Summary, Ties, Total, Variable }
 import ./outlines
 import ./refusals { Fault, Place, fault_of }
 
@@ -28,9 +28,12 @@ type Caller {
   query: Query,
   request: Request,
 
-  // The handles of the request's variables, and of its optional parts.
+  // The handles of the request's variables, and of its optional parts and side parts.
   terms: List<Term> = [],
   handles: Map<Place, OptionalPart> = Map(),
+
+  // Whether it mostly picks variables that the latest part can read.
+  is_careful: Bool = false,
 
   // The reasons that the package has given for refusing calls.
   reported: Set<Fault> = Set(),
@@ -78,8 +81,19 @@ fn Caller.stage(self) -> Int { @request.last_stage() }
 fn Caller.part(self, number: Int) -> edit Part { @request.stages[@stage()].parts[number] }
 fn Caller.handle(self, place: Place?) -> OptionalPart? { @handles[try place] }
 
+fn Caller.any_id(edit self) -> Int {
+  if not @is_careful or @one_in(10) { return @rng.below(@terms.size) }
+  latest = @request.stages[@stage()].parts.size - 1
+  readable = List.filled_by(@terms.size, id => id).filter(id => {
+    @request.can_read(@stage(), Subject { id })
+      and (not @request.is_private(id) or @request.variables[id].part == latest)
+  })
+
+  @rng.choice(readable) else 0
+}
+
 fn Caller.any_subject(edit self) -> Subject {
-  id = @rng.below(@terms.size)
+  id = @any_id()
   Subject { id, is_x: @one_in(if @request.variables[id].is_total() { 50 } else { 2 }) }
 }
 
@@ -88,7 +102,7 @@ fn Caller.term(self, subject: Subject) -> Term {
   if subject.is_x { term.property(@words.x) } else { term }
 }
 
-// Returns an optional part, which is seldom one of an earlier stage, or else none to name no part.
+// Returns a part, which is seldom one of an earlier stage, or else none to name no part.
 fn Caller.any_place(edit self) -> Place? {
   is_careless = @one_in(30)
   places = @handles.keys().filter(place => is_careless or place.stage == @stage())
@@ -126,9 +140,9 @@ fn Caller.add_node(edit self, place: Place?) {
   @part(part).labels[id] = label
 }
 
-fn Caller.add_link(edit self, from: Int, to: Int) {
+fn Caller.add_link(edit self, from: Int, to: Int, wanted: Place? = none) {
   (id, kind) = (@terms.size, @any_kind())
-  place = if @one_in(3) { @any_place() } else { none }
+  place = wanted else (if @one_in(3) { @any_place() } else { none })
   name: Text? = if @one_in(6) { @any_name("e", id) } else { none }
   (tail, head, handle) = (@terms[from], @terms[to], @handle(place))
   faults = refusals.of_link(@request, from, kind, to, place, name)
@@ -163,6 +177,10 @@ fn Caller.any_rule(edit self, depth: Int) -> (Rule, Condition) {
   }
 
   (subject, other, limit) = (@any_subject(), @any_subject(), 1 + @rng.below(2))
+  if @request.type_of(subject) == :boolean or (@is_careful and @one_in(50)) {
+    return (:equals(subject, limit == 1), @term(subject).equals(limit == 1))
+  }
+
   if @one_in(6) { return (:missing(subject), @term(subject).is_missing()) }
   if not @one_in(4) {
     return (:below(subject, limit), @term(subject).less_than(limit))
@@ -171,30 +189,68 @@ fn Caller.any_rule(edit self, depth: Int) -> (Rule, Condition) {
   (:same(subject, other), @term(subject).equals(@term(other)))
 }
 
-fn Caller.add_filter(edit self) {
-  (rule, condition) = @any_rule(2)
-  place = if @one_in(3) { @any_place() } else { none }
+fn Caller.add_filter(edit self, wanted: Place? = none) {
+  (rule, condition) = @any_rule(if @is_careful { 1 } else { 2 })
+  place = wanted else (if @one_in(3) { @any_place() } else { none })
   (faults, handle) = (refusals.of_filter(@request, rule, place), @handle(place))
   _ = @attempt(faults, query => query.filter(condition, handle)) else return
   part = place?.part else @request.home(rule.subjects().map(subject => subject.id))
   @part(part).rules.push(rule)
 }
 
+fn summarize(edit query: Query, name: Str, summary: Summary, source: Term, side: SidePart?) -> Term
+    fails Problem {
+  match summary {
+    :count_rows => query.count_rows(name, side)
+    :count => query.count(name, source, side)
+    :count_distinct => query.count_distinct(name, source, side)
+    :collect => query.collect(name, source, side)
+    :collect_distinct => query.collect_distinct(name, source, side)
+    :has_match => query.has_match(name, side else panic("only a side part has matches"))
+  }
+}
+
+fn Caller.type_of(self, total: Total) -> Type {
+  match total.summary {
+    :count_rows | :count | :count_distinct => :integer
+    :collect | :collect_distinct => :list(@request.type_of(total.subject))
+    :has_match => :boolean
+  }
+}
+
 fn Caller.add_total(edit self) {
   (id, subject, summary) = (@terms.size, @any_subject(), Summary.all[@rng.below(5)])
   (name, source) = (@any_name("t", id), @term(subject))
   total = Total { id, summary, subject }
-  term = @attempt(refusals.of_total(@request, name, total), query => match summary {
-    :count_rows => query.count_rows(name)
-    :count => query.count(name, source)
-    :count_distinct => query.count_distinct(name, source)
-    :collect => query.collect(name, source)
-    :collect_distinct => query.collect_distinct(name, source)
-  }) else return
-
-  is_list = summary is :collect | :collect_distinct
-  @declare(term, name, if is_list { :list(@request.type_of(subject)) } else { :integer }, 0)
+  faults = refusals.of_total(@request, name, total)
+  term = @attempt(faults, query => summarize(edit query, name, summary, source, none)) else return
+  @declare(term, name, @type_of(total), 0)
   @request.stages[@stage() - 1].totals.push(total)
+}
+
+fn Caller.add_answer(edit self, place: Place) {
+  (id, subject, summary) = (@terms.size, @any_subject(), Summary.all[@rng.below(6)])
+  (name, source, handle) = (@any_name("a", id), @term(subject), @handle(place))
+  answer = Total { id, summary, subject }
+  faults = refusals.of_answer(@request, name, answer, place)
+  term = @attempt(faults, query => summarize(edit query, name, summary, source, handle)) else return
+  @declare(term, name, @type_of(answer), place.part)
+  @part(place.part).answers.push(answer)
+}
+
+fn Caller.add_side_sort(edit self, place: Place) {
+  (subject, descends, handle) = (@any_subject(), @one_in(2), @handles[place])
+  (faults, term) = (refusals.of_side_sort(@request, subject, place), @term(subject))
+  order: Order = if descends { :descending } else { :ascending }
+  _ = @attempt(faults, query => query.sort_matches(term, handle, order)) else return
+  @part(place.part).sorts.push((subject, descends))
+}
+
+fn Caller.add_cut(edit self, place: Place) {
+  (matches, handle) = (@rng.below(4), @handles[place])
+  _ = @attempt(refusals.of_cut(@request, place), query => query.cut_matches(matches, handle))
+    else return
+  @part(place.part).cut = matches
 }
 
 // Often keeps the last keys, since that's when totals are carried. Returns whether it was accepted.
@@ -241,12 +297,15 @@ fn Caller.any_node(edit self) -> Int {
   nodes[@rng.below(nodes.size)]
 }
 
+fn Caller.start_part(edit self, is_side: Bool) -> Place {
+  place = Place { stage: @stage(), part: @request.stages[@stage()].parts.size }
+  @handles[place] = if is_side { @query.side_part() } else { @query.optional_part() }
+  @request.stages[@stage()].parts.push(Part { is_side })
+  place
+}
+
 fn Caller.fill_stage(edit self) {
-  for _ in 0..@rng.below(3) {
-    place = Place { stage: @stage(), part: @request.stages[@stage()].parts.size }
-    @handles[place] = @query.optional_part()
-    @request.stages[@stage()].parts.push(Part {})
-  }
+  for _ in 0..@rng.below(3) { _ = @start_part(is_side: false) }
 
   for _ in 0..@rng.below(if @stage() == 0 { 4 } else { 2 }) { @add_node(@any_place()) }
 
@@ -296,6 +355,71 @@ fn Caller.any_statement_of_totals(edit self) -> Statement? {
   @attempt(refusals.of_build(@request), query => query.build())
 }
 
+// Adds a node and some links and filters to a new part. It's now and then left empty.
+fn Caller.fill_part(edit self, is_side: Bool) -> Place {
+  place = @start_part(is_side)
+  if @one_in(15) { return place }
+  if not @one_in(5) { @add_node(place) }
+  for _ in 0..@rng.below(5) {
+    (near, far) = (@any_id(), if @one_in(2) { @terms.size - 1 } else { @any_id() })
+    if near == far { continue }
+    if @one_in(2) { @add_link(near, far, place) } else { @add_link(far, near, place) }
+  }
+
+  for _ in 0..@rng.below(3) {
+    @add_filter(if @one_in(4) { none } else { place })
+  }
+
+  place
+}
+
+fn Caller.add_side_part(edit self) {
+  place = @fill_part(is_side: true)
+  if @one_in(2) {
+    for _ in 0..@rng.below(4) { @add_side_sort(place) }
+    if @one_in(2) { @add_cut(place) }
+  }
+
+  if @one_in(20) { return }
+  for _ in 0..2 + @rng.below(3) { @add_answer(place) }
+}
+
+// Makes any call on any of the parts, which may be closed by now, or may have been filtered on.
+fn Caller.revisit_part(edit self) {
+  place = @any_place() else return
+  match @rng.below(8) {
+    0 => @add_node(place)
+    1 => @add_link(@any_node(), @any_node())
+    2 => @add_side_sort(place)
+    3 => @add_cut(place)
+    else => @add_answer(place)
+  }
+}
+
+fn Caller.any_statement_with_side_parts(edit self) -> Statement? {
+  @is_careful = true
+  while @terms.size < 1 + @rng.below(2) { @add_node(none) }
+  if @terms.size > 1 { @add_link(0, 1) }
+  for round in 0..1 + @rng.below(3) {
+    if round > 0 and @add_grouping() {
+      for _ in 0..@rng.below(4) { @add_total() }
+    }
+
+    for _ in 0..@rng.below(4) {
+      if @one_in(4) { _ = @fill_part(is_side: false) } else { @add_side_part() }
+    }
+
+    for _ in 0..@rng.below(6) {
+      if @one_in(2) { @add_filter() } else { @revisit_part() }
+    }
+  }
+
+  for _ in 0..@terms.size { @add_output() }
+  for _ in 0..@rng.below(3) { @add_sort() }
+  if @one_in(5) { @add_limit() }
+  @attempt(refusals.of_build(@request), query => query.build())
+}
+
 fn Caller.any_x(edit self) -> Map<Text, Cell> {
   if @one_in(5) { Map() } else { with_number(@words.x, @rng.below(3)) }
 }
@@ -316,7 +440,7 @@ fn Caller.any_graph(edit self) -> Graph {
 
 fn has_type(graph: Graph, cell: Cell, kind: Type) -> Bool {
   match (cell, kind) {
-    (:integer(_), :integer) => true
+    (:integer(_), :integer) | (:boolean(_), :boolean) => true
     (:node(id), :node(label)) => graph.nodes[id].label == label
     (:relationship(id), :relationship(name)) => graph.relationships[id].kind == name
     (:list(items), :list(item)) => items.all(each => has_type(graph, each, item))
@@ -344,17 +468,24 @@ fn check_query(seed: u64, ask: fn(edit Caller) -> Statement?) -> Text? {
   if statement.columns != columns { panic("seed {seed} has the wrong columns") }
   for _ in 0..3 {
     graph = caller.any_graph()
-    (rows, expected) = (run(statement, graph, ignores_limit: true), request.answer(graph))
-    if shown(rows) != shown(expected) { panic("seed {seed} gives the wrong rows") }
-    result = if request.limit is none { rows } else { run(statement, graph) }
-    if not request.is_sorted_and_cut(result, expected) { panic("seed {seed} is wrongly sorted") }
-
+    rows = run(statement, graph, ignores_limit: true)
     for row in rows {
       for at, column in statement.columns {
         if not fits(graph, row[at], column) { panic("seed {seed} misdescribes {column.name}") }
       }
     }
 
+    // If a cut falls among matches that tie and differ, there are several right results.
+    var ties = Ties {}
+    expected = request.answer(graph, edit ties)
+    if ties.change_cut { continue }
+    if shown(rows) != shown(expected) { panic("seed {seed} gives the wrong rows") }
+    if not ties.reorder and request.sorted_lists(rows) != request.sorted_lists(expected) {
+      panic("seed {seed} has a list in the wrong order")
+    }
+
+    result = if request.limit is none { rows } else { run(statement, graph) }
+    if not request.is_sorted_and_cut(result, expected) { panic("seed {seed} is wrongly sorted") }
     has_rows = has_rows or not rows.is_empty()
   }
 
@@ -378,6 +509,32 @@ test "many queries agree with the model, and between them use every feature" {
   expect features.filter(feature => texts.count(text => text.contains(feature)) < 100).is_empty()
 }
 
+test "a random query's side parts mean what was asked for" (seed: u64) {
+  expect check_query(seed, caller => caller.any_statement_with_side_parts()) succeeds
+}
+
+test "many queries with side parts agree with the model, and between them use every feature" {
+  set_time_limit(120s)
+  texts = List.filled_by(6000, seed => u64(seed)).filter_map(seed => {
+    check_query(seed, caller => caller.any_statement_with_side_parts())
+  })
+
+  features = [
+    "CALL \{\n  WITH",
+    "CALL \{\n  MATCH",
+    "> 0 AS",
+    "\n  WHERE",
+    "\n  ORDER BY",
+    "\n  LIMIT",
+    "}\nWITH *\nWHERE",
+    "}\nOPTIONAL MATCH",
+    "}\nCALL",
+    "}\nWITH DISTINCT",
+    "  RETURN collect(",
+  ]
+  expect features.filter(feature => texts.count(text => text.contains(feature)) < 100).is_empty()
+}
+
 test "no answer depends on the order in which a list was collected" {
   set_time_limit(120s)
   texts = List.filled_by(6000, seed => u64(seed)).filter_map(seed => {
@@ -390,9 +547,10 @@ test "no answer depends on the order in which a list was collected" {
 test "calls are refused for every reason, and only when they should be" {
   var counts = Map.of(Fault.all, fault => (fault, 0))
   for seed in 0..3000 {
-    var caller = Caller.new(u64(seed))
+    var caller = Caller.new(u64(seed)), asker = Caller.new(u64(seed))
     _ = caller.any_statement()
-    for fault in caller.reported { counts.increment(fault) }
+    _ = asker.any_statement_with_side_parts()
+    for fault in caller.reported.union(asker.reported) { counts.increment(fault) }
   }
 
   expect Fault.all.filter(fault => counts[fault] < 20).is_empty()

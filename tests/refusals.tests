@@ -2,7 +2,7 @@
 // may have several faults, and the package can report any of them. One that has none has to be
 // accepted.
 import graph_query { Problem, Type }
-import ./model { Request, Rule, Subject, Total }
+import ./model { Part, Request, Rule, Subject, Total }
 
 pub type Fault =
   | invalid_name
@@ -20,6 +20,13 @@ pub type Fault =
   | filter_on_empty_part
   | from_earlier_stage
   | needs_optional_part
+  | optional_answer
+  | inside_side_part
+  | not_a_side_part
+  | closed_side_part
+  | empty_side_part
+  | unanswered_side_part
+  | cut_without_sort
   | not_carried
   | no_grouping
   | empty_grouping
@@ -42,6 +49,13 @@ pub table fault_of(problem: Problem) -> Fault? {
   :filter_on_empty_part   => :filter_on_empty_part
   :from_earlier_stage     => :from_earlier_stage
   :needs_optional_part(_) => :needs_optional_part
+  :optional_answer(_)     => :optional_answer
+  :inside_side_part(_)    => :inside_side_part
+  :not_a_side_part        => :not_a_side_part
+  :closed_side_part       => :closed_side_part
+  :empty_side_part        => :empty_side_part
+  :unanswered_side_part   => :unanswered_side_part
+  :cut_without_sort       => :cut_without_sort
   :not_carried(_)         => :not_carried
   :no_grouping            => :no_grouping
   :empty_grouping         => :empty_grouping
@@ -50,7 +64,7 @@ pub table fault_of(problem: Problem) -> Fault? {
   else                    => none
 }
 
-// An optional part that a call names.
+// An optional part or a side part that a call names.
 pub data Place { stage: Int, part: Int }
 
 fn when(is_so: Bool, fault: Fault) -> List<Fault> {
@@ -72,7 +86,7 @@ pub fn of_link(
   name: Text?,
 ) -> List<Fault> {
   var faults = of_place(request, [from, to], place)
-    + of_terms(request, request.last_stage(), [Subject { id: from }, Subject { id: to }])
+    + of_part_terms(request, [Subject { id: from }, Subject { id: to }])
   if name is some(given) { faults += of_variable_name(request, given) }
   (:node(tail), :node(head)) = (request.variables[from].kind, request.variables[to].kind)
     else return faults + [Fault.not_a_node]
@@ -86,7 +100,7 @@ pub fn of_link(
 
 pub fn of_filter(request: Request, rule: Rule, place: Place?) -> List<Fault> {
   homes = rule.comparisons().map(each => request.home(each.subjects().map(subject => subject.id)))
-  of_terms(request, request.last_stage(), rule.subjects())
+  of_part_terms(request, rule.subjects())
     + rule.comparisons().flat_map(each => of_comparison(request, each))
     + when(place is none and homes.min() != homes.max(), :ambiguous_filter)
     + of_place(request, rule.subjects().map(subject => subject.id), place)
@@ -97,6 +111,7 @@ fn of_comparison(request: Request, comparison: Rule) -> List<Fault> {
     :below(subject, _) => when(request.type_of(subject) != :integer, :type_mismatch)
     :same(a, b) => when(not are_alike(request.type_of(a), request.type_of(b)), :type_mismatch)
       + of_compared(request, [a, b])
+    :equals(subject, _) => when(request.type_of(subject) != :boolean, :type_mismatch)
     :missing(subject) => when(not subject.is_x, :not_a_property)
     else => panic("that isn't a comparison")
   }
@@ -123,12 +138,48 @@ pub fn of_grouping(request: Request, keys: [Subject]) -> List<Fault> {
 
 pub fn of_total(request: Request, name: Str, total: Total) -> List<Fault> {
   stage = request.last_stage()
-  drops_repeats = total.summary is :count_distinct | :collect_distinct
   has_matched = request.variables.any(each => each.stage == stage and not each.is_total())
   of_variable_name(request, name)
     + when(stage == 0 or has_matched, :no_grouping)
     + of_terms(request, max(stage - 1, 0), total.subjects())
-    + if drops_repeats { of_compared(request, total.subjects()) } else { [] }
+    + of_repeats(request, total)
+}
+
+fn of_repeats(request: Request, total: Total) -> List<Fault> {
+  drops_repeats = total.summary is :count_distinct | :collect_distinct
+  if drops_repeats { of_compared(request, total.subjects()) } else { [] }
+}
+
+pub fn of_answer(request: Request, name: Str, answer: Total, place: Place) -> List<Fault> {
+  part = request.stages[place.stage].parts[place.part]
+  faults = of_variable_name(request, name)
+    + when(not part.is_side, :not_a_side_part)
+    + when(part.labels.is_empty() and part.links.is_empty(), :empty_side_part)
+    + of_part_terms(request, answer.subjects())
+    + of_repeats(request, answer)
+    + of_place(request, answer.subjects().map(subject => subject.id), place)
+      .filter(fault => fault != :closed_side_part)
+  if not faults.is_empty() { return faults }
+
+  // The filters that were accepted still have to be acceptable.
+  var after = copy request
+  after.stages[place.stage].parts[place.part].answers.push(answer)
+  filtered = after.stages[place.stage].parts[0].subjects()
+  when(filtered.any(subject => after.is_optional(subject.id)), :optional_answer)
+}
+
+pub fn of_side_sort(request: Request, subject: Subject, place: Place) -> List<Fault> {
+  when(not request.stages[place.stage].parts[place.part].is_side, :not_a_side_part)
+    + of_part_terms(request, [subject])
+    + of_compared(request, [subject])
+    + of_place(request, [subject.id], place)
+}
+
+pub fn of_cut(request: Request, place: Place) -> List<Fault> {
+  part = request.stages[place.stage].parts[place.part]
+  when(not part.is_side, :not_a_side_part)
+    + when(part.sorts.is_empty(), :cut_without_sort)
+    + of_place(request, [], place)
 }
 
 pub fn of_output(request: Request, name: Str, subject: Subject) -> List<Fault> {
@@ -154,8 +205,12 @@ fn of_ending_stage(request: Request) -> List<Fault> {
   loses_filter = request.stages[stage].parts[1..].any(
     part => part.labels.is_empty() and part.links.is_empty() and not part.rules.is_empty()
   )
+  lacks_answer = request.stages[stage].parts.any(
+    part => part.is_side and part.answers.is_empty() and part != Part { is_side: true }
+  )
   when(before is some(ended) and ended.keys.is_empty() and ended.totals.is_empty(), :empty_grouping)
     + when(loses_filter, :filter_on_empty_part)
+    + when(lacks_answer, :unanswered_side_part)
 }
 
 fn of_spelling(name: Str) -> List<Fault> {
@@ -170,16 +225,35 @@ fn of_variable_name(request: Request, name: Str) -> List<Fault> {
 fn of_terms(request: Request, stage: Int, subjects: [Subject]) -> List<Fault> {
   subjects.flat_map(subject => {
     when(subject.is_x and request.variables[subject.id].is_total(), :unknown_property)
-      + when(not request.can_read(stage, subject), :not_carried)
+      + if request.is_private(subject.id) {
+        [Fault.inside_side_part]
+      } else {
+        when(not request.can_read(stage, subject), :not_carried)
+      }
   })
 }
 
-fn of_place(request: Request, ids: [Int], place: Place?) -> List<Fault> {
-  if place is some(named) {
-    when(named.stage < request.last_stage(), :from_earlier_stage)
-      + when(named.part < request.home(ids), :from_later_part)
-  } else {
-    uses_optional = ids.any(id => request.variables[id].part > 0)
-    when(request.home(ids) == 0 and uses_optional, :needs_optional_part)
+// Whether a part can use a side part's own nodes and links depends on which part it is.
+fn of_part_terms(request: Request, subjects: [Subject]) -> List<Fault> {
+  of_terms(request, request.last_stage(), subjects.filter(each => not request.is_private(each.id)))
+}
+
+fn of_place(request: Request, ids: [Int], named: Place?) -> List<Fault> {
+  place = named else Place { stage: request.last_stage(), part: request.home(ids) }
+  when(place.stage < request.last_stage(), :from_earlier_stage)
+    + when(not request.stages[place.stage].parts[place.part].answers.is_empty(), :closed_side_part)
+    + ids.flat_map(id => of_use(request, id, place))
+}
+
+fn of_use(request: Request, id: Int, place: Place) -> List<Fault> {
+  variable = request.variables[id]
+  is_own = Place { stage: variable.stage, part: variable.part } == place
+  if request.is_private(id) { return when(not is_own, :inside_side_part) }
+  if place.part == 0 {
+    fault: Fault = if variable.is_answer() { :optional_answer } else { :needs_optional_part }
+    return when(request.is_optional(id), fault)
   }
+
+  is_later = variable.stage == place.stage and variable.part > place.part
+  when(is_later or (is_own and variable.is_answer()), :from_later_part)
 }
