@@ -4,8 +4,8 @@ import ./plan { Grouping, Key, Part, Plan, Reading, Stage, Variable, grouping_re
 import ./problem { Problem }
 import ./resolving { check_comparable }
 import ./rules {
-  binds, could_agree, finds_properties, holds_property, holds_source, is_grouped_by, keeps_groups,
-  keys_hold_properties, keys_of, reads_in_scope, starts_with,
+  binds, could_agree, finds_properties, fixes_answers, holds_property, holds_source, is_grouped_by,
+  keeps_groups, keys_hold_properties, keys_of, reads_in_scope, starts_with,
 }
 
 // A collected list can only be a key if the other keys determine it. Otherwise it would split a
@@ -29,7 +29,9 @@ pub fn begin_stage(edit plan: Plan, keys: [Reading]) {
   claim is_grouped_by(plan.stages[at], keys)
   claim keys_hold_properties(keys_of(plan.stages[at]), plan.variables)
   claim keeps_properties(old plan, plan)
-  claim keeps_groups(plan.stages, at)
+  claim identical(plan.stages[at].parts, [Part {}])
+  claim plan.optional_sides == (old plan).optional_sides
+  claim if finds_properties(old plan) { keeps_groups(plan, at) }
   claim reads_in_scope(plan.stages, at)
 
   sources = without_redundant(keys)
@@ -48,11 +50,19 @@ pub fn begin_stage(edit plan: Plan, keys: [Reading]) {
 // Each one comes after those that its keys depend on.
 fn dependencies(plan: Plan) -> List<Dependency> {
   claim every agreed: Set<Int> {
-    if could_agree(agreed, plan.stages, plan.stages.size) { is_possible(agreed, result) }
+    if finds_properties(plan) and could_agree(agreed, plan, plan.stages.size) {
+      is_possible(agreed, result)
+    }
   }
 
   var found = List<Dependency>()
   for stage in plan.stages {
+    invariant every agreed: Set<Int> {
+      if finds_properties(plan) and could_agree(agreed, plan, plan.stages.size) {
+        is_possible(agreed, found)
+      }
+    }
+
     if stage.grouping is some(grouping) {
       found.push(Dependency {
         keys: grouping.keys.map(key => key.variable),
@@ -60,7 +70,7 @@ fn dependencies(plan: Plan) -> List<Dependency> {
       })
     }
 
-    found.append(stage.parts.filter_map(part => side_dependency(plan, part)))
+    found.append(stage.parts.filter_map(part => side_dependency(plan, stage, part)))
   }
 
   found
@@ -68,9 +78,18 @@ fn dependencies(plan: Plan) -> List<Dependency> {
 
 // Rows that hand a side part the same values get the same matches. But ties may fall differently
 // for each row, and that can change the order of a list, or which matches a cut keeps.
-fn side_dependency(plan: Plan, part: Part) -> Dependency? {
+fn side_dependency(plan: Plan, stage: Stage, part: Part) -> Dependency? {
+  claim if result is some(dependency) and finds_properties(plan) {
+    every agreed: Set<Int> {
+      if fixes_answers(agreed, part, stage.scope, plan.variables)
+          and every key in dependency.keys { agreed.has(key) } {
+        every total in dependency.totals { agreed.has(total) }
+      }
+    }
+  }
+
   if part.answers.is_empty() or part.cut is not none { return none }
-  outside = part.readings().filter(reading => plan.variables[reading.variable].role != :private)
+  outside = part.readings().filter(reading => stage.scope.has(reading.variable))
   Dependency {
     // Once a property has been grouped by, its owner is gone, and its own variable stands for it.
     keys: outside.map(reading => plan.grouped_properties.get(reading) else reading.variable),
@@ -103,6 +122,11 @@ spec fn same_stages(before: [Stage], after: [Stage]) -> Bool {
 
 spec fn keeps_properties(before: Plan, after: Plan) -> Bool {
   starts_with(after.variables, before.variables)
+    and (every id, variable in after.variables {
+      id < before.variables.size
+        or (variable.role == :ordinary
+          and any earlier in before.variables { earlier.origin == variable.origin })
+    })
     and (finds_properties(after) or not finds_properties(before))
 }
 

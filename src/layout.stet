@@ -1,8 +1,8 @@
 // Decides what the text will hold: the paths of each part, and what's carried into each stage.
 import ./carrying { Demand }
 import ./paths { Edge, Path, arrows }
-import ./plan { Part, Plan, Reading, grouping_reads, parts_read }
-import ./rules { binds, reads_in_scope }
+import ./plan { Part, Plan, Reading, Stage, grouping_reads, parts_read }
+import ./rules { binds, matches, reads_in_scope }
 
 // For each of its parts, a stage has a list of paths, and what a side part has to be handed.
 pub data StageLayout { carried: List<Int>, patterns: List<List<Path>>, imports: List<List<Int>> }
@@ -17,7 +17,14 @@ pub spec fn draws(pattern: [Path], part: Part) -> Bool {
   }
 }
 
-// Says whether a stage reads a variable: in a link or a filter, for the next grouping, or for a
+// A side part is handed just what it reads of its stage's rows.
+pub spec fn is_handed(imports: [Int], part: Part, stage: Stage) -> Bool {
+  every variable: Int {
+    imports.has(variable) == (part.is_side and part.reads(variable) and stage.scope.has(variable))
+  }
+}
+
+// Says whether a stage reads a variable: in one of its parts, for the next grouping, or for a
 // column.
 pub spec fn is_read_in(plan: Plan, outputs: [Reading], at: Int, variable: Int) -> Bool {
   0 <= at < plan.stages.size
@@ -32,6 +39,10 @@ pub spec fn follows_plan(layout: Layout, plan: Plan, outputs: [Reading]) -> Bool
   layout.stages.size == plan.stages.size and every at, stage in plan.stages {
     layout.stages[at].patterns.size == stage.parts.size
       and (every number, part in stage.parts { draws(layout.stages[at].patterns[number], part) })
+      and layout.stages[at].imports.size == stage.parts.size
+      and (every number, part in stage.parts {
+        is_handed(layout.stages[at].imports[number], part, stage)
+      })
       and every variable: Int {
         layout.stages[at].carried.has(variable)
           == (stage.carriable.has(variable)
@@ -40,15 +51,41 @@ pub spec fn follows_plan(layout: Layout, plan: Plan, outputs: [Reading]) -> Bool
   }
 }
 
-// Whatever a stage reads, or passes to the next one, is its own or has been carried into it.
+// Says whether a stage's rows have a variable, as their own or because it was carried.
+spec fn rows_have(stage: Stage, layout: StageLayout, variable: Int) -> Bool {
+  binds(stage, variable) or layout.carried.has(variable)
+}
+
+// A side part can only see its own nodes and links, and what it's handed.
+spec fn part_has(stage: Stage, layout: StageLayout, number: Int, variable: Int) -> Bool {
+  stage.parts.get(number) is some(part)
+    and if part.is_side {
+      matches(part, variable)
+        or (layout.imports.get(number)?.has(variable) == true
+          and rows_have(stage, layout, variable))
+    } else {
+      rows_have(stage, layout, variable)
+    }
+}
+
+// Each part has what it reads, and a stage's rows have what it passes to the next one or returns.
 pub spec fn lacks_nothing(layout: Layout, plan: Plan, outputs: [Reading]) -> Bool {
   layout.stages.size == plan.stages.size and every at, stage in plan.stages {
-    every variable: Int {
-      if is_read_in(plan, outputs, at, variable)
-          or (at + 1 < plan.stages.size and layout.stages[at + 1].carried.has(variable)) {
-        binds(stage, variable) or layout.stages[at].carried.has(variable)
+    (every number, part in stage.parts {
+      every variable: Int {
+        if part.reads(variable) { part_has(stage, layout.stages[at], number, variable) }
       }
-    }
+    })
+      and every variable: Int {
+        is_passed_on = if at + 1 < plan.stages.size {
+          grouping_reads(plan.stages[at + 1], variable)
+            or layout.stages[at + 1].carried.has(variable)
+        } else {
+          any output in outputs { output.variable == variable }
+        }
+
+        if is_passed_on { rows_have(stage, layout.stages[at], variable) }
+      }
   }
 }
 
@@ -70,7 +107,7 @@ pub fn lay_out(plan: Plan, outputs: [Reading]) -> Layout {
     stages: List.filled_by(plan.stages.size, at => StageLayout {
       carried: carried[at],
       patterns: plan.stages[at].parts.map(part => pattern_of(plan, part)),
-      imports: plan.stages[at].parts.map(part => imports_of(plan, part)),
+      imports: plan.stages[at].parts.map(part => imports_of(plan.stages[at], part)),
     }),
     read_variables: Set.of(demands.flat_map(demand => demand.reads)),
   }
@@ -94,9 +131,11 @@ fn demands_of(plan: Plan, outputs: [Reading]) -> List<Demand> {
 }
 
 // Returns what a side part reads from outside, sorted so that the order of its links doesn't show.
-fn imports_of(plan: Plan, part: Part) -> List<Int> {
+fn imports_of(stage: Stage, part: Part) -> List<Int> {
+  claim is_handed(result, part, stage)
+
   if not part.is_side { return [] }
-  Set.of(part.variables_read()).keys().filter(id => plan.variables[id].role != :private).sorted()
+  Set.of(part.variables_read()).keys().filter(id => stage.scope.has(id)).sorted()
 }
 
 // A node that has no links in its part is a path by itself.

@@ -93,7 +93,20 @@ pub spec fn Part.reads(self, variable: Int) -> Bool {
     or any answer in @answers { answer.source?.variable == variable }
 }
 
+// The same, but it tells a variable's properties apart.
+pub spec fn Part.uses(self, reading: Reading) -> Bool {
+  (reading.property is none
+      and any edge in @edges { edge.from == reading.variable or edge.to == reading.variable })
+    or (any filter in @filters {
+      any piece in filter.pieces { piece is :reading(found) and found == reading }
+    })
+    or (any sort in @sorts { sort.source == reading })
+    or any answer in @answers { answer.source == reading }
+}
+
 pub fn Part.readings(self) -> List<Reading> {
+  claim every reading: Reading { result.has(reading) == @uses(reading) }
+
   @edges.map(edge => Reading { variable: edge.from })
     + @edges.map(edge => Reading { variable: edge.to })
     + @filters.flat_map(filter => filter.readings())

@@ -11,12 +11,13 @@ import ./plan {
 }
 import ./problem { Problem, Signature }
 import ./resolving {
-  check_comparable, resolve_condition, resolve_for_part, resolve_in_stage, resolve_term,
+  check_comparable, is_readable, resolve_condition, resolve_for_part, resolve_in_stage,
+  resolve_term,
 }
 import ./rules {
-  adds_no_links, finds_properties, has_link, holds_own_links, is_grouped_by, keeps_all,
-  keeps_groups, keys_hold_properties, keys_of, links_in, reads_in_scope, reads_only_main_parts,
-  totals_of,
+  adds_no_links, finds_properties, groups_are_kept, has_link, holds_own_links, is_grouped_by,
+  is_certain, keeps_all, keeps_groups, keys_hold_properties, keys_of, links_in, reads_in_scope,
+  reads_nothing_optional, reads_in_order, knows_origins, totals_of,
 }
 import ./schema { Schema, Type }
 import ./terms { Term }
@@ -32,10 +33,25 @@ pub type Query {
 
   // Only a main part's filter can discard a row, and none of those reads anything that's optional.
   claim every stage in @plan.stages {
-    stage.parts.size > main_part and every filter in stage.parts[main_part].filters {
-      reads_only_main_parts(filter, @plan.variables)
+    stage.parts.size > main_part
+      and not stage.parts[main_part].is_side
+      and reads_nothing_optional(stage.parts[main_part], @plan)
+  }
+
+  // That includes an answer whose side part uses something optional, however indirectly.
+  claim every at, stage in @plan.stages {
+    every number, part in stage.parts {
+      if not part.answers.is_empty() {
+        part.is_side
+          and (@plan.optional_sides.has(Origin { stage: at, part: number })
+            or reads_nothing_optional(part, @plan))
+      }
     }
   }
+
+  // No part uses a later one, or another's private nodes and links.
+  claim knows_origins(@plan)
+  claim reads_in_order(@plan)
 
   // Every link is stored once, in the part that its variable says.
   claim every at, stage in @plan.stages {
@@ -69,7 +85,7 @@ pub type Query {
   claim finds_properties(@plan)
 
   // Nothing that can be carried into a stage changes its groups.
-  claim every at in 0..@plan.stages.size { keeps_groups(@plan.stages, at) }
+  claim every at in 0..@plan.stages.size { keeps_groups(@plan, at) }
 
   // A stage only reads what it has, or what can be carried to it.
   claim every at in 0..@plan.stages.size { reads_in_scope(@plan.stages, at) }
@@ -450,6 +466,7 @@ fn Query.answer(edit self, name: Str, aggregate: Aggregate, term: Term?, part: P
   @plan.current().parts[origin.part].answers
     .push(Total { variable: answer.variable, aggregate, source })
 
+  proof groups_are_kept(old @plan, @plan)
   answer
 }
 
@@ -479,9 +496,7 @@ fn declare(edit plan: Plan, edit given_names: Set<Text>, take variable: Variable
 // Returns the place for something that uses these variables.
 fn Query.place(self, variables: [Int], part: PartHandle?) -> Origin fails Problem {
   claim if succeeds and result.part == main_part {
-    every id in variables {
-      0 <= id < @plan.variables.size and @plan.variables[id].origin.part == main_part
-    }
+    every id in variables { is_certain(@plan, id) }
   }
 
   if part is some(named) { @check_handle(named) }
@@ -504,7 +519,7 @@ fn Query.role_in(self, origin: Origin) -> Role {
 }
 
 fn Query.label_of(self, term: Term) -> Text fails Problem {
-  claim if succeeds { @plan.stages[@plan.stages.size - 1].scope.has(term.variable) }
+  claim if succeeds { is_readable(@plan, term.variable) }
 
   kind = @plan.type_of(resolve_for_part(@plan, term))
   ([], :node(label)) = (term.properties, kind) else fail :not_a_node("{term}")

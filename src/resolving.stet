@@ -37,9 +37,17 @@ pub fn resolve_in_stage(plan: Plan, stage: Int, term: Term) -> Reading fails Pro
   fail :not_carried("{term}")
 }
 
+pub spec fn is_readable(plan: Plan, id: Int) -> Bool {
+  plan.stages.last()?.scope.has(id) == true or plan.variables.get(id)?.role == :private
+}
+
 // Returns how a part of the current stage reads a term. This lets a side part's own nodes and links
 // through, so `placement` still has to check that it's that part.
 pub fn resolve_for_part(plan: Plan, term: Term) -> Reading fails Problem {
+  claim if succeeds {
+    stands_for(result, term, plan) and is_readable(plan, result.variable)
+  }
+
   reading = check_term(plan, term)
   if plan.variables[reading.variable].role == :private { reading } else { resolve_term(plan, term) }
 }
@@ -78,14 +86,14 @@ pub fn resolve_condition(plan: Plan, take condition: Condition) -> (Filter, Set<
 
   claim if succeeds {
     every variable: Int {
-      if result.0.reads(variable) { plan.current().scope.has(variable) }
+      if result.0.reads(variable) { is_readable(plan, variable) }
     }
   }
 
   var pieces = List<Piece>(), homes = Set<Int>()
   for token in condition.as_conjunct() {
     invariant every piece in pieces {
-      if piece is :reading(reading) { plan.current().scope.has(reading.variable) }
+      if piece is :reading(reading) { is_readable(plan, reading.variable) }
     }
 
     match token {

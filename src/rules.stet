@@ -2,7 +2,6 @@
 import ./paths { Edge }
 import ./plan {
   Filter, Key, Origin, Part, Plan, Reading, Stage, Total, Variable, grouping_reads, main_part,
-  parts_read,
 }
 
 // The part's links have variables of its own, and no two have the same one.
@@ -52,6 +51,9 @@ spec fn keeps_stage(before: Stage, after: Stage) -> Bool {
       starts_with(after.parts[number].nodes, part.nodes)
         and starts_with(after.parts[number].edges, part.edges)
         and starts_with(after.parts[number].filters, part.filters)
+        and starts_with(after.parts[number].sorts, part.sorts)
+        and starts_with(after.parts[number].answers, part.answers)
+        and after.parts[number].is_side == part.is_side
     }
 }
 
@@ -101,11 +103,47 @@ pub spec fn is_grouped_by(stage: Stage, asked: [Reading]) -> Bool {
 }
 
 // Says whether two rows could agree on just these variables. If they agree on the keys of one of
-// these stages, they come from the same group, and so have the same totals.
-pub spec fn could_agree(agreed: Set<Int>, stages: [Stage], end: Int) -> Bool {
-  every at, stage in stages {
-    if at < end and agrees_on_keys(agreed, stage) {
-      every total in totals_of(stage) { agreed.has(total.variable) }
+// these stages, they come from the same group, and so have the same totals. If they agree on all
+// that an uncut side part uses from outside, they have the same matches, in some order.
+pub spec fn could_agree(agreed: Set<Int>, plan: Plan, end: Int) -> Bool {
+  every at, stage in plan.stages {
+    if at < end {
+      fixes_totals(agreed, stage)
+        and every part in stage.parts { fixes_answers(agreed, part, stage.scope, plan.variables) }
+    }
+  }
+}
+
+spec fn fixes_totals(agreed: Set<Int>, stage: Stage) -> Bool {
+  if agrees_on_keys(agreed, stage) {
+    every total in totals_of(stage) { agreed.has(total.variable) }
+  }
+}
+
+pub spec fn fixes_answers(
+  agreed: Set<Int>,
+  part: Part,
+  scope: Set<Int>,
+  variables: [Variable],
+) -> Bool {
+  if part.cut is none and agrees_on_inputs(agreed, part, scope, variables) {
+    every answer in part.answers {
+      answer.aggregate is :collect | :collect_distinct or agreed.has(answer.variable)
+    }
+  }
+}
+
+// Rows agree on a property if they agree on its owner, or on a variable that holds it.
+spec fn agrees_on_inputs(
+  agreed: Set<Int>,
+  part: Part,
+  scope: Set<Int>,
+  variables: [Variable],
+) -> Bool {
+  every reading: Reading {
+    if part.uses(reading) and scope.has(reading.variable) {
+      agreed.has(reading.variable)
+        or any id, variable in variables { variable.property == reading and agreed.has(id) }
     }
   }
 }
@@ -116,31 +154,59 @@ spec fn agrees_on_keys(agreed: Set<Int>, stage: Stage) -> Bool {
 
 // Two rows in the same group agree on all that can be carried, so it can't split the group. With no
 // keys nothing can be, since it would lose the one row that there is when nothing matched.
-pub spec fn keeps_groups(stages: [Stage], at: Int) -> Bool {
-  stages.get(at) is some(stage)
+pub spec fn keeps_groups(plan: Plan, at: Int) -> Bool {
+  plan.stages.get(at) is some(stage)
     and (stage.carriable.is_empty() or not keys_of(stage).is_empty())
     and every agreed: Set<Int> {
-      if could_agree(agreed, stages, at) and agrees_on_keys(agreed, stage) {
+      if could_agree(agreed, plan, at) and agrees_on_keys(agreed, stage) {
         every variable in stage.carriable { agreed.has(variable) }
       }
     }
 }
 
-// Says whether a stage has a variable without carrying it: as a key, a total, a node or a link.
+// Adding to the last stage has no effect on what can be carried into any stage.
+pub proof fn groups_are_kept(before: Plan, after: Plan) {
+  require starts_with(after.variables, before.variables)
+  require after.stages.size == before.stages.size
+  require every at, stage in before.stages {
+    keeps_groups(before, at)
+      and keys_of(after.stages[at]) == keys_of(stage)
+      and after.stages[at].carriable == stage.carriable
+      and (at == before.stages.size - 1 or identical(after.stages[at], stage))
+  }
+
+  claim every at in 0..after.stages.size { keeps_groups(after, at) }
+}
+
+pub spec fn matches(part: Part, variable: Int) -> Bool {
+  part.nodes.has(variable) or any edge in part.edges { edge.id == variable }
+}
+
+// Says whether a stage's rows have a variable without carrying it: as a key, a total, an answer, or
+// a node or a link that isn't a side part's.
 pub spec fn binds(stage: Stage, variable: Int) -> Bool {
   (any key in keys_of(stage) { key.variable == variable })
     or (any total in totals_of(stage) { total.variable == variable })
     or any part in stage.parts {
-      part.nodes.has(variable) or any edge in part.edges { edge.id == variable }
+      if part.is_side {
+        any answer in part.answers { answer.variable == variable }
+      } else {
+        matches(part, variable)
+      }
     }
 }
 
-// A stage's parts read what's in its scope, and it groups and carries what's in the one before.
+// A stage's parts read what's in its scope, and a side part its own nodes and links too. It groups
+// and carries what's in the scope of the one before.
 pub spec fn reads_in_scope(stages: [Stage], at: Int) -> Bool {
   stages.get(at) is some(stage)
     and (every variable in stage.scope { binds(stage, variable) or stage.carriable.has(variable) })
-    and (every variable: Int {
-      if parts_read(stage, variable) { stage.scope.has(variable) }
+    and (every part in stage.parts {
+      every variable: Int {
+        if part.reads(variable) {
+          stage.scope.has(variable) or (part.is_side and matches(part, variable))
+        }
+      }
     })
     and every variable: Int {
       if grouping_reads(stage, variable) or stage.carriable.has(variable) {
@@ -155,11 +221,57 @@ pub spec fn adds_no_links(before: Plan, after: Plan) -> Bool {
   }
 }
 
-pub spec fn reads_only_main_parts(filter: Filter, variables: [Variable]) -> Bool {
-  every piece in filter.pieces {
-    if piece is :reading(reading) {
-      0 <= reading.variable < variables.size
-        and variables[reading.variable].origin.part == main_part
+// The variable isn't from an optional part, or from a side part that uses anything optional.
+pub spec fn is_certain(plan: Plan, id: Int) -> Bool {
+  plan.variables.get(id) is some(variable) and match variable.role {
+    :ordinary => variable.origin.part == main_part
+    :private => true
+    :answer => not plan.optional_sides.has(variable.origin)
+  }
+}
+
+pub spec fn reads_nothing_optional(part: Part, plan: Plan) -> Bool {
+  every id: Int {
+    if part.reads(id) { is_certain(plan, id) }
+  }
+}
+
+// Each variable comes from a stage that there is, and a side part's are in that side part.
+pub spec fn knows_origins(plan: Plan) -> Bool {
+  every id, variable in plan.variables {
+    variable.origin.stage < plan.stages.size
+      and (variable.role == :ordinary
+        or (plan.stages.get(variable.origin.stage) is some(stage)
+          and stage.parts.get(variable.origin.part) is some(part)
+          and part.is_side
+          and if variable.role == :private {
+            matches(part, id)
+          } else {
+            not part.answers.is_empty()
+          }))
+  }
+}
+
+// A main part can filter on any answer of its stage. Other parts use nothing that comes after them.
+// What's private is only used where it's matched.
+pub spec fn comes_in_time(variables: [Variable], id: Int, user: Origin) -> Bool {
+  variables.get(id) is some(variable)
+    and variable.origin.stage <= user.stage
+    and (variable.role != :private or variable.origin == user)
+    and (variable.origin.stage < user.stage
+      or user.part == main_part
+      or variable.origin.part < user.part
+      or (variable.origin == user and variable.role != :answer))
+}
+
+pub spec fn reads_in_order(plan: Plan) -> Bool {
+  every at, stage in plan.stages {
+    every number, part in stage.parts {
+      every id: Int {
+        if part.reads(id) {
+          comes_in_time(plan.variables, id, Origin { stage: at, part: number })
+        }
+      }
     }
   }
 }
