@@ -30,7 +30,11 @@ pub fn begin_stage(edit plan: Plan, keys: [Reading]) {
   claim keys_hold_properties(keys_of(plan.stages[at]), plan.variables)
   claim keeps_properties(old plan, plan)
   claim identical(plan.stages[at].parts, [Part {}])
-  claim plan.optional_sides == (old plan).optional_sides
+  claim identical(plan.optional_sides, (old plan).optional_sides)
+  claim every id in plan.stages[at].scope {
+    (old plan).stages[at - 1].scope.has(id) or plan.variables.get(id)?.role == :ordinary
+  }
+
   claim if finds_properties(old plan) { keeps_groups(plan, at) }
   claim reads_in_scope(plan.stages, at)
 
@@ -136,6 +140,10 @@ fn add_keys(edit plan: Plan, sources: [Reading]) -> List<Key> {
   claim result.map(key => key.source) == sources
   claim every key in result { holds_source(key) }
   claim keys_hold_properties(result, plan.variables)
+  claim every key in result {
+    key.source.property is none or key.variable >= (old plan).variables.size
+  }
+
   claim keeps_properties(old plan, plan)
   claim same_stages((old plan).stages, plan.stages)
   claim every variable in plan.current().scope {
@@ -147,6 +155,10 @@ fn add_keys(edit plan: Plan, sources: [Reading]) -> List<Key> {
     invariant keys.map(key => key.source) == sources[..at]
     invariant every key in keys { holds_source(key) }
     invariant keys_hold_properties(keys, plan.variables)
+    invariant every key in keys {
+      key.source.property is none or key.variable >= (old plan).variables.size
+    }
+
     invariant keeps_properties(old plan, plan)
     invariant same_stages((old plan).stages, plan.stages)
     invariant every variable in plan.current().scope {

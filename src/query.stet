@@ -15,9 +15,9 @@ import ./resolving {
   resolve_term,
 }
 import ./rules {
-  adds_no_links, finds_properties, groups_are_kept, has_link, holds_own_links, is_grouped_by,
-  is_certain, keeps_all, keeps_groups, keys_hold_properties, keys_of, links_in, reads_in_scope,
-  reads_nothing_optional, reads_in_order, knows_origins, totals_of,
+  adds_no_links, finds_properties, groups_are_kept, has_link, holds_own_links, holds_own_roles,
+  is_grouped_by, is_answered, is_certain, keeps_all, keeps_groups, keys_hold_properties, keys_of,
+  links_in, reads_in_scope, reads_nothing_optional, reads_in_order, knows_origins, totals_of,
 }
 import ./schema { Schema, Type }
 import ./terms { Term }
@@ -53,6 +53,24 @@ pub type Query {
   claim knows_origins(@plan)
   claim reads_in_order(@plan)
 
+  // Nor can a key, a total or a column use those, since they only read what's in scope.
+  claim every at, stage in @plan.stages {
+    (every id in stage.scope {
+      @plan.variables.get(id) is some(variable) and variable.role != :private
+    })
+      and every number, part in stage.parts {
+        holds_own_roles(part, Origin { stage: at, part: number }, @plan.variables)
+      }
+  }
+
+  // A side part is only cut if it's sorted, and only answers if it has something to match.
+  claim every stage in @plan.stages {
+    every part in stage.parts {
+      (part.cut is none or not part.sorts.is_empty())
+        and (part.answers.is_empty() or not part.is_empty())
+    }
+  }
+
   // Every link is stored once, in the part that its variable says.
   claim every at, stage in @plan.stages {
     every number, part in stage.parts {
@@ -84,13 +102,17 @@ pub type Query {
   claim every stage in @plan.stages { keys_hold_properties(keys_of(stage), @plan.variables) }
   claim finds_properties(@plan)
 
+  // A stage only ends once each side part that has anything in it has an answer.
+  claim every at, stage in @plan.stages { at == @plan.stages.size - 1 or is_answered(stage) }
+
   // Nothing that can be carried into a stage changes its groups.
   claim every at in 0..@plan.stages.size { keeps_groups(@plan, at) }
 
   // A stage only reads what it has, or what can be carried to it.
   claim every at in 0..@plan.stages.size { reads_in_scope(@plan.stages, at) }
 
-  // No call removes or alters a node, link, filter, key or total, and only `link` adds a link.
+  // No call removes or alters a node, link, filter, key, total, answer or side part's sort, or
+  // changes what a side part matches once it has an answer. Only `link` adds a link.
   claim every pub method { keeps_all(old @plan, @plan) }
   claim every pub method except [link] { adds_no_links(old @plan, @plan) }
 
@@ -269,6 +291,7 @@ pub fn Query.group_by(edit self, keys: [Term]) fails Problem {
   }
 
   begin_stage(edit @plan, sources)
+  proof groups_are_kept(old @plan, @plan)
 }
 
 // Says whether a side part has a match. A side part's first answer closes it to all but more
@@ -344,6 +367,11 @@ pub fn Query.build(self) -> Statement fails Problem {
       and every column, term in @outputs {
         resolve_term(@plan, term) returns reading and outputs.get(column) == reading
       }
+  }
+
+  // The text leaves out a side part that has no answer, which is only right if it has no links.
+  claim if succeeds {
+    every stage in @plan.stages { is_answered(stage) }
   }
 
   if @outputs.is_empty() { fail :no_columns }
@@ -444,6 +472,21 @@ fn Query.total(edit self, name: Str, aggregate: Aggregate, term: Term?) -> Term 
 
 fn Query.answer(edit self, name: Str, aggregate: Aggregate, term: Term?, part: PartHandle) -> Term
     fails Problem {
+  // The side part gets this one answer, of the term that was given.
+  spec before = (old @plan).stages[part.stage].parts[part.number]
+  claim if succeeds {
+    after = @plan.stages[part.stage].parts[part.number]
+    after.answers.size == before.answers.size + 1
+      and after.answers.last() is some(added)
+      and added.variable == result.variable
+      and added.aggregate == aggregate
+      and if term is some(given) {
+        added.source == resolve_for_part(old @plan, given)
+      } else {
+        added.source is none
+      }
+  }
+
   @check_new_name(name)
   if not part.is_side { fail :not_a_side_part }
   @check_handle(part)

@@ -1,7 +1,7 @@
 // The terms in which a query's claims describe its plan. None of this runs.
 import ./paths { Edge }
 import ./plan {
-  Filter, Key, Origin, Part, Plan, Reading, Stage, Total, Variable, grouping_reads, main_part,
+  Filter, Key, Origin, Part, Plan, Reading, Role, Stage, Total, Variable, grouping_reads, main_part,
 }
 
 // The part's links have variables of its own, and no two have the same one.
@@ -11,6 +11,18 @@ pub spec fn holds_own_links(part: Part, origin: Origin, variables: [Variable]) -
       and variables[edge.id].origin == origin
       and every earlier in part.edges[..at] { earlier.id < edge.id }
   }
+}
+
+// A side part's nodes and links are private, and no other part's are. Its answers are its own.
+pub spec fn holds_own_roles(part: Part, origin: Origin, variables: [Variable]) -> Bool {
+  role: Role = if part.is_side { :private } else { :ordinary }
+  (every id: Int {
+    if matches(part, id) { has_role(variables, id, origin, role) }
+  }) and every answer in part.answers { has_role(variables, answer.variable, origin, :answer) }
+}
+
+spec fn has_role(variables: [Variable], id: Int, origin: Origin, role: Role) -> Bool {
+  variables.get(id) is some(variable) and variable.origin == origin and variable.role == role
 }
 
 // Returns the links of a part, which are none if there's no such part yet.
@@ -54,7 +66,12 @@ spec fn keeps_stage(before: Stage, after: Stage) -> Bool {
         and starts_with(after.parts[number].sorts, part.sorts)
         and starts_with(after.parts[number].answers, part.answers)
         and after.parts[number].is_side == part.is_side
+        and (part.answers.is_empty() or same_matches(part, after.parts[number]))
     }
+}
+
+spec fn same_matches(before: Part, after: Part) -> Bool {
+  identical(after, Part { ..before, answers: after.answers })
 }
 
 pub spec fn starts_with<T: Exact>(items: [T], first: [T]) -> Bool {
@@ -164,10 +181,11 @@ pub spec fn keeps_groups(plan: Plan, at: Int) -> Bool {
     }
 }
 
-// Adding to the last stage has no effect on what can be carried into any stage.
+// Adding to the last stage, or adding another, has no effect on what can be carried into the old
+// ones.
 pub proof fn groups_are_kept(before: Plan, after: Plan) {
   require starts_with(after.variables, before.variables)
-  require after.stages.size == before.stages.size
+  require after.stages.size >= before.stages.size
   require every at, stage in before.stages {
     keeps_groups(before, at)
       and keys_of(after.stages[at]) == keys_of(stage)
@@ -175,7 +193,7 @@ pub proof fn groups_are_kept(before: Plan, after: Plan) {
       and (at == before.stages.size - 1 or identical(after.stages[at], stage))
   }
 
-  claim every at in 0..after.stages.size { keeps_groups(after, at) }
+  claim every at in 0..before.stages.size { keeps_groups(after, at) }
 }
 
 pub spec fn matches(part: Part, variable: Int) -> Bool {
@@ -272,6 +290,17 @@ pub spec fn reads_in_order(plan: Plan) -> Bool {
           comes_in_time(plan.variables, id, Origin { stage: at, part: number })
         }
       }
+    }
+  }
+}
+
+pub spec fn is_answered(stage: Stage) -> Bool {
+  every part in stage.parts {
+    if part.is_side and part.answers.is_empty() {
+      part.nodes.is_empty()
+        and part.edges.is_empty()
+        and part.filters.is_empty()
+        and part.sorts.is_empty()
     }
   }
 }
