@@ -76,3 +76,33 @@ test "the first of 500 stages' counts reaches the end, and the others aren't car
   text = query.build().text
   expect text.count("WITH person, fans0, count(") == 499
 }
+
+test "10,000 side parts can each depend on the one before, and be filtered on" {
+  var query = movie_query()
+  person = query.node("person", "Person")
+  var limit = person.property("born")
+  for n in 0..10_000 {
+    side = query.side_part()
+    fan = query.node("fan{n}", "Person", side)
+    query.filter(query.link(fan, "FOLLOWS", person).property("since").at_least(limit))
+    limit = query.count_rows("fans{n}", side)
+    query.filter(limit.at_least(1))
+  }
+
+  query.group_by([person])
+  query.output("fans", limit)
+  text = query.build().text
+  expect text.count(":FOLLOWS]") == 10_000 and text.count("WITH *") == 10_000
+  expect text.ends_with("WITH DISTINCT person, fans9999\nRETURN fans9999 AS fans")
+}
+
+test "a side part with 20,000 answers has its link once" {
+  var query = movie_query()
+  person = query.node("person", "Person")
+  side = query.side_part()
+  fan = query.node("fan", "Person", side)
+  query.link(fan, "FOLLOWS", person)
+  for n in 0..20_000 { query.output("fans{n}", query.count("fans{n}", fan, side)) }
+  statement = query.build()
+  expect statement.text.count("FOLLOWS") == 1 and statement.columns.size == 20_000
+}
