@@ -1,7 +1,7 @@
 // Decides which part of the current stage a link or a filter goes in, and what each part may use.
 import ./plan { Origin, Part, Plan, Reading, Variable, main_part }
 import ./problem { Problem }
-import ./rules { comes_in_time, is_certain, reads_nothing_optional }
+import ./rules { comes_in_time, is_not_optional, reads_nothing_optional }
 
 // Returns the latest part of this stage that matches any of these variables. Answers have no say.
 pub fn home(plan: Plan, variables: [Int]) -> Int {
@@ -25,7 +25,7 @@ pub fn home(plan: Plan, variables: [Int]) -> Int {
 pub fn place(plan: Plan, variables: [Int], named: Int?) -> Int fails Problem {
   // Nothing that's optional is ever used in a main part, where it could discard rows.
   claim if succeeds and result == main_part {
-    every id in variables { is_certain(plan, id) }
+    every id in variables { is_not_optional(plan, id) }
   }
 
   // A side part's own nodes and links are only used in it, and no part uses a later one.
@@ -91,7 +91,7 @@ pub fn newly_optional(plan: Plan, origin: Origin, source: Reading?) -> Set<Origi
 
   claim if succeeds and not result.has(origin) and not plan.optional_sides.has(origin) {
     result.is_empty()
-      and (if source is some(reading) { is_certain(plan, reading.variable) })
+      and (if source is some(reading) { is_not_optional(plan, reading.variable) })
       and if asked.answers.is_empty() { reads_nothing_optional(asked, plan) }
   }
 

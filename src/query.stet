@@ -16,8 +16,9 @@ import ./resolving {
 }
 import ./rules {
   adds_no_links, finds_properties, groups_are_kept, has_link, holds_own_links, holds_own_roles,
-  is_grouped_by, is_answered, is_certain, keeps_all, keeps_groups, keys_hold_properties, keys_of,
-  links_in, reads_in_scope, reads_nothing_optional, reads_in_order, knows_origins, totals_of,
+  is_answered, is_grouped_by, is_not_optional, keeps_all, keeps_groups, keys_hold_properties,
+  keys_of, knows_origins, links_in, reads_in_order, reads_in_scope, reads_nothing_optional,
+  totals_of,
 }
 import ./schema { Schema, Type }
 import ./terms { Term }
@@ -124,8 +125,7 @@ pub type Query {
 // What makes two links that have no names the same link.
 type UnnamedLink { origin: Origin, from: Int, relationship: Text, to: Int }
 
-// Stands for an optional part or a side part. Like a Term, it's only for the query that returned
-// it.
+// Stands for an optional or side part. Like a Term, it's only for the query that returned it.
 pub type PartHandle { stage: Int, number: Size, is_side: Bool }
 
 pub fn Query.new(take schema: Schema) -> Query { Query { schema } }
@@ -294,8 +294,7 @@ pub fn Query.group_by(edit self, keys: [Term]) fails Problem {
   proof groups_are_kept(old @plan, @plan)
 }
 
-// Says whether a side part has a match. A side part's first answer closes it to all but more
-// answers.
+// Says whether a side part has a match. Its first answer closes it to all but more answers.
 pub fn Query.has_match(edit self, name: Str, side_part: PartHandle) -> Term fails Problem {
   @answer(name, :has_match, none, side_part)
 }
@@ -539,7 +538,7 @@ fn declare(edit plan: Plan, edit given_names: Set<Text>, take variable: Variable
 // Returns the place for something that uses these variables.
 fn Query.place(self, variables: [Int], part: PartHandle?) -> Origin fails Problem {
   claim if succeeds and result.part == main_part {
-    every id in variables { is_certain(@plan, id) }
+    every id in variables { is_not_optional(@plan, id) }
   }
 
   if part is some(named) { @check_handle(named) }

@@ -240,7 +240,7 @@ pub spec fn adds_no_links(before: Plan, after: Plan) -> Bool {
 }
 
 // The variable isn't from an optional part, or from a side part that uses anything optional.
-pub spec fn is_certain(plan: Plan, id: Int) -> Bool {
+pub spec fn is_not_optional(plan: Plan, id: Int) -> Bool {
   plan.variables.get(id) is some(variable) and match variable.role {
     :ordinary => variable.origin.part == main_part
     :private => true
@@ -250,7 +250,7 @@ pub spec fn is_certain(plan: Plan, id: Int) -> Bool {
 
 pub spec fn reads_nothing_optional(part: Part, plan: Plan) -> Bool {
   every id: Int {
-    if part.reads(id) { is_certain(plan, id) }
+    if part.reads(id) { is_not_optional(plan, id) }
   }
 }
 
