@@ -61,12 +61,6 @@ fn dependencies(plan: Plan) -> List<Dependency> {
 
   var found = List<Dependency>()
   for stage in plan.stages {
-    invariant every agreed: Set<Int> {
-      if finds_properties(plan) and could_agree(agreed, plan, plan.stages.size) {
-        is_possible(agreed, found)
-      }
-    }
-
     if stage.grouping is some(grouping) {
       found.push(Dependency {
         keys: grouping.keys.map(key => key.variable),

@@ -117,10 +117,6 @@ pub fn newly_optional(plan: Plan, origin: Origin, source: Reading?) -> Set<Origi
   var found = Set.of([origin])
   for number in origin.part + 1..parts.size {
     invariant found.has(origin)
-    invariant every each in found {
-      each.stage == origin.stage and origin.part <= each.part < number
-    }
-
     invariant every done in origin.part + 1..number {
       is_found_if_needed(plan, parts, origin.stage, done, found)
     }

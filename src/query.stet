@@ -220,6 +220,8 @@ pub fn Query.link(
   @plan.current().parts[origin.part].edges
     .push(Edge { id: link.variable, from: from.variable, to: to.variable })
 
+  // Without this step, the proof that the link is stored needs a much longer search.
+  prove has_link(@plan, origin, link.variable, from.variable, relationship, to.variable)
   if name is none { @unnamed_links[unnamed] = link }
   link
 }
