@@ -198,7 +198,7 @@ hold for any calls that return, in any order.
 
 The rest is only tested:
 - Writing the layout as text, with its quoting, made-up names, parameters, columns, sorts and limit.
-- That a side part's text gives one row for each row, and the sorts, cut and answers you asked for.
+- That a side part's text gives one row for each row, with the sorts, cut and answers you asked for.
 - That valid calls are accepted, and the checks of names, types and the schema.
 - That a use of a collected list's order is refused, and which handles a query accepts.
 - That a filter means what its condition says, and that each kind of total gets the right function.

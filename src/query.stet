@@ -204,6 +204,9 @@ pub fn Query.link(
   signature = Signature { from: @label_of(from), relationship, to: @label_of(to) }
   properties = @schema.link_properties(signature)
   origin = @place([from.variable, to.variable], part)
+
+  // Without this step, the proof that the link is in the right part needs a much longer search.
+  prove origin.part == (part?.number else placement.home(@plan, [from.variable, to.variable]))
   unnamed = UnnamedLink { origin, from: from.variable, relationship, to: to.variable }
   if name is none and @unnamed_links.get(unnamed) is some(earlier) { return earlier }
 
@@ -220,9 +223,10 @@ pub fn Query.link(
   @plan.current().parts[origin.part].edges
     .push(Edge { id: link.variable, from: from.variable, to: to.variable })
 
-  // Without this step, the proof that the link is stored needs a much longer search.
-  prove has_link(@plan, origin, link.variable, from.variable, relationship, to.variable)
   if name is none { @unnamed_links[unnamed] = link }
+
+  // The prover can find this for itself, but only at the edge of its limits.
+  proof groups_are_kept(old @plan, @plan)
   link
 }
 
