@@ -1,13 +1,10 @@
 # Notes
 
 ## Open questions
-- **Does a side part use what only one of its answers totals?** Here it does, so one answer that
-  collects an optional node's name makes all of that part's answers optional. If a filter already
-  discards rows by one of them, or by an answer that depends on one, it's the new answer that's
-  refused. The alternative is to judge each answer by itself, for filters and for carrying.
-- **Should a side part that uses nothing from outside be carried past `group_by([])`?** No keys are
-  needed to determine it, but it isn't carried, since that would lose the one row, with its counts
-  of 0, that there is when nothing matched. Ask the question after the grouping instead.
+- **May a side part's average, or its sum of floats, be what lets a collected list be a key?** A
+  count may. But these can be rounded differently for rows that hand the side part the same values,
+  and the list's order would then decide the groups, against rule 8. So the list is refused as a key
+  unless that answer is a key too. The list is still carried if it isn't named as a key.
 
 ## Rules that must always hold
 1. Every link that I asked for is in the query once, pointing the way that I gave it, whatever the
@@ -23,6 +20,7 @@
    answer can discard one.
 10. Each of a side part's links is in the text once, pointing the right way, however many answers I
     ask for and however often they're read.
+11. A column's values have the type that it gives, and are only null if it says that they may be.
 
 ## Other rules
 - The same link, added twice with no name, is one relationship. To ask for two, name them. A link in
@@ -35,15 +33,19 @@
   number if it's taken. A property that's grouped by is named in the same way, as `person_city`.
 - Parameters are `$p1`, `$p2` and so on, in the order of the text. Values never affect the text.
 - The text doesn't depend on the order of a stage's links. It does on that of nodes and filters.
-- `is_missing` is only for properties, since a node is never null in the part that matches it.
+- A sum or an average takes an integer or a float, and a least or a greatest takes a text too. An
+  average is a float, and the others have their term's type. They leave out missing values, and
+  count a repeated one each time. With no values, a sum is 0 or 0.0, and the others are null.
+- `is_missing` is only for a property, an average, a least or a greatest. A node is never null in
+  the part that matches it, and the other totals never are.
 - An optional part can use earlier ones and not later ones, and is closed by `group_by`. An empty
   one is left out, or refused if it has a filter.
 - A total has to be added before its new stage has any nodes or links, even in a side part. A
   `group_by` with no totals removes repeated rows, and one with neither keys nor totals is refused.
 - A link that's a key doesn't bring its nodes, or their totals, into the next stage.
 - A column is read at the end of the query, so `build` refuses one that a later `group_by` dropped.
-- A column that's a property, or comes from an optional part, may be null. A total or an answer
-  never is.
+- A column that's a property, or comes from an optional part, may be null. So may an average, a
+  least or a greatest, even where every group has a value. No other total or answer ever is.
 - A handle from another query is refused, unless this query has a variable of that name, or a part
   of that kind, in the same position. Then it means that one, so handles work with a copy of their
   query. An unnamed link has to have the same type, nodes, direction, part and stage as well.
@@ -58,6 +60,13 @@
   later ones, and a second cut replaces the first.
 - An answer doesn't decide which part a filter goes in. If its side part uses anything optional,
   even through another answer, only a later optional or side part can filter on it, in any stage.
-- A boolean or a count from an uncut side part is carried if the keys determine all that the part
+- A side part uses whatever any of its answers totals, so one answer that totals something optional
+  makes them all optional. If a filter already discards rows by one of them, or by an answer that
+  depends on one, it's the new answer that's refused.
+- An uncut side part's answer, other than a list, is carried if the keys determine all that the part
   uses from outside. If it only uses a property of a node, that property is enough of a key. No
   other answer is carried unless it's a key, and a side part's list can't be one.
+- Nothing is carried past `group_by([])`, even an answer that uses nothing from outside.
+- A side part's average or sum of floats may be rounded differently for each row. It's carried as
+  `min(x) AS x`, so that it can't split a group, and so is any total or answer that depends on it.
+  If it's named as a key, the groups are by its exact value.
