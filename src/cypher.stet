@@ -112,8 +112,16 @@ fn Writer.write_with(edit self, grouping: Grouping, carried: [Int]) {
 fn Writer.total(edit self, total: Total) -> Text {
   distinct = if total.aggregate.is_distinct { "DISTINCT " } else { "" }
   source = if total.source is some(reading) { @reading(reading) } else { "*" }
-  comparison = if total.aggregate == :has_match { " > 0" } else { "" }
-  "{total.aggregate.function}({distinct}{source}){comparison} AS {@introduce(total.variable)}"
+  call = "{total.aggregate.function}({distinct}{source})"
+  expression = match total.aggregate {
+    :has_match => "{call} > 0"
+
+    // Cypher's sum of no values is the integer 0, whatever their type would have been.
+    :sum if @plan.variables[total.variable].kind is :float => "toFloat({call})"
+    else => call
+  }
+
+  "{expression} AS {@introduce(total.variable)}"
 }
 
 // A part's links all go in one clause. Cypher keeps relationships distinct only within a clause, so

@@ -34,6 +34,9 @@ pub data Variable {
 
   // How many levels of its list were collected, and so are in no particular order.
   collected_levels: Int = 0,
+
+  // Whether it's a total that's null when it has no values.
+  may_be_missing: Bool = false,
 }
 
 // A variable, or a property of one, where the query reads it.
@@ -130,7 +133,13 @@ pub table Aggregate | function: Str | is_distinct: Bool | is_list: Bool {
   collect           | "collect"     | false             | true
   collect_distinct  | "collect"     | true              | true
   has_match         | "count"       | false             | false
+  sum               | "sum"         | false             | false
+  average           | "avg"         | false             | false
+  least             | "min"         | false             | false
+  greatest          | "max"         | false             | false
 }
+
+pub fn Aggregate.may_be_missing(self) -> Bool { self is :average | :least | :greatest }
 
 // A summary of a group's rows, or of a side part's matches. With no source, it counts them.
 pub data Total { variable: Int, aggregate: Aggregate, source: Reading? }
@@ -221,6 +230,7 @@ pub fn Plan.may_be_null(self, reading: Reading) -> Bool {
   variable = @variables[reading.variable]
   reading.property is not none
     or variable.property is not none
+    or variable.may_be_missing
     or (variable.origin.is_optional() and variable.role != :answer)
 }
 

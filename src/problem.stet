@@ -17,6 +17,7 @@ pub type Problem =
   | not_a_node(Text)
   | from_another_query(Text)
   | type_mismatch(Text)
+  | cannot_total(Text, Text)
   | not_a_property(Text)
   | unordered_list(Text)
   | ambiguous_filter
@@ -51,6 +52,7 @@ Problem is Shown {
       :not_a_node(term) => "{term} isn't a node, so it can't be linked"
       :from_another_query(what) => "{what} belongs to another query"
       :type_mismatch(comparison) => "these types can't be compared in that way: {comparison}"
+      :cannot_total(total, kind) => "the {total} can't be taken of a term whose type is {kind}"
       :not_a_property(term) =>
         "only a property can be tested for being missing, and {term} isn't one"
       :unordered_list(name) =>
@@ -72,8 +74,7 @@ Problem is Shown {
       :unanswered_side_part => "a side part has something in it, but no answer"
       :cut_without_sort => "a side part has to be sorted before it's cut"
       :not_carried(term) => "carrying {term} past group_by would change the groups: use it earlier, group by it or collect it"
-      :no_grouping =>
-        "a count or a collection has to follow its group_by, before any more nodes or links"
+      :no_grouping => "a total has to follow its group_by, before any more nodes or links"
       :empty_grouping => "a group_by has no keys, and counts or collects nothing"
       :unknown_column(column) => "the query has no column '{column}'"
       :no_columns => "the query has no columns to return"

@@ -275,11 +275,11 @@ pub fn Query.cut_matches(edit self, matches: Size, side_part: PartHandle) fails 
 }
 
 // Ends the current stage, and begins one that has a row for each distinct value of the keys. With
-// no keys, it has exactly one row. The counts and collections that follow are of these groups.
+// no keys, it has exactly one row. The totals that follow are of these groups.
 //
-// The new stage can read the keys, any earlier total whose own keys are among them, and a boolean
-// or a count from an uncut side part if they determine all that it uses. Anything else could change
-// the groups, and is refused where it's read.
+// The new stage can read the keys, any earlier total whose own keys are among them, and an uncut
+// side part's answers, other than lists, if they determine all that it uses. Anything else could
+// change the groups, and is refused where it's read.
 pub fn Query.group_by(edit self, keys: [Term]) fails Problem {
   claim if succeeds {
     @plan.stages.size == (old @plan).stages.size + 1
@@ -305,7 +305,7 @@ pub fn Query.has_match(edit self, name: Str, side_part: PartHandle) -> Term fail
   @answer(name, :has_match, none, side_part)
 }
 
-// Counts the rows in each group. Given a side part, this and the other four totals are of its
+// Counts the rows in each group. Given a side part, this and the other totals are of its
 // matches instead, and are among its answers.
 pub fn Query.count_rows(edit self, name: Str, side_part: PartHandle? = none) -> Term fails Problem {
   @summarize(name, :count, none, side_part)
@@ -339,6 +339,32 @@ pub fn Query.collect_distinct(
   side_part: PartHandle? = none,
 ) -> Term fails Problem {
   @summarize(name, :collect_distinct, term, side_part)
+}
+
+// Adds up an integer's or a float's values in each group, without the nulls. A value that's
+// repeated is added each time. The sum has the term's type, and is zero if there are no values.
+pub fn Query.sum(edit self, name: Str, term: Term, side_part: PartHandle? = none) -> Term
+    fails Problem {
+  @summarize(name, :sum, term, side_part)
+}
+
+// Averages those values. The average is a float, and is null if there are none.
+pub fn Query.average(edit self, name: Str, term: Term, side_part: PartHandle? = none) -> Term
+    fails Problem {
+  @summarize(name, :average, term, side_part)
+}
+
+// Finds the least of an integer's, a float's or a text's values in each group, without the nulls.
+// It has the term's type, and is null if there are no values.
+pub fn Query.least(edit self, name: Str, term: Term, side_part: PartHandle? = none) -> Term
+    fails Problem {
+  @summarize(name, :least, term, side_part)
+}
+
+// The same, for the greatest.
+pub fn Query.greatest(edit self, name: Str, term: Term, side_part: PartHandle? = none) -> Term
+    fails Problem {
+  @summarize(name, :greatest, term, side_part)
 }
 
 // Adds a column to the result. It's read at the end of the query, whenever it's added.
@@ -468,6 +494,7 @@ fn Query.total(edit self, name: Str, aggregate: Aggregate, term: Term?) -> Term 
     kind,
     origin: Origin { stage, part: main_part },
     collected_levels,
+    may_be_missing: aggregate.may_be_missing(),
   })
 
   edit grouping = @plan.current().grouping else panic("that was checked above")
@@ -509,6 +536,7 @@ fn Query.answer(edit self, name: Str, aggregate: Aggregate, term: Term?, part: P
     origin,
     role: :answer,
     collected_levels,
+    may_be_missing: aggregate.may_be_missing(),
   })
 
   @plan.current().parts[origin.part].answers
@@ -524,6 +552,12 @@ fn type_of_total(plan: Plan, aggregate: Aggregate, source: Reading?) -> (Type, I
   match (aggregate, source) {
     (:collect | :collect_distinct, some(reading)) =>
       (Type.list(plan.type_of(reading)), plan.variables[reading.variable].collected_levels + 1)
+    (:sum | :average | :least | :greatest, some(reading)) => {
+      kind = plan.type_of(reading)
+      fits = kind is :integer | :float or (kind is :text and aggregate is :least | :greatest)
+      if not fits { fail :cannot_total(aggregate.name, "{kind}") }
+      (if aggregate == :average { Type.float } else { kind }, 0)
+    }
     (:has_match, _) => (Type.boolean, 0)
     else => (Type.integer, 0)
   }

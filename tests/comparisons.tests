@@ -1,5 +1,6 @@
 // Tries every comparison on every pair of types, and lists the pairs that each one accepts.
-import graph_query { Condition, Query, Schema, Term }
+// Tries the totals that only suit some types in the same way.
+import graph_query { Condition, Problem, Query, Schema, SidePart, Term }
 
 // Returns a query, and a term of each kind of type.
 fn samples() -> (Query, Map<Text, Term>) {
@@ -96,4 +97,37 @@ test "a value has the type that it looks like" {
   expect accepted_types(term => term.equals(true)) == "boolean"
   expect accepted_types(term => term.is_in([7])) == "integer float"
   expect accepted_types(term => term.is_in(List<Text>())) == "text"
+}
+
+// Lists each type that a total accepts, with the type that it gives.
+fn totaled_types(total: fn(edit Query, Term, SidePart?) -> Term fails Problem) -> Text {
+  (query, terms) = samples()
+  is_answer = each(false, true)
+  var found = List<Text>()
+  for name, term in terms {
+    var trial = copy query
+    side = if is_answer { trial.side_part() } else { none }
+    if is_answer { trial.node("other", "A", side) } else { trial.group_by([]) }
+    result = total(edit trial, term, side) catch :cannot_total(_, _) { continue }
+    trial.output("result", result)
+    found.push("{name}/{trial.build().columns[0].kind}")
+  }
+
+  found.join(" ")
+}
+
+test "only a number has a sum, which is of its type" {
+  expect totaled_types((query, term, side) => query.sum("x", term, side))
+    == "integer/integer float/float"
+}
+
+test "only a number has an average, which is a float" {
+  expect totaled_types((query, term, side) => query.average("x", term, side))
+    == "integer/float float/float"
+}
+
+test "only a number or a text has a least and a greatest, which are of its type" {
+  expected = "text/text integer/integer float/float"
+  expect totaled_types((query, term, side) => query.least("x", term, side)) == expected
+  expect totaled_types((query, term, side) => query.greatest("x", term, side)) == expected
 }

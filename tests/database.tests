@@ -86,6 +86,7 @@ fn precedes(left: Cell, right: Cell) -> Bool {
     (:text(a), :text(b)) => a < b
     (:integer(a), :integer(b)) | (:node(a), :node(b)) | (:relationship(a), :relationship(b)) =>
       a < b
+    (:float(a), :float(b)) => a < b
     else => panic("the tests don't sort {left} and {right}")
   }
 }
@@ -162,7 +163,13 @@ fn Database.project(
     for at, item in items {
       is_reversed = not is_sorted and (projected.size + at) % 2 == 1
       cell = @item(item, if is_reversed { group.reversed() } else { group })
-      row[item.name] = if item.tests_count { :boolean(cell != :integer(0)) } else { cell }
+      row[item.name] = if item.tests_count {
+        :boolean(cell != :integer(0))
+      } else if item.converts {
+        :float(as_float(cell))
+      } else {
+        cell
+      }
     }
 
     projected.push(row)
@@ -181,7 +188,38 @@ fn Database.item(self, item: Item, group: [Row]) -> Cell {
     if cell != :null and not (item.is_distinct and cells.has(cell)) { cells.push(cell) }
   }
 
-  if function == "count" { :integer(cells.size) } else { :list(cells) }
+  match function {
+    "count" => :integer(cells.size)
+    "collect" => :list(cells)
+    "sum" => added(cells)
+    _ if cells.is_empty() => :null
+    "avg" => :float(as_float(added(cells)) / F64(cells.size))
+    else => {
+      cells.sort_with(precedes)
+      if function == "min" { cells[0] } else { cells[cells.size - 1] }
+    }
+  }
+}
+
+// Cypher starts from the integer 0, so that's the sum of no floats too.
+fn added(cells: [Cell]) -> Cell {
+  var sum = Cell.integer(0)
+  for cell in cells {
+    sum = match (sum, cell) {
+      (:integer(a), :integer(b)) => :integer(a + b)
+      else => :float(as_float(sum) + as_float(cell))
+    }
+  }
+
+  sum
+}
+
+fn as_float(cell: Cell) -> F64 {
+  match cell {
+    :integer(number) => F64(number)
+    :float(number) => number
+    else => panic("{cell} isn't a number")
+  }
 }
 
 fn Database.evaluate(self, expression: Expression, row: Row) -> Cell {
@@ -211,11 +249,13 @@ fn apply(left: Cell, operator: Str, right: Cell) -> Cell {
     (_, :null, _) | (_, _, :null) => :null
     ("AND", _, _) => :boolean(true)
     ("OR", _, _) => :boolean(false)
+    (_, :integer(a), :float(_)) => apply(:float(F64(a)), operator, right)
+    (_, :float(_), :integer(b)) => apply(left, operator, :float(F64(b)))
     ("=", _, _) => :boolean(left == right)
     ("<>", _, _) => :boolean(left != right)
-    ("<", :integer(a), :integer(b)) => :boolean(a < b)
-    (">", :integer(a), :integer(b)) => :boolean(a > b)
-    (">=", :integer(a), :integer(b)) => :boolean(a >= b)
+    ("<", _, _) => :boolean(precedes(left, right))
+    (">", _, _) => :boolean(precedes(right, left))
+    (">=", _, _) => :boolean(not precedes(left, right))
     else => panic("the tests don't use {left} {operator} {right}")
   }
 }
@@ -251,4 +291,6 @@ test answer {
   "MATCH (a:A) OPTIONAL MATCH (a)-[:R]->(b:B) WITH a, b WHERE a.x < b.x WITH a, count(b) AS n" => [1]
   "MATCH (a:A) CALL \{ WITH a MATCH (a)-[:R]->(b:B) RETURN count(*) AS n }"           => [0, 2]
   "MATCH (a:A) CALL \{ WITH a MATCH (a)-[:R]->(b:B) RETURN b.x AS y, count(*) AS n }" => [1, 1]
+  "MATCH (a:A)<-[:R]-(b:B) WITH sum(b.x) AS n"                                        => [0]
+  "MATCH (a:A)<-[:R]-(b:B) WITH toFloat(sum(b.x)) AS n"                               => []
 }

@@ -9,6 +9,7 @@ pub type Cell =
   | null
   | boolean(Bool)
   | integer(Int)
+  | float(F64)
   | text(Text)
   | node(Int)
   | relationship(Int)

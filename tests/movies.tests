@@ -10,6 +10,7 @@ pub fn movie_query() -> Query {
     ("title", :text),
     ("released", :integer),
     ("score", :float),
+    ("price", :float),
     ("is_silent", :boolean),
     ("tags", :list(:text)),
   ])
@@ -35,6 +36,7 @@ fn listed(cells: [Cell]) -> Text {
       :null => Text("null")
       :boolean(truth) => "{truth}"
       :integer(number) => "{number}"
+      :float(number) => if number == number.floor() { number.to_fixed(1) } else { "{number}" }
       :text(text) => text
       :list(items) => "[{listed(items)}]"
       :node(_) | :relationship(_) => "{cell}"
@@ -47,6 +49,8 @@ fn movie_graph() -> Graph {
   alpha = add_movie(edit graph, "Alpha", 1990)
   beta = add_movie(edit graph, "Beta", 2000)
   gamma = add_movie(edit graph, "Gamma", 2010)
+  graph.nodes[alpha].properties["price"] = :float(2.5)
+  graph.nodes[beta].properties["price"] = :float(4.0)
   [ann, bob, cy, di, eve] = ["Ann", "Bob", "Cy", "Di", "Eve"].map(
     name => add_named(edit graph, "Person", name)
   ) else panic("there are five names")

@@ -23,6 +23,9 @@ pub data Item {
 
   // Whether the function is followed by "> 0".
   tests_count: Bool = false,
+
+  // Whether the function is inside a toFloat.
+  converts: Bool = false,
 }
 
 // What's inside a CALL. It only sees the variables that it imports, and its last clause is a
@@ -174,21 +177,24 @@ fn Parser.items(edit self) -> List<Item> {
   items
 }
 
-fn Parser.item(edit self) -> Item {
-  function: Text? = if @input.eat_token("count(") {
-    "count"
-  } else if @input.eat_token("collect(") {
-    "collect"
-  } else {
-    none
+fn Parser.function(edit self) -> Text? {
+  for name in ["count", "collect", "sum", "avg", "min", "max"] {
+    if @input.eat_token("{name}(") { return name }
   }
 
+  none
+}
+
+fn Parser.item(edit self) -> Item {
+  converts = @input.eat_token("toFloat(")
+  function = @function()
   is_distinct = @keyword("DISTINCT")
   expression = if @input.eat_token("*") { none } else { @operand() }
   if function is not none { @input.expect_token(")") }
+  if converts { @input.expect_token(")") }
   tests_count = function == "count" and @input.eat_token("> 0")
   if @keyword("AS") {
-    return Item { name: @variable(), function, is_distinct, expression, tests_count }
+    return Item { name: @variable(), function, is_distinct, expression, tests_count, converts }
   }
 
   (none, some(:variable(name))) = (function, expression) else panic("an expression needs an alias")
