@@ -54,7 +54,7 @@ Problem is Shown {
       :type_mismatch(comparison) => "these types can't be compared in that way: {comparison}"
       :cannot_total(total, kind) => "the {total} can't be taken of a term whose type is {kind}"
       :not_a_property(term) =>
-        "only a property can be tested for being missing, and {term} isn't one"
+        "{term} can't be tested for being missing: only a property, average, least or greatest can"
       :unordered_list(name) =>
         "{name} is collected in no particular order, so it can't be used to tell rows apart"
       :ambiguous_filter =>

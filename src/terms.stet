@@ -54,7 +54,8 @@ pub fn Term.is_in<T: Scalar>(self, values: [T]) -> Condition {
   Condition.of(:compare(:term(self), :is_in, list))
 }
 
-// Tests whether a node or a relationship lacks this property.
+// Tests whether a node or a relationship lacks this property, or whether an average, a least or a
+// greatest had no values.
 pub fn Term.is_missing(self) -> Condition { Condition.of(:is_missing(self)) }
 
 fn compare(left: any Operand, operator: Operator, right: any Operand) -> Condition {

@@ -1,6 +1,6 @@
 // Sums, averages, least and greatest.
 import graph_query { Query, SidePart, Term, Type }
-import ./movies { movie_query, rows_of }
+import ./movies { movie_query, rows_in_order, rows_of }
 
 // Adds a side part that has a movie's reviews, and returns it with their stars.
 fn reviews_of(edit query: Query, movie: Term) -> (SidePart, Term) {
@@ -126,4 +126,55 @@ test "a total of the wrong type is refused, and changes nothing" {
   expect query.least("x", movie) fails :cannot_total("least", "Movie node")
   expect query.greatest("x", all_stars) fails :cannot_total("greatest", "list of integer")
   expect query == before
+}
+
+fn titles_of(query: Query) -> List<Text> { rows_in_order(query).map(row => Text(row.cut(',').0)) }
+
+test "a null average passes neither a comparison nor its negation, and is missing" {
+  var (query, totals) = rated_movies()
+  rating = totals[1]
+  query.sort_by("rating")
+  var negated = copy query, missing = copy query
+  query.filter(rating.at_least(3))
+  expect titles_of(query) == ["Beta", "Alpha"]
+  negated.filter(rating.at_least(3).negated())
+  expect titles_of(negated).is_empty()
+  missing.filter(rating.is_missing())
+  expect titles_of(missing) == ["Gamma"]
+}
+
+test "a least or a greatest can be tested for being missing, and a sum can't" {
+  var (query, totals) = rated_movies()
+  before = query
+  expect query.filter(totals[0].is_missing()) fails :not_a_property("total")
+  expect query == before
+  query.filter(totals[each(2, 3)].is_missing())
+  expect titles_of(query) == ["Gamma"]
+}
+
+test "a null average sorts as the largest, so the best rated have to leave it out" {
+  var (query, totals) = rated_movies()
+  query.sort_by("rating", :descending)
+  query.set_limit(2)
+  expect titles_of(query) == ["Gamma", "Alpha"]
+  query.filter(totals[1].is_missing().negated())
+  expect titles_of(query) == ["Alpha", "Beta"]
+}
+
+test "a null total can be a key, and is left out when it's totaled again" {
+  var query = movie_query()
+  (reviews, stars) = reviews_of(edit query, query.node("movie", "Movie"))
+  rating = query.average("rating", stars, reviews)
+  var overall = copy query
+  query.group_by([rating])
+  query.filter(rating.is_missing())
+  query.output("rating", rating)
+  query.output("movies", query.count_rows("movies"))
+  expect rows_of(query) == ["null, 1"]
+  expect column_types(query)[0] == (Type.float, true)
+
+  overall.group_by([])
+  overall.output("rated", overall.count("rated", rating))
+  overall.output("usual", overall.average("usual", rating))
+  expect rows_of(overall) == ["2, 3.25"]
 }
