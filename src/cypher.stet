@@ -15,6 +15,7 @@ pub data Statement { text: Text, parameters: Map<Text, Value>, columns: List<Col
 type Writer {
   plan: read Plan,
   read_variables: read Set<Int>,
+  unsteady: read Set<Int>,
   namer: Namer,
 
   // The variables that have been written so far, each with its quoted name.
@@ -31,6 +32,7 @@ pub fn write(plan: Plan, layout: Layout, outputs: Map<Text, Reading>) -> Stateme
   var writer = Writer {
     plan,
     read_variables: layout.read_variables,
+    unsteady: layout.unsteady,
     namer: Namer.new(Set.of(given_names)),
   }
 
@@ -94,7 +96,8 @@ fn Writer.last_part_needed(self, filter: Filter) -> Int? {
 }
 
 // Cypher groups by every item that isn't a total, so a key is written even if nothing reads it. If
-// there are no totals, it only groups when it's told DISTINCT.
+// there are no totals, it only groups when it's told DISTINCT. An unsteady variable is written as a
+// total, which picks one of its values, so that it isn't grouped by.
 fn Writer.write_with(edit self, grouping: Grouping, carried: [Int]) {
   var items = List<Text>()
   for key in grouping.keys {
@@ -104,9 +107,14 @@ fn Writer.write_with(edit self, grouping: Grouping, carried: [Int]) {
     )
   }
 
-  for variable in carried { items.push(@names[variable]) }
+  for variable in carried {
+    name = @names[variable]
+    items.push(if @unsteady.has(variable) { "head(collect({name})) AS {name}" } else { name })
+  }
+
   for total in grouping.totals { items.push(@total(total)) }
-  @lines.push("WITH {if grouping.totals.is_empty() { "DISTINCT " } else { "" }}{items.join(", ")}")
+  has_totals = not grouping.totals.is_empty() or carried.any(variable => @unsteady.has(variable))
+  @lines.push("WITH {if has_totals { "" } else { "DISTINCT " }}{items.join(", ")}")
 }
 
 fn Writer.total(edit self, total: Total) -> Text {

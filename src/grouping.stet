@@ -9,10 +9,17 @@ import ./rules {
 }
 
 // A collected list can only be a key if the other keys determine it. Otherwise it would split a
-// group wherever the same items happened to be collected in another order.
+// group wherever the same items happened to be collected in another order. They don't determine a
+// rounded answer exactly enough for that.
 pub fn check_keys(plan: Plan, keys: [Reading]) fails Problem {
+  if not keys.any(key => plan.is_collected(key)) { return }
+  var exact = dependencies(plan)
+  for edit dependency in exact {
+    dependency.totals.retain(id => not plan.variables[id].is_rounded())
+  }
+
   others = keys.filter(key => key.property is none and not plan.is_collected(key))
-  fixed = carrying.determined(others.map(key => key.variable), dependencies(plan))
+  fixed = carrying.determined(others.map(key => key.variable), exact)
   for key in keys {
     if not fixed.has(key.variable) { check_comparable(plan, key.variable) }
   }

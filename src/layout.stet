@@ -2,11 +2,14 @@
 import ./carrying { Demand }
 import ./paths { Edge, Path, arrows }
 import ./plan { Part, Plan, Reading, Stage, grouping_reads, parts_read }
+import ./rounding { unsteady_variables }
 import ./rules { binds, matches, reads_in_scope }
 
 // For each of its parts, a stage has a list of paths, and what a side part has to be handed.
 pub data StageLayout { carried: List<Int>, patterns: List<List<Path>>, imports: List<List<Int>> }
-pub data Layout { stages: List<StageLayout>, read_variables: Set<Int> }
+
+// If an unsteady variable is carried, one of its values is picked for each group.
+pub data Layout { stages: List<StageLayout>, read_variables: Set<Int>, unsteady: Set<Int> }
 
 // The paths hold each of the part's links once and the right way, and no other. No node is left
 // out.
@@ -110,6 +113,7 @@ pub fn lay_out(plan: Plan, outputs: [Reading]) -> Layout {
       imports: plan.stages[at].parts.map(part => imports_of(plan.stages[at], part)),
     }),
     read_variables: Set.of(demands.flat_map(demand => demand.reads)),
+    unsteady: unsteady_variables(plan),
   }
 }
 

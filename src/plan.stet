@@ -35,8 +35,17 @@ pub data Variable {
   // How many levels of its list were collected, and so are in no particular order.
   collected_levels: Int = 0,
 
-  // Whether it's a total that's null when it has no values.
-  may_be_missing: Bool = false,
+  // Which kind of total or answer it is, if it's one.
+  aggregate: Aggregate? = none,
+}
+
+// These totals are null when they have no values.
+pub fn Variable.may_be_missing(self) -> Bool { @aggregate is some(:average | :least | :greatest) }
+
+// A side part is run for each row, and may add up the same values in another order each time. So
+// these answers can differ in their last digits, even between rows that hand it the same values.
+pub fn Variable.is_rounded(self) -> Bool {
+  @role == :answer and @kind is :float and @aggregate is some(:sum | :average)
 }
 
 // A variable, or a property of one, where the query reads it.
@@ -139,8 +148,6 @@ pub table Aggregate | function: Str | is_distinct: Bool | is_list: Bool {
   greatest          | "max"         | false             | false
 }
 
-pub fn Aggregate.may_be_missing(self) -> Bool { self is :average | :least | :greatest }
-
 // A summary of a group's rows, or of a side part's matches. With no source, it counts them.
 pub data Total { variable: Int, aggregate: Aggregate, source: Reading? }
 
@@ -230,7 +237,7 @@ pub fn Plan.may_be_null(self, reading: Reading) -> Bool {
   variable = @variables[reading.variable]
   reading.property is not none
     or variable.property is not none
-    or variable.may_be_missing
+    or variable.may_be_missing()
     or (variable.origin.is_optional() and variable.role != :answer)
 }
 

@@ -305,8 +305,8 @@ pub fn Query.has_match(edit self, name: Str, side_part: PartHandle) -> Term fail
   @answer(name, :has_match, none, side_part)
 }
 
-// Counts the rows in each group. Given a side part, this and the other totals are of its
-// matches instead, and are among its answers.
+// Counts the rows in each group. Given a side part, this and the other totals are of its matches
+// instead, and are among its answers.
 pub fn Query.count_rows(edit self, name: Str, side_part: PartHandle? = none) -> Term fails Problem {
   @summarize(name, :count, none, side_part)
 }
@@ -494,7 +494,7 @@ fn Query.total(edit self, name: Str, aggregate: Aggregate, term: Term?) -> Term 
     kind,
     origin: Origin { stage, part: main_part },
     collected_levels,
-    may_be_missing: aggregate.may_be_missing(),
+    aggregate,
   })
 
   edit grouping = @plan.current().grouping else panic("that was checked above")
@@ -536,7 +536,7 @@ fn Query.answer(edit self, name: Str, aggregate: Aggregate, term: Term?, part: P
     origin,
     role: :answer,
     collected_levels,
-    may_be_missing: aggregate.may_be_missing(),
+    aggregate,
   })
 
   @plan.current().parts[origin.part].answers

@@ -130,7 +130,7 @@ fn resolve_check(plan: Plan, check: Check) -> List<Piece> fails Problem {
     :is_missing(term) => {
       // A node or a relationship is never null in the clause that matches it.
       reading = resolve_for_part(plan, term)
-      if term.properties.is_empty() and not plan.variables[reading.variable].may_be_missing {
+      if term.properties.is_empty() and not plan.variables[reading.variable].may_be_missing() {
         fail :not_a_property("{term}")
       }
 

@@ -4,7 +4,14 @@ import ./graphs { Cell, Graph, Node, Relationship, with_number }
 import ./parser { Clause, Expression, Item, NodePattern, Ordering, Pattern, Subquery, parse }
 
 type Row = Map<Text, Cell>
-type Database { graph: read Graph, parameters: read Map<Text, Value> }
+
+type Database {
+  graph: read Graph,
+  parameters: read Map<Text, Value>,
+
+  // In a subquery, this is the position of the row that it's being run for.
+  turn: Int = 0,
+}
 
 // Returns the rows. It panics unless the statement's parameters and columns are those of its text.
 pub fn run(statement: Statement, graph: Graph, ignores_limit: Bool = false) -> List<List<Cell>> {
@@ -40,7 +47,9 @@ fn Database.run_clauses(self, clauses: [Clause], start: Row) -> List<Row> {
       :project(items) => @passing(@project(rows, items, false, is_sorted), condition)
       :project_distinct(items) => @passing(@project(rows, items, true, is_sorted), condition)
       :pass_all(ordering) => @passing(@arrange(rows, ordering), condition)
-      :call(subquery) => rows.flat_map(row => @call(row, subquery))
+      :call(subquery) => List
+        .filled_by(rows.size, turn => turn)
+        .flat_map(turn => Database { ..self, turn }.call(rows[turn], subquery))
     }
 
     // An order only lasts until the next clause.
@@ -156,19 +165,17 @@ fn Database.project(
     ).push(row)
   }
 
-  // A database may see unsorted rows in any order, so neighboring lists get opposite ones.
+  // A database may see unsorted rows in any order, so neighboring totals get opposite ones.
   var projected = List<Row>()
   for _, group in groups {
     var row = Row()
     for at, item in items {
-      is_reversed = not is_sorted and (projected.size + at) % 2 == 1
+      is_reversed = not is_sorted and (@turn + projected.size + at) % 2 == 1
       cell = @item(item, if is_reversed { group.reversed() } else { group })
-      row[item.name] = if item.tests_count {
-        :boolean(cell != :integer(0))
-      } else if item.converts {
-        :float(as_float(cell))
-      } else {
-        cell
+      row[item.name] = match (item.outer_function, cell) {
+        (some("toFloat"), _) => :float(as_float(cell))
+        (some("head"), :list(cells)) => cells.first() else :null
+        else => if item.tests_count { :boolean(cell != :integer(0)) } else { cell }
       }
     }
 

@@ -24,8 +24,8 @@ pub data Item {
   // Whether the function is followed by "> 0".
   tests_count: Bool = false,
 
-  // Whether the function is inside a toFloat.
-  converts: Bool = false,
+  // The toFloat or head that the function is inside.
+  outer_function: Text? = none,
 }
 
 // What's inside a CALL. It only sees the variables that it imports, and its last clause is a
@@ -177,8 +177,8 @@ fn Parser.items(edit self) -> List<Item> {
   items
 }
 
-fn Parser.function(edit self) -> Text? {
-  for name in ["count", "collect", "sum", "avg", "min", "max"] {
+fn Parser.function(edit self, names: [Str]) -> Text? {
+  for name in names {
     if @input.eat_token("{name}(") { return name }
   }
 
@@ -186,15 +186,22 @@ fn Parser.function(edit self) -> Text? {
 }
 
 fn Parser.item(edit self) -> Item {
-  converts = @input.eat_token("toFloat(")
-  function = @function()
+  outer_function = @function(["toFloat", "head"])
+  function = @function(["count", "collect", "sum", "avg", "min", "max"])
   is_distinct = @keyword("DISTINCT")
   expression = if @input.eat_token("*") { none } else { @operand() }
   if function is not none { @input.expect_token(")") }
-  if converts { @input.expect_token(")") }
+  if outer_function is not none { @input.expect_token(")") }
   tests_count = function == "count" and @input.eat_token("> 0")
   if @keyword("AS") {
-    return Item { name: @variable(), function, is_distinct, expression, tests_count, converts }
+    return Item {
+      name: @variable(),
+      function,
+      is_distinct,
+      expression,
+      tests_count,
+      outer_function,
+    }
   }
 
   (none, some(:variable(name))) = (function, expression) else panic("an expression needs an alias")

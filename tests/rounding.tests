@@ -1,0 +1,104 @@
+// A side part is run again for each row, and may add its floats in another order each time. The
+// last digit of its sum or average can then differ between rows, and that mustn't split a group.
+import graph_query { Query, SidePart, Term }
+import ./database { run }
+import ./graphs { Cell, Graph, Node, Relationship }
+import ./movies { movie_query }
+
+// One actor was in the first three movies. Their prices add up to 0.6 backward, and to a little
+// more forward.
+fn cheap_movies() -> Graph {
+  movies = [0.1, 0.2, 0.3, 0.6].map(price => Node {
+    label: "Movie",
+    properties: Map<Text, Cell>.of_pairs([("price", :float(price))]),
+  })
+
+  Graph {
+    nodes: movies + [Node { label: "Person" }],
+    relationships: List.filled_by(3, to => Relationship { from: 4, kind: "ACTED_IN", to }),
+  }
+}
+
+// Returns a query that has a row for each of an actor's roles, with the actor, and then a side part
+// that has the prices of all of that actor's movies.
+fn roles_with_prices() -> (Query, Term, SidePart, Term) {
+  var query = movie_query()
+  actor = query.node("actor", "Person")
+  query.link(actor, "ACTED_IN", query.node("movie", "Movie"))
+  side = query.side_part()
+  film = query.node("film", "Movie", side)
+  query.link(actor, "ACTED_IN", film)
+  (query, actor, side, film.property("price"))
+}
+
+fn first_column(query: Query) -> List<Cell> {
+  run(query.build(), cheap_movies()).map(row => row[0])
+}
+
+test "a side part's sum of floats or average is carried without splitting a group" {
+  var (query, actor, side, price) = roles_with_prices()
+  cost = if each(true, false) {
+    query.sum("cost", price, side)
+  } else {
+    query.average("cost", price, side)
+  }
+
+  var ungrouped = copy query
+  ungrouped.output("cost", cost)
+  costs = first_column(ungrouped)
+  expect costs[0] != costs[1]
+
+  query.group_by([actor])
+  var uncounted = copy query
+  uncounted.output("cost", cost)
+  expect first_column(uncounted) is [one] and costs.has(one)
+  expect uncounted.build().text.contains("\nWITH actor, head(collect(cost)) AS cost\n")
+
+  query.output("roles", query.count_rows("roles"))
+  query.output("cost", cost)
+  expect first_column(query) == [:integer(3)]
+}
+
+test "nor is a group split by an answer that depends on one" {
+  var (query, actor, side, price) = roles_with_prices()
+  (cost, films) = (query.sum("cost", price, side), query.count_rows("films", side))
+  others = query.side_part()
+  query.filter(query.node("other", "Movie", others).property("price").less_than(cost), others)
+  cheaper = query.count_rows("cheaper", others)
+  query.group_by([actor])
+  query.output("roles", query.count_rows("roles"))
+  query.output("cheaper", cheaper)
+  query.output("films", films)
+  expect first_column(query) == [:integer(3)]
+  expect query.build().text
+    .contains("WITH actor, films, head(collect(cheaper)) AS cheaper, count(*) AS roles")
+}
+
+test "nor by a total that had one as a key" {
+  var (query, actor, side, price) = roles_with_prices()
+  query.group_by([actor, query.sum("cost", price, side)])
+  roles = query.count_rows("roles")
+  query.group_by([actor])
+  query.output("actor", actor)
+  query.output("roles", roles)
+  expect first_column(query) == [:node(4)]
+}
+
+test "a list that had one as a key can only be a key beside it" {
+  var (query, actor, side, price) = roles_with_prices()
+  cost = query.sum("cost", price, side)
+  query.group_by([actor, cost])
+  names = query.collect("names", actor.property("name"))
+  expect query.group_by([actor, names]) fails :unordered_list("names")
+  expect query.group_by([actor, cost, names]) succeeds
+}
+
+test "a group's own average has just one value, and is carried as it is" {
+  var query = movie_query()
+  (actor, movie) = (query.node("actor", "Person"), query.node("movie", "Movie"))
+  query.link(actor, "ACTED_IN", movie)
+  query.group_by([actor])
+  query.output("usual", query.average("usual", movie.property("price")))
+  query.group_by([actor])
+  expect query.build().text.lines()[2] == "WITH DISTINCT actor, usual"
+}
