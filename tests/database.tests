@@ -9,14 +9,22 @@ type Database {
   graph: read Graph,
   parameters: read Map<Text, Value>,
 
+  // Whether floats are added smallest first, and so are always rounded in the same way.
+  is_steady: Bool,
+
   // In a subquery, this is the position of the row that it's being run for.
   turn: Int = 0,
 }
 
 // Returns the rows. It panics unless the statement's parameters and columns are those of its text.
-pub fn run(statement: Statement, graph: Graph, ignores_limit: Bool = false) -> List<List<Cell>> {
+pub fn run(
+  statement: Statement,
+  graph: Graph,
+  ignores_limit: Bool = false,
+  is_steady: Bool = false,
+) -> List<List<Cell>> {
   parsed = parse(statement.text)
-  database = Database { graph, parameters: statement.parameters }
+  database = Database { graph, parameters: statement.parameters, is_steady }
   rows = database.run_clauses(parsed.clauses, Row())
   columns = parsed.clauses[parsed.clauses.size - 1].scope
   if columns != statement.columns.map(column => column.name) { panic("the columns are wrong") }
@@ -195,6 +203,7 @@ fn Database.item(self, item: Item, group: [Row]) -> Cell {
     if cell != :null and not (item.is_distinct and cells.has(cell)) { cells.push(cell) }
   }
 
+  if @is_steady and function is "sum" | "avg" { cells.sort_with(precedes) }
   match function {
     "count" => :integer(cells.size)
     "collect" => :list(cells)

@@ -34,10 +34,16 @@ pub fn Rule.subjects(self) -> List<Subject> {
 
 // A node, a link or a total, which is an answer if it isn't in the main part. Only a link can lack
 // a name.
-pub data Variable { name: Text?, kind: Type, stage: Int, part: Int }
+pub data Variable { name: Text?, kind: Type, stage: Int, part: Int, summary: Summary? }
 
-pub fn Variable.is_total(self) -> Bool { @kind is :integer | :boolean | :list(_) }
+pub fn Variable.is_total(self) -> Bool { @summary is not none }
 pub fn Variable.is_answer(self) -> Bool { @is_total() and @part > 0 }
+pub fn Variable.may_be_missing(self) -> Bool { @summary is some(:average | :least | :greatest) }
+
+// Says whether it's a side part's answer that depends on the order in which it adds things up.
+fn Variable.is_rounded(self) -> Bool {
+  @is_answer() and (@summary == :average or (@summary == :sum and @kind == :float))
+}
 
 pub data Link { id: Int, from: Int, kind: Text, to: Int }
 
@@ -58,8 +64,19 @@ pub fn Part.subjects(self) -> List<Subject> {
     + @answers.flat_map(answer => answer.subjects())
 }
 
-pub type Summary = count_rows | count | count_distinct | collect | collect_distinct | has_match
-pub data Total { id: Int, summary: Summary, subject: Subject }
+pub type Summary =
+  | count_rows
+  | count
+  | count_distinct
+  | collect
+  | collect_distinct
+  | sum
+  | average
+  | least
+  | greatest
+  | has_match
+
+pub data Total { id: Int, summary: Summary, subject: Subject, of_floats: Bool }
 
 pub fn Total.subjects(self) -> List<Subject> {
   if @summary is :count_rows | :has_match { [] } else { [@subject] }
@@ -89,7 +106,7 @@ pub fn Request.type_of(self, subject: Subject) -> Type {
 
 pub fn Request.may_be_null(self, subject: Subject) -> Bool {
   variable = @variables[subject.id]
-  subject.is_x or (variable.part > 0 and not variable.is_answer())
+  subject.is_x or variable.may_be_missing() or (variable.part > 0 and not variable.is_answer())
 }
 
 pub fn Request.part_of(self, id: Int) -> Part {
@@ -128,18 +145,32 @@ pub fn Request.can_read(self, stage: Int, subject: Subject) -> Bool {
   not keys.is_empty() and @determines(keys, subject) and @can_read(stage - 1, subject)
 }
 
-pub fn Request.determines(self, keys: [Subject], subject: Subject) -> Bool {
+// Unless it's asked for exactly, this disregards rounding.
+pub fn Request.determines(self, keys: [Subject], subject: Subject, exactly: Bool = false) -> Bool {
   variable = @variables[subject.id]
   if keys.has(subject) or keys.has(Subject { id: subject.id }) { return true }
   if not variable.is_answer() {
     return variable.is_total()
-      and @stages[variable.stage - 1].keys.all(key => @determines(keys, key))
+      and @stages[variable.stage - 1].keys.all(key => @determines(keys, key, exactly))
   }
 
   part = @part_of(subject.id)
-  variable.kind is :integer | :boolean
+  variable.kind is not :list(_)
+    and not (exactly and variable.is_rounded())
     and part.cut is none
-    and @used_by(part).all(used => @determines(keys, used))
+    and @used_by(part).all(used => @determines(keys, used, exactly))
+}
+
+pub fn Request.depends_on_rounding(self, id: Int) -> Bool {
+  variable = @variables[id]
+  if not variable.is_total() { return false }
+  inputs = if variable.is_answer() {
+    @used_by(@part_of(id))
+  } else {
+    @stages[variable.stage - 1].keys
+  }
+
+  variable.is_rounded() or inputs.any(input => @depends_on_rounding(input.id))
 }
 
 type Row = Map<Int, Cell>
@@ -232,6 +263,7 @@ fn Request.standing(self, row: [Cell]) -> List<Int> {
 fn rank(value: Cell, descends: Bool) -> Int {
   size = match value {
     :integer(n) | :node(n) | :relationship(n) => n
+    :float(number) => Int(number.bits())  // None is negative, so they sort as their bits do.
     :boolean(is_true) => if is_true { 1 } else { 0 }
     :null => Int.max_value()
     else => panic("the model doesn't sort by {value}")
@@ -280,16 +312,25 @@ fn with_each(rows: [Row], id: Int, choices: Int, choose: fn(Row, Int) -> Cell?) 
   longer
 }
 
+fn number_in(value: Cell) -> F64? {
+  match value {
+    :integer(n) => F64(n)
+    :float(n) => n
+    else => none
+  }
+}
+
 // Returns 0 for false, 1 for unknown and 2 for true.
 fn truth(graph: Graph, row: Row, rule: Rule) -> Int {
   match rule {
     :below(subject, limit) => {
-      :integer(n) = cell(graph, row, subject) else return 1
-      if n < limit { 2 } else { 0 }
+      n = number_in(cell(graph, row, subject)) else return 1
+      if n < F64(limit) { 2 } else { 0 }
     }
     :same(a, b) => {
       (left, right) = (cell(graph, row, a), cell(graph, row, b))
-      if left == :null or right == :null { 1 } else if left == right { 2 } else { 0 }
+      is_same = left == right or (number_in(left) is some(n) and number_in(right) == n)
+      if left == :null or right == :null { 1 } else if is_same { 2 } else { 0 }
     }
     :missing(subject) => if cell(graph, row, subject) == :null { 2 } else { 0 }
     :equals(subject, value) => if cell(graph, row, subject) == :boolean(value) { 2 } else { 0 }
@@ -325,5 +366,18 @@ fn summed(graph: Graph, total: Total, rows: [Row]) -> Cell {
     :count_distinct => :integer(unique.size)
     :collect => :list(cells)
     :collect_distinct => :list(unique)
+    :sum if total.of_floats => :float(float_sum(cells))
+    :sum =>
+      :integer(cells.sum(found => if found is :integer(n) { n } else { panic("it's no integer") }))
+    :average => if cells.is_empty() { :null } else { :float(float_sum(cells) / F64(cells.size)) }
+    :least => cells.min_by(found => rank(found, descends: false)) else :null
+    :greatest => cells.max_by(found => rank(found, descends: false)) else :null
   }
+}
+
+// Adds the smallest first, so that the rounding doesn't depend on the order of the rows.
+fn float_sum(cells: [Cell]) -> F64 {
+  var sum = 0.0
+  for number in cells.filter_map(number_in).sorted_by(number => number) { sum += number }
+  sum
 }

@@ -11,6 +11,9 @@ pub data Outline {
   // For each WITH, the totals that it passes on, and how many other things it groups by.
   groupings: List<(Set<Text>, Int)>,
 
+  // For each WITH, the totals that it passes on by picking a value, and so doesn't group by.
+  picks: List<Set<Text>>,
+
   // For each side part, how many variables it's handed.
   imports: List<Int>,
   sorts: List<(Expression, Bool)>,
@@ -20,7 +23,7 @@ pub data Outline {
 pub fn of_text(statement: Statement) -> Outline {
   parsed = parse(statement.text)
   var links = List<Text>(), groupings = List<(Set<Text>, Int)>(), totals = Set<Text>()
-  var imports = List<Int>()
+  var picks = List<Set<Text>>(), imports = List<Int>()
   for clause in parsed.clauses[..parsed.clauses.size - 1] {
     match clause.action {
       :find(patterns) | :find_optional(patterns) =>
@@ -38,14 +41,16 @@ pub fn of_text(statement: Statement) -> Outline {
       }
       :project(items) | :project_distinct(items) => {
         passed = Set.of(items.filter(item => item.function is none).map(item => item.name))
-        groupings.push((passed.intersection(totals), passed.difference(totals).size))
+        picked = Set.of(items.filter(item => item.outer_function == "head").map(item => item.name))
+        picks.push(picked)
+        groupings.push((passed.intersection(totals).union(picked), passed.difference(totals).size))
         totals.extend(items.filter(item => item.function is not none).map(item => item.name))
       }
     }
   }
 
   limit = parsed.ordering.limit.map(name => statement.parameters[name])
-  Outline { links: links.sorted(), groupings, imports, sorts: parsed.ordering.sorts, limit }
+  Outline { links: links.sorted(), groupings, picks, imports, sorts: parsed.ordering.sorts, limit }
 }
 
 fn links_in(stage: Int, pattern: Pattern) -> List<Text> {
@@ -68,9 +73,14 @@ pub fn of_request(request: Request) -> Outline {
     }
   }
 
+  groupings = List.filled_by(request.last_stage(), before => grouping(request, before + 1))
   Outline {
     links: links.sorted(),
-    groupings: List.filled_by(request.last_stage(), before => grouping(request, before + 1)),
+    groupings,
+    picks: List.filled_by(
+      groupings.size,
+      before => picks(request, before + 1, groupings[before].0),
+    ),
     imports: request.stages
       .flat_map(stage => stage.parts.filter(part => not part.answers.is_empty()))
       .map(part => Set.of(request.used_by(part).map(used => used.id)).size),
@@ -100,4 +110,20 @@ fn grouping(request: Request, stage: Int) -> (Set<Text>, Int) {
     .filter(key => not request.variables[key.id].is_total())
     .filter(key => not key.is_x or not keys.has(Subject { id: key.id }))
   (Set.of(totals.map(each => name_of(request, each.id))), Set.of(others).size)
+}
+
+// What depends on rounding is only grouped by if it was named as a key.
+fn picks(request: Request, stage: Int, passed: Set<Text>) -> Set<Text> {
+  var picked = Set<Text>()
+  for id, variable in request.variables {
+    is_key = request.stages[stage - 1].keys.has(Subject { id })
+    if variable.name is some(name)
+        and passed.has(name)
+        and not is_key
+        and request.depends_on_rounding(id) {
+      picked.add(name)
+    }
+  }
+
+  picked
 }

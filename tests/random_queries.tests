@@ -124,10 +124,17 @@ fn Caller.any_name(edit self, prefix: Str, number: Int) -> Text {
   ["", "a\\b", "n0", "t3", "e4", "c0"][@rng.below(6)]
 }
 
-fn Caller.declare(edit self, take term: Term, take name: Text?, take kind: Type, part: Int) {
+fn Caller.declare(
+  edit self,
+  take term: Term,
+  take name: Text?,
+  take kind: Type,
+  part: Int,
+  summary: Summary? = none,
+) {
   if @terms.has(term) { panic("{term} stands for two things") }
   @terms.push(term)
-  @request.variables.push(Variable { name, kind, stage: @stage(), part })
+  @request.variables.push(Variable { name, kind, stage: @stage(), part, summary })
 }
 
 fn Caller.add_node(edit self, place: Place?) {
@@ -206,6 +213,10 @@ fn summarize(edit query: Query, name: Str, summary: Summary, source: Term, side:
     :count_distinct => query.count_distinct(name, source, side)
     :collect => query.collect(name, source, side)
     :collect_distinct => query.collect_distinct(name, source, side)
+    :sum => query.sum(name, source, side)
+    :average => query.average(name, source, side)
+    :least => query.least(name, source, side)
+    :greatest => query.greatest(name, source, side)
     :has_match => query.has_match(name, side else panic("only a side part has matches"))
   }
 }
@@ -214,27 +225,33 @@ fn Caller.type_of(self, total: Total) -> Type {
   match total.summary {
     :count_rows | :count | :count_distinct => :integer
     :collect | :collect_distinct => :list(@request.type_of(total.subject))
+    :sum | :least | :greatest => @request.type_of(total.subject)
+    :average => :float
     :has_match => :boolean
   }
 }
 
+// Returns the next total, which is any of the first few kinds.
+fn Caller.any_total(edit self, kinds: Int) -> Total {
+  (subject, summary) = (@any_subject(), Summary.all[@rng.below(kinds)])
+  Total { id: @terms.size, summary, subject, of_floats: @request.type_of(subject) == :float }
+}
+
 fn Caller.add_total(edit self) {
-  (id, subject, summary) = (@terms.size, @any_subject(), Summary.all[@rng.below(5)])
-  (name, source) = (@any_name("t", id), @term(subject))
-  total = Total { id, summary, subject }
+  total = @any_total(Summary.all.size - 1)
+  (name, summary, source) = (@any_name("t", total.id), total.summary, @term(total.subject))
   faults = refusals.of_total(@request, name, total)
   term = @attempt(faults, query => summarize(edit query, name, summary, source, none)) else return
-  @declare(term, name, @type_of(total), 0)
+  @declare(term, name, @type_of(total), 0, summary)
   @request.stages[@stage() - 1].totals.push(total)
 }
 
 fn Caller.add_answer(edit self, place: Place) {
-  (id, subject, summary) = (@terms.size, @any_subject(), Summary.all[@rng.below(6)])
-  (name, source, handle) = (@any_name("a", id), @term(subject), @handle(place))
-  answer = Total { id, summary, subject }
+  (answer, handle) = (@any_total(Summary.all.size), @handle(place))
+  (name, summary, source) = (@any_name("a", answer.id), answer.summary, @term(answer.subject))
   faults = refusals.of_answer(@request, name, answer, place)
   term = @attempt(faults, query => summarize(edit query, name, summary, source, handle)) else return
-  @declare(term, name, @type_of(answer), place.part)
+  @declare(term, name, @type_of(answer), place.part, summary)
   @part(place.part).answers.push(answer)
 }
 
@@ -420,6 +437,29 @@ fn Caller.any_statement_with_side_parts(edit self) -> Statement? {
   @attempt(refusals.of_build(@request), query => query.build())
 }
 
+// Other queries seldom total a float, or carry what depends on one. These ask side questions, group
+// and total over and over.
+fn Caller.any_statement_of_floats(edit self) -> Statement? {
+  @is_careful = true
+  while @terms.size < 2 { @add_node(none) }
+  for _ in 0..2 + @rng.below(2) {
+    for _ in 0..2 {
+      place = @start_part(is_side: true)
+      while @part(place.part).labels.is_empty() { @add_node(place) }
+      if @one_in(2) { @add_filter(place) }
+      while @part(place.part).answers.size < 3 { @add_answer(place) }
+    }
+
+    if @one_in(3) { @add_filter() }
+    if not @add_grouping() { continue }
+    for _ in 0..@rng.below(6) { @add_total() }
+  }
+
+  for _ in 0..@terms.size { @add_output() }
+  for _ in 0..@rng.below(3) { @add_sort() }
+  @attempt(refusals.of_build(@request), query => query.build())
+}
+
 fn Caller.any_x(edit self) -> Map<Text, Cell> {
   if @one_in(5) { Map() } else { with_number(@words.x, @rng.below(3)) }
 }
@@ -440,7 +480,7 @@ fn Caller.any_graph(edit self) -> Graph {
 
 fn has_type(graph: Graph, cell: Cell, kind: Type) -> Bool {
   match (cell, kind) {
-    (:integer(_), :integer) | (:boolean(_), :boolean) => true
+    (:integer(_), :integer) | (:float(_), :float) | (:boolean(_), :boolean) => true
     (:node(id), :node(label)) => graph.nodes[id].label == label
     (:relationship(id), :relationship(name)) => graph.relationships[id].kind == name
     (:list(items), :list(item)) => items.all(each => has_type(graph, each, item))
@@ -468,7 +508,7 @@ fn check_query(seed: u64, ask: fn(edit Caller) -> Statement?) -> Text? {
   if statement.columns != columns { panic("seed {seed} has the wrong columns") }
   for _ in 0..3 {
     graph = caller.any_graph()
-    rows = run(statement, graph, ignores_limit: true)
+    rows = run(statement, graph, ignores_limit: true, is_steady: true)
     for row in rows {
       for at, column in statement.columns {
         if not fits(graph, row[at], column) { panic("seed {seed} misdescribes {column.name}") }
@@ -484,7 +524,7 @@ fn check_query(seed: u64, ask: fn(edit Caller) -> Statement?) -> Text? {
       panic("seed {seed} has a list in the wrong order")
     }
 
-    result = if request.limit is none { rows } else { run(statement, graph) }
+    result = if request.limit is none { rows } else { run(statement, graph, is_steady: true) }
     if not request.is_sorted_and_cut(result, expected) { panic("seed {seed} is wrongly sorted") }
     has_rows = has_rows or not rows.is_empty()
   }
@@ -505,6 +545,7 @@ test "many queries agree with the model, and between them use every feature" {
   features = [
     "OPTIONAL MATCH", "<-[", ")-[:R]->(", " OR ", "NOT (", "WITH DISTINCT", "collect(", "_x",
     "count(*)", ", t", "`is-a`", "`in`", "_unit_price $p1`", "r_2", "``", " DESC", "LIMIT",
+    "sum(", "avg(", "min(", "max(",
   ]
   expect features.filter(feature => texts.count(text => text.contains(feature)) < 100).is_empty()
 }
@@ -531,6 +572,10 @@ test "many queries with side parts agree with the model, and between them use ev
     "}\nCALL",
     "}\nWITH DISTINCT",
     "  RETURN collect(",
+    "  RETURN sum(",
+    "  RETURN avg(",
+    "  RETURN min(",
+    "  RETURN max(",
   ]
   expect features.filter(feature => texts.count(text => text.contains(feature)) < 100).is_empty()
 }
@@ -542,6 +587,16 @@ test "no answer depends on the order in which a list was collected" {
   })
 
   expect texts.count(text => text.count("collect(") > 1) > 1000
+}
+
+test "floats keep their type, and what depends on their rounding is never made a key" {
+  set_time_limit(120s)
+  texts = List.filled_by(3000, seed => u64(seed)).filter_map(seed => {
+    check_query(seed, caller => caller.any_statement_of_floats())
+  })
+
+  features = ["toFloat(sum(", "head(collect(a", "head(collect(t", "avg(a", "min(a", "max(t"]
+  expect features.filter(feature => texts.count(text => text.contains(feature)) < 25).is_empty()
 }
 
 test "calls are refused for every reason, and only when they should be" {

@@ -13,6 +13,7 @@ pub type Fault =
   | unknown_property
   | not_a_node
   | type_mismatch
+  | cannot_total
   | not_a_property
   | unordered_list
   | ambiguous_filter
@@ -42,6 +43,7 @@ pub table fault_of(problem: Problem) -> Fault? {
   :unknown_property(_)    => :unknown_property
   :not_a_node(_)          => :not_a_node
   :type_mismatch(_)       => :type_mismatch
+  :cannot_total(_, _)     => :cannot_total
   :not_a_property(_)      => :not_a_property
   :unordered_list(_)      => :unordered_list
   :ambiguous_filter       => :ambiguous_filter
@@ -108,18 +110,21 @@ pub fn of_filter(request: Request, rule: Rule, place: Place?) -> List<Fault> {
 
 fn of_comparison(request: Request, comparison: Rule) -> List<Fault> {
   match comparison {
-    :below(subject, _) => when(request.type_of(subject) != :integer, :type_mismatch)
+    :below(subject, _) => when(not is_number(request.type_of(subject)), :type_mismatch)
     :same(a, b) => when(not are_alike(request.type_of(a), request.type_of(b)), :type_mismatch)
       + of_compared(request, [a, b])
     :equals(subject, _) => when(request.type_of(subject) != :boolean, :type_mismatch)
-    :missing(subject) => when(not subject.is_x, :not_a_property)
+    :missing(subject) =>
+      when(not subject.is_x and not request.variables[subject.id].may_be_missing(), :not_a_property)
     else => panic("that isn't a comparison")
   }
 }
 
+fn is_number(kind: Type) -> Bool { kind == :integer or kind == :float }
+
 fn are_alike(a: Type, b: Type) -> Bool {
   if (a, b) is (:list(left), :list(right)) { return are_alike(left, right) }
-  a == b or (a, b) is (:node(_), :node(_))
+  a == b or (is_number(a) and is_number(b)) or (a, b) is (:node(_), :node(_))
 }
 
 // The model has no list properties, so every list was collected.
@@ -133,7 +138,7 @@ pub fn of_grouping(request: Request, keys: [Subject]) -> List<Fault> {
   others = keys.filter(key => not is_collected(request, key))
   of_ending_stage(request)
     + of_terms(request, request.last_stage(), keys)
-    + of_compared(request, keys.filter(key => not request.determines(others, key)))
+    + of_compared(request, keys.filter(key => not request.determines(others, key, exactly: true)))
 }
 
 pub fn of_total(request: Request, name: Str, total: Total) -> List<Fault> {
@@ -142,12 +147,17 @@ pub fn of_total(request: Request, name: Str, total: Total) -> List<Fault> {
   of_variable_name(request, name)
     + when(stage == 0 or has_matched, :no_grouping)
     + of_terms(request, max(stage - 1, 0), total.subjects())
-    + of_repeats(request, total)
+    + of_source(request, total)
 }
 
-fn of_repeats(request: Request, total: Total) -> List<Fault> {
-  drops_repeats = total.summary is :count_distinct | :collect_distinct
-  if drops_repeats { of_compared(request, total.subjects()) } else { [] }
+// The model has no texts, so only a number has a least or a greatest.
+fn of_source(request: Request, total: Total) -> List<Fault> {
+  match total.summary {
+    :count_distinct | :collect_distinct => of_compared(request, total.subjects())
+    :sum | :average | :least | :greatest =>
+      when(not is_number(request.type_of(total.subject)), :cannot_total)
+    else => []
+  }
 }
 
 pub fn of_answer(request: Request, name: Str, answer: Total, place: Place) -> List<Fault> {
@@ -156,7 +166,7 @@ pub fn of_answer(request: Request, name: Str, answer: Total, place: Place) -> Li
     + when(not part.is_side, :not_a_side_part)
     + when(part.labels.is_empty() and part.links.is_empty(), :empty_side_part)
     + of_part_terms(request, answer.subjects())
-    + of_repeats(request, answer)
+    + of_source(request, answer)
     + of_place(request, answer.subjects().map(subject => subject.id), place)
       .filter(fault => fault != :closed_side_part)
   if not faults.is_empty() { return faults }
