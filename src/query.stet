@@ -16,9 +16,9 @@ import ./resolving {
 }
 import ./rules {
   adds_no_links, finds_properties, groups_are_kept, has_link, holds_own_links, holds_own_roles,
-  is_answered, is_grouped_by, is_not_optional, keeps_all, keeps_groups, keys_hold_properties,
-  keys_of, knows_origins, links_in, reads_in_order, reads_in_scope, reads_nothing_optional,
-  totals_of,
+  is_answered, is_grouped_by, is_not_optional, is_well_typed, keeps_all, keeps_groups,
+  keys_hold_properties, keys_of, knows_origins, links_in, reads_in_order, reads_in_scope,
+  reads_nothing_optional, suits, totals_of,
 }
 import ./schema { Schema, Type }
 import ./terms { Term }
@@ -478,6 +478,16 @@ fn Query.total(edit self, name: Str, aggregate: Aggregate, term: Term?) -> Term 
       }
   }
 
+  // Its column has the right type, and may be null just if it can lack a value.
+  claim if succeeds {
+    own = Reading { variable: result.variable }
+    @plan.may_be_null(own) == (aggregate is :average | :least | :greatest)
+      and if term is some(given) {
+        source_type = (old @plan).type_of(resolve_in_stage(old @plan, last - 1, given))
+        is_well_typed(aggregate, source_type, @plan.type_of(own))
+      }
+  }
+
   @check_new_name(name)
 
   // A total wouldn't see the rows of newer links, so the caller has probably left out a group_by.
@@ -519,6 +529,16 @@ fn Query.answer(edit self, name: Str, aggregate: Aggregate, term: Term?, part: P
       }
   }
 
+  // Its column has the right type, and may be null just if it can lack a value.
+  claim if succeeds {
+    own = Reading { variable: result.variable }
+    @plan.may_be_null(own) == (aggregate is :average | :least | :greatest)
+      and if term is some(given) {
+        source_type = (old @plan).type_of(resolve_for_part(old @plan, given))
+        is_well_typed(aggregate, source_type, @plan.type_of(own))
+      }
+  }
+
   @check_new_name(name)
   if not part.is_side { fail :not_a_side_part }
   @check_handle(part)
@@ -548,6 +568,10 @@ fn Query.answer(edit self, name: Str, aggregate: Aggregate, term: Term?, part: P
 
 // Returns a total's type, and how many levels of it are collected.
 fn type_of_total(plan: Plan, aggregate: Aggregate, source: Reading?) -> (Type, Int) fails Problem {
+  claim if not aggregate.is_distinct and source is some(reading) {
+    succeeds == suits(aggregate, plan.type_of(reading))
+  }
+
   if aggregate.is_distinct and source is some(reading) { check_comparable(plan, reading.variable) }
   match (aggregate, source) {
     (:collect | :collect_distinct, some(reading)) =>

@@ -1,8 +1,10 @@
 // The terms in which a query's claims describe its plan. None of this runs.
 import ./paths { Edge }
 import ./plan {
-  Filter, Key, Origin, Part, Plan, Reading, Role, Stage, Total, Variable, grouping_reads, main_part,
+  Aggregate, Filter, Key, Origin, Part, Plan, Reading, Role, Stage, Total, Variable, grouping_reads,
+  main_part,
 }
+import ./schema { Type }
 
 // The part's links have variables of its own, and no two have the same one.
 pub spec fn holds_own_links(part: Part, origin: Origin, variables: [Variable]) -> Bool {
@@ -302,5 +304,23 @@ pub spec fn is_answered(stage: Stage) -> Bool {
         and part.filters.is_empty()
         and part.sorts.is_empty()
     }
+  }
+}
+
+// A sum or an average is of a number, and a least or a greatest may be of a text too.
+pub spec fn suits(aggregate: Aggregate, source: Type) -> Bool {
+  match aggregate {
+    :sum | :average => source is :integer | :float
+    :least | :greatest => source is :integer | :float | :text
+    else => true
+  }
+}
+
+// Says whether a total's type and its source's are right, if it's one of those four.
+pub spec fn is_well_typed(aggregate: Aggregate, source: Type, kind: Type) -> Bool {
+  suits(aggregate, source) and match aggregate {
+    :average => kind is :float
+    :sum | :least | :greatest => kind == source
+    else => true
   }
 }
