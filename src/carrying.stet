@@ -7,7 +7,7 @@
 pub data Dependency { keys: List<Int>, totals: List<Int> }
 
 // Says whether two rows could agree on just these variables.
-pub spec fn is_possible(agreed: Set<Int>, earlier: [Dependency]) -> Bool {
+pub spec fn is_possible(agreed: SpecSet<Int>, earlier: [Dependency]) -> Bool {
   every dependency in earlier {
     if every key in dependency.keys { agreed.has(key) } {
       every total in dependency.totals { agreed.has(total) }
@@ -18,7 +18,7 @@ pub spec fn is_possible(agreed: Set<Int>, earlier: [Dependency]) -> Bool {
 // Returns the variables in scope, apart from the keys, that can be carried through a grouping.
 pub fn carriable(scope: [Int], keys: [Int], earlier: [Dependency]) -> List<Int> {
   // Two rows in the same group agree on whatever is carried, so no group is split.
-  claim every agreed: Set<Int> {
+  claim every agreed: SpecSet<Int> {
     if is_possible(agreed, earlier) and every key in keys { agreed.has(key) } {
       every variable in result { agreed.has(variable) }
     }
@@ -46,9 +46,9 @@ pub fn carriable(scope: [Int], keys: [Int], earlier: [Dependency]) -> List<Int> 
 
 // Returns the keys, and the earlier totals that have one value wherever the keys do.
 pub fn determined(keys: [Int], earlier: [Dependency]) -> Set<Int> {
-  claim every agreed: Set<Int> {
+  claim every agreed: SpecSet<Int> {
     if is_possible(agreed, earlier) and every key in keys { agreed.has(key) } {
-      agreed.has_all(result)
+      every variable in result { agreed.has(variable) }
     }
   }
 
@@ -61,9 +61,9 @@ pub fn determined(keys: [Int], earlier: [Dependency]) -> Set<Int> {
   var fixed = Set.of(keys)
   for at, dependency in earlier {
     // Two rows that agree on the keys agree on all that has been found so far.
-    invariant every agreed: Set<Int> {
+    invariant every agreed: SpecSet<Int> {
       if is_possible(agreed, earlier) and every key in keys { agreed.has(key) } {
-        agreed.has_all(fixed)
+        every variable in fixed { agreed.has(variable) }
       }
     }
 

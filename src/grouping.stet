@@ -5,7 +5,7 @@ import ./problem { Problem }
 import ./resolving { check_comparable }
 import ./rules {
   binds, could_agree, finds_properties, fixes_answers, holds_property, holds_source, is_grouped_by,
-  keeps_groups, keys_hold_properties, keys_of, reads_in_scope, starts_with,
+  keeps_groups, keys_hold_properties, keys_of, reads_in_scope, starts_with, totals_of,
 }
 
 // A collected list can only be a key if the other keys determine it. Otherwise it would split a
@@ -36,7 +36,7 @@ pub fn begin_stage(edit plan: Plan, keys: [Reading]) {
   claim is_grouped_by(plan.stages[at], keys)
   claim keys_hold_properties(keys_of(plan.stages[at]), plan.variables)
   claim keeps_properties(old plan, plan)
-  claim identical(plan.stages[at].parts, [Part {}])
+  claim identical(plan.stages[at].parts, [Part {}]) and totals_of(plan.stages[at]).is_empty()
   claim identical(plan.optional_sides, (old plan).optional_sides)
   claim every id in plan.stages[at].scope {
     (old plan).stages[at - 1].scope.has(id) or plan.variables.get(id)?.role == :ordinary
@@ -60,7 +60,7 @@ pub fn begin_stage(edit plan: Plan, keys: [Reading]) {
 
 // Each one comes after those that its keys depend on.
 fn dependencies(plan: Plan) -> List<Dependency> {
-  claim every agreed: Set<Int> {
+  claim every agreed: SpecSet<Int> {
     if finds_properties(plan) and could_agree(agreed, plan, plan.stages.size) {
       is_possible(agreed, result)
     }
@@ -85,7 +85,7 @@ fn dependencies(plan: Plan) -> List<Dependency> {
 // for each row, and that can change the order of a list, or which matches a cut keeps.
 fn side_dependency(plan: Plan, stage: Stage, part: Part) -> Dependency? {
   claim if result is some(dependency) and finds_properties(plan) {
-    every agreed: Set<Int> {
+    every agreed: SpecSet<Int> {
       if fixes_answers(agreed, part, stage.scope, plan.variables)
           and every key in dependency.keys { agreed.has(key) } {
         every total in dependency.totals { agreed.has(total) }

@@ -2,8 +2,8 @@
 import ./carrying { Demand }
 import ./paths { Edge, Path, arrows }
 import ./plan { Part, Plan, Reading, Stage, grouping_reads, parts_read }
-import ./rounding { unsteady_variables }
-import ./rules { binds, matches, reads_in_scope }
+import ./rounding { has_all_unsteady, unsteady_variables }
+import ./rules { binds, knows_totals, matches, reads_in_order, reads_in_scope }
 
 // For each of its parts, a stage has a list of paths, and what a side part has to be handed.
 pub data StageLayout { carried: List<Int>, patterns: List<List<Path>>, imports: List<List<Int>> }
@@ -103,6 +103,7 @@ pub proof fn nothing_is_lacking(layout: Layout, plan: Plan, outputs: [Reading]) 
 
 pub fn lay_out(plan: Plan, outputs: [Reading]) -> Layout {
   claim follows_plan(result, plan, outputs)
+  claim if knows_totals(plan) and reads_in_order(plan) { has_all_unsteady(result.unsteady, plan) }
 
   demands = demands_of(plan, outputs)
   carried = carrying.carried(demands)

@@ -14,11 +14,12 @@ import ./resolving {
   check_comparable, is_readable, resolve_condition, resolve_for_part, resolve_in_stage,
   resolve_term,
 }
+import ./rounding { rounding_splits_no_group }
 import ./rules {
   adds_no_links, finds_properties, groups_are_kept, has_link, holds_own_links, holds_own_roles,
   is_answered, is_grouped_by, is_not_optional, is_well_typed, keeps_all, keeps_groups,
-  keys_hold_properties, keys_of, knows_origins, links_in, reads_in_order, reads_in_scope,
-  reads_nothing_optional, suits, totals_of,
+  keys_hold_properties, keys_of, knows_origins, knows_totals, links_in, reads_in_order,
+  reads_in_scope, reads_nothing_optional, suits, totals_of,
 }
 import ./schema { Schema, Type }
 import ./terms { Term }
@@ -108,6 +109,9 @@ pub type Query {
 
   // Nothing that can be carried into a stage changes its groups.
   claim every at in 0..@plan.stages.size { keeps_groups(@plan, at) }
+
+  // That disregards rounding, which `build` allows for by knowing what each total depends on.
+  claim knows_totals(@plan)
 
   // A stage only reads what it has, or what can be carried to it.
   claim every at in 0..@plan.stages.size { reads_in_scope(@plan.stages, at) }
@@ -424,6 +428,7 @@ pub fn Query.build(self) -> Statement fails Problem {
 
   layout = lay_out(@plan, outputs.values())
   proof nothing_is_lacking(layout, @plan, outputs.values())
+  proof rounding_splits_no_group(layout.unsteady, @plan)
   cypher.write(@plan, layout, outputs)
 }
 

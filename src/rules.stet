@@ -124,7 +124,7 @@ pub spec fn is_grouped_by(stage: Stage, asked: [Reading]) -> Bool {
 // Says whether two rows could agree on just these variables. If they agree on the keys of one of
 // these stages, they come from the same group, and so have the same totals. If they agree on all
 // that an uncut side part uses from outside, they have the same matches, in some order.
-pub spec fn could_agree(agreed: Set<Int>, plan: Plan, end: Int) -> Bool {
+pub spec fn could_agree(agreed: SpecSet<Int>, plan: Plan, end: Int) -> Bool {
   every at, stage in plan.stages {
     if at < end {
       fixes_totals(agreed, stage)
@@ -133,14 +133,14 @@ pub spec fn could_agree(agreed: Set<Int>, plan: Plan, end: Int) -> Bool {
   }
 }
 
-spec fn fixes_totals(agreed: Set<Int>, stage: Stage) -> Bool {
+pub spec fn fixes_totals(agreed: SpecSet<Int>, stage: Stage) -> Bool {
   if agrees_on_keys(agreed, stage) {
     every total in totals_of(stage) { agreed.has(total.variable) }
   }
 }
 
 pub spec fn fixes_answers(
-  agreed: Set<Int>,
+  agreed: SpecSet<Int>,
   part: Part,
   scope: Set<Int>,
   variables: [Variable],
@@ -153,8 +153,8 @@ pub spec fn fixes_answers(
 }
 
 // Rows agree on a property if they agree on its owner, or on a variable that holds it.
-spec fn agrees_on_inputs(
-  agreed: Set<Int>,
+pub spec fn agrees_on_inputs(
+  agreed: SpecSet<Int>,
   part: Part,
   scope: Set<Int>,
   variables: [Variable],
@@ -167,7 +167,7 @@ spec fn agrees_on_inputs(
   }
 }
 
-spec fn agrees_on_keys(agreed: Set<Int>, stage: Stage) -> Bool {
+pub spec fn agrees_on_keys(agreed: SpecSet<Int>, stage: Stage) -> Bool {
   every key in keys_of(stage) { agreed.has(key.variable) }
 }
 
@@ -176,7 +176,7 @@ spec fn agrees_on_keys(agreed: Set<Int>, stage: Stage) -> Bool {
 pub spec fn keeps_groups(plan: Plan, at: Int) -> Bool {
   plan.stages.get(at) is some(stage)
     and (stage.carriable.is_empty() or not keys_of(stage).is_empty())
-    and every agreed: Set<Int> {
+    and every agreed: SpecSet<Int> {
       if could_agree(agreed, plan, at) and agrees_on_keys(agreed, stage) {
         every variable in stage.carriable { agreed.has(variable) }
       }
@@ -323,4 +323,29 @@ pub spec fn is_well_typed(aggregate: Aggregate, source: Type, kind: Type) -> Boo
     :sum | :least | :greatest => kind == source
     else => true
   }
+}
+
+// Each total and answer has a variable of its own kind, and a stage's keys come from earlier
+// stages.
+pub spec fn knows_totals(plan: Plan) -> Bool {
+  every at, stage in plan.stages {
+    (every key in keys_of(stage) {
+      plan.variables.get(key.variable) is some(variable) and variable.origin.stage < at
+    })
+      and (every total in totals_of(stage) {
+        holds_total(plan.variables, total, Origin { stage: at, part: main_part }, :ordinary)
+      })
+      and every number, part in stage.parts {
+        every answer in part.answers {
+          number != main_part
+            and holds_total(plan.variables, answer, Origin { stage: at, part: number }, :answer)
+        }
+      }
+  }
+}
+
+spec fn holds_total(variables: [Variable], total: Total, origin: Origin, role: Role) -> Bool {
+  has_role(variables, total.variable, origin, role)
+    and variables[total.variable].aggregate == total.aggregate
+    and variables[total.variable].property is none
 }
