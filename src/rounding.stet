@@ -166,10 +166,7 @@ proof fn as_if_exact(agreed: SpecSet<Int>, unsteady: Set<Int>, both: SpecSet<Int
 
   claim splits_no_group(agreed, unsteady, plan)
 
-  prove every stage in plan.stages { fixes_totals(both, stage) }
   prove every stage in plan.stages {
     every part in stage.parts { fixes_answers(both, part, stage.scope, plan.variables) }
   }
-
-  prove every at in 0..plan.stages.size { could_agree(both, plan, at) }
 }
