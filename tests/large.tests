@@ -106,3 +106,20 @@ test "a side part with 20,000 answers has its link once" {
   statement = query.build()
   expect statement.text.count("FOLLOWS") == 1 and statement.columns.size == 20_000
 }
+
+test "10,000 averages can each depend on the one before, and all be carried" {
+  var query = movie_query()
+  person = query.node("person", "Person")
+  var limit = person.property("born")
+  for n in 0..10_000 {
+    side = query.side_part()
+    since = query.link(query.node("fan{n}", "Person", side), "FOLLOWS", person).property("since")
+    query.filter(since.at_least(limit))
+    limit = query.average("since{n}", since, side)
+    query.output("since{n}", limit)
+  }
+
+  query.group_by([person])
+  text = query.build().text
+  expect text.count("avg(") == 10_000 and text.count("head(collect(") == 10_000
+}
