@@ -68,5 +68,5 @@
   other answer is carried unless it's a key, and a side part's list can't be one.
 - Nothing is carried past `group_by([])`, even an answer that uses nothing from outside.
 - A side part's average or sum of floats may be rounded differently for each row. It's carried as
-  `head(collect(x)) AS x`, so that it can't split a group, and so is any total or answer that depends
-  on it. If it's named as a key, the groups are by its exact value.
+  `head(collect(x)) AS x`, so that it can't split a group, and so is any total or answer that
+  depends on it. If it's named as a key, the groups are by its exact value.

@@ -1,6 +1,6 @@
 # graph_query
 Writes Cypher queries from typed nodes and relationships. You add links in any order, along with
-optional parts, side parts, filters and stages that count or collect. The package checks them
+optional parts, side parts, filters and stages that count, sum or collect. The package checks them
 against your schema, strings them into arrow patterns, and carries only the variables that later
 stages need. It returns the text, its parameters and its result columns, and your driver sends them.
 
@@ -67,6 +67,11 @@ query.sort_matches(stars, reviews, :descending)
 query.cut_matches(3, reviews)
 query.output("best", query.collect("best", stars, reviews))
 query.filter(query.has_match("is_reviewed", reviews).equals(true))
+
+// This needs its own side part, since the one above would only average the best three.
+ratings = query.side_part()
+rating = query.link(query.node("rater", "Person", ratings), "REVIEWED", movie, name: "rating")
+query.output("stars", query.average("stars", rating.property("stars"), ratings))
 ```
 ```cypher
 MATCH (movie:Movie)
@@ -90,7 +95,12 @@ CALL {
 }
 WITH *
 WHERE is_reviewed = $p2
-RETURN movie.title AS title, actors, genres, best
+CALL {
+  WITH movie
+  MATCH (rater:Person)-[rating:REVIEWED]->(movie)
+  RETURN avg(rating.stars) AS stars
+}
+RETURN movie.title AS title, actors, genres, best, stars
 ```
 **Database versions.** A side part's text needs **Neo4j 4.1 or later**, or another database whose
 `CALL { … }` subqueries import variables by `WITH`. From 5.23, Neo4j calls that form deprecated, but
@@ -106,7 +116,8 @@ still runs it. A query with no side part has no subquery.
 | `filter(condition, part)` | Keeps the matches that pass. `part` can be left out. |
 | `group_by(keys)` | Ends the stage, and begins one that has a row for each group. |
 | `count`, `count_distinct`, `collect`, `collect_distinct` `(name, term)`, `count_rows(name)` | Adds a total for each group of the last `group_by`. |
-| The same five, with a side part as the last argument | Adds an answer, which totals that part's matches. |
+| `sum`, `average`, `least`, `greatest` `(name, term)` | So do these. |
+| The same nine, with a side part as the last argument | Adds an answer, which totals that part's matches. |
 | `has_match(name, side_part)` | Adds an answer that says whether it has a match. |
 | `sort_matches(term, side_part, order)`, `cut_matches(matches, side_part)` | Sorts a side part's matches, and then keeps only the first few. |
 | `output(column, term)` | Adds a result column. |
@@ -127,29 +138,42 @@ filter it. A filter on a *total* does discard rows.
 **Side parts** take nodes, links and filters as optional parts do. Each can use the main part, what
 its stage was given, earlier optional parts and earlier side parts' answers. Its own nodes and links
 can't be used outside it. Its first answer closes it to all but more answers, so sort and cut it
-first. With no match, the answers are false, 0 and the empty list. Missing values sort as in the
-result: last, or first when descending.
+first. With no match, the answers are false, 0, null and the empty list. Missing values sort as in
+the result: last, or first when descending.
+
+**Sums, averages, least and greatest** leave out missing values, and count a repeated one each time.
+All four take an integer or a float, and the last two take a text too. An average is a float, and
+the others have their term's type. With no values, a sum is 0 or 0.0, and the others are null. Those
+compare and sort as a missing property does, and `is_missing()` tests for it. So for the ten best
+rated movies, filter on `stars.is_missing().negated()` before you sort, or the unrated come first.
 
 **Answers** are used as totals are. A filter on one discards rows, so to find the movies with no
 reviews, filter on `has_match` being false. But if its side part uses anything optional, even
 through another answer, only a later optional or side part can filter on it.
 
 **Stages.** After a `group_by`, you can read its keys, its totals, and any total from the stage
-before that the new keys determine, as they do when its own keys are among them. You can also read a
-boolean or a count from an uncut side part, if the keys determine all that it uses from outside.
+before that the new keys determine, as they do when its own keys are among them. You can also read
+an uncut side part's answer, other than a list, if the keys determine all that it uses from outside.
 Those are carried for you, for as long as they're needed. Reading anything else could regroup the
 count, so it's refused: group by it or collect it. A `group_by([])` carries nothing, so that it
 still gives its one row when nothing matched.
 
+**Rounding.** A side part is run for each row, and a database may add up its values in another order
+each time. So its average, or its sum of floats, can differ in the last digit from row to row. To
+keep that from splitting a group, it's carried as `head(collect(x)) AS x`, and so is any total or
+answer that depends on it. If you name one as a key, the groups are by its exact value.
+
 **Collected lists** are in no particular order, and Cypher compares lists in order. So you can
-return, carry, count and collect one, and search it with `has`, but you can't compare it, sort by
-it or give it to a `_distinct` total. It can only be a key if the other keys determine it. A side
-part's list has the same limits, even if it's sorted, since ties fall in any order. It's never
-carried, and can't be a key.
+return, carry, count and collect one, and search it with `has`, but you can't compare it, sort by it
+or give it to a `_distinct` total. It can only be a key if the other keys determine it, and they
+don't determine a rounded answer exactly enough for that. A side part's list has the same limits,
+even if it's sorted, since ties fall in any order. It's never carried, and can't be a key.
 
 **Cypher's own rules apply.** Two links in one part never match the same relationship, though two
 nodes may match the same node. Nodes that no link joins are matched in every combination. Each link
-multiplies the rows that `count` and `collect` see, so prefer their `_distinct` forms.
+multiplies the rows that `count` and `collect` see, so prefer their `_distinct` forms. It does that
+for `sum` and `average` too, so give those a side part. What a sum of integers does past 64 bits is
+up to the database, which may fail or return a float.
 
 It doesn't write updates, undirected or variable-length links, or nodes with several labels. A
 property is a text, an integer, a float, a boolean or a list of one of those. Memory grows with the
@@ -184,13 +208,20 @@ hold for any calls that return, in any order.
 **Counts and carrying**
 - A stage has no key that you didn't give, and each that you gave is a key or a property of one.
 - A property that's grouped by is never taken for its owner, or for another property.
-- Whatever is carried has one value in each group, and so can't split one. Nothing is carried into a
-  grouping with no keys. This takes it that an uncut side part gives the same booleans and counts to
-  rows that agree on all that it uses.
+- Rounding aside, whatever is carried has one value in each group, and so can't split one. Nothing
+  is carried into a grouping with no keys. This takes it that an uncut side part gives the same
+  answers, other than lists, to rows that agree on all that it uses.
+- If a side part's averages and sums of floats do differ between such rows, that still holds for all
+  that's carried, apart from what the layout marks to have one value picked.
 - A total is refused once any part of its stage has a node or a link.
 - What may be carried is carried exactly when a link, a filter, a key, a total, an answer, a side
   part's sort or a column reads it, in that stage or a later one.
 - Each stage has every variable that those read, including the nodes of its links.
+
+**Totals and answers**
+- A sum or an average is only accepted of a number, and a least or a greatest of a number or a text.
+  An average is recorded as a float, and the other three as having their term's type.
+- A total or an answer is recorded as possibly null just if it's an average, a least or a greatest.
 
 **Every call on a query**
 - None removes or alters a node, link, filter, key, total or answer that's there, and a refused one
@@ -202,6 +233,8 @@ The rest is only tested:
 - That valid calls are accepted, and the checks of names, types and the schema.
 - That a use of a collected list's order is refused, and which handles a query accepts.
 - That a filter means what its condition says, and that each kind of total gets the right function.
+- That a column's values have its type, and are only null if it says that they may be.
+- That what's marked to have one value picked is written in that way, and nothing else is.
 - That the paths are as few as possible, and don't depend on the order of the links.
 
 The main test makes thousands of random queries, with mistakes and odd names among their calls. A
@@ -210,8 +243,10 @@ groupings, sorts, limit and columns are compared with the request. It's then run
 a small Cypher interpreter of the tests' own, and its rows are compared with a brute-force answer.
 The interpreter collects unsorted lists in differing orders. Sorts and cuts, the result's included,
 are checked by the rows that they give, except where a side part's ties leave several right answers.
-Those queries only have integer properties, and a few examples run on a graph of movies. Most text
-and list comparisons are only checked against expected text, and for the types that they accept.
-Nothing has been run on a real database, so the versions above haven't been tried either.
+Those queries only have integer properties, so their floats come from averages, and are added in a
+fixed order. A few examples run on a graph of movies, with texts and floats, and others add floats
+in differing orders. Most text and list comparisons are only checked against expected text, and for
+the types that they accept. Nothing has been run on a real database, so the versions above haven't
+been tried either.
 
 Indexes and lookups inside the package are checked at run time, and a bug there would panic.

@@ -186,6 +186,11 @@ test "the movie page in README.md has the text that it shows" {
   query.cut_matches(3, reviews)
   query.output("best", query.collect("best", stars, reviews))
   query.filter(query.has_match("is_reviewed", reviews).equals(true))
+
+  // This needs its own side part, since the one above would only average the best three.
+  ratings = query.side_part()
+  rating = query.link(query.node("rater", "Person", ratings), "REVIEWED", movie, name: "rating")
+  query.output("stars", query.average("stars", rating.property("stars"), ratings))
   expect query.build().text == """
     MATCH (movie:Movie)
     CALL \{
@@ -208,6 +213,11 @@ test "the movie page in README.md has the text that it shows" {
     }
     WITH *
     WHERE is_reviewed = $p2
-    RETURN movie.title AS title, actors, genres, best
+    CALL \{
+      WITH movie
+      MATCH (rater:Person)-[rating:REVIEWED]->(movie)
+      RETURN avg(rating.stars) AS stars
+    }
+    RETURN movie.title AS title, actors, genres, best, stars
     """
 }
