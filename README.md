@@ -187,15 +187,16 @@ hold for any calls that return, in any order.
 **Links**
 - A link that's accepted is stored once, with its type and direction, in the current stage. It's in
   the part that you named, or else in the later of its nodes' parts in that stage.
-- It's taken for a repeat just when it and an earlier link have no name, and have the same nodes,
-  direction, type, part and stage.
+- Two links count as one just when neither has a name, and they have the same nodes, direction,
+  type, part and stage.
 - Each part's paths hold each of its links exactly once, pointing the right way, and no other link.
 
 **Filters**
 - A filter goes in the part that you named, or else in the latest part of its stage whose nodes or
   links it reads.
 - No filter in a main part reads an optional node or link, a property of one, or an answer whose
-  side part uses one, directly or through other answers.
+  side part uses one, directly or through other answers. It may read a group's total of those, and
+  then it does discard rows.
 
 **Side parts**
 - No other part, key, total or column reads a side part's own nodes or links.
@@ -207,21 +208,27 @@ hold for any calls that return, in any order.
 
 **Counts and carrying**
 - A stage has no key that you didn't give, and each that you gave is a key or a property of one.
-- A property that's grouped by is never taken for its owner, or for another property.
-- Rounding aside, whatever is carried has one value in each group, and so can't split one. Nothing
-  is carried into a grouping with no keys. This takes it that an uncut side part gives the same
-  answers, other than lists, to rows that agree on all that it uses.
-- If a side part's averages and sums of floats do differ between such rows, that still holds for all
-  that's carried, apart from what the layout marks to have one value picked.
+- A property that's grouped by is never mistaken for its node or link, or for another property.
+- Carrying never splits a group. Whatever is carried has one value in each group, or else is marked
+  to be written as `head(collect(x))`, which picks one. This assumes that an uncut side part gives
+  the same answers to rows that agree on all that it uses, apart from lists and rounding.
+- Nothing is carried into a grouping with no keys.
 - A total is refused once any part of its stage has a node or a link.
 - What may be carried is carried exactly when a link, a filter, a key, a total, an answer, a side
   part's sort or a column reads it, in that stage or a later one.
 - Each stage has every variable that those read, including the nodes of its links.
 
+None of that protects a count if you group by, or filter on, a side part's average or sum of floats.
+Rounding can then split the count or leave rows out of it, and a later stage that carries a split
+count may get just one of its pieces.
+
 **Totals and answers**
 - A sum or an average is only accepted of a number, and a least or a greatest of a number or a text.
-  An average is recorded as a float, and the other three as having their term's type.
-- A total or an answer is recorded as possibly null just if it's an average, a least or a greatest.
+  An average is a float, and the other three have their term's type.
+- A total or an answer is marked as possibly null just if it's an average, a least or a greatest.
+
+These go by the types that the query has noted for its terms. That those match your schema, and
+reach the result's columns, is only tested.
 
 **Every call on a query**
 - None removes or alters a node, link, filter, key, total or answer that's there, and a refused one
@@ -234,7 +241,7 @@ The rest is only tested:
 - That a use of a collected list's order is refused, and which handles a query accepts.
 - That a filter means what its condition says, and that each kind of total gets the right function.
 - That a column's values have its type, and are only null if it says that they may be.
-- That what's marked to have one value picked is written in that way, and nothing else is.
+- That what's marked for `head(collect(x))` is written in that way, and nothing else is.
 - That the paths are as few as possible, and don't depend on the order of the links.
 
 The main test makes thousands of random queries, with mistakes and odd names among their calls. A
