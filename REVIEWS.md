@@ -54,3 +54,61 @@ another order for some rows. I don't know how often a real database would.
 
 The other named gaps did no harm. The open question's list is refused with a clear message, and
 4,000 stages with the same key took 1.4 s and 490 MB, in line with README.md.
+
+## 2027-01-09, at e839569
+This one looked where the review above didn't. The code is the same, so its findings still stand. I
+tried several answers carried together, ties at a cut, text and list filters, names that aren't
+ASCII, the advice in refusals, and a caller that gets the package by `stet add`. I shuffled the links
+of 5,000 queries with optional parts, side parts and links as keys, and found no other way for their
+order to show. I also timed wide schemas, 90,000 links among 300 nodes, 1,000 nested lists and an
+`is_in` of a million values, and none took over a second. The rows below come from the tests'
+interpreter again, with the schema of tests/movies.tests.
+
+### Bugs
+There's one. It gives a wrong row, but only where rounding decides whether a side part has a match.
+
+**1. After a `group_by`, a side part can say that it has no match, and also give a least value.**
+There are four movies, priced 0.1, 0.2, 0.3 and 0.6, and one person, who acted in the first three.
+```stet
+actor = query.node("actor", "Person")
+query.link(actor, "ACTED_IN", query.node("movie", "Movie"))
+side = query.side_part()
+film = query.node("film", "Movie", side)
+query.link(actor, "ACTED_IN", film)
+cost = query.sum("cost", film.property("price"), side)
+
+others = query.side_part()
+price = query.node("other", "Movie", others).property("price")
+query.filter(price.at_least(cost), others)
+query.output("found", query.has_match("found", others))
+query.output("n", query.count_rows("n", others))
+query.output("lowest", query.least("lowest", price, others))
+query.group_by([actor])
+```
+- Right answer: `(true, 1, 0.6)` or `(false, 0, null)`, depending on how `cost` is rounded. Without
+  the `group_by`, each of the three rows is one of those. README.md says "With no match, the answers
+  are false, 0, null and the empty list", and the ticket says that a least of no values is null.
+- What it did: it gave `(false, 0, 0.6)`, which no row had and no rounding could give. Unlike the
+  cases in the review above, nothing rounded is a key or is read by a main part's filter.
+
+### For the owner to decide
+1. **Ties at a cut can split a count, and a refusal advises the call that does it.** A movie has
+   three actors, and Di and Eve both gave it 5 stars. The main part has a row for each role. A side
+   part sorts the reviews by stars, cuts them to 1, and gives `top`, the least critic's name. Reading
+   `top` after `group_by([movie])` is refused, with the advice to "group by it". But
+   `group_by([movie, top])` and `count_rows` then give `(Di, 1)` and `(Eve, 2)`, and not one row with
+   3. Filtering on `top` being Di, and counting by movie, gives 1, and not 3 or no row. README.md
+   warns of this for rounding, but not for ties. To see it, I changed a copy of the interpreter to
+   break ties differently for each row, as "ties fall in any order" allows. The committed one breaks
+   them alike for every row, and gives `(Eve, 3)`.
+2. **A negated `has` may pass for a missing value.** `names.has(person.property("city")).negated()`
+   is written `NOT (person.city IN names)`. By Cypher's rules, that keeps a person with no city just
+   when `names` is empty. The comment on comparisons says that a missing value passes neither one nor
+   its negation, and only `is_in` notes this exception. I could only see the text, since the
+   interpreter has no `IN`.
+
+### Smaller things
+- The same refusal says to "group by it" for a side part's list, which can never be a key.
+- A made-up name only has its ASCII letters in lower case, so `ÉCRIT.PAR` gives `Écrit_par`.
+- Memory grows with the schema's width, even if no property is read. 10,000 nodes and their links
+  took 19 MB with one property each, and 950 MB with 300.
