@@ -1,10 +1,7 @@
 # Notes
 
 ## Open questions
-- **May a side part's average, or its sum of floats, be what lets a collected list be a key?** A
-  count may. But these can be rounded differently for rows that hand the side part the same values,
-  and the list's order would then decide the groups, against rule 8. So the list is refused as a key
-  unless that answer is a key too. The list is still carried if it isn't named as a key.
+None.
 
 ## Rules that must always hold
 1. Every link that I asked for is in the query once, pointing the way that I gave it, whatever the
@@ -66,6 +63,8 @@
 - An uncut side part's answer, other than a list, is carried if the keys determine all that the part
   uses from outside. If it only uses a property of a node, that property is enough of a key. No
   other answer is carried unless it's a key, and a side part's list can't be one.
+- A side part's count can be what lets a collected list be a key, and its average or sum of floats
+  can't. The list is then refused unless that answer is a key too, but is still carried.
 - Nothing is carried past `group_by([])`, even an answer that uses nothing from outside.
 - A side part's average or sum of floats may be rounded differently for each row. It's carried as
   `head(collect(x)) AS x`, so that it can't split a group, and so is any total or answer that
