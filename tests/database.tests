@@ -12,9 +12,13 @@ type Database {
   // Whether floats are added smallest first, and so are always rounded in the same way.
   is_steady: Bool,
 
-  // In a subquery, this is the position of the row that it's being run for.
+  // Each row that a subquery is run for takes the next bit of this as its turn, which decides the
+  // order in which it sees its matches.
+  luck: u64,
   turn: Int = 0,
 }
+
+const every_other_row: u64 = 0xAAAA_AAAA_AAAA_AAAA
 
 // Returns the rows. It panics unless the statement's parameters and columns are those of its text.
 pub fn run(
@@ -22,9 +26,10 @@ pub fn run(
   graph: Graph,
   ignores_limit: Bool = false,
   is_steady: Bool = false,
+  luck: u64 = every_other_row,
 ) -> List<List<Cell>> {
   parsed = parse(statement.text)
-  database = Database { graph, parameters: statement.parameters, is_steady }
+  database = Database { graph, parameters: statement.parameters, is_steady, luck }
   rows = database.run_clauses(parsed.clauses, Row())
   columns = parsed.clauses[parsed.clauses.size - 1].scope
   if columns != statement.columns.map(column => column.name) { panic("the columns are wrong") }
@@ -55,9 +60,9 @@ fn Database.run_clauses(self, clauses: [Clause], start: Row) -> List<Row> {
       :project(items) => @passing(@project(rows, items, false, is_sorted), condition)
       :project_distinct(items) => @passing(@project(rows, items, true, is_sorted), condition)
       :pass_all(ordering) => @passing(@arrange(rows, ordering), condition)
-      :call(subquery) => List
-        .filled_by(rows.size, turn => turn)
-        .flat_map(turn => Database { ..self, turn }.call(rows[turn], subquery))
+      :call(subquery) => List.filled_by(rows.size, at => at).flat_map(at => {
+        Database { ..self, turn: Int((@luck >> (at % 64)) & 1) }.call(rows[at], subquery)
+      })
     }
 
     // An order only lasts until the next clause.

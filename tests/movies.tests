@@ -30,6 +30,11 @@ pub fn rows_in_order(query: Query) -> List<Text> {
 
 pub fn rows_of(query: Query) -> List<Text> { rows_in_order(query).sorted() }
 
+// The same, on another graph. Each bit of the luck decides how a side part falls out for one row.
+pub fn rows_on(graph: Graph, query: Query, luck: Int) -> List<Text> {
+  run(query.build(), graph, luck: u64(luck)).map(row => listed(row)).sorted()
+}
+
 fn listed(cells: [Cell]) -> Text {
   cells
     .map(cell => match cell {

@@ -3,7 +3,7 @@
 import graph_query { Query, SidePart, Term }
 import ./database { run }
 import ./graphs { Cell, Graph, Node, Relationship }
-import ./movies { movie_query }
+import ./movies { movie_query, rows_on }
 
 // One actor was in the first three movies. Their prices add up to 0.6 backward, and to a little
 // more forward.
@@ -101,4 +101,31 @@ test "a group's own average has just one value, and is carried as it is" {
   query.output("usual", query.average("usual", movie.property("price")))
   query.group_by([actor])
   expect query.build().text.lines()[2] == "WITH DISTINCT actor, usual"
+}
+
+// Adds a side part that has the movies that cost at least so much, and outputs that cost, whether
+// it has a match, its count and its least price. Returns those four.
+fn output_dearer_movies(edit query: Query, cost: Term) -> [Term; 4] {
+  others = query.side_part()
+  price = query.node("other", "Movie", others).property("price")
+  query.filter(price.at_least(cost), others)
+  answers = [
+    cost,
+    query.has_match("found", others),
+    query.count_rows("dearer", others),
+    query.least("lowest", price, others),
+  ]
+
+  for answer in answers { query.output("{answer}", answer) }
+  answers
+}
+
+const dearer_rows: List<Text> = ["0.6, true, 1, 0.6", "0.6000000000000001, false, 0, null"]
+
+test "the answers that are carried all come from one row, nulls included" {
+  var (query, actor, side, price) = roles_with_prices()
+  cost = query.sum("cost", price, side)
+  _ = output_dearer_movies(edit query, cost)
+  query.group_by([actor])
+  expect rows_on(cheap_movies(), query, luck: each(0..8)) is [row] and dearer_rows.has(row)
 }
