@@ -5,12 +5,15 @@ import ./parser { Clause, Expression, Item, NodePattern, Ordering, Pattern, Subq
 
 type Row = Map<Text, Cell>
 
+// How floats are added: smallest first, and so always with the same rounding, or else in the order
+// that they're seen. Small whole numbers come out the same in any order, so `blurred` also changes
+// the last digit of a subquery's sum or average on its odd turns.
+pub type Sums = steady | as_seen | blurred
+
 type Database {
   graph: read Graph,
   parameters: read Map<Text, Value>,
-
-  // Whether floats are added smallest first, and so are always rounded in the same way.
-  is_steady: Bool,
+  sums: Sums,
 
   // Each row that a subquery is run for takes the next bit of this as its turn, which decides the
   // order in which it sees its matches.
@@ -25,11 +28,11 @@ pub fn run(
   statement: Statement,
   graph: Graph,
   ignores_limit: Bool = false,
-  is_steady: Bool = false,
+  sums: Sums = :as_seen,
   luck: u64 = every_other_row,
 ) -> List<List<Cell>> {
   parsed = parse(statement.text)
-  database = Database { graph, parameters: statement.parameters, is_steady, luck }
+  database = Database { graph, parameters: statement.parameters, sums, luck }
   rows = database.run_clauses(parsed.clauses, Row())
   columns = parsed.clauses[parsed.clauses.size - 1].scope
   if columns != statement.columns.map(column => column.name) { panic("the columns are wrong") }
@@ -208,18 +211,23 @@ fn Database.item(self, item: Item, group: [Row]) -> Cell {
     if cell != :null and not (item.is_distinct and cells.has(cell)) { cells.push(cell) }
   }
 
-  if @is_steady and function is "sum" | "avg" { cells.sort_with(precedes) }
+  if @sums == :steady and function is "sum" | "avg" { cells.sort_with(precedes) }
   match function {
     "count" => :integer(cells.size)
     "collect" => :list(cells)
-    "sum" => added(cells)
+    "sum" => @rounded(added(cells))
     _ if cells.is_empty() => :null
-    "avg" => :float(as_float(added(cells)) / F64(cells.size))
+    "avg" => @rounded(:float(as_float(added(cells)) / F64(cells.size)))
     else => {
       cells.sort_with(precedes)
       if function == "min" { cells[0] } else { cells[cells.size - 1] }
     }
   }
+}
+
+fn Database.rounded(self, cell: Cell) -> Cell {
+  (:blurred, 1, :float(number)) = (@sums, @turn, cell) else return cell
+  :float(number * (1.0 - F64.epsilon()))
 }
 
 // Cypher starts from the integer 0, so that's the sum of no floats too.

@@ -6,6 +6,7 @@ import graph_query {
 import random { Rng }
 import ./database { run }
 import ./graphs { Cell, Graph, Node, Relationship, shown, with_number }
+import ./groups { Groups }
 import ./model { Link, Part, Request, Rule, Stage, Subject, Summary, Ties, Total, Variable }
 import ./outlines
 import ./refusals { Fault, Place, fault_of }
@@ -199,6 +200,10 @@ fn Caller.any_rule(edit self, depth: Int) -> (Rule, Condition) {
 fn Caller.add_filter(edit self, wanted: Place? = none) {
   (rule, condition) = @any_rule(if @is_careful { 1 } else { 2 })
   place = wanted else (if @one_in(3) { @any_place() } else { none })
+  @add_rule(rule, condition, place)
+}
+
+fn Caller.add_rule(edit self, rule: Rule, condition: Condition, place: Place?) {
   (faults, handle) = (refusals.of_filter(@request, rule, place), @handle(place))
   _ = @attempt(faults, query => query.filter(condition, handle)) else return
   part = place?.part else @request.home(rule.subjects().map(subject => subject.id))
@@ -246,8 +251,10 @@ fn Caller.add_total(edit self) {
   @request.stages[@stage() - 1].totals.push(total)
 }
 
-fn Caller.add_answer(edit self, place: Place) {
-  (answer, handle) = (@any_total(Summary.all.size), @handle(place))
+fn Caller.add_answer(edit self, place: Place) { @ask(@any_total(Summary.all.size), place) }
+
+fn Caller.ask(edit self, answer: Total, place: Place) {
+  handle = @handle(place)
   (name, summary, source) = (@any_name("a", answer.id), answer.summary, @term(answer.subject))
   faults = refusals.of_answer(@request, name, answer, place)
   term = @attempt(faults, query => summarize(edit query, name, summary, source, handle)) else return
@@ -274,6 +281,10 @@ fn Caller.add_cut(edit self, place: Place) {
 fn Caller.add_grouping(edit self) -> Bool {
   var keys = List.filled_by(@rng.below(3), _ => @any_subject())
   if @stage() > 0 and @one_in(2) { keys.extend(@request.stages[@stage() - 1].keys) }
+  @group_by(keys)
+}
+
+fn Caller.group_by(edit self, keys: [Subject]) -> Bool {
   terms = keys.map(key => @term(key))
   _ = @attempt(refusals.of_grouping(@request, keys), query => query.group_by(terms))
     else return false
@@ -460,6 +471,86 @@ fn Caller.any_statement_of_floats(edit self) -> Statement? {
   @attempt(refusals.of_build(@request), query => query.build())
 }
 
+// Returns all that a column or a key could be.
+fn Caller.readable(self) -> List<Subject> {
+  List
+    .filled_by(2 * @terms.size, n => Subject { id: n / 2, is_x: n % 2 == 1 })
+    .filter(subject => refusals.of_output(@request, "any", subject).is_empty())
+}
+
+// Adds a side part whose matches often depend on an earlier answer, and which often has an average.
+fn Caller.add_unsteady_part(edit self) {
+  numbers = @readable().filter(subject => @request.type_of(subject) is :integer | :float)
+  floats = numbers.filter(subject => @request.type_of(subject) == :float)
+  place = @start_part(is_side: true)
+  while @part(place.part).labels.is_empty() { @add_node(place) }
+  own = Subject { id: @terms.size - 1, is_x: true }
+  if @one_in(3) { @add_link(@any_node(), own.id, place) }
+  if @rng.choice(if @one_in(2) { floats } else { numbers }) is some(other) and not @one_in(3) {
+    @add_rule(:same(own, other), @term(own).equals(@term(other)), place)
+  }
+
+  while @part(place.part).answers.size < 2 {
+    summary = if @one_in(3) { Summary.average } else { Summary.all[@rng.below(Summary.all.size)] }
+    @ask(Total { id: @terms.size, summary, subject: own, of_floats: false }, place)
+  }
+}
+
+// Returns a few keys, of which about half are totals or answers.
+fn Caller.any_keys(edit self) -> List<Subject> {
+  readable = @readable()
+  totals = readable.filter(subject => @request.variables[subject.id].is_total())
+  List
+    .filled_by(1 + @rng.below(4), _ => @rng.choice(if @one_in(2) { totals } else { readable }))
+    .filter_map(key => key)
+}
+
+// Adds stages whose answers may differ between rows that hand their side parts the same values.
+fn Caller.add_unsteady_stages(edit self) {
+  @is_careful = true
+  while @terms.size < 2 { @add_node(none) }
+  for round in 0..1 + @rng.below(3) {
+    if round > 0 and @group_by(@any_keys()) {
+      for _ in 0..1 + @rng.below(3) { @add_total() }
+      if @one_in(5) { @add_filter() }
+      @add_node(none)
+    }
+
+    for _ in 0..1 + @rng.below(2) { @add_unsteady_part() }
+  }
+}
+
+fn Caller.any_statement_of_unsteady_answers(edit self) -> Statement? {
+  @add_unsteady_stages()
+  if @group_by(@any_keys()) { @add_total() }
+  for _ in 0..@terms.size { @add_output() }
+  @attempt(refusals.of_build(@request), query => query.build())
+}
+
+// Returns the rows of the query so far, with all that can be read from them.
+fn Caller.rows(self, graph: Graph, luck: u64) -> List<groups.Row> {
+  var query = copy @query
+  subjects = @readable()
+  for at, subject in subjects { query.output("c{at}", @term(subject)) }
+  run(query.build(), graph, sums: :blurred, luck: luck)
+    .map(row => Map.of_pairs(List.filled_by(row.size, at => (subjects[at], row[at]))))
+}
+
+// Runs a random query just before and just after its last grouping, with the same luck.
+fn any_groups(seed: u64) -> Groups? {
+  var caller = Caller.new(seed)
+  caller.add_unsteady_stages()
+  (graph, luck) = (caller.any_graph(), u64(caller.rng.below(Int.max_value())))
+  (subjects, keys) = (caller.readable(), caller.any_keys())
+  if keys.is_empty() or not refusals.of_grouping(caller.request, keys).is_empty() { return none }
+  before = caller.rows(graph, luck)
+  _ = caller.group_by(keys)
+
+  // These read all that the first run did, so that the text is the same up to the grouping.
+  for at, subject in subjects { _ = caller.query.count("seen{at}", caller.term(subject)) }
+  Groups { before, after: caller.rows(graph, luck) }
+}
+
 fn Caller.any_x(edit self) -> Map<Text, Cell> {
   if @one_in(5) { Map() } else { with_number(@words.x, @rng.below(3)) }
 }
@@ -508,7 +599,7 @@ fn check_query(seed: u64, ask: fn(edit Caller) -> Statement?) -> Text? {
   if statement.columns != columns { panic("seed {seed} has the wrong columns") }
   for _ in 0..3 {
     graph = caller.any_graph()
-    rows = run(statement, graph, ignores_limit: true, is_steady: true)
+    rows = run(statement, graph, ignores_limit: true, sums: :steady)
     for row in rows {
       for at, column in statement.columns {
         if not fits(graph, row[at], column) { panic("seed {seed} misdescribes {column.name}") }
@@ -524,7 +615,7 @@ fn check_query(seed: u64, ask: fn(edit Caller) -> Statement?) -> Text? {
       panic("seed {seed} has a list in the wrong order")
     }
 
-    result = if request.limit is none { rows } else { run(statement, graph, is_steady: true) }
+    result = if request.limit is none { rows } else { run(statement, graph, sums: :steady) }
     if not request.is_sorted_and_cut(result, expected) { panic("seed {seed} is wrongly sorted") }
     has_rows = has_rows or not rows.is_empty()
   }
@@ -597,6 +688,27 @@ test "floats keep their type, and what depends on their rounding is never made a
 
   features = ["toFloat(sum(", "head(collect(a", "head(collect(t", "avg(a", "min(a", "max(t"]
   expect features.filter(feature => texts.count(text => text.contains(feature)) < 25).is_empty()
+}
+
+test "queries that keep many unsteady answers agree with the model" {
+  set_time_limit(120s)
+  texts = List.filled_by(2000, seed => u64(seed)).filter_map(seed => {
+    check_query(seed, caller => caller.any_statement_of_unsteady_answers())
+  })
+
+  expect texts.count(text => text.contains("head(collect(")) > 500
+}
+
+test "whatever a group keeps comes from one of its rows, however its side parts fall out" {
+  set_time_limit(120s)
+  var with_choice = 0
+  for seed in 0..6000 {
+    found = any_groups(u64(seed)) else continue
+    if not found.keep_real_rows() { panic("seed {seed} has a group that mixes its rows") }
+    if found.had_choice() { with_choice += 1 }
+  }
+
+  expect with_choice > 400
 }
 
 test "calls are refused for every reason, and only when they should be" {
