@@ -18,6 +18,8 @@ None.
 10. Each of a side part's links is in the text once, pointing the right way, however many answers I
     ask for and however often they're read.
 11. A column's values have the type that it gives, and are only null if it says that they may be.
+12. The answers that a group keeps, as keys or carried, all come from one of its rows, nulls
+    included.
 
 ## Other rules
 - The same link, added twice with no name, is one relationship. To ask for two, name them. A link in

@@ -75,10 +75,7 @@ fn Writer.write_side_part(edit self, part: Part, pattern: [Path], imports: [Int]
   if part.answers.is_empty() { return }
   @lines.push("CALL \{")
   first_line = @lines.size
-  if not imports.is_empty() {
-    @lines.push("WITH {imports.map(id => @names[id]).join(", ")}")
-  }
-
+  if not imports.is_empty() { @lines.push("WITH {@listed(imports)}") }
   @write_match("MATCH", pattern)
   @write_where(part.filters)
   if not part.sorts.is_empty() { @lines.push("WITH *") }
@@ -101,6 +98,10 @@ fn Writer.last_part_needed(self, filter: Filter) -> Int? {
 // there are no totals, it only groups when it's told DISTINCT. An unsteady variable is written as a
 // total, which picks one of its values, so that it isn't grouped by.
 fn Writer.write_with(edit self, grouping: Grouping, carried: [Int]) {
+  picked = Set.of(carried.filter(variable => @unsteady.has(variable)))
+
+  // Separate picks could come from different rows, since `collect` skips nulls and has no order.
+  row = if picked.size > 1 { @namer.fresh("picked") } else { none }
   var items = List<Text>()
   for key in grouping.keys {
     source = @reading(key.source)
@@ -111,13 +112,40 @@ fn Writer.write_with(edit self, grouping: Grouping, carried: [Int]) {
 
   for variable in carried {
     name = @names[variable]
-    items.push(if @unsteady.has(variable) { "head(collect({name})) AS {name}" } else { name })
+    if not picked.has(variable) {
+      items.push(name)
+    } else if row is none {
+      items.push("head(collect({name})) AS {name}")
+    }
+  }
+
+  if row is some(name) {
+    items.push("head(collect([{@listed(picked.keys())}])) AS {name}")
   }
 
   for total in grouping.totals { items.push(@total(total)) }
-  has_totals = not grouping.totals.is_empty() or carried.any(variable => @unsteady.has(variable))
+  has_totals = not grouping.totals.is_empty() or not picked.is_empty()
   @lines.push("WITH {if has_totals { "" } else { "DISTINCT " }}{items.join(", ")}")
+  if row is some(name) { @write_unpacking(name, picked, grouping, carried) }
 }
+
+// Gives each variable in the row that was picked its own name again, and passes on the others.
+fn Writer.write_unpacking(
+  edit self,
+  row: Str,
+  picked: Set<Int>,
+  grouping: Grouping,
+  carried: [Int],
+) {
+  all = grouping.keys.map(key => key.variable)
+    + carried
+    + grouping.totals.map(total => total.variable)
+  var items = all.filter(variable => not picked.has(variable)).map(variable => @names[variable])
+  for at, variable in picked.keys() { items.push("{row}[{at}] AS {@names[variable]}") }
+  @lines.push("WITH {items.join(", ")}")
+}
+
+fn Writer.listed(self, variables: [Int]) -> Text { variables.map(id => @names[id]).join(", ") }
 
 fn Writer.total(edit self, total: Total) -> Text {
   distinct = if total.aggregate.is_distinct { "DISTINCT " } else { "" }

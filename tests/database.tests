@@ -261,6 +261,8 @@ fn Database.evaluate(self, expression: Expression, row: Row) -> Cell {
       :text(text) => :text(text)
       else => panic("the tests don't send {@parameters[name]}")
     }
+    :list(items) => :list(items.map(item => @evaluate(item, row)))
+    :item_of(name, position) => if row[name] is :list(cells) { cells[position] } else { :null }
     :is_null(inner) => :boolean(@evaluate(inner, row) == :null)
     :negation(inner) => if @evaluate(inner, row) is :boolean(truth) {
       :boolean(not truth)

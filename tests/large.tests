@@ -121,5 +121,6 @@ test "10,000 averages can each depend on the one before, and all be carried" {
 
   query.group_by([person])
   text = query.build().text
-  expect text.count("avg(") == 10_000 and text.count("head(collect(") == 10_000
+  expect text.count("avg(") == 10_000 and text.count("head(collect(") == 1
+  expect text.count("] AS since") == 10_000
 }

@@ -2,7 +2,7 @@
 // variable that's carried needlessly leaves them the same, and so may a lost link.
 import graph_query { Statement, Value }
 import ./model { Request, Subject }
-import ./parser { Expression, Pattern, parse }
+import ./parser { Expression, Item, Pattern, parse }
 
 pub data Outline {
   // Each link as "stage: from -type-> to", in sorted order.
@@ -29,6 +29,9 @@ pub fn of_text(statement: Statement) -> Outline {
       :find(patterns) | :find_optional(patterns) =>
         links += patterns.flat_map(pattern => links_in(groupings.size, pattern))
       :pass_all(_) => {}
+
+      // This only takes apart what the clause before it picked.
+      :project(items) if items.all(item => item.function is none) => {}
       :call(subquery) => {
         imports.push(subquery.imports.size)
         for inner in subquery.clauses {
@@ -41,7 +44,7 @@ pub fn of_text(statement: Statement) -> Outline {
       }
       :project(items) | :project_distinct(items) => {
         passed = Set.of(items.filter(item => item.function is none).map(item => item.name))
-        picked = Set.of(items.filter(item => item.outer_function == "head").map(item => item.name))
+        picked = Set.of(items.flat_map(item => picked_by(item)))
         picks.push(picked)
         groupings.push((passed.intersection(totals).union(picked), passed.difference(totals).size))
         totals.extend(items.filter(item => item.function is not none).map(item => item.name))
@@ -51,6 +54,12 @@ pub fn of_text(statement: Statement) -> Outline {
 
   limit = parsed.ordering.limit.map(name => statement.parameters[name])
   Outline { links: links.sorted(), groupings, picks, imports, sorts: parsed.ordering.sorts, limit }
+}
+
+fn picked_by(item: Item) -> List<Text> {
+  if item.outer_function != "head" { return [] }
+  some(:list(picks)) = item.expression else return [item.name]
+  picks.map(pick => if pick is :variable(name) { name } else { panic("only variables are picked") })
 }
 
 fn links_in(stage: Int, pattern: Pattern) -> List<Text> {

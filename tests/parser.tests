@@ -9,6 +9,8 @@ pub type Expression =
   | binary(Expression, Text, Expression)
   | negation(Expression)
   | is_null(Expression)
+  | list(List<Expression>)
+  | item_of(Text, Int)
 
 pub data NodePattern { name: Text, label: Text? }
 pub data Arrow { name: Text, kind: Text, points_right: Bool, node: NodePattern }
@@ -236,9 +238,22 @@ fn Parser.operand(edit self) -> Expression {
     return inside
   }
 
+  if @input.eat_token("[") {
+    var items = List<Expression>()
+    while items.is_empty() or @input.eat_token(",") { items.push(@operand()) }
+    @input.expect_token("]")
+    return :list(items)
+  }
+
   if @input.skip_to_token() == '$' { return :parameter(@parameter()) }
   name = @variable()
   @use(name)
+  if @input.eat("[") {
+    position = @input.eat_until(']').to_int() else fail @input.error("expected a position")
+    @input.expect_token("]")
+    return :item_of(name, position)
+  }
+
   if @input.eat(".") { :property(name, @name()) } else { :variable(name) }
 }
 

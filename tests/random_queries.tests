@@ -686,8 +686,9 @@ test "floats keep their type, and what depends on their rounding is never made a
     check_query(seed, caller => caller.any_statement_of_floats())
   })
 
-  features = ["toFloat(sum(", "head(collect(a", "head(collect(t", "avg(a", "min(a", "max(t"]
+  features = ["toFloat(sum(", "head(collect(a", "] AS a", "avg(a", "min(a", "max(t"]
   expect features.filter(feature => texts.count(text => text.contains(feature)) < 25).is_empty()
+  expect texts.count(text => text.contains("head(collect(t") or text.contains("] AS t")) >= 25
 }
 
 test "queries that keep many unsteady answers agree with the model" {

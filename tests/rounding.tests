@@ -129,3 +129,17 @@ test "the answers that are carried all come from one row, nulls included" {
   query.group_by([actor])
   expect rows_on(cheap_movies(), query, luck: each(0..8)) is [row] and dearer_rows.has(row)
 }
+
+test "several answers are picked as one list, whose name is free" {
+  var (query, actor, side, price) = roles_with_prices()
+  query.output("cost", query.sum("cost", price, side))
+  query.output("usual", query.average("picked", price, side))
+  query.group_by([actor])
+  query.filter(query.count_rows("roles").at_least(2))
+  expect query.build().text.lines()[6..] == [
+    "WITH actor, head(collect([cost, picked])) AS picked_2, count(*) AS roles",
+    "WITH actor, roles, picked_2[0] AS cost, picked_2[1] AS picked",
+    "WHERE roles >= $p1",
+    "RETURN cost, picked AS usual",
+  ]
+}
