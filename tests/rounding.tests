@@ -5,7 +5,7 @@ import ./database { run }
 import ./graphs { Cell, Graph, Node, Relationship }
 import ./movies { movie_query, rows_on }
 
-// One actor was in the first three movies. Their prices add up to 0.6 backward, and to a little
+// Ann was in the first three movies. Their prices add up to 0.6 backward, and to a little
 // more forward.
 fn cheap_movies() -> Graph {
   movies = [0.1, 0.2, 0.3, 0.6].map(price => Node {
@@ -13,8 +13,9 @@ fn cheap_movies() -> Graph {
     properties: Map<Text, Cell>.of_pairs([("price", :float(price))]),
   })
 
+  ann = Node { label: "Person", properties: Map<Text, Cell>.of_pairs([("name", :text("Ann"))]) }
   Graph {
-    nodes: movies + [Node { label: "Person" }],
+    nodes: movies + [ann],
     relationships: List.filled_by(3, to => Relationship { from: 4, kind: "ACTED_IN", to }),
   }
 }
@@ -142,4 +143,39 @@ test "several answers are picked as one list, whose name is free" {
     "WHERE roles >= $p1",
     "RETURN cost, picked AS usual",
   ]
+}
+
+test "a key that the other keys determine doesn't split a count" {
+  var (query, actor, side, price) = roles_with_prices()
+  query.group_by([actor, query.sum("cost", price, side)])
+  query.output("name", actor.property("name"))
+  query.output("roles", query.count_rows("roles"))
+  luck = each(0..8)
+  expect rows_on(cheap_movies(), query, luck) == ["Ann, 3"]
+  query.group_by([actor])
+  expect rows_on(cheap_movies(), query, luck) == ["Ann, 3"]
+}
+
+test "such a key comes from the same row as the answers that are carried" {
+  var (query, actor, side, price) = roles_with_prices()
+  cost = query.sum("cost", price, side)
+  answers = output_dearer_movies(edit query, cost)
+  query.group_by([actor, answers[each(0..4)]])
+  expect rows_on(cheap_movies(), query, luck: each(0..8)) is [row] and dearer_rows.has(row)
+}
+
+// Groups the movies that cost more than so much by the sum of the prices of all movies.
+fn movies_by_whole_cost(price_over: Int) -> Query {
+  var query = movie_query()
+  query.filter(query.node("movie", "Movie").property("price").more_than(price_over))
+  side = query.side_part()
+  query.group_by([query.sum("cost", query.node("film", "Movie", side).property("price"), side)])
+  query.output("movies", query.count_rows("movies"))
+  query
+}
+
+test "a key that uses nothing from outside makes one group, or none if nothing matched" {
+  luck = each(0..16)
+  expect rows_on(cheap_movies(), movies_by_whole_cost(0), luck) == ["4"]
+  expect rows_on(cheap_movies(), movies_by_whole_cost(1), luck).is_empty()
 }
