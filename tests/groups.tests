@@ -5,14 +5,28 @@ import ./model { Subject }
 
 pub type Row = Map<Subject, Cell>
 
-// The rows on each side of a grouping. Those after it have its keys, and all that can be carried.
-pub data Groups { before: List<Row>, after: List<Row> }
+// A row after the grouping, which has its keys and all that can be carried, and its count of rows.
+pub data Group { kept: Row, size: Cell }
 
-fn agree(group: Row, row: Row) -> Bool { group.all((subject, cell) => row[subject] == cell) }
+// The deciding keys are those that the others don't determine.
+pub data Groups { before: List<Row>, after: List<Group>, deciding_keys: List<Subject> }
+
+fn agree(group: Group, row: Row) -> Bool { group.kept.all((subject, cell) => row[subject] == cell) }
 
 pub fn Groups.keep_real_rows(self) -> Bool {
   @after.all(group => @before.any(row => agree(group, row)))
 }
+
+// There's one group for each value of the deciding keys, and it counts all the rows that have it.
+pub fn Groups.are_whole(self) -> Bool {
+  wanted = @before
+    .group_by(row => @place_of(row))
+    .map((place, rows) => { "{place}: {Cell.integer(rows.size)}" })
+
+  @after.map(group => "{@place_of(group.kept)}: {group.size}").sorted() == wanted.sorted()
+}
+
+fn Groups.place_of(self, row: Row) -> Text { "{@deciding_keys.map(key => row[key])}" }
 
 // Says whether some row had other values than its group kept.
 pub fn Groups.had_choice(self) -> Bool {

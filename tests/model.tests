@@ -161,6 +161,11 @@ pub fn Request.determines(self, keys: [Subject], subject: Subject, exactly: Bool
     and @used_by(part).all(used => @determines(keys, used, exactly))
 }
 
+// Says whether a key is a total or an answer that the other keys determine.
+pub fn Request.follows(self, key: Subject, keys: [Subject]) -> Bool {
+  @variables[key.id].is_total() and @determines(keys.filter(other => other != key), key)
+}
+
 pub fn Request.depends_on_rounding(self, id: Int) -> Bool {
   variable = @variables[id]
   if not variable.is_total() { return false }

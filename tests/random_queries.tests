@@ -6,7 +6,7 @@ import graph_query {
 import random { Rng }
 import ./database { run }
 import ./graphs { Cell, Graph, Node, Relationship, shown, with_number }
-import ./groups { Groups }
+import ./groups { Group, Groups }
 import ./model { Link, Part, Request, Rule, Stage, Subject, Summary, Ties, Total, Variable }
 import ./outlines
 import ./refusals { Fault, Place, fault_of }
@@ -285,7 +285,7 @@ fn Caller.add_grouping(edit self) -> Bool {
 }
 
 fn Caller.group_by(edit self, keys: [Subject]) -> Bool {
-  terms = keys.map(key => @term(key))
+  terms = @terms_of(keys)
   _ = @attempt(refusals.of_grouping(@request, keys), query => query.group_by(terms))
     else return false
   @request.stages[@stage()].keys = keys
@@ -527,13 +527,19 @@ fn Caller.any_statement_of_unsteady_answers(edit self) -> Statement? {
   @attempt(refusals.of_build(@request), query => query.build())
 }
 
-// Returns the rows of the query so far, with all that can be read from them.
-fn Caller.rows(self, graph: Graph, luck: u64) -> List<groups.Row> {
+// Returns the rows of the query so far, with a column for each term.
+fn Caller.rows(self, terms: [Term], graph: Graph, luck: u64) -> List<List<Cell>> {
   var query = copy @query
-  subjects = @readable()
-  for at, subject in subjects { query.output("c{at}", @term(subject)) }
+  for at, term in terms { query.output("c{at}", term) }
   run(query.build(), graph, sums: :blurred, luck: luck)
-    .map(row => Map.of_pairs(List.filled_by(row.size, at => (subjects[at], row[at]))))
+}
+
+fn Caller.terms_of(self, subjects: [Subject]) -> List<Term> {
+  subjects.map(subject => @term(subject))
+}
+
+fn labeled(subjects: [Subject], cells: [Cell]) -> groups.Row {
+  Map.of_pairs(List.filled_by(subjects.size, at => (subjects[at], cells[at])))
 }
 
 // Runs a random query just before and just after its last grouping, with the same luck.
@@ -543,12 +549,15 @@ fn any_groups(seed: u64) -> Groups? {
   (graph, luck) = (caller.any_graph(), u64(caller.rng.below(Int.max_value())))
   (subjects, keys) = (caller.readable(), caller.any_keys())
   if keys.is_empty() or not refusals.of_grouping(caller.request, keys).is_empty() { return none }
-  before = caller.rows(graph, luck)
+  before = caller.rows(caller.terms_of(subjects), graph, luck).map(row => labeled(subjects, row))
   _ = caller.group_by(keys)
 
   // These read all that the first run did, so that the text is the same up to the grouping.
   for at, subject in subjects { _ = caller.query.count("seen{at}", caller.term(subject)) }
-  Groups { before, after: caller.rows(graph, luck) }
+  (kept, size) = (caller.readable(), caller.query.count_rows("size"))
+  after = caller.rows(caller.terms_of(kept) + [size], graph, luck)
+    .map(row => Group { kept: labeled(kept, row), size: row[kept.size] })
+  Groups { before, after, deciding_keys: keys.filter(key => not caller.request.follows(key, keys)) }
 }
 
 fn Caller.any_x(edit self) -> Map<Text, Cell> {
@@ -700,16 +709,20 @@ test "queries that keep many unsteady answers agree with the model" {
   expect texts.count(text => text.contains("head(collect(")) > 500
 }
 
-test "whatever a group keeps comes from one of its rows, however its side parts fall out" {
+test "a group is whole and keeps one row's values, however its side parts fall out" {
   set_time_limit(120s)
-  var with_choice = 0
+  var with_choice = 0, without_deciding_key = 0, without_rows = 0
   for seed in 0..6000 {
     found = any_groups(u64(seed)) else continue
     if not found.keep_real_rows() { panic("seed {seed} has a group that mixes its rows") }
+    if not found.are_whole() { panic("seed {seed} has the wrong groups") }
     if found.had_choice() { with_choice += 1 }
+    if found.deciding_keys.is_empty() {
+      if found.before.is_empty() { without_rows += 1 } else { without_deciding_key += 1 }
+    }
   }
 
-  expect with_choice > 400
+  expect with_choice > 400 and without_deciding_key > 100 and without_rows > 25
 }
 
 test "calls are refused for every reason, and only when they should be" {
