@@ -20,6 +20,8 @@ None.
 11. A column's values have the type that it gives, and are only null if it says that they may be.
 12. The answers that a group keeps, as keys or carried, all come from one of its rows, nulls
     included.
+13. An answer that I name as a key never splits a group if my other keys determine all that its side
+    part uses from outside. A grouping with keys still gives no row when nothing matched.
 
 ## Other rules
 - The same link, added twice with no name, is one relationship. To ask for two, name them. A link in
@@ -68,6 +70,5 @@ None.
 - A side part's count can be what lets a collected list be a key, and its average or sum of floats
   can't. The list is then refused unless that answer is a key too, but is still carried.
 - Nothing is carried past `group_by([])`, even an answer that uses nothing from outside.
-- A side part's average or sum of floats may be rounded differently for each row. It's carried as
-  `head(collect(x)) AS x`, so that it can't split a group, and so is any total or answer that
-  depends on it. If it's named as a key, the groups are by its exact value.
+- A total of an answer sees each row's own value, even if the answer is a key and the group keeps
+  just one of them. So its `count_distinct` can be more than 1.

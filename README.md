@@ -162,7 +162,8 @@ still gives its one row when nothing matched.
 each time. So its average, or its sum of floats, can differ in the last digit from row to row. To
 keep that from splitting a group, it's carried as `head(collect(x)) AS x`, and so is any total or
 answer that depends on it. Several are picked as one list, so that they all come from the same row.
-If you name one as a key, the groups are by its exact value.
+If you name one as a key, it's picked in the same way if your other keys determine all that its side
+part uses from outside. Otherwise the groups are by its exact value.
 
 **Collected lists** are in no particular order, and Cypher compares lists in order. So you can
 return, carry, count and collect one, and search it with `has`, but you can't compare it, sort by it

@@ -80,6 +80,25 @@ pub fn determined(keys: [Int], earlier: [Dependency]) -> Set<Int> {
   fixed
 }
 
+// Returns the keys that the others don't determine. Each dependency has to come after those that
+// its keys depend on, or this may return more.
+pub fn deciding(keys: [Int], earlier: [Dependency]) -> Set<Int> {
+  named = Set.of(keys)
+  var found = named.difference(Set.of(earlier.flat_map(dependency => dependency.totals)))
+  var fixed = copy found
+  for dependency in earlier {
+    if dependency.keys.all(key => fixed.has(key)) {
+      fixed.extend(dependency.totals)
+    } else {
+      needed = dependency.totals.filter(total => named.has(total))
+      found.extend(needed)
+      fixed.extend(needed)
+    }
+  }
+
+  found
+}
+
 // What can be carried into a stage, and what that stage reads.
 pub data Demand { carriable: List<Int>, reads: List<Int> }
 

@@ -2,7 +2,7 @@
 import ./layout { Layout, StageLayout, follows_plan, lacks_nothing }
 import ./names { Namer, quote_schema_name, quote_variable }
 import ./paths { Hop, Path }
-import ./plan { Filter, Grouping, Order, Part, Plan, Reading, Stage, Total, main_part }
+import ./plan { Filter, Grouping, Key, Order, Part, Plan, Reading, Stage, Total, main_part }
 import ./rounding { keeps_groups_despite_rounding }
 import ./schema { Type }
 import ./values { Value }
@@ -48,7 +48,10 @@ pub fn write(plan: Plan, layout: Layout, outputs: Map<Text, Reading>) -> Stateme
 }
 
 fn Writer.write_stage(edit self, stage: Stage, layout: StageLayout) {
-  if stage.grouping is some(grouping) { @write_with(grouping, layout.carried) }
+  if stage.grouping is some(grouping) {
+    picked = (stage.implied_keys + layout.carried).filter(variable => @unsteady.has(variable))
+    @write_with(grouping, layout.carried, Set.of(picked))
+  }
 
   // A main part's filter goes straight after the last clause that it has to wait for.
   waiting = stage.parts[main_part].filters.group_by(filter => @last_part_needed(filter))
@@ -95,27 +98,23 @@ fn Writer.last_part_needed(self, filter: Filter) -> Int? {
 }
 
 // Cypher groups by every item that isn't a total, so a key is written even if nothing reads it. If
-// there are no totals, it only groups when it's told DISTINCT. An unsteady variable is written as a
-// total, which picks one of its values, so that it isn't grouped by.
-fn Writer.write_with(edit self, grouping: Grouping, carried: [Int]) {
-  picked = Set.of(carried.filter(variable => @unsteady.has(variable)))
+// there are no totals, it only groups when it's told DISTINCT. What's picked is written as a total,
+// which takes its value from one of the group's rows, so that it isn't grouped by.
+fn Writer.write_with(edit self, grouping: Grouping, carried: [Int], picked: Set<Int>) {
+  kept = grouping.keys + carried.map(variable => Key { variable, source: Reading { variable } })
+  picks_all = not picked.is_empty() and picked.size == kept.size
 
   // Separate picks could come from different rows, since `collect` skips nulls and has no order.
-  row = if picked.size > 1 { @namer.fresh("picked") } else { none }
+  row = if picked.size > 1 or picks_all { @namer.fresh("picked") } else { none }
   var items = List<Text>()
-  for key in grouping.keys {
+  for key in kept {
     source = @reading(key.source)
-    items.push(
-      if key.source.property is none { source } else { "{source} AS {@introduce(key.variable)}" }
-    )
-  }
-
-  for variable in carried {
-    name = @names[variable]
-    if not picked.has(variable) {
-      items.push(name)
+    if key.source.property is not none {
+      items.push("{source} AS {@introduce(key.variable)}")
+    } else if not picked.has(key.variable) {
+      items.push(source)
     } else if row is none {
-      items.push("head(collect({name})) AS {name}")
+      items.push("head(collect({source})) AS {source}")
     }
   }
 
@@ -126,22 +125,18 @@ fn Writer.write_with(edit self, grouping: Grouping, carried: [Int]) {
   for total in grouping.totals { items.push(@total(total)) }
   has_totals = not grouping.totals.is_empty() or not picked.is_empty()
   @lines.push("WITH {if has_totals { "" } else { "DISTINCT " }}{items.join(", ")}")
-  if row is some(name) { @write_unpacking(name, picked, grouping, carried) }
+  name = row else return
+
+  // A clause of nothing but totals gives a row even if nothing matched.
+  if picks_all { @lines.push("WHERE {name} IS NOT NULL") }
+  others = kept.map(key => key.variable).filter(variable => not picked.has(variable))
+  @write_unpacking(name, picked.keys(), others + grouping.totals.map(total => total.variable))
 }
 
 // Gives each variable in the row that was picked its own name again, and passes on the others.
-fn Writer.write_unpacking(
-  edit self,
-  row: Str,
-  picked: Set<Int>,
-  grouping: Grouping,
-  carried: [Int],
-) {
-  all = grouping.keys.map(key => key.variable)
-    + carried
-    + grouping.totals.map(total => total.variable)
-  var items = all.filter(variable => not picked.has(variable)).map(variable => @names[variable])
-  for at, variable in picked.keys() { items.push("{row}[{at}] AS {@names[variable]}") }
+fn Writer.write_unpacking(edit self, row: Str, picked: [Int], others: [Int]) {
+  var items = others.map(variable => @names[variable])
+  for at, variable in picked { items.push("{row}[{at}] AS {@names[variable]}") }
   @lines.push("WITH {items.join(", ")}")
 }
 

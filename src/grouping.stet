@@ -52,10 +52,21 @@ pub fn begin_stage(edit plan: Plan, keys: [Reading]) {
 
   // This has to follow the keys, since one of them may be a property that a side part reads.
   earlier = dependencies(plan)
+  variables = grouping.keys.map(key => key.variable)
+  implied_keys = implied_among(variables, plan)
   edit stage = plan.current()
-  stage.carriable = carrying.carriable(scope, grouping.keys.map(key => key.variable), earlier)
+  stage.carriable = carrying.carriable(scope, variables, earlier)
+  stage.implied_keys = implied_keys
   stage.scope.extend(stage.carriable)
   stage.grouping = grouping
+}
+
+// Returns the keys that are answers, and that the other keys determine.
+fn implied_among(keys: [Int], plan: Plan) -> List<Int> {
+  answers = keys.filter(id => plan.variables[id].role == :answer)
+  if answers.is_empty() { return [] }
+  deciding = carrying.deciding(keys, dependencies(plan))
+  answers.filter(id => not deciding.has(id))
 }
 
 // Each one comes after those that its keys depend on.

@@ -167,6 +167,9 @@ pub data Stage {
   // them.
   carriable: List<Int> = [],
 
+  // The answers among its keys that the other keys determine, and that mustn't split a group.
+  implied_keys: List<Int> = [],
+
   // The variables that any part of this stage may read, which leaves out the private ones.
   scope: Set<Int> = Set(),
 }

@@ -284,6 +284,9 @@ pub fn Query.cut_matches(edit self, matches: Size, side_part: PartHandle) fails 
 // The new stage can read the keys, any earlier total whose own keys are among them, and an uncut
 // side part's answers, other than lists, if they determine all that it uses. Anything else could
 // change the groups, and is refused where it's read.
+//
+// A key that's an answer never splits a group if the other keys determine all that its side part
+// uses. The group has the value from one of its rows.
 pub fn Query.group_by(edit self, keys: [Term]) fails Problem {
   claim if succeeds {
     @plan.stages.size == (old @plan).stages.size + 1

@@ -121,14 +121,17 @@ fn grouping(request: Request, stage: Int) -> (Set<Text>, Int) {
   (Set.of(totals.map(each => name_of(request, each.id))), Set.of(others).size)
 }
 
-// What depends on rounding is only grouped by if it was named as a key.
+// What depends on rounding is only grouped by if it was named as a key, and an answer isn't even
+// then if the other keys determine it.
 fn picks(request: Request, stage: Int, passed: Set<Text>) -> Set<Text> {
+  keys = request.stages[stage - 1].keys
   var picked = Set<Text>()
   for id, variable in request.variables {
-    is_key = request.stages[stage - 1].keys.has(Subject { id })
+    is_implied = variable.is_answer() and request.follows(Subject { id }, keys)
+    is_exact = keys.has(Subject { id }) and not is_implied
     if variable.name is some(name)
         and passed.has(name)
-        and not is_key
+        and not is_exact
         and request.depends_on_rounding(id) {
       picked.add(name)
     }

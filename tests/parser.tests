@@ -224,6 +224,7 @@ fn Parser.comparison(edit self) -> Expression {
   if @keyword("NOT") { return :negation(@comparison()) }
   left = @operand()
   if @keyword("IS NULL") { return :is_null(left) }
+  if @keyword("IS NOT NULL") { return :negation(:is_null(left)) }
   for symbol in ["<>", "<=", ">=", "<", ">", "="] {
     if @input.eat_token(symbol) { return :binary(left, symbol, @operand()) }
   }

@@ -178,4 +178,17 @@ test "a key that uses nothing from outside makes one group, or none if nothing m
   luck = each(0..16)
   expect rows_on(cheap_movies(), movies_by_whole_cost(0), luck) == ["4"]
   expect rows_on(cheap_movies(), movies_by_whole_cost(1), luck).is_empty()
+  expect movies_by_whole_cost(0).build().text.lines()[6..] == [
+    "WITH head(collect([cost])) AS picked, count(*) AS movies",
+    "WHERE picked IS NOT NULL",
+    "WITH movies, picked[0] AS cost",
+    "RETURN movies",
+  ]
+}
+
+test "a key that the other keys don't determine groups by its exact value" {
+  var (query, actor, side, price) = roles_with_prices()
+  query.group_by([actor.property("name"), query.sum("cost", price, side)])
+  query.output("roles", query.count_rows("roles"))
+  expect rows_on(cheap_movies(), query, luck: 1) == ["1", "2"]
 }
