@@ -84,9 +84,9 @@ fn Database.call(self, row: Row, subquery: Subquery) -> List<Row> {
   })
 }
 
-// A database may leave ties in any order, so these aren't left in the one that they were found in.
+// A database may leave ties in any order, and a subquery's may fall another way for each row.
 fn Database.arrange(self, rows: [Row], ordering: Ordering) -> List<Row> {
-  var sorted = rows.reversed()
+  var sorted = if @turn == 1 { rows.list() } else { rows.reversed() }
   for (expression, descends) in ordering.sorts.reversed() {
     sorted.sort_with((a, b) => {
       (left, right) = (@evaluate(expression, a), @evaluate(expression, b))
@@ -277,6 +277,7 @@ fn apply(left: Cell, operator: Str, right: Cell) -> Cell {
   match (operator, left, right) {
     ("AND", :boolean(false), _) | ("AND", _, :boolean(false)) => :boolean(false)
     ("OR", :boolean(true), _) | ("OR", _, :boolean(true)) => :boolean(true)
+    ("IN", _, :list(items)) if items.is_empty() => :boolean(false)
     (_, :null, _) | (_, _, :null) => :null
     ("AND", _, _) => :boolean(true)
     ("OR", _, _) => :boolean(false)
@@ -284,6 +285,7 @@ fn apply(left: Cell, operator: Str, right: Cell) -> Cell {
     (_, :float(_), :integer(b)) => apply(left, operator, :float(F64(b)))
     ("=", _, _) => :boolean(left == right)
     ("<>", _, _) => :boolean(left != right)
+    ("IN", _, :list(items)) => :boolean(items.has(left))
     ("<", _, _) => :boolean(precedes(left, right))
     (">", _, _) => :boolean(precedes(right, left))
     (">=", _, _) => :boolean(not precedes(left, right))

@@ -78,14 +78,14 @@ fn movie_graph() -> Graph {
   graph
 }
 
-fn add_movie(edit graph: Graph, title: Str, released: Int) -> Int {
+pub fn add_movie(edit graph: Graph, title: Str, released: Int) -> Int {
   var properties = with_number("released", released)
   properties["title"] = :text(title)
   graph.nodes.push(Node { label: "Movie", properties })
   graph.nodes.size - 1
 }
 
-fn add_named(edit graph: Graph, label: Str, name: Str) -> Int {
+pub fn add_named(edit graph: Graph, label: Str, name: Str) -> Int {
   graph.nodes.push(Node { label, properties: Map<Text, Cell>.of_pairs([("name", :text(name))]) })
   graph.nodes.size - 1
 }

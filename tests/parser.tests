@@ -225,6 +225,7 @@ fn Parser.comparison(edit self) -> Expression {
   left = @operand()
   if @keyword("IS NULL") { return :is_null(left) }
   if @keyword("IS NOT NULL") { return :negation(:is_null(left)) }
+  if @keyword("IN") { return :binary(left, "IN", @operand()) }
   for symbol in ["<>", "<=", ">=", "<", ">", "="] {
     if @input.eat_token(symbol) { return :binary(left, symbol, @operand()) }
   }

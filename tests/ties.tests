@@ -1,0 +1,94 @@
+// A side part is run again for each row, and its cut may keep other matches each time if they tie.
+// That mustn't split a group.
+import graph_query { Query, SidePart, Term }
+import ./graphs { Graph, Relationship, with_number }
+import ./movies { add_movie, add_named, movie_query, rows_on }
+
+// Alpha has three actors, and two equally good reviews.
+fn tied_reviews() -> Graph {
+  var graph = Graph { nodes: [], relationships: [] }
+  alpha = add_movie(edit graph, "Alpha", 2000)
+  beta = add_movie(edit graph, "Beta", 2000)
+  gamma = add_movie(edit graph, "Gamma", 2000)
+  for name in ["Ann", "Bob", "Cy"] {
+    actor = add_named(edit graph, "Person", name)
+    graph.relationships.push(Relationship { from: actor, kind: "ACTED_IN", to: alpha })
+  }
+
+  di = add_named(edit graph, "Person", "Di")
+  eve = add_named(edit graph, "Person", "Eve")
+  fay = add_named(edit graph, "Person", "Fay")
+  for (from, to, stars) in [(di, alpha, 5), (eve, alpha, 5), (di, beta, 3), (fay, gamma, 3)] {
+    properties = with_number("stars", stars)
+    graph.relationships.push(Relationship { from, kind: "REVIEWED", to, properties })
+  }
+
+  graph
+}
+
+// Returns a query that has a row for each role, with the movie, and then a side part that has the
+// movie's best review, with its critic's name.
+fn roles_with_best_review() -> (Query, Term, SidePart, Term) {
+  var query = movie_query()
+  movie = query.node("movie", "Movie")
+  query.link(query.node("actor", "Person"), "ACTED_IN", movie)
+  side = query.side_part()
+  critic = query.node("critic", "Person", side)
+  query.sort_matches(query.link(critic, "REVIEWED", movie).property("stars"), side, :descending)
+  query.cut_matches(1, side)
+  (query, movie, side, critic.property("name"))
+}
+
+// Returns a side part that has every review, with its writer's name.
+fn reviews_with_writer(edit query: Query) -> (SidePart, Term) {
+  side = query.side_part()
+  writer = query.node("writer", "Person", side)
+  query.link(writer, "REVIEWED", query.node("film", "Movie", side))
+  (side, writer.property("name"))
+}
+
+// Groups by the keys, and returns the columns and the count of each group.
+fn counted(take query: Query, keys: [Term], columns: [Term], luck: Int) -> List<Text> {
+  query.group_by(keys)
+  for column in columns { query.output("{column}", column) }
+  query.output("roles", query.count_rows("roles"))
+  rows_on(tied_reviews(), query, luck)
+}
+
+test "a cut side part's answer doesn't split a count as a key, and still isn't carried" {
+  var (query, movie, side, name) = roles_with_best_review()
+  top = query.least("top", name, side)
+  expect counted(query, [movie, top], [top], luck: each(0..8)) is ["Di, 3" | "Eve, 3"]
+
+  query.group_by([movie])
+  expect query.output("top", top) fails :not_carried("top")
+}
+
+test "nor does an answer that depends on it, which comes from the same row" {
+  var (query, movie, side, name) = roles_with_best_review()
+  top = query.least("top", name, side)
+  (reviews, writer) = reviews_with_writer(edit query)
+  query.filter(writer.equals(top))
+  written = query.count_rows("written", reviews)
+  luck = each(0..8)
+  expect counted(query, [movie, top], [top, written], luck) is ["Di, 2, 3" | "Eve, 1, 3"]
+  expect counted(query, [movie, written], [written], luck) is ["2, 3" | "1, 3"]
+}
+
+test "nor does one that depends on a cut side part's list" {
+  var (query, movie, side, name) = roles_with_best_review()
+  tops = query.collect("tops", name, side)
+  (reviews, writer) = reviews_with_writer(edit query)
+  query.filter(tops.has(writer))
+  written = query.count_rows("written", reviews)
+  expect counted(query, [movie, written], [written], luck: each(0..8)) is ["2, 3" | "1, 3"]
+}
+
+test "an answer that the other keys don't determine still tells groups apart" {
+  var query = movie_query()
+  movie = query.node("movie", "Movie")
+  side = query.side_part()
+  stars = query.link(query.node("critic", "Person", side), "REVIEWED", movie).property("stars")
+  keys = [movie.property("released"), query.average("stars", stars, side)]
+  expect counted(query, keys, keys, luck: each(0..8)) == ["2000, 3.0, 2", "2000, 5.0, 1"]
+}
