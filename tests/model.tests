@@ -161,21 +161,23 @@ pub fn Request.determines(self, keys: [Subject], subject: Subject, exactly: Bool
     and @used_by(part).all(used => @determines(keys, used, exactly))
 }
 
-// Says whether a key is a total or an answer that the other keys determine.
-pub fn Request.follows(self, key: Subject, keys: [Subject]) -> Bool {
-  @variables[key.id].is_total() and @determines(keys.filter(other => other != key), key)
+// Returns what a total was grouped by, or what an answer's side part uses from outside.
+fn Request.inputs_of(self, id: Int) -> List<Subject> {
+  variable = @variables[id]
+  if variable.is_answer() { @used_by(@part_of(id)) } else { @stages[variable.stage - 1].keys }
+}
+
+// Says whether it's a total or an answer whose inputs the keys determine, be it a list or cut.
+pub fn Request.follows(self, subject: Subject, keys: [Subject]) -> Bool {
+  @variables[subject.id].is_total() and @inputs_of(subject.id).all(input => {
+    keys.has(input) or keys.has(Subject { id: input.id }) or @follows(input, keys)
+  })
 }
 
 pub fn Request.depends_on_rounding(self, id: Int) -> Bool {
   variable = @variables[id]
-  if not variable.is_total() { return false }
-  inputs = if variable.is_answer() {
-    @used_by(@part_of(id))
-  } else {
-    @stages[variable.stage - 1].keys
-  }
-
-  variable.is_rounded() or inputs.any(input => @depends_on_rounding(input.id))
+  variable.is_total()
+    and (variable.is_rounded() or @inputs_of(id).any(input => @depends_on_rounding(input.id)))
 }
 
 type Row = Map<Int, Cell>

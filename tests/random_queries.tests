@@ -262,8 +262,10 @@ fn Caller.ask(edit self, answer: Total, place: Place) {
   @part(place.part).answers.push(answer)
 }
 
-fn Caller.add_side_sort(edit self, place: Place) {
-  (subject, descends, handle) = (@any_subject(), @one_in(2), @handles[place])
+fn Caller.add_side_sort(edit self, place: Place) { @sort_side_by(@any_subject(), place) }
+
+fn Caller.sort_side_by(edit self, subject: Subject, place: Place) {
+  (descends, handle) = (@one_in(2), @handles[place])
   (faults, term) = (refusals.of_side_sort(@request, subject, place), @term(subject))
   order: Order = if descends { :descending } else { :ascending }
   _ = @attempt(faults, query => query.sort_matches(term, handle, order)) else return
@@ -478,22 +480,38 @@ fn Caller.readable(self) -> List<Subject> {
     .filter(subject => refusals.of_output(@request, "any", subject).is_empty())
 }
 
-// Adds a side part whose matches often depend on an earlier answer, and which often has an average.
+// Adds a side part whose matches often depend on an earlier answer, and which often has an average
+// or a cut.
 fn Caller.add_unsteady_part(edit self) {
-  numbers = @readable().filter(subject => @request.type_of(subject) is :integer | :float)
-  floats = numbers.filter(subject => @request.type_of(subject) == :float)
+  readable = @readable()
+  numbers = readable.filter(subject => @request.type_of(subject) is :integer | :float)
+  answers = numbers.filter(subject => @request.variables[subject.id].is_answer())
   place = @start_part(is_side: true)
-  while @part(place.part).labels.is_empty() { @add_node(place) }
-  own = Subject { id: @terms.size - 1, is_x: true }
+  own = @add_own_node(place)
   if @one_in(3) { @add_link(@any_node(), own.id, place) }
-  if @rng.choice(if @one_in(2) { floats } else { numbers }) is some(other) and not @one_in(3) {
+  if @rng.choice(if @one_in(2) { answers } else { numbers }) is some(other) and not @one_in(3) {
     @add_rule(:same(own, other), @term(own).equals(@term(other)), place)
+  }
+
+  // Sorting by another node leaves the first one's matches tied.
+  if @one_in(3) {
+    @sort_side_by(@add_own_node(place), place)
+    @add_cut(place)
   }
 
   while @part(place.part).answers.size < 2 {
     summary = if @one_in(3) { Summary.average } else { Summary.all[@rng.below(Summary.all.size)] }
-    @ask(Total { id: @terms.size, summary, subject: own, of_floats: false }, place)
+    subject = if @one_in(6) { @rng.choice(readable) else own } else { own }
+    of_floats = @request.type_of(subject) == :float
+    @ask(Total { id: @terms.size, summary, subject, of_floats }, place)
   }
+}
+
+// Tries until a node is accepted, and returns its property.
+fn Caller.add_own_node(edit self, place: Place) -> Subject {
+  id = @terms.size
+  while @terms.size == id { @add_node(place) }
+  Subject { id, is_x: true }
 }
 
 // Returns a few keys, of which about half are totals or answers.
