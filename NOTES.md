@@ -21,7 +21,8 @@ None.
 12. The answers that a group keeps, as keys or carried, all come from one of its rows, nulls
     included.
 13. An answer that I name as a key never splits a group if my other keys determine all that its side
-    part uses from outside. A grouping with keys still gives no row when nothing matched.
+    part uses from outside, however its floats are added and its ties fall. A grouping with keys
+    still gives no row when nothing matched.
 
 ## Other rules
 - The same link, added twice with no name, is one relationship. To ask for two, name them. A link in
@@ -70,5 +71,7 @@ None.
 - A side part's count can be what lets a collected list be a key, and its average or sum of floats
   can't. The list is then refused unless that answer is a key too, but is still carried.
 - Nothing is carried past `group_by([])`, even an answer that uses nothing from outside.
+- In rule 13, the keys determine an earlier answer, even a list or a cut one, if they determine all
+  that its side part uses, and an earlier total if they determine its keys.
 - A total of an answer sees each row's own value, even if the answer is a key and the group keeps
   just one of them. So its `count_distinct` can be more than 1.

@@ -158,12 +158,16 @@ Those are carried for you, for as long as they're needed. Reading anything else 
 count, so it's refused: group by it or collect it. A `group_by([])` carries nothing, so that it
 still gives its one row when nothing matched.
 
-**Rounding.** A side part is run for each row, and a database may add up its values in another order
-each time. So its average, or its sum of floats, can differ in the last digit from row to row. To
-keep that from splitting a group, it's carried as `head(collect(x)) AS x`, and so is any total or
-answer that depends on it. Several are picked as one list, so that they all come from the same row.
-If you name one as a key, it's picked in the same way if your other keys determine all that its side
-part uses from outside. Otherwise the groups are by its exact value.
+**Rounding and ties.** A side part is run for each row, and each time a database may add its floats
+in another order, or break its ties in another way. So an average, a sum of floats or a cut side
+part's answer can differ between rows that hand it the same values, and so can whatever depends on
+one. That doesn't split a group if the answer is carried, or if it's a key and your other keys
+determine all that its side part uses from outside, directly or through other such answers. The
+group takes all those answers from one of its rows, nulls included, by `head(collect(…))`. There are
+two limits, for both rounding and ties:
+- Any other key groups by its exact value, so rows that differ only in rounding or in a tie can land
+  in different groups.
+- A filter on such an answer tests each row's own value, so it may keep just some of a group's rows.
 
 **Collected lists** are in no particular order, and Cypher compares lists in order. So you can
 return, carry, count and collect one, and search it with `has`, but you can't compare it, sort by it

@@ -3,7 +3,7 @@ import ./layout { Layout, StageLayout, follows_plan, lacks_nothing }
 import ./names { Namer, quote_schema_name, quote_variable }
 import ./paths { Hop, Path }
 import ./plan { Filter, Grouping, Key, Order, Part, Plan, Reading, Stage, Total, main_part }
-import ./rounding { keeps_groups_despite_rounding }
+import ./picking { keeps_groups_by_picking }
 import ./schema { Type }
 import ./values { Value }
 
@@ -28,7 +28,7 @@ type Writer {
 pub fn write(plan: Plan, layout: Layout, outputs: Map<Text, Reading>) -> Statement {
   proved require follows_plan(layout, plan, outputs.values())
   proved require lacks_nothing(layout, plan, outputs.values())
-  proved require keeps_groups_despite_rounding(layout.unsteady, plan)
+  proved require keeps_groups_by_picking(layout.unsteady, plan)
 
   given_names = plan.variables.filter(variable => variable.is_named).map(variable => variable.name)
   var writer = Writer {

@@ -61,18 +61,19 @@ pub fn begin_stage(edit plan: Plan, keys: [Reading]) {
   stage.grouping = grouping
 }
 
-// Returns the keys that are answers, and that the other keys determine.
+// Returns the keys that are answers, and that the other keys determine apart from rounding and
+// ties.
 fn implied_among(keys: [Int], plan: Plan) -> List<Int> {
   answers = keys.filter(id => plan.variables[id].role == :answer)
   if answers.is_empty() { return [] }
-  deciding = carrying.deciding(keys, dependencies(plan))
+  deciding = carrying.deciding(keys, dependencies(plan, ignores_ties: true))
   answers.filter(id => not deciding.has(id))
 }
 
 // Each one comes after those that its keys depend on.
-fn dependencies(plan: Plan) -> List<Dependency> {
+fn dependencies(plan: Plan, ignores_ties: Bool = false) -> List<Dependency> {
   claim every agreed: SpecSet<Int> {
-    if finds_properties(plan) and could_agree(agreed, plan, plan.stages.size) {
+    if finds_properties(plan) and not ignores_ties and could_agree(agreed, plan, plan.stages.size) {
       is_possible(agreed, result)
     }
   }
@@ -86,7 +87,7 @@ fn dependencies(plan: Plan) -> List<Dependency> {
       })
     }
 
-    found.append(stage.parts.filter_map(part => side_dependency(plan, stage, part)))
+    found.append(stage.parts.filter_map(part => side_dependency(plan, stage, part, ignores_ties)))
   }
 
   found
@@ -94,8 +95,8 @@ fn dependencies(plan: Plan) -> List<Dependency> {
 
 // Rows that hand a side part the same values get the same matches. But ties may fall differently
 // for each row, and that can change the order of a list, or which matches a cut keeps.
-fn side_dependency(plan: Plan, stage: Stage, part: Part) -> Dependency? {
-  claim if result is some(dependency) and finds_properties(plan) {
+fn side_dependency(plan: Plan, stage: Stage, part: Part, ignores_ties: Bool) -> Dependency? {
+  claim if result is some(dependency) and finds_properties(plan) and not ignores_ties {
     every agreed: SpecSet<Int> {
       if fixes_answers(agreed, part, stage.scope, plan.variables)
           and every key in dependency.keys { agreed.has(key) } {
@@ -104,13 +105,13 @@ fn side_dependency(plan: Plan, stage: Stage, part: Part) -> Dependency? {
     }
   }
 
-  if part.answers.is_empty() or part.cut is not none { return none }
+  if part.answers.is_empty() or (part.cut is not none and not ignores_ties) { return none }
   outside = part.readings().filter(reading => stage.scope.has(reading.variable))
   Dependency {
     // Once a property has been grouped by, its owner is gone, and its own variable stands for it.
     keys: outside.map(reading => plan.grouped_properties.get(reading) else reading.variable),
     totals: part.answers
-      .filter(answer => not answer.aggregate.is_list)
+      .filter(answer => ignores_ties or not answer.aggregate.is_list)
       .map(answer => answer.variable),
   }
 }

@@ -2,7 +2,7 @@
 import ./carrying { Demand }
 import ./paths { Edge, Path, arrows }
 import ./plan { Part, Plan, Reading, Stage, grouping_reads, parts_read }
-import ./rounding { has_all_unsteady, unsteady_variables }
+import ./picking { has_all_unsteady, unsteady_variables }
 import ./rules { binds, knows_totals, matches, reads_in_order, reads_in_scope }
 
 // For each of its parts, a stage has a list of paths, and what a side part has to be handed.

@@ -14,7 +14,7 @@ import ./resolving {
   check_comparable, is_readable, resolve_condition, resolve_for_part, resolve_in_stage,
   resolve_term,
 }
-import ./rounding { rounding_splits_no_group }
+import ./picking { picking_splits_no_group }
 import ./rules {
   adds_no_links, finds_properties, groups_are_kept, has_link, holds_own_links, holds_own_roles,
   is_answered, is_grouped_by, is_not_optional, is_well_typed, keeps_all, keeps_groups,
@@ -286,7 +286,7 @@ pub fn Query.cut_matches(edit self, matches: Size, side_part: PartHandle) fails 
 // change the groups, and is refused where it's read.
 //
 // A key that's an answer never splits a group if the other keys determine all that its side part
-// uses. The group has the value from one of its rows.
+// uses, however its floats are added and its ties fall. The group has one of its rows' values.
 pub fn Query.group_by(edit self, keys: [Term]) fails Problem {
   claim if succeeds {
     @plan.stages.size == (old @plan).stages.size + 1
@@ -431,7 +431,7 @@ pub fn Query.build(self) -> Statement fails Problem {
 
   layout = lay_out(@plan, outputs.values())
   proof nothing_is_lacking(layout, @plan, outputs.values())
-  proof rounding_splits_no_group(layout.unsteady, @plan)
+  proof picking_splits_no_group(layout.unsteady, @plan)
   cypher.write(@plan, layout, outputs)
 }
 

@@ -174,10 +174,13 @@ pub fn Request.follows(self, subject: Subject, keys: [Subject]) -> Bool {
   })
 }
 
-pub fn Request.depends_on_rounding(self, id: Int) -> Bool {
+// Says whether it depends on how a side part's floats are added, or on the ties at a cut.
+pub fn Request.is_unsteady(self, id: Int) -> Bool {
   variable = @variables[id]
   variable.is_total()
-    and (variable.is_rounded() or @inputs_of(id).any(input => @depends_on_rounding(input.id)))
+    and (variable.is_rounded()
+      or @part_of(id).cut is not none
+      or @inputs_of(id).any(input => @is_unsteady(input.id)))
 }
 
 type Row = Map<Int, Cell>

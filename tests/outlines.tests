@@ -121,8 +121,8 @@ fn grouping(request: Request, stage: Int) -> (Set<Text>, Int) {
   (Set.of(totals.map(each => name_of(request, each.id))), Set.of(others).size)
 }
 
-// What depends on rounding is only grouped by if it was named as a key, and an answer isn't even
-// then if the other keys determine it.
+// What depends on rounding or ties is only grouped by if it was named as a key, and an answer isn't
+// even then if the other keys determine it.
 fn picks(request: Request, stage: Int, passed: Set<Text>) -> Set<Text> {
   keys = request.stages[stage - 1].keys
   var picked = Set<Text>()
@@ -132,7 +132,7 @@ fn picks(request: Request, stage: Int, passed: Set<Text>) -> Set<Text> {
     if variable.name is some(name)
         and passed.has(name)
         and not is_exact
-        and request.depends_on_rounding(id) {
+        and request.is_unsteady(id) {
       picked.add(name)
     }
   }

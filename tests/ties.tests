@@ -92,3 +92,12 @@ test "an answer that the other keys don't determine still tells groups apart" {
   keys = [movie.property("released"), query.average("stars", stars, side)]
   expect counted(query, keys, keys, luck: each(0..8)) == ["2000, 3.0, 2", "2000, 5.0, 1"]
 }
+
+test "a list that's a key beside such an answer doesn't split a group either" {
+  var (query, movie, side, name) = roles_with_best_review()
+  top = query.least("top", name, side)
+  query.group_by([movie, top])
+  tops = query.collect("tops", top)
+  query.link(query.node("star", "Person"), "ACTED_IN", movie)
+  expect counted(query, [movie, top, tops], [], luck: each(0..8)) == ["3"]
+}

@@ -1,11 +1,13 @@
-// Finds the variables that a database's rounding could make differ within a group.
+// Finds the variables that rounding or a tie at a cut could make differ within a group. One of
+// their values has to be picked, since grouping by them would split it.
 import ./plan { Origin, Part, Plan, Stage, Total }
 import ./rules {
   agrees_on_inputs, agrees_on_keys, could_agree, fixes_answers, fixes_totals, keeps_groups, keys_of,
   knows_totals, reads_in_order, totals_of,
 }
 
-// Returns the rounded answers, and the totals and answers that depend on one, however indirectly.
+// Returns the answers that are rounded or follow a cut, and the totals and answers that depend on
+// one, however indirectly.
 pub fn unsteady_variables(plan: Plan) -> Set<Int> {
   spec is_sound = knows_totals(plan) and reads_in_order(plan)
   claim if is_sound { has_all_unsteady(result, plan) }
@@ -44,6 +46,7 @@ fn add_answers(edit found: Set<Int>, part: Part, plan: Plan) {
 
   claim every answer in part.answers {
     if plan.variables.get(answer.variable)?.is_rounded() == true
+        or part.cut is not none
         or any id in (old found) { part.reads(id) } {
       found.has(answer.variable)
     }
@@ -51,7 +54,9 @@ fn add_answers(edit found: Set<Int>, part: Part, plan: Plan) {
 
   uses_one = not found.is_empty() and part.variables_read().any(id => found.has(id))
   answers = part.answers.map(answer => answer.variable)
-  found.extend(answers.filter(id => uses_one or plan.variables[id].is_rounded()))
+  found.extend(
+    answers.filter(id => uses_one or part.cut is not none or plan.variables[id].is_rounded())
+  )
 }
 
 // One pass is enough, since nothing depends on a total or an answer that comes after it.
@@ -108,7 +113,7 @@ spec fn covers_totals(found: Set<Int>, stage: Stage) -> Bool {
 
 spec fn covers_answers(found: Set<Int>, part: Part, plan: Plan) -> Bool {
   every answer in part.answers {
-    if adds_floats(answer, plan) or any id in found { part.reads(id) } {
+    if adds_floats(answer, plan) or part.cut is not none or any id in found { part.reads(id) } {
       found.has(answer.variable)
     }
   }
@@ -131,7 +136,7 @@ spec fn could_agree_if_rounded(agreed: SpecSet<Int>, plan: Plan) -> Bool {
 
 // However the answers are rounded, two rows in the same group agree on all that can be carried,
 // apart from the unsteady variables, which aren't grouped by.
-pub spec fn keeps_groups_despite_rounding(unsteady: Set<Int>, plan: Plan) -> Bool {
+pub spec fn keeps_groups_by_picking(unsteady: Set<Int>, plan: Plan) -> Bool {
   every agreed: SpecSet<Int> {
     if could_agree_if_rounded(agreed, plan) { splits_no_group(agreed, unsteady, plan) }
   }
@@ -145,11 +150,11 @@ spec fn splits_no_group(agreed: SpecSet<Int>, unsteady: Set<Int>, plan: Plan) ->
   }
 }
 
-pub proof fn rounding_splits_no_group(unsteady: Set<Int>, plan: Plan) {
+pub proof fn picking_splits_no_group(unsteady: Set<Int>, plan: Plan) {
   require has_all_unsteady(unsteady, plan)
   require every at in 0..plan.stages.size { keeps_groups(plan, at) }
 
-  claim keeps_groups_despite_rounding(unsteady, plan)
+  claim keeps_groups_by_picking(unsteady, plan)
 
   // If the rows also agreed on the unsteady variables, it would be as if nothing were rounded.
   prove every agreed: SpecSet<Int> {
