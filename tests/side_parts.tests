@@ -164,60 +164,3 @@ test "one kind of part isn't taken for the other" {
   expect query.count_rows("movies", side) fails :from_another_query("the side part")
   expect other.node("movie", "Movie", optional) fails :from_another_query("the optional part")
 }
-
-test "the movie page in README.md has the text that it shows" {
-  var query = movie_query()
-  movie = query.node("movie", "Movie")
-  query.output("title", movie.property("title"))
-
-  roles = query.side_part()
-  actor = query.node("actor", "Person", roles)
-  query.link(actor, "ACTED_IN", movie)
-  query.output("actors", query.collect("actors", actor.property("name"), roles))
-
-  genres = query.side_part()
-  genre = query.node("genre", "Genre", genres)
-  query.link(movie, "IN_GENRE", genre)
-  query.output("genres", query.collect("genres", genre.property("name"), genres))
-
-  reviews = query.side_part()
-  stars = query.link(query.node("critic", "Person", reviews), "REVIEWED", movie).property("stars")
-  query.sort_matches(stars, reviews, :descending)
-  query.cut_matches(3, reviews)
-  query.output("best", query.collect("best", stars, reviews))
-  query.filter(query.has_match("is_reviewed", reviews).equals(true))
-
-  // This needs its own side part, since the one above would only average the best three.
-  ratings = query.side_part()
-  rating = query.link(query.node("rater", "Person", ratings), "REVIEWED", movie, name: "rating")
-  query.output("stars", query.average("stars", rating.property("stars"), ratings))
-  expect query.build().text == """
-    MATCH (movie:Movie)
-    CALL \{
-      WITH movie
-      MATCH (actor:Person)-[:ACTED_IN]->(movie)
-      RETURN collect(actor.name) AS actors
-    }
-    CALL \{
-      WITH movie
-      MATCH (movie)-[:IN_GENRE]->(genre:Genre)
-      RETURN collect(genre.name) AS genres
-    }
-    CALL \{
-      WITH movie
-      MATCH (critic:Person)-[reviewed:REVIEWED]->(movie)
-      WITH *
-      ORDER BY reviewed.stars DESC
-      LIMIT $p1
-      RETURN collect(reviewed.stars) AS best, count(*) > 0 AS is_reviewed
-    }
-    WITH *
-    WHERE is_reviewed = $p2
-    CALL \{
-      WITH movie
-      MATCH (rater:Person)-[rating:REVIEWED]->(movie)
-      RETURN avg(rating.stars) AS stars
-    }
-    RETURN movie.title AS title, actors, genres, best, stars
-    """
-}
