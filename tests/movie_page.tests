@@ -1,6 +1,7 @@
 // The movie page in README.md, which callers copy.
 import graph_query { Query }
-import ./graphs { Graph, Relationship, with_number }
+import ./database { run }
+import ./graphs { Cell, Graph, Relationship, with_number }
 import ./movies { add_movie, add_named, movie_query, rows_on }
 
 fn movie_page() -> Query {
@@ -32,36 +33,21 @@ fn movie_page() -> Query {
   query
 }
 
-test "the movie page in README.md has the text that it shows" {
-  expect movie_page().build().text == """
-    MATCH (movie:Movie)
-    CALL \{
-      WITH movie
-      MATCH (actor:Person)-[:ACTED_IN]->(movie)
-      RETURN collect(actor.name) AS actors
-    }
-    CALL \{
-      WITH movie
-      MATCH (movie)-[:IN_GENRE]->(genre:Genre)
-      RETURN collect(genre.name) AS genres
-    }
-    CALL \{
-      WITH movie
-      MATCH (critic:Person)-[reviewed:REVIEWED]->(movie)
-      WITH *
-      ORDER BY reviewed.stars DESC
-      LIMIT $p1
-      RETURN collect(reviewed.stars) AS best, count(*) > 0 AS is_reviewed
-    }
-    WITH *
-    WHERE is_reviewed = $p2
-    CALL \{
-      WITH movie
-      MATCH (rater:Person)-[rating:REVIEWED]->(movie)
-      RETURN avg(rating.stars) AS stars
-    }
-    RETURN movie.title AS title, actors, genres, best, stars
-    """
+const readme: Str = embed "../README.md"
+const this_file: Str = embed "movie_page.tests"
+
+// Returns the first block of code in this language in the README's section on the page.
+fn block_in_readme(language: Str) -> Str {
+  (_, some(section)) = readme.cut_text("## A movie page\n") else panic("the section is missing")
+  (_, some(block)) = section.cut_text("```{language}\n") else panic("the block is missing")
+  block.cut_text("\n```").0
+}
+
+test "README.md shows this code, and the text that it gives" {
+  indented = block_in_readme("stet").lines().map(line => if line == "" { "" } else { "  {line}" })
+  code = indented.join("\n").replace("Query.new(schema)", "movie_query()")
+  expect this_file.contains("fn movie_page() -> Query \{\n{code}\n  query\n}")
+  expect movie_page().build().text == block_in_readme("cypher")
 }
 
 // Each movie has a title and its reviews' stars, which may be missing.
@@ -83,4 +69,19 @@ test "reviews with no stars don't crowd out the best ones, and still get a movie
   graph = reviewed([("Alpha", [none, none, none, 4, 5]), ("Beta", [none]), ("Gamma", [])])
   expect rows_on(graph, movie_page(), luck: each(0..8))
     == ["Alpha, [], [], [5, 4], 4.5", "Beta, [], [], [], null"]
+}
+
+type Stars = Int where 1 <= it <= 5
+
+test "a movie with any reviews is listed with its three best stars, and the average of all" (
+  reviews: List<Stars?>,
+) {
+  graph = reviewed([("Alpha", reviews.map(stars => stars.map(given => Int(given))))])
+  rows = run(movie_page().build(), graph)
+  expect rows.size == if reviews.is_empty() { 0 } else { 1 }
+
+  given = reviews.filter_map(stars => stars).sorted().reversed()
+  best = Cell.list(given.first_items(3).map(stars => Cell.integer(stars)))
+  average: Cell = if given.is_empty() { :null } else { :float(F64(given.sum()) / F64(given.size)) }
+  expect rows.all(row => row[3] == best and row[4] == average)
 }
