@@ -61,17 +61,19 @@ genre = query.node("genre", "Genre", genres)
 query.link(movie, "IN_GENRE", genre)
 query.output("genres", query.collect("genres", genre.property("name"), genres))
 
+// Missing stars would sort first and fill the cut, so they're filtered out.
 reviews = query.side_part()
 stars = query.link(query.node("critic", "Person", reviews), "REVIEWED", movie).property("stars")
+query.filter(stars.is_missing().negated())
 query.sort_matches(stars, reviews, :descending)
 query.cut_matches(3, reviews)
 query.output("best", query.collect("best", stars, reviews))
-query.filter(query.has_match("is_reviewed", reviews).equals(true))
 
-// This needs its own side part, since the one above would only average the best three.
+// These need their own side part, since the one above only has the best three that have stars.
 ratings = query.side_part()
 rating = query.link(query.node("rater", "Person", ratings), "REVIEWED", movie, name: "rating")
 query.output("stars", query.average("stars", rating.property("stars"), ratings))
+query.filter(query.has_match("is_reviewed", ratings).equals(true))
 ```
 ```cypher
 MATCH (movie:Movie)
@@ -88,18 +90,19 @@ CALL {
 CALL {
   WITH movie
   MATCH (critic:Person)-[reviewed:REVIEWED]->(movie)
+  WHERE NOT (reviewed.stars IS NULL)
   WITH *
   ORDER BY reviewed.stars DESC
   LIMIT $p1
-  RETURN collect(reviewed.stars) AS best, count(*) > 0 AS is_reviewed
+  RETURN collect(reviewed.stars) AS best
 }
-WITH *
-WHERE is_reviewed = $p2
 CALL {
   WITH movie
   MATCH (rater:Person)-[rating:REVIEWED]->(movie)
-  RETURN avg(rating.stars) AS stars
+  RETURN avg(rating.stars) AS stars, count(*) > 0 AS is_reviewed
 }
+WITH *
+WHERE is_reviewed = $p2
 RETURN movie.title AS title, actors, genres, best, stars
 ```
 **Database versions.** A side part's text needs **Neo4j 4.1 or later**, or another database whose

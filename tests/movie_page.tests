@@ -19,17 +19,19 @@ fn movie_page() -> Query {
   query.link(movie, "IN_GENRE", genre)
   query.output("genres", query.collect("genres", genre.property("name"), genres))
 
+  // Missing stars would sort first and fill the cut, so they're filtered out.
   reviews = query.side_part()
   stars = query.link(query.node("critic", "Person", reviews), "REVIEWED", movie).property("stars")
+  query.filter(stars.is_missing().negated())
   query.sort_matches(stars, reviews, :descending)
   query.cut_matches(3, reviews)
   query.output("best", query.collect("best", stars, reviews))
-  query.filter(query.has_match("is_reviewed", reviews).equals(true))
 
-  // This needs its own side part, since the one above would only average the best three.
+  // These need their own side part, since the one above only has the best three that have stars.
   ratings = query.side_part()
   rating = query.link(query.node("rater", "Person", ratings), "REVIEWED", movie, name: "rating")
   query.output("stars", query.average("stars", rating.property("stars"), ratings))
+  query.filter(query.has_match("is_reviewed", ratings).equals(true))
   query
 }
 
