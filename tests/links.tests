@@ -1,4 +1,4 @@
-import graph_query { Column, Query, Schema }
+import graph_query { Column, Query, Schema, Term }
 import random
 import ./movies { movie_query }
 
@@ -186,5 +186,27 @@ fn credits(links: [(Text, Text?)]) -> Text {
   movie = query.node("movie", "Movie")
   for (relationship, name) in links { query.link(person, relationship, movie, name: name) }
   query.output("person", person)
+  query.build().text
+}
+
+test "a side part that reads two links has the same text whichever was added first" {
+  has_names = each(false, true)
+  expect fans_reviews([0, 1], has_names) == fans_reviews([1, 0], has_names)
+}
+
+fn fans_reviews(order: [Int], has_names: Bool) -> Text {
+  var query = movie_query(), added = Map<Int, Term>()
+  (critic, fan) = (query.node("critic", "Person"), query.node("fan", "Person"))
+  links = [(critic, "REVIEWED", query.node("movie", "Movie")), (fan, "FOLLOWS", critic)]
+  for at in order {
+    name: Text? = if has_names { "link{at}" } else { none }
+    added[at] = query.link(links[at].0, links[at].1, links[at].2, name: name)
+  }
+
+  side = query.side_part()
+  own = query.link(fan, "REVIEWED", query.node("other", "Movie", side))
+  query.filter(own.property("stars").at_least(added[0].property("stars")))
+  query.filter(added[1].property("since").at_least(2000), side)
+  query.output("reviews", query.count_rows("reviews", side))
   query.build().text
 }
