@@ -10,6 +10,7 @@ import ./groups { Group, Groups }
 import ./model { Link, Part, Request, Rule, Stage, Subject, Summary, Ties, Total, Variable }
 import ./outlines
 import ./refusals { Fault, Place, fault_of }
+import ./replays { shuffled_text, summarize }
 
 // What the schema calls its two labels, its two types of relationship and its one property.
 data Words { a: Text, b: Text, r: Text, s: Text, x: Text }
@@ -208,22 +209,6 @@ fn Caller.add_rule(edit self, rule: Rule, condition: Condition, place: Place?) {
   _ = @attempt(faults, query => query.filter(condition, handle)) else return
   part = place?.part else @request.home(rule.subjects().map(subject => subject.id))
   @part(part).rules.push(rule)
-}
-
-fn summarize(edit query: Query, name: Str, summary: Summary, source: Term, side: SidePart?) -> Term
-    fails Problem {
-  match summary {
-    :count_rows => query.count_rows(name, side)
-    :count => query.count(name, source, side)
-    :count_distinct => query.count_distinct(name, source, side)
-    :collect => query.collect(name, source, side)
-    :collect_distinct => query.collect_distinct(name, source, side)
-    :sum => query.sum(name, source, side)
-    :average => query.average(name, source, side)
-    :least => query.least(name, source, side)
-    :greatest => query.greatest(name, source, side)
-    :has_match => query.has_match(name, side else panic("only a side part has matches"))
-  }
 }
 
 fn Caller.type_of(self, total: Total) -> Type {
@@ -470,6 +455,20 @@ fn Caller.any_statement_of_floats(edit self) -> Statement? {
 
   for _ in 0..@terms.size { @add_output() }
   for _ in 0..@rng.below(3) { @add_sort() }
+  @attempt(refusals.of_build(@request), query => query.build())
+}
+
+// Other queries' side parts seldom read several links. These have many, some of them as keys.
+fn Caller.any_statement_of_links(edit self) -> Statement? {
+  @is_careful = true
+  while @terms.size < 2 { @add_node(none) }
+  for round in 0..1 + @rng.below(3) {
+    if round > 0 and @group_by(@any_keys() + @any_keys()) { @add_total() }
+    @fill_stage()
+    for _ in 0..@rng.below(3) { @add_side_part() }
+  }
+
+  for _ in 0..@terms.size { @add_output() }
   @attempt(refusals.of_build(@request), query => query.build())
 }
 
@@ -741,6 +740,27 @@ test "a group is whole and keeps one row's values, however its side parts fall o
   }
 
   expect with_choice > 400 and without_deciding_key > 100 and without_rows > 25
+}
+
+test "no query's text depends on the order of its links" {
+  set_time_limit(120s)
+  var with_two_links = 0
+  for seed in 0..3000 {
+    var caller = Caller.new(u64(seed))
+    empty = caller.query
+    _ = caller.any_statement_of_links() else continue
+    request = caller.request
+    texts = List.filled_by(4, order => shuffled_text(request, empty, caller.words.x, u64(order)))
+    if Set.of(texts).size > 1 { panic("seed {seed} has several texts") }
+    for part in request.stages.flat_map(stage => stage.parts.filter(each => each.is_side)) {
+      used = Set.of(request.used_by(part).map(subject => subject.id))
+      if used.count(id => request.variables[id].kind is :relationship(_)) > 1 {
+        with_two_links += 1
+      }
+    }
+  }
+
+  expect with_two_links > 100
 }
 
 test "calls are refused for every reason, and only when they should be" {
