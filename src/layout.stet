@@ -1,7 +1,7 @@
 // Decides what the text will hold: the paths of each part, and what's carried into each stage.
 import ./carrying { Demand }
 import ./paths { Edge, Path, arrows }
-import ./plan { Part, Plan, Reading, Stage, grouping_reads, parts_read }
+import ./plan { Part, Plan, Reading, Stage, Variable, grouping_reads, parts_read }
 import ./picking { has_all_unsteady, unsteady_variables }
 import ./rules { binds, knows_totals, matches, reads_in_order, reads_in_scope }
 
@@ -111,7 +111,7 @@ pub fn lay_out(plan: Plan, outputs: [Reading]) -> Layout {
     stages: List.filled_by(plan.stages.size, at => StageLayout {
       carried: carried[at],
       patterns: plan.stages[at].parts.map(part => pattern_of(plan, part)),
-      imports: plan.stages[at].parts.map(part => imports_of(plan.stages[at], part)),
+      imports: plan.stages[at].parts.map(part => imports_of(plan, plan.stages[at], part)),
     }),
     read_variables: Set.of(demands.flat_map(demand => demand.reads)),
     unsteady: unsteady_variables(plan),
@@ -135,12 +135,22 @@ fn demands_of(plan: Plan, outputs: [Reading]) -> List<Demand> {
   demands
 }
 
-// Returns what a side part reads from outside, sorted so that the order of its links doesn't show.
-fn imports_of(stage: Stage, part: Part) -> List<Int> {
+// Returns what a side part reads from outside. The links come last, and aren't in the order that
+// they were added, which mustn't show in the text.
+fn imports_of(plan: Plan, stage: Stage, part: Part) -> List<Int> {
   claim is_handed(result, part, stage)
 
   if not part.is_side { return [] }
-  Set.of(part.variables_read()).keys().filter(id => stage.scope.has(id)).sorted()
+  outside = Set.of(part.variables_read()).keys().filter(id => stage.scope.has(id))
+  others = outside.filter(id => plan.variables[id].kind is not :relationship(_))
+  links = outside.filter(id => plan.variables[id].kind is :relationship(_))
+  others.sorted() + links.sorted_by(id => identity_of(plan.variables[id]))
+}
+
+// Returns what tells a link from all others: its name, or else its type, part and nodes.
+fn identity_of(link: Variable) -> (Str, Int, Int, Str, Str) {
+  site = link.site else return (link.name, 0, 0, "", "")
+  (link.name, site.origin.stage, site.origin.part, site.from, site.to)
 }
 
 // A node that has no links in its part is a path by itself.
