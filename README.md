@@ -217,19 +217,20 @@ hold for any calls that return, in any order.
 
 **Counts and carrying**
 - A stage has no key that you didn't give, and each that you gave is a key or a property of one.
+- A key can only be marked to be picked from one row, and not grouped by, if it's an answer that the
+  other keys determine. So groups are only merged if they differ in nothing but rounding or ties.
 - A property that's grouped by is never mistaken for its node or link, or for another property.
-- Carrying never splits a group. Whatever is carried has one value in each group, or else is marked
-  to be written as `head(collect(x))`, which picks one. This assumes that an uncut side part gives
-  the same answers to rows that agree on all that it uses, apart from lists and rounding.
+- Carrying never splits a group, even where a key is picked. Whatever is carried has one value in
+  each group, or else is marked to be picked. This assumes that an uncut side part gives the same
+  answers to rows that agree on all that it uses, apart from lists and rounding.
 - Nothing is carried into a grouping with no keys.
 - A total is refused once any part of its stage has a node or a link.
 - What may be carried is carried exactly when a link, a filter, a key, a total, an answer, a side
   part's sort or a column reads it, in that stage or a later one.
 - Each stage has every variable that those read, including the nodes of its links.
 
-None of that protects a count if you group by, or filter on, a side part's average or sum of floats.
-Rounding can then split the count or leave rows out of it, and a later stage that carries a split
-count may get just one of its pieces.
+That *every* key which the others determine is found, and so kept from splitting a group, is only
+tested. None of this protects a count from the two limits under "Rounding and ties".
 
 **Totals and answers**
 - A sum or an average is only accepted of a number, and a least or a greatest of a number or a text.
@@ -250,8 +251,9 @@ The rest is only tested:
 - That a use of a collected list's order is refused, and which handles a query accepts.
 - That a filter means what its condition says, and that each kind of total gets the right function.
 - That a column's values have its type, and are only null if it says that they may be.
-- That what's marked for `head(collect(x))` is written in that way, and nothing else is.
-- That the paths are as few as possible, and don't depend on the order of the links.
+- That what's marked to be picked is written in that way, and nothing else is, that it all comes
+  from one row, and that a grouping whose keys are all picked gives no row when nothing matched.
+- That the paths are as few as possible, and that the text doesn't depend on the order of the links.
 
 The main test makes thousands of random queries, with mistakes and odd names among their calls. A
 model decides which calls should be refused and which links are repeats. The text's links,
@@ -260,9 +262,11 @@ a small Cypher interpreter of the tests' own, and its rows are compared with a b
 The interpreter collects unsorted lists in differing orders. Sorts and cuts, the result's included,
 are checked by the rows that they give, except where a side part's ties leave several right answers.
 Those queries only have integer properties, so their floats come from averages, and are added in a
-fixed order. A few examples run on a graph of movies, with texts and floats, and others add floats
-in differing orders. Most text and list comparisons are only checked against expected text, and for
-the types that they accept. Nothing has been run on a real database, so the versions above haven't
-been tried either.
+fixed order. Another test lets the rounding and the ties differ from row to row, and compares the
+groups of thousands of random queries with the rows that went into them. A few examples run on a
+graph of movies, with texts and floats, and others try every way for each row's sums or ties to fall
+forward or backward. The movie page above is run on generated reviews. Most text and list
+comparisons are only checked against expected text, and for the types that they accept. Nothing has
+been run on a real database, so the versions above haven't been tried either.
 
 Indexes and lookups inside the package are checked at run time, and a bug there would panic.

@@ -83,10 +83,30 @@ pub fn determined(keys: [Int], earlier: [Dependency]) -> Set<Int> {
 // Returns the keys that the others don't determine. Each dependency has to come after those that
 // its keys depend on, or this may return more.
 pub fn deciding(keys: [Int], earlier: [Dependency]) -> Set<Int> {
+  claim every key in result { keys.has(key) }
+
+  // Grouping by just these merges no groups.
+  claim every agreed: SpecSet<Int> {
+    if is_possible(agreed, earlier) and every key in result { agreed.has(key) } {
+      every key in keys { agreed.has(key) }
+    }
+  }
+
   named = Set.of(keys)
   var found = named.difference(Set.of(earlier.flat_map(dependency => dependency.totals)))
   var fixed = copy found
-  for dependency in earlier {
+  for at, dependency in earlier {
+    invariant every agreed: SpecSet<Int> {
+      if is_possible(agreed, earlier) and every key in found { agreed.has(key) } {
+        every variable in fixed { agreed.has(variable) }
+      }
+    }
+
+    invariant every key in found { keys.has(key) }
+    invariant every key in keys {
+      fixed.has(key) or any later in at..earlier.size { earlier[later].totals.has(key) }
+    }
+
     if dependency.keys.all(key => fixed.has(key)) {
       fixed.extend(dependency.totals)
     } else {

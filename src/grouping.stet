@@ -4,8 +4,9 @@ import ./plan { Grouping, Key, Part, Plan, Reading, Stage, Variable, grouping_re
 import ./problem { Problem }
 import ./resolving { check_comparable }
 import ./rules {
-  binds, could_agree, finds_properties, fixes_answers, holds_property, holds_source, is_grouped_by,
-  keeps_groups, keys_hold_properties, keys_of, reads_in_scope, starts_with, totals_of,
+  binds, could_agree, could_agree_if_steady, finds_properties, fixes_all_answers, fixes_answers,
+  holds_property, holds_source, is_grouped_by, keeps_groups, keys_hold_properties, keys_of,
+  merges_no_groups, reads_in_scope, starts_with, totals_of,
 }
 
 // A collected list can only be a key if the other keys determine it. Otherwise it would split a
@@ -43,6 +44,7 @@ pub fn begin_stage(edit plan: Plan, keys: [Reading]) {
   }
 
   claim if finds_properties(old plan) { keeps_groups(plan, at) }
+  claim if finds_properties(old plan) { merges_no_groups(plan, at) }
   claim reads_in_scope(plan.stages, at)
 
   sources = without_redundant(keys)
@@ -64,6 +66,15 @@ pub fn begin_stage(edit plan: Plan, keys: [Reading]) {
 // Returns the keys that are answers, and that the other keys determine apart from rounding and
 // ties.
 fn implied_among(keys: [Int], plan: Plan) -> List<Int> {
+  claim every id in result { keys.has(id) and plan.variables.get(id)?.role == :answer }
+  claim every agreed: SpecSet<Int> {
+    if finds_properties(plan)
+        and could_agree_if_steady(agreed, plan, plan.stages.size)
+        and every key in keys { agreed.has(key) or result.has(key) } {
+      every key in keys { agreed.has(key) }
+    }
+  }
+
   answers = keys.filter(id => plan.variables[id].role == :answer)
   if answers.is_empty() { return [] }
   deciding = carrying.deciding(keys, dependencies(plan, ignores_ties: true))
@@ -74,6 +85,12 @@ fn implied_among(keys: [Int], plan: Plan) -> List<Int> {
 fn dependencies(plan: Plan, ignores_ties: Bool = false) -> List<Dependency> {
   claim every agreed: SpecSet<Int> {
     if finds_properties(plan) and not ignores_ties and could_agree(agreed, plan, plan.stages.size) {
+      is_possible(agreed, result)
+    }
+  }
+
+  claim every agreed: SpecSet<Int> {
+    if finds_properties(plan) and could_agree_if_steady(agreed, plan, plan.stages.size) {
       is_possible(agreed, result)
     }
   }
@@ -99,6 +116,15 @@ fn side_dependency(plan: Plan, stage: Stage, part: Part, ignores_ties: Bool) -> 
   claim if result is some(dependency) and finds_properties(plan) and not ignores_ties {
     every agreed: SpecSet<Int> {
       if fixes_answers(agreed, part, stage.scope, plan.variables)
+          and every key in dependency.keys { agreed.has(key) } {
+        every total in dependency.totals { agreed.has(total) }
+      }
+    }
+  }
+
+  claim if result is some(dependency) and finds_properties(plan) {
+    every agreed: SpecSet<Int> {
+      if fixes_all_answers(agreed, part, stage.scope, plan.variables)
           and every key in dependency.keys { agreed.has(key) } {
         every total in dependency.totals { agreed.has(total) }
       }

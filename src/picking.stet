@@ -2,8 +2,8 @@
 // their values has to be picked, since grouping by them would split it.
 import ./plan { Origin, Part, Plan, Stage, Total }
 import ./rules {
-  agrees_on_inputs, agrees_on_keys, could_agree, fixes_answers, fixes_totals, keeps_groups, keys_of,
-  knows_totals, reads_in_order, totals_of,
+  agrees_on_inputs, could_agree, fixes_answers, fixes_totals, keeps_groups, keys_of, knows_totals,
+  reads_in_order, totals_of,
 }
 
 // Returns the answers that are rounded or follow a cut, and the totals and answers that depend on
@@ -134,8 +134,8 @@ spec fn could_agree_if_rounded(agreed: SpecSet<Int>, plan: Plan) -> Bool {
   }
 }
 
-// However the answers are rounded, two rows in the same group agree on all that can be carried,
-// apart from the unsteady variables, which aren't grouped by.
+// However the answers are rounded and the ties fall, two rows that agree on the keys that aren't
+// picked agree on all that can be carried, apart from the unsteady variables, which are picked too.
 pub spec fn keeps_groups_by_picking(unsteady: Set<Int>, plan: Plan) -> Bool {
   every agreed: SpecSet<Int> {
     if could_agree_if_rounded(agreed, plan) { splits_no_group(agreed, unsteady, plan) }
@@ -144,7 +144,10 @@ pub spec fn keeps_groups_by_picking(unsteady: Set<Int>, plan: Plan) -> Bool {
 
 spec fn splits_no_group(agreed: SpecSet<Int>, unsteady: Set<Int>, plan: Plan) -> Bool {
   every stage in plan.stages {
-    if agrees_on_keys(agreed, stage) {
+    if every key in keys_of(stage) {
+      agreed.has(key.variable)
+        or (stage.implied_keys.has(key.variable) and unsteady.has(key.variable))
+    } {
       every variable in stage.carriable { agreed.has(variable) or unsteady.has(variable) }
     }
   }

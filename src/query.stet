@@ -18,8 +18,8 @@ import ./picking { picking_splits_no_group }
 import ./rules {
   adds_no_links, finds_properties, groups_are_kept, has_link, holds_own_links, holds_own_roles,
   is_answered, is_grouped_by, is_not_optional, is_well_typed, keeps_all, keeps_groups,
-  keys_hold_properties, keys_of, knows_origins, knows_totals, links_in, reads_in_order,
-  reads_in_scope, reads_nothing_optional, suits, totals_of,
+  keys_hold_properties, keys_of, knows_origins, knows_totals, links_in, merges_no_groups,
+  reads_in_order, reads_in_scope, reads_nothing_optional, suits, totals_of,
 }
 import ./schema { Schema, Type }
 import ./terms { Term }
@@ -110,7 +110,8 @@ pub type Query {
   // Nothing that can be carried into a stage changes its groups.
   claim every at in 0..@plan.stages.size { keeps_groups(@plan, at) }
 
-  // That disregards rounding, which `build` allows for by knowing what each total depends on.
+  // That disregards rounding and implied keys, which `build` allows for by knowing what each total
+  // depends on.
   claim knows_totals(@plan)
 
   // A stage only reads what it has, or what can be carried to it.
@@ -295,6 +296,8 @@ pub fn Query.group_by(edit self, keys: [Term]) fails Problem {
         keys.map(key => resolve_term(old @plan, key)),
       )
   }
+
+  claim if succeeds { merges_no_groups(@plan, @plan.stages.size - 1) }
 
   @check_stage_is_complete()
   sources = keys.map(key => resolve_term(@plan, key))

@@ -59,6 +59,7 @@ pub spec fn keeps_all(before: Plan, after: Plan) -> Bool {
 
 spec fn keeps_stage(before: Stage, after: Stage) -> Bool {
   keys_of(after) == keys_of(before)
+    and after.implied_keys == before.implied_keys
     and starts_with(totals_of(after), totals_of(before))
     and before.parts.size <= after.parts.size
     and every number, part in before.parts {
@@ -169,6 +170,45 @@ pub spec fn agrees_on_inputs(
 
 pub spec fn agrees_on_keys(agreed: SpecSet<Int>, stage: Stage) -> Bool {
   every key in keys_of(stage) { agreed.has(key.variable) }
+}
+
+// This is `could_agree` for a database that never rounds differently or breaks a tie differently.
+// There, rows that hand any side part the same values get all the same answers.
+pub spec fn could_agree_if_steady(agreed: SpecSet<Int>, plan: Plan, end: Int) -> Bool {
+  every at, stage in plan.stages {
+    if at < end {
+      fixes_totals(agreed, stage) and every part in stage.parts {
+        fixes_all_answers(agreed, part, stage.scope, plan.variables)
+      }
+    }
+  }
+}
+
+pub spec fn fixes_all_answers(
+  agreed: SpecSet<Int>,
+  part: Part,
+  scope: Set<Int>,
+  variables: [Variable],
+) -> Bool {
+  if agrees_on_inputs(agreed, part, scope, variables) {
+    every answer in part.answers { agreed.has(answer.variable) }
+  }
+}
+
+// Only an answer is taken to be implied by the other keys, and only if nothing but rounding or a
+// tie could make it differ between rows that agree on those.
+pub spec fn merges_no_groups(plan: Plan, at: Int) -> Bool {
+  plan.stages.get(at) is some(stage)
+    and (every id in stage.implied_keys {
+      plan.variables.get(id)?.role == :answer and any key in keys_of(stage) { key.variable == id }
+    })
+    and every agreed: SpecSet<Int> {
+      if could_agree_if_steady(agreed, plan, at) and every key in keys_of(stage) {
+        agreed.has(key.variable) or stage.implied_keys.has(key.variable)
+      } {
+        agrees_on_keys(agreed, stage)
+      }
+    }
 }
 
 // Two rows in the same group agree on all that can be carried, so it can't split the group. With no
