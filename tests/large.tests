@@ -124,3 +124,37 @@ test "10,000 averages can each depend on the one before, and all be carried" {
   expect text.count("avg(") == 10_000 and text.count("head(collect(") == 1
   expect text.count("] AS since") == 10_000
 }
+
+test "10,000 cut side parts can each depend on the one before, and all give keys" {
+  var query = movie_query()
+  person = query.node("person", "Person")
+  var limit = person.property("born"), keys = [person].list()
+  for n in 0..10_000 {
+    side = query.side_part()
+    since = query.link(query.node("fan{n}", "Person", side), "FOLLOWS", person).property("since")
+    query.filter(since.at_least(limit))
+    query.sort_matches(since, side)
+    query.cut_matches(1, side)
+    limit = query.least("since{n}", since, side)
+    keys.push(limit)
+  }
+
+  query.group_by(keys.reversed())
+  query.output("rows", query.count_rows("rows"))
+  text = query.build().text
+  expect text.contains("\nWITH person, head(collect([since9999, ")
+  expect text.count("] AS since") == 10_000
+}
+
+test "a side part can read 10,000 links" {
+  var query = movie_query()
+  people = List.filled_by(10_001, n => query.node("person{n}", "Person"))
+  side = query.side_part()
+  query.node("movie", "Movie", side)
+  for n in 0..10_000 {
+    query.filter(query.link(people[n], "FOLLOWS", people[n + 1]).property("since").equals(n), side)
+  }
+
+  query.output("movies", query.count_rows("movies", side))
+  expect query.build().text.lines()[2].count("follows") == 10_000
+}
