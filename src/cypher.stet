@@ -2,8 +2,8 @@
 import ./layout { Layout, StageLayout, follows_plan, lacks_nothing }
 import ./names { Namer, quote_schema_name, quote_variable }
 import ./paths { Hop, Path }
-import ./plan { Filter, Grouping, Key, Order, Part, Plan, Reading, Stage, Total, main_part }
 import ./picking { keeps_groups_by_picking }
+import ./plan { Filter, Grouping, Key, Order, Part, Plan, Reading, Stage, Total, main_part }
 import ./schema { Type }
 import ./values { Value }
 

@@ -1,8 +1,8 @@
 // Decides what the text will hold: the paths of each part, and what's carried into each stage.
 import ./carrying { Demand }
 import ./paths { Edge, Path, arrows }
-import ./plan { Part, Plan, Reading, Stage, Variable, grouping_reads, parts_read }
 import ./picking { has_all_unsteady, unsteady_variables }
+import ./plan { Part, Plan, Reading, Stage, Variable, grouping_reads, parts_read }
 import ./rules { binds, knows_totals, matches, reads_in_order, reads_in_scope }
 
 // For each of its parts, a stage has a list of paths, and what a side part has to be handed.

@@ -5,6 +5,7 @@ import ./grouping { begin_stage, check_keys }
 import ./layout { lay_out, nothing_is_lacking }
 import ./names { check_name }
 import ./paths { Edge }
+import ./picking { picking_splits_no_group }
 import ./placement
 import ./plan {
   Aggregate, Order, Origin, Part, Plan, Reading, Role, Site, Sort, Total, Variable, main_part,
@@ -14,7 +15,6 @@ import ./resolving {
   check_comparable, is_readable, resolve_condition, resolve_for_part, resolve_in_stage,
   resolve_term,
 }
-import ./picking { picking_splits_no_group }
 import ./rules {
   adds_no_links, finds_properties, groups_are_kept, has_link, holds_own_links, holds_own_roles,
   is_answered, is_grouped_by, is_not_optional, is_well_typed, keeps_all, keeps_groups,
