@@ -1,8 +1,9 @@
 // The movie page in README.md, which callers copy.
 import graph_query { Query }
 import ./database { run }
-import ./graphs { Cell, Graph, Relationship, with_number }
-import ./movies { add_movie, add_named, movie_query, rows_on }
+import ./graphs { Cell }
+import ./movie_graphs { Movie, graph_of }
+import ./movies { movie_query, rows_on }
 
 fn movie_page() -> Query {
   var query = movie_query()
@@ -52,23 +53,18 @@ test "README.md shows this code, and the text that it gives" {
   expect movie_page().build().text == block_in_readme("cypher")
 }
 
-// Each movie has a title and its reviews' stars, which may be missing.
-fn reviewed(movies: [(Text, List<Int?>)]) -> Graph {
-  var graph = Graph { nodes: [], relationships: [] }
-  for (title, reviews) in movies {
-    to = add_movie(edit graph, title, 2000)
-    for stars in reviews {
-      from = add_named(edit graph, "Person", "Di")
-      properties = stars.map(given => with_number("stars", given)) else Map()
-      graph.relationships.push(Relationship { from, kind: "REVIEWED", to, properties })
-    }
-  }
-
-  graph
+// Returns a movie that has a review by a different critic for each of these.
+fn reviewed(title: Str, stars: [Int?]) -> Movie {
+  Movie { title, reviews: List.filled_by(stars.size, at => ("Critic {at}", stars[at])) }
 }
 
 test "reviews with no stars don't crowd out the best ones, and still get a movie listed" {
-  graph = reviewed([("Alpha", [none, none, none, 4, 5]), ("Beta", [none]), ("Gamma", [])])
+  graph = graph_of([
+    reviewed("Alpha", [none, none, none, 4, 5]),
+    reviewed("Beta", [none]),
+    reviewed("Gamma", []),
+  ])
+
   expect rows_on(graph, movie_page(), luck: each(0..8))
     == ["Alpha, [], [], [5, 4], 4.5", "Beta, [], [], [], null"]
 }
@@ -78,7 +74,7 @@ type Stars = Int where 1 <= it <= 5
 test "a movie with any reviews is listed with its three best stars, and the average of all" (
   reviews: List<Stars?>,
 ) {
-  graph = reviewed([("Alpha", reviews.map(stars => stars.map(given => Int(given))))])
+  graph = graph_of([reviewed("Alpha", reviews.map(stars => stars.map(given => Int(given))))])
   rows = run(movie_page().build(), graph)
   expect rows.size == if reviews.is_empty() { 0 } else { 1 }
 

@@ -1,7 +1,8 @@
 // The schema and the graph that the examples share.
 import graph_query { Query, Schema }
 import ./database { run }
-import ./graphs { Cell, Graph, Node, Relationship, with_number }
+import ./graphs { Cell, Graph }
+import ./movie_graphs { Movie, Person, graph_of }
 
 pub fn movie_query() -> Query {
   var schema = Schema.new()
@@ -50,42 +51,16 @@ fn listed(cells: [Cell]) -> Text {
 }
 
 fn movie_graph() -> Graph {
-  var graph = Graph { nodes: [], relationships: [] }
-  alpha = add_movie(edit graph, "Alpha", 1990)
-  beta = add_movie(edit graph, "Beta", 2000)
-  gamma = add_movie(edit graph, "Gamma", 2010)
-  graph.nodes[alpha].properties["price"] = :float(2.5)
-  graph.nodes[beta].properties["price"] = :float(4.0)
-  [ann, bob, cy, di, eve] = ["Ann", "Bob", "Cy", "Di", "Eve"].map(
-    name => add_named(edit graph, "Person", name)
-  ) else panic("there are five names")
-
-  for (from, to) in [(ann, alpha), (ann, beta), (ann, gamma), (bob, alpha), (cy, alpha)] {
-    graph.relationships.push(Relationship { from, kind: "ACTED_IN", to })
+  alpha = Movie {
+    title: "Alpha",
+    released: 1990,
+    price: 2.5,
+    actors: ["Ann", "Bob", "Cy"],
+    genres: ["Crime", "Drama"],
+    reviews: [("Di", 5), ("Eve", 2)],
   }
 
-  for name in ["Crime", "Drama"] {
-    genre = add_named(edit graph, "Genre", name)
-    graph.relationships.push(Relationship { from: alpha, kind: "IN_GENRE", to: genre })
-  }
-
-  for (from, to, stars) in [(di, alpha, 5), (di, beta, 3), (eve, alpha, 2)] {
-    properties = with_number("stars", stars)
-    graph.relationships.push(Relationship { from, kind: "REVIEWED", to, properties })
-  }
-
-  graph.relationships.push(Relationship { from: eve, kind: "FOLLOWS", to: di })
-  graph
-}
-
-pub fn add_movie(edit graph: Graph, title: Str, released: Int) -> Int {
-  var properties = with_number("released", released)
-  properties["title"] = :text(title)
-  graph.nodes.push(Node { label: "Movie", properties })
-  graph.nodes.size - 1
-}
-
-pub fn add_named(edit graph: Graph, label: Str, name: Str) -> Int {
-  graph.nodes.push(Node { label, properties: Map<Text, Cell>.of_pairs([("name", :text(name))]) })
-  graph.nodes.size - 1
+  beta = Movie { title: "Beta", released: 2000, price: 4.0, actors: ["Ann"], reviews: [("Di", 3)] }
+  gamma = Movie { title: "Gamma", released: 2010, actors: ["Ann"] }
+  graph_of([alpha, beta, gamma], people: [Person { name: "Eve", follows: ["Di"] }])
 }

@@ -2,22 +2,19 @@
 // last digit of its sum or average can then differ between rows, and that mustn't split a group.
 import graph_query { Query, SidePart, Term }
 import ./database { run }
-import ./graphs { Cell, Graph, Node, Relationship }
+import ./graphs { Cell, Graph }
+import ./movie_graphs { Movie, graph_of }
 import ./movies { movie_query, rows_on }
 
 // Ann was in the first three movies. Their prices add up to 0.6 backward, and to a little
 // more forward.
 fn cheap_movies() -> Graph {
-  movies = [0.1, 0.2, 0.3, 0.6].map(price => Node {
-    label: "Movie",
-    properties: Map<Text, Cell>.of_pairs([("price", :float(price))]),
-  })
-
-  ann = Node { label: "Person", properties: Map<Text, Cell>.of_pairs([("name", :text("Ann"))]) }
-  Graph {
-    nodes: movies + [ann],
-    relationships: List.filled_by(3, to => Relationship { from: 4, kind: "ACTED_IN", to }),
-  }
+  graph_of([
+    Movie { title: "Alpha", price: 0.1, actors: ["Ann"] },
+    Movie { title: "Beta", price: 0.2, actors: ["Ann"] },
+    Movie { title: "Gamma", price: 0.3, actors: ["Ann"] },
+    Movie { title: "Delta", price: 0.6 },
+  ])
 }
 
 // Returns a query that has a row for each of an actor's roles, with the actor, and then a side part

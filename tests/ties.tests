@@ -1,29 +1,17 @@
 // A side part is run again for each row, and its cut may keep other matches each time if they tie.
 // That mustn't split a group.
 import graph_query { Query, SidePart, Term }
-import ./graphs { Graph, Relationship, with_number }
-import ./movies { add_movie, add_named, movie_query, rows_on }
+import ./graphs { Graph }
+import ./movie_graphs { Movie, graph_of }
+import ./movies { movie_query, rows_on }
 
 // Alpha has three actors, and two equally good reviews.
 fn tied_reviews() -> Graph {
-  var graph = Graph { nodes: [], relationships: [] }
-  alpha = add_movie(edit graph, "Alpha", 2000)
-  beta = add_movie(edit graph, "Beta", 2000)
-  gamma = add_movie(edit graph, "Gamma", 2000)
-  for name in ["Ann", "Bob", "Cy"] {
-    actor = add_named(edit graph, "Person", name)
-    graph.relationships.push(Relationship { from: actor, kind: "ACTED_IN", to: alpha })
-  }
-
-  di = add_named(edit graph, "Person", "Di")
-  eve = add_named(edit graph, "Person", "Eve")
-  fay = add_named(edit graph, "Person", "Fay")
-  for (from, to, stars) in [(di, alpha, 5), (eve, alpha, 5), (di, beta, 3), (fay, gamma, 3)] {
-    properties = with_number("stars", stars)
-    graph.relationships.push(Relationship { from, kind: "REVIEWED", to, properties })
-  }
-
-  graph
+  graph_of([
+    Movie { title: "Alpha", actors: ["Ann", "Bob", "Cy"], reviews: [("Di", 5), ("Eve", 5)] },
+    Movie { title: "Beta", reviews: [("Di", 3)] },
+    Movie { title: "Gamma", reviews: [("Fay", 3)] },
+  ])
 }
 
 // Returns a query that has a row for each role, with the movie, and then a side part that has the
