@@ -2,8 +2,10 @@
 import graph_query { Query, SidePart, Term }
 import ./movies { movie_query, rows_in_order, rows_of }
 
+data SeenMovies { query: Query, movie: Term, seen: Term }
+
 // Asks of each movie whether Eve reviewed it.
-fn movies_for_eve() -> (Query, Term, Term) {
+fn movies_for_eve() -> SeenMovies {
   var query = movie_query()
   (movie, eve) = (query.node("movie", "Movie"), query.node("eve", "Person"))
   query.filter(eve.property("name").equals("Eve"))
@@ -11,17 +13,17 @@ fn movies_for_eve() -> (Query, Term, Term) {
   review = query.side_part()
   query.link(eve, "REVIEWED", movie, review)
   seen = query.has_match("seen", review)
-  (query, movie, seen)
+  SeenMovies { query, movie, seen }
 }
 
 test "a filter on an answer discards rows" {
-  var (query, _, seen) = movies_for_eve()
+  var SeenMovies { query, seen, .. } = movies_for_eve()
   query.filter(seen.equals(false))
   expect rows_of(query) == ["Beta", "Gamma"]
 }
 
 test "a filter can combine an answer with the main part" {
-  var (query, movie, seen) = movies_for_eve()
+  var SeenMovies { query, movie, seen } = movies_for_eve()
   query.filter(seen.equals(false).or_else(movie.property("released").less_than(1995)))
   query.output("seen", seen)
   expect rows_of(query) == ["Alpha, true", "Beta, false", "Gamma, false"]
@@ -41,7 +43,7 @@ test "a filter can combine an answer with the main part" {
 }
 
 test "an answer can be sorted by, grouped by and totaled" {
-  var (query, movie, seen) = movies_for_eve()
+  var SeenMovies { query, movie, seen } = movies_for_eve()
   var grouped = copy query
   query.output("seen", seen)
   query.sort_by("seen")
@@ -75,15 +77,17 @@ test "a part can only use the answers of earlier side parts" {
   expect rows_of(query) == ["2, 5", "3, 3", "5, 5", "null, null"]
 }
 
-// Returns a query for each movie and its optional critic.
-fn movies_and_optional_critics() -> (Query, Term, Term) {
+data OptionalCritics { query: Query, movie: Term, critic: Term }
+
+// Asks for each movie and its optional critic.
+fn movies_and_optional_critics() -> OptionalCritics {
   var query = movie_query()
   movie = query.node("movie", "Movie")
   critic = query.node("critic", "Person", query.optional_part())
   query.link(critic, "REVIEWED", movie)
   query.output("title", movie.property("title"))
   query.output("critic", critic.property("name"))
-  (query, movie, critic)
+  OptionalCritics { query, movie, critic }
 }
 
 fn count_followers(edit query: Query, person: Term) -> Term {
@@ -101,7 +105,7 @@ fn count_actors_if(edit query: Query, movie: Term, answer: Term) -> Term {
 }
 
 test "only a later part can filter on an answer that depends on something optional" {
-  var (query, movie, critic) = movies_and_optional_critics()
+  var OptionalCritics { query, movie, critic } = movies_and_optional_critics()
   fans = count_followers(edit query, critic)
   query.output("fans", fans)
   expect rows_of(query) == ["Alpha, Di, 1", "Alpha, Eve, 0", "Beta, Di, 1", "Gamma, null, 0"]
@@ -119,7 +123,7 @@ test "only a later part can filter on an answer that depends on something option
 }
 
 test "a later answer that totals something optional can't come with a filter, in either order" {
-  var (query, movie, critic) = movies_and_optional_critics()
+  var OptionalCritics { query, movie, critic } = movies_and_optional_critics()
   side = query.side_part()
   query.link(movie, "IN_GENRE", query.node("genre", "Genre", side))
   genres = query.count_rows("genres", side)

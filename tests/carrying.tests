@@ -1,17 +1,17 @@
 import graph_query { Query, Term }
 import ./movies { movie_query, rows_of }
+import ./starts { Roles, add_reviews, all_roles }
+
+data FilmsAndFans { query: Query, actor: Term, films: Term, fan: Term }
 
 // Counts each actor's films, and then finds their fans.
-fn films_then_fans() -> (Query, Term, Term, Term) {
-  var query = movie_query()
-  actor = query.node("actor", "Person")
-  movie = query.node("movie", "Movie")
-  query.link(actor, "ACTED_IN", movie)
+fn films_then_fans() -> FilmsAndFans {
+  var Roles { query, actor, movie } = all_roles()
   query.group_by([actor])
   films = query.count("films", movie)
   fan = query.node("fan", "Person", query.optional_part())
   query.link(fan, "FOLLOWS", actor)
-  (query, actor, films, fan)
+  FilmsAndFans { query, actor, films, fan }
 }
 
 fn with_clauses(query: Query) -> List<Text> {
@@ -19,7 +19,7 @@ fn with_clauses(query: Query) -> List<Text> {
 }
 
 test "a total is carried only as far as it's needed" {
-  var (query, actor, films, fan) = films_then_fans()
+  var FilmsAndFans { query, actor, films, fan } = films_then_fans()
   query.group_by([actor])
   fans = query.count("fans", fan)
   query.output("actor", actor)
@@ -35,13 +35,13 @@ test "a total is carried only as far as it's needed" {
 }
 
 test "a total isn't carried into groups that its keys would split" {
-  var (query, actor, films, fan) = films_then_fans()
+  var FilmsAndFans { query, actor, films, fan } = films_then_fans()
   query.group_by([each(fan, actor.property("city"))])
   expect query.output("films", films) fails :not_carried("films")
 }
 
 test "a total that depends on another one is carried without it" {
-  var (query, actor, films, fan) = films_then_fans()
+  var FilmsAndFans { query, actor, films, fan } = films_then_fans()
   query.group_by([actor, films])
   fans = query.count("fans", fan)
   query.group_by([actor])
@@ -71,21 +71,21 @@ test "a grand total is carried into any groups that have keys" {
     == "WITH movie.released AS movie_released, people, count(movie) AS movies"
 }
 
-// Asks about the reviews of each actor's movies, and returns their count and their stars.
-fn roles_with_reviews(is_cut: Bool = false) -> (Query, Term, Term, Term, Term) {
-  var query = movie_query()
-  (actor, movie) = (query.node("actor", "Person"), query.node("movie", "Movie"))
-  query.link(actor, "ACTED_IN", movie)
-  side = query.side_part()
-  stars = query.link(query.node("critic", "Person", side), "REVIEWED", movie).property("stars")
-  query.sort_matches(stars, side)
-  if is_cut { query.cut_matches(1, side) }
-  (reviews, all_stars) = (query.count_rows("reviews", side), query.collect("stars", stars, side))
-  (query, actor, movie, reviews, all_stars)
+data ReviewedRoles { query: Query, actor: Term, movie: Term, reviews: Term, stars: Term }
+
+// Counts the reviews of each role's movie, and lists their stars.
+fn roles_with_reviews(is_cut: Bool = false) -> ReviewedRoles {
+  var Roles { query, actor, movie } = all_roles()
+  side = add_reviews(edit query, movie)
+  query.sort_matches(side.stars, side.part)
+  if is_cut { query.cut_matches(1, side.part) }
+  reviews = query.count_rows("reviews", side.part)
+  stars = query.collect("stars", side.stars, side.part)
+  ReviewedRoles { query, actor, movie, reviews, stars }
 }
 
 test "a side part's count is carried if the keys determine it, and its list never is" {
-  var (query, actor, movie, reviews, stars) = roles_with_reviews()
+  var ReviewedRoles { query, actor, movie, reviews, stars } = roles_with_reviews()
   var by_actor = copy query
   by_actor.group_by([actor])
   expect by_actor.output("reviews", reviews) fails :not_carried("reviews")
@@ -101,7 +101,7 @@ test "a side part's count is carried if the keys determine it, and its list neve
 }
 
 test "a cut side part's count only gets past a grouping as a key" {
-  var (query, _, movie, reviews, _) = roles_with_reviews(is_cut: true)
+  var ReviewedRoles { query, movie, reviews, .. } = roles_with_reviews(is_cut: true)
   var keyed = copy query
   query.group_by([movie])
   expect query.output("reviews", reviews) fails :not_carried("reviews")
@@ -112,7 +112,7 @@ test "a cut side part's count only gets past a grouping as a key" {
 }
 
 test "an answer that depends on another is only carried if that one could be" {
-  var (query, _, movie, reviews, stars) = roles_with_reviews()
+  var ReviewedRoles { query, movie, reviews, stars, .. } = roles_with_reviews()
   (by_count, by_list) = (query.side_part(), query.side_part())
   query.link(movie, "IN_GENRE", query.node("genre", "Genre", by_count))
   query.filter(reviews.at_least(1), by_count)

@@ -1,21 +1,21 @@
 // A database collects a list in whatever order it finds the rows, so no answer may depend on that.
 import graph_query { Query, Term }
-import ./movies { movie_query }
+import ./starts { Roles, all_roles }
+
+data Careers { query: Query, actor: Term, titles: Term, directed: Term }
 
 // Lists each actor's titles, and then finds the movies that they directed.
-fn actors_with_titles() -> (Query, Term, Term, Term) {
-  var query = movie_query()
-  (actor, movie) = (query.node("actor", "Person"), query.node("movie", "Movie"))
-  query.link(actor, "ACTED_IN", movie)
+fn actors_with_titles() -> Careers {
+  var Roles { query, actor, movie } = all_roles()
   query.group_by([actor])
   titles = query.collect("titles", movie.property("title"))
   directed = query.node("directed", "Movie")
   query.link(actor, "DIRECTED", directed)
-  (query, actor, titles, directed)
+  Careers { query, actor, titles, directed }
 }
 
 test "actors who have the same films aren't counted apart" {
-  var (query, actor, titles, directed) = actors_with_titles()
+  var Careers { query, actor, titles, directed } = actors_with_titles()
   expect query.group_by([titles]) fails :unordered_list("titles")
   expect query.group_by([titles, directed]) fails :unordered_list("titles")
   expect query.group_by([titles, actor.property("name")]) fails :unordered_list("titles")
@@ -25,7 +25,7 @@ test "actors who have the same films aren't counted apart" {
 }
 
 test "a collected list can be a key beside the keys that it was collected for" {
-  var (query, actor, titles, directed) = actors_with_titles()
+  var Careers { query, actor, titles, directed } = actors_with_titles()
   query.group_by([titles, actor])
   _ = query.count("films", directed)
   query.output("titles", titles)
@@ -37,7 +37,7 @@ test "a collected list can be a key beside the keys that it was collected for" {
 }
 
 test "a collected list can be searched, but not compared or sorted by" {
-  var (query, _, titles, directed) = actors_with_titles()
+  var Careers { query, titles, directed, .. } = actors_with_titles()
   tags = directed.property("tags")
   query.output("titles", titles)
   query.output("tags", tags)
@@ -49,7 +49,7 @@ test "a collected list can be searched, but not compared or sorted by" {
 }
 
 test "a list of lists can only be searched if their order was stored" {
-  var (query, actor, titles, directed) = actors_with_titles()
+  var Careers { query, actor, titles, directed } = actors_with_titles()
   tags = directed.property("tags")
   query.group_by([actor, tags])
   all_tags = query.collect_distinct("all_tags", tags)

@@ -1,6 +1,7 @@
 import graph_query { Column, Query, Schema, Term }
 import random
 import ./movies { movie_query }
+import ./starts { Roles, all_roles }
 
 test "links are strung into the same paths in any order" {
   var query = movie_query()
@@ -40,10 +41,7 @@ test "a node with no links is still matched, and a relationship that's read gets
 }
 
 test "a link that's added twice appears once, unless it has a name" {
-  var query = movie_query()
-  actor = query.node("actor", "Person")
-  movie = query.node("movie", "Movie")
-  query.link(actor, "ACTED_IN", movie)
+  var Roles { query, actor, movie } = all_roles()
   query.output("role", query.link(actor, "ACTED_IN", movie).property("role"))
   query.link(actor, "ACTED_IN", movie, name: "other")
   expect query.build().text == """

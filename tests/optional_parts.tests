@@ -1,5 +1,6 @@
 import graph_query
 import ./movies { movie_query }
+import ./starts { Roles, all_roles }
 
 test "a filter stays with the part that it reads, whenever it's added" {
   var query = movie_query()
@@ -26,10 +27,7 @@ test "a filter stays with the part that it reads, whenever it's added" {
 }
 
 test "a link or a filter on main nodes can be put in an optional part" {
-  var query = movie_query()
-  actor = query.node("actor", "Person")
-  movie = query.node("movie", "Movie")
-  query.link(actor, "ACTED_IN", movie)
+  var Roles { query, actor, movie } = all_roles()
   directing = query.optional_part()
   query.filter(movie.property("released").less_than(1950), directing)
   query.output("directed", query.link(actor, "DIRECTED", movie, directing))

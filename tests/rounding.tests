@@ -5,6 +5,7 @@ import ./database { run }
 import ./graphs { Cell, Graph }
 import ./movie_graphs { Movie, graph_of }
 import ./movies { movie_query, rows_on }
+import ./starts { Roles, all_roles }
 
 // Ann was in the first three movies. Their prices add up to 0.6 backward, and to a little
 // more forward.
@@ -17,16 +18,15 @@ fn cheap_movies() -> Graph {
   ])
 }
 
-// Returns a query that has a row for each of an actor's roles, with the actor, and then a side part
-// that has the prices of all of that actor's movies.
-fn roles_with_prices() -> (Query, Term, SidePart, Term) {
-  var query = movie_query()
-  actor = query.node("actor", "Person")
-  query.link(actor, "ACTED_IN", query.node("movie", "Movie"))
+data PricedRoles { query: Query, actor: Term, side: SidePart, price: Term }
+
+// Gives each role a side part that has the prices of all of its actor's movies.
+fn roles_with_prices() -> PricedRoles {
+  var Roles { query, actor, .. } = all_roles()
   side = query.side_part()
   film = query.node("film", "Movie", side)
   query.link(actor, "ACTED_IN", film)
-  (query, actor, side, film.property("price"))
+  PricedRoles { query, actor, side, price: film.property("price") }
 }
 
 fn first_column(query: Query) -> List<Cell> {
@@ -34,7 +34,7 @@ fn first_column(query: Query) -> List<Cell> {
 }
 
 test "a side part's sum of floats or average is carried without splitting a group" {
-  var (query, actor, side, price) = roles_with_prices()
+  var PricedRoles { query, actor, side, price } = roles_with_prices()
   cost = if each(true, false) {
     query.sum("cost", price, side)
   } else {
@@ -58,7 +58,7 @@ test "a side part's sum of floats or average is carried without splitting a grou
 }
 
 test "nor is a group split by an answer that depends on one" {
-  var (query, actor, side, price) = roles_with_prices()
+  var PricedRoles { query, actor, side, price } = roles_with_prices()
   (cost, films) = (query.sum("cost", price, side), query.count_rows("films", side))
   others = query.side_part()
   query.filter(query.node("other", "Movie", others).property("price").less_than(cost), others)
@@ -73,7 +73,7 @@ test "nor is a group split by an answer that depends on one" {
 }
 
 test "nor by a total that had one as a key" {
-  var (query, actor, side, price) = roles_with_prices()
+  var PricedRoles { query, actor, side, price } = roles_with_prices()
   query.group_by([actor, query.sum("cost", price, side)])
   roles = query.count_rows("roles")
   query.group_by([actor])
@@ -83,7 +83,7 @@ test "nor by a total that had one as a key" {
 }
 
 test "a list that had one as a key can only be a key beside it" {
-  var (query, actor, side, price) = roles_with_prices()
+  var PricedRoles { query, actor, side, price } = roles_with_prices()
   cost = query.sum("cost", price, side)
   query.group_by([actor, cost])
   names = query.collect("names", actor.property("name"))
@@ -92,9 +92,7 @@ test "a list that had one as a key can only be a key beside it" {
 }
 
 test "a group's own average has just one value, and is carried as it is" {
-  var query = movie_query()
-  (actor, movie) = (query.node("actor", "Person"), query.node("movie", "Movie"))
-  query.link(actor, "ACTED_IN", movie)
+  var Roles { query, actor, movie } = all_roles()
   query.group_by([actor])
   query.output("usual", query.average("usual", movie.property("price")))
   query.group_by([actor])
@@ -121,7 +119,7 @@ fn output_dearer_movies(edit query: Query, cost: Term) -> [Term; 4] {
 const dearer_rows: List<Text> = ["0.6, true, 1, 0.6", "0.6000000000000001, false, 0, null"]
 
 test "the answers that are carried all come from one row, nulls included" {
-  var (query, actor, side, price) = roles_with_prices()
+  var PricedRoles { query, actor, side, price } = roles_with_prices()
   cost = query.sum("cost", price, side)
   _ = output_dearer_movies(edit query, cost)
   query.group_by([actor])
@@ -129,7 +127,7 @@ test "the answers that are carried all come from one row, nulls included" {
 }
 
 test "several answers are picked as one list, whose name is free" {
-  var (query, actor, side, price) = roles_with_prices()
+  var PricedRoles { query, actor, side, price } = roles_with_prices()
   query.output("cost", query.sum("cost", price, side))
   query.output("usual", query.average("picked", price, side))
   query.group_by([actor])
@@ -143,7 +141,7 @@ test "several answers are picked as one list, whose name is free" {
 }
 
 test "a key that the other keys determine doesn't split a count" {
-  var (query, actor, side, price) = roles_with_prices()
+  var PricedRoles { query, actor, side, price } = roles_with_prices()
   query.group_by([actor, query.sum("cost", price, side)])
   query.output("name", actor.property("name"))
   query.output("roles", query.count_rows("roles"))
@@ -154,7 +152,7 @@ test "a key that the other keys determine doesn't split a count" {
 }
 
 test "such a key comes from the same row as the answers that are carried" {
-  var (query, actor, side, price) = roles_with_prices()
+  var PricedRoles { query, actor, side, price } = roles_with_prices()
   cost = query.sum("cost", price, side)
   answers = output_dearer_movies(edit query, cost)
   query.group_by([actor, answers[each(0..4)]])
@@ -184,7 +182,7 @@ test "a key that uses nothing from outside makes one group, or none if nothing m
 }
 
 test "a key that the other keys don't determine groups by its exact value" {
-  var (query, actor, side, price) = roles_with_prices()
+  var PricedRoles { query, actor, side, price } = roles_with_prices()
   query.group_by([actor.property("name"), query.sum("cost", price, side)])
   query.output("roles", query.count_rows("roles"))
   expect rows_on(cheap_movies(), query, luck: 1) == ["1", "2"]

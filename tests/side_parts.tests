@@ -1,24 +1,25 @@
 import graph_query { Query, SidePart, Term, Type }
 import ./movies { movie_query, rows_of }
+import ./starts { Reviews, Roles, add_reviews, all_roles }
 
-// Returns a query for each movie's title, and a side part that has the movie's critics.
-fn movies_and_critics() -> (Query, Term, SidePart, Term) {
+data MovieCritics { query: Query, movie: Term, reviews: SidePart, critic: Term }
+
+// Asks for each movie's title, and starts a side part that has the movie's critics.
+fn movies_and_critics() -> MovieCritics {
   var query = movie_query()
   movie = query.node("movie", "Movie")
   query.output("title", movie.property("title"))
-  reviews = query.side_part()
-  critic = query.node("critic", "Person", reviews)
-  query.link(critic, "REVIEWED", movie)
-  (query, movie, reviews, critic)
+  Reviews { part: reviews, critic, .. } = add_reviews(edit query, movie)
+  MovieCritics { query, movie, reviews, critic }
 }
 
 test "side parts don't multiply each other" {
   var query = movie_query()
   movie = query.node("movie", "Movie")
-  (cast, genres, reviews) = (query.side_part(), query.side_part(), query.side_part())
+  (cast, genres) = (query.side_part(), query.side_part())
+  Reviews { part: reviews, stars, .. } = add_reviews(edit query, movie)
   query.link(query.node("actor", "Person", cast), "ACTED_IN", movie)
   query.link(movie, "IN_GENRE", query.node("genre", "Genre", genres))
-  stars = query.link(query.node("critic", "Person", reviews), "REVIEWED", movie).property("stars")
   query.sort_matches(stars, reviews, :descending)
   query.output("title", movie.property("title"))
   query.output("actors", query.count_rows("actors", cast))
@@ -33,7 +34,7 @@ test "side parts don't multiply each other" {
 }
 
 test "a side part gives each kind of answer from one match, and never a null" {
-  var (query, movie, reviews, critic) = movies_and_critics()
+  var MovieCritics { query, movie, reviews, critic } = movies_and_critics()
   genre = query.node("genre", "Genre", reviews)
   query.link(movie, "IN_GENRE", genre)
   query.filter(critic.property("name").equals("Di"))
@@ -57,7 +58,7 @@ test "a side part gives each kind of answer from one match, and never a null" {
 }
 
 test "a side part is a subquery that's handed just what it reads" {
-  var (query, _, reviews, critic) = movies_and_critics()
+  var MovieCritics { query, reviews, critic, .. } = movies_and_critics()
   query.node("genre", "Genre")
   query.node("other", "Person", reviews)
   query.filter(critic.property("born").less_than(1970))
@@ -84,22 +85,19 @@ test "a side part is a subquery that's handed just what it reads" {
 }
 
 test "a side part reads a total that has to be carried to it" {
-  var query = movie_query()
-  (actor, movie) = (query.node("actor", "Person"), query.node("movie", "Movie"))
-  query.link(actor, "ACTED_IN", movie)
+  var Roles { query, actor, movie } = all_roles()
   query.group_by([movie])
   actors = query.count("actors", actor)
   query.group_by([movie])
-  reviews = query.side_part()
-  review = query.link(query.node("critic", "Person", reviews), "REVIEWED", movie)
-  query.filter(review.property("stars").more_than(actors))
+  reviews = add_reviews(edit query, movie)
+  query.filter(reviews.stars.more_than(actors))
   query.output("title", movie.property("title"))
-  query.output("good", query.count_rows("good", reviews))
+  query.output("good", query.count_rows("good", reviews.part))
   expect rows_of(query) == ["Alpha, 1", "Beta, 1", "Gamma, 0"]
 }
 
 test "a side part's own nodes can't be used outside it" {
-  var (query, movie, reviews, critic) = movies_and_critics()
+  var MovieCritics { query, movie, reviews, critic } = movies_and_critics()
   _ = query.count_rows("reviews", reviews)
   other = if each(true, false) { query.side_part() } else { query.optional_part() }
   fan = query.node("fan", "Person", other)
@@ -112,7 +110,7 @@ test "a side part's own nodes can't be used outside it" {
 }
 
 test "a side part's own nodes can't be grouped by, totaled or linked in the next stage" {
-  var (query, movie, reviews, critic) = movies_and_critics()
+  var MovieCritics { query, movie, reviews, critic } = movies_and_critics()
   _ = query.count_rows("reviews", reviews)
   expect query.group_by([critic.property("city")]) fails :inside_side_part("critic.city")
   query.group_by([movie])
@@ -121,7 +119,7 @@ test "a side part's own nodes can't be grouped by, totaled or linked in the next
 }
 
 test "an answer closes its side part, and a grouping closes it to answers" {
-  var (query, movie, reviews, critic) = movies_and_critics()
+  var MovieCritics { query, movie, reviews, critic } = movies_and_critics()
   _ = query.count_rows("reviews", reviews)
   before = query
   expect query.node("fan", "Person", reviews) fails :closed_side_part

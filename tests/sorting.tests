@@ -52,8 +52,10 @@ test "a missing value sorts as the largest, later sorts break ties, and the limi
   expect rows_in_order(query).is_empty()
 }
 
-// Asks for each person's latest films, and returns the list of their titles.
-fn latest_films(films: Size) -> (Query, Term, Term) {
+data LatestFilms { query: Query, person: Term, titles: Term }
+
+// Asks for the titles of each person's latest films.
+fn latest_films(films: Size) -> LatestFilms {
   var query = movie_query()
   person = query.node("person", "Person")
   latest = query.side_part()
@@ -65,11 +67,11 @@ fn latest_films(films: Size) -> (Query, Term, Term) {
   query.output("name", person.property("name"))
   query.output("titles", titles)
   query.output("films", query.count_rows("films", latest))
-  (query, person, titles)
+  LatestFilms { query, person, titles }
 }
 
 test "a side part's answers are of the matches that its cut keeps" {
-  (two, none_at_all) = (latest_films(2).0, latest_films(0).0)
+  (two, none_at_all) = (latest_films(2).query, latest_films(0).query)
   expect rows_of(two)
     == ["Ann, [Gamma, Beta], 2", "Bob, [Alpha], 1", "Cy, [Alpha], 1", "Di, [], 0", "Eve, [], 0"]
   expect rows_of(none_at_all) == ["Ann", "Bob", "Cy", "Di", "Eve"].map(name => "{name}, [], 0")
@@ -90,7 +92,7 @@ test "a side part's answers are of the matches that its cut keeps" {
 }
 
 test "a sorted list has the same limits as any that's collected" {
-  var (query, person, titles) = latest_films(2)
+  var LatestFilms { query, person, titles } = latest_films(2)
   before = query
   expect query.sort_by("titles") fails :unordered_list("titles")
   expect query.filter(titles.equals(titles)) fails :unordered_list("titles")
@@ -101,18 +103,20 @@ test "a sorted list has the same limits as any that's collected" {
   expect later.sort_matches(titles, later.side_part()) fails :unordered_list("titles")
 }
 
-// Returns a side part that has every review.
-fn all_reviews() -> (Query, SidePart, Term, Term) {
+data AllReviews { query: Query, reviews: SidePart, name: Term, stars: Term }
+
+// Starts a side part that has every review, with its critic's name.
+fn all_reviews() -> AllReviews {
   var query = movie_query()
   reviews = query.side_part()
   critic = query.node("critic", "Person", reviews)
   review = query.link(critic, "REVIEWED", query.node("movie", "Movie", reviews))
-  (query, reviews, critic.property("name"), review.property("stars"))
+  AllReviews { query, reviews, name: critic.property("name"), stars: review.property("stars") }
 }
 
 fn top_stars(by_critic: Order, by_stars: Order) -> List<Text> {
-  var (query, reviews, critic, stars) = all_reviews()
-  query.sort_matches(critic, reviews, by_critic)
+  var AllReviews { query, reviews, name, stars } = all_reviews()
+  query.sort_matches(name, reviews, by_critic)
   query.cut_matches(1, reviews)
   query.sort_matches(stars, reviews, by_stars)
   query.cut_matches(2, reviews)
@@ -128,7 +132,7 @@ test "later sorts of a side part break ties, and its last cut applies after them
 }
 
 test "only a side part that's still open can be sorted, and only a sorted one can be cut" {
-  var (query, reviews, _, stars) = all_reviews()
+  var AllReviews { query, reviews, stars, .. } = all_reviews()
   optional = query.optional_part()
   expect query.cut_matches(1, reviews) fails :cut_without_sort
   expect query.cut_matches(1, optional) fails :not_a_side_part

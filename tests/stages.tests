@@ -1,16 +1,8 @@
-import graph_query { Query, Term, Type }
-import ./movies { movie_query }
-
-fn cast() -> (Query, Term, Term) {
-  var query = movie_query()
-  actor = query.node("actor", "Person")
-  movie = query.node("movie", "Movie")
-  query.link(actor, "ACTED_IN", movie)
-  (query, actor, movie)
-}
+import graph_query { Type }
+import ./starts { Roles, all_roles }
 
 test "a stage counts and collects, and the next one goes on from its groups" {
-  var (query, actor, movie) = cast()
+  var Roles { query, actor, movie } = all_roles()
   query.output("name", actor.property("name"))
   query.group_by([actor])
   films = query.count("films", movie)
@@ -34,7 +26,7 @@ test "a stage counts and collects, and the next one goes on from its groups" {
 }
 
 test "a key that nothing reads still groups the count" {
-  var (query, actor, movie) = cast()
+  var Roles { query, actor, movie } = all_roles()
   query.group_by([actor, actor.property("name"), actor])
   query.output("films", query.count_distinct("films", movie))
   expect query.build().text.lines()[1..]
@@ -42,7 +34,7 @@ test "a key that nothing reads still groups the count" {
 }
 
 test "a property that's grouped by can be read, and grouped by again" {
-  var (query, actor, movie) = cast()
+  var Roles { query, actor, movie } = all_roles()
   city = actor.property("city")
   query.group_by([city, movie])
   query.group_by([city])
@@ -62,7 +54,7 @@ test "a property that's grouped by can be read, and grouped by again" {
 }
 
 test "a variable that would regroup a count is refused wherever it's read" {
-  var (query, actor, movie) = cast()
+  var Roles { query, actor, movie } = all_roles()
   query.output("title", movie.property("title"))
   query.group_by([actor])
   _ = query.count_rows("roles")
@@ -76,7 +68,7 @@ test "a variable that would regroup a count is refused wherever it's read" {
 }
 
 test "an optional node is still optional in later stages" {
-  var (query, actor, movie) = cast()
+  var Roles { query, actor, movie } = all_roles()
   reviews = query.optional_part()
   critic = query.node("critic", "Person", reviews)
   stars = query.link(critic, "REVIEWED", movie).property("stars")
@@ -98,7 +90,7 @@ test "an optional node is still optional in later stages" {
 }
 
 test "a total needs a grouping, and a grouping needs a key or a total" {
-  var (query, actor, _) = cast()
+  var Roles { query, actor, .. } = all_roles()
   expect query.count("actors", actor) fails :no_grouping
   query.group_by([])
   expect query.group_by([]) fails :empty_grouping
@@ -110,7 +102,7 @@ test "a total needs a grouping, and a grouping needs a key or a total" {
 }
 
 test "a total is refused once an optional part of its stage has a node or a link" {
-  var (query, actor, movie) = cast()
+  var Roles { query, actor, movie } = all_roles()
   query.group_by([actor, movie])
   part = query.optional_part()
   _ = query.optional_part()

@@ -4,6 +4,7 @@ import graph_query { Query, SidePart, Term }
 import ./graphs { Graph }
 import ./movie_graphs { Movie, graph_of }
 import ./movies { movie_query, rows_on }
+import ./starts { Roles, add_reviews, all_roles }
 
 // Alpha has three actors, and two equally good reviews.
 fn tied_reviews() -> Graph {
@@ -14,17 +15,15 @@ fn tied_reviews() -> Graph {
   ])
 }
 
-// Returns a query that has a row for each role, with the movie, and then a side part that has the
-// movie's best review, with its critic's name.
-fn roles_with_best_review() -> (Query, Term, SidePart, Term) {
-  var query = movie_query()
-  movie = query.node("movie", "Movie")
-  query.link(query.node("actor", "Person"), "ACTED_IN", movie)
-  side = query.side_part()
-  critic = query.node("critic", "Person", side)
-  query.sort_matches(query.link(critic, "REVIEWED", movie).property("stars"), side, :descending)
-  query.cut_matches(1, side)
-  (query, movie, side, critic.property("name"))
+data BestReview { query: Query, movie: Term, side: SidePart, name: Term }
+
+// Gives each role a side part that has its movie's best review, with its critic's name.
+fn roles_with_best_review() -> BestReview {
+  var Roles { query, movie, .. } = all_roles()
+  reviews = add_reviews(edit query, movie)
+  query.sort_matches(reviews.stars, reviews.part, :descending)
+  query.cut_matches(1, reviews.part)
+  BestReview { query, movie, side: reviews.part, name: reviews.critic.property("name") }
 }
 
 // Returns a side part that has every review, with its writer's name.
@@ -44,7 +43,7 @@ fn counted(take query: Query, keys: [Term], columns: [Term], luck: Int) -> List<
 }
 
 test "a cut side part's answer doesn't split a count as a key, and still isn't carried" {
-  var (query, movie, side, name) = roles_with_best_review()
+  var BestReview { query, movie, side, name } = roles_with_best_review()
   top = query.least("top", name, side)
   expect counted(query, [movie, top], [top], luck: each(0..8)) is ["Di, 3" | "Eve, 3"]
 
@@ -53,7 +52,7 @@ test "a cut side part's answer doesn't split a count as a key, and still isn't c
 }
 
 test "nor does an answer that depends on it, which comes from the same row" {
-  var (query, movie, side, name) = roles_with_best_review()
+  var BestReview { query, movie, side, name } = roles_with_best_review()
   top = query.least("top", name, side)
   (reviews, writer) = reviews_with_writer(edit query)
   query.filter(writer.equals(top))
@@ -64,7 +63,7 @@ test "nor does an answer that depends on it, which comes from the same row" {
 }
 
 test "nor does one that depends on a cut side part's list" {
-  var (query, movie, side, name) = roles_with_best_review()
+  var BestReview { query, movie, side, name } = roles_with_best_review()
   tops = query.collect("tops", name, side)
   (reviews, writer) = reviews_with_writer(edit query)
   query.filter(tops.has(writer))
@@ -75,14 +74,13 @@ test "nor does one that depends on a cut side part's list" {
 test "an answer that the other keys don't determine still tells groups apart" {
   var query = movie_query()
   movie = query.node("movie", "Movie")
-  side = query.side_part()
-  stars = query.link(query.node("critic", "Person", side), "REVIEWED", movie).property("stars")
-  keys = [movie.property("released"), query.average("stars", stars, side)]
+  reviews = add_reviews(edit query, movie)
+  keys = [movie.property("released"), query.average("stars", reviews.stars, reviews.part)]
   expect counted(query, keys, keys, luck: each(0..8)) == ["2000, 3.0, 2", "2000, 5.0, 1"]
 }
 
 test "a list that's a key beside such an answer doesn't split a group either" {
-  var (query, movie, side, name) = roles_with_best_review()
+  var BestReview { query, movie, side, name } = roles_with_best_review()
   top = query.least("top", name, side)
   query.group_by([movie, top])
   tops = query.collect("tops", top)

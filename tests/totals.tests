@@ -1,28 +1,20 @@
 // Sums, averages, least and greatest.
-import graph_query { Query, SidePart, Term, Type }
+import graph_query { Query, Term, Type }
 import ./movies { movie_query, rows_in_order, rows_of }
+import ./starts { Reviews, Roles, add_reviews, all_roles }
 
-// Adds a side part that has a movie's reviews, and returns it with their stars.
-fn reviews_of(edit query: Query, movie: Term) -> (SidePart, Term) {
-  side = query.side_part()
-  (side, query.link(query.node("critic", "Person", side), "REVIEWED", movie).property("stars"))
-}
+data RatedMovies { query: Query, total: Term, rating: Term, worst: Term, best: Term }
 
-// Returns a query for each movie's title, and the sum, average, least and greatest of its stars.
-fn rated_movies() -> (Query, [Term; 4]) {
+// Asks for each movie's title, and the sum, average, least and greatest of its stars.
+fn rated_movies() -> RatedMovies {
   var query = movie_query()
   movie = query.node("movie", "Movie")
-  (reviews, stars) = reviews_of(edit query, movie)
-  totals = [
-    query.sum("total", stars, reviews),
-    query.average("rating", stars, reviews),
-    query.least("worst", stars, reviews),
-    query.greatest("best", stars, reviews),
-  ]
-
+  Reviews { part: reviews, stars, .. } = add_reviews(edit query, movie)
+  (total, rating) = (query.sum("total", stars, reviews), query.average("rating", stars, reviews))
+  (worst, best) = (query.least("worst", stars, reviews), query.greatest("best", stars, reviews))
   query.output("title", movie.property("title"))
-  for total in totals { query.output("{total}", total) }
-  (query, totals)
+  for answer in [total, rating, worst, best] { query.output("{answer}", answer) }
+  RatedMovies { query, total, rating, worst, best }
 }
 
 fn column_types(query: Query) -> List<(Type, Bool)> {
@@ -30,7 +22,7 @@ fn column_types(query: Query) -> List<(Type, Bool)> {
 }
 
 test "a side part gives a sum, an average, a least and a greatest" {
-  (query, _) = rated_movies()
+  query = rated_movies().query
   expect rows_of(query)
     == ["Alpha, 7, 3.5, 2, 5", "Beta, 3, 3.0, 3, 3", "Gamma, 0, null, null, null"]
   expect column_types(query)[1..]
@@ -38,9 +30,7 @@ test "a side part gives a sum, an average, a least and a greatest" {
 }
 
 test "a group has the least and the average of a number, and the greatest of a text" {
-  var query = movie_query()
-  (actor, movie) = (query.node("actor", "Person"), query.node("movie", "Movie"))
-  query.link(actor, "ACTED_IN", movie)
+  var Roles { query, actor, movie } = all_roles()
   query.group_by([actor])
   query.output("name", actor.property("name"))
   query.output("debut", query.least("debut", movie.property("released")))
@@ -82,10 +72,8 @@ test "a side part's sum of no floats is a float too" {
 }
 
 test "a side part's sum and greatest are carried as a count is" {
-  var query = movie_query()
-  (actor, movie) = (query.node("actor", "Person"), query.node("movie", "Movie"))
-  query.link(actor, "ACTED_IN", movie)
-  (reviews, stars) = reviews_of(edit query, movie)
+  var Roles { query, actor, movie } = all_roles()
+  Reviews { part: reviews, stars, .. } = add_reviews(edit query, movie)
   (total, best) = (query.sum("total", stars, reviews), query.greatest("best", stars, reviews))
   var by_actor = copy query
   by_actor.group_by([actor])
@@ -117,7 +105,7 @@ test "a count can be totaled, and a repeated value counts each time" {
 test "a total of the wrong type is refused, and changes nothing" {
   var query = movie_query()
   movie = query.node("movie", "Movie")
-  (reviews, stars) = reviews_of(edit query, movie)
+  Reviews { part: reviews, stars, .. } = add_reviews(edit query, movie)
   (is_seen, all_stars) = (query.has_match("is_seen", reviews), query.collect("all", stars, reviews))
   query.group_by([])
   before = query
@@ -131,8 +119,7 @@ test "a total of the wrong type is refused, and changes nothing" {
 fn titles_of(query: Query) -> List<Text> { rows_in_order(query).map(row => Text(row.cut(',').0)) }
 
 test "a null average passes neither a comparison nor its negation, and is missing" {
-  var (query, totals) = rated_movies()
-  rating = totals[1]
+  var RatedMovies { query, rating, .. } = rated_movies()
   query.sort_by("rating")
   var negated = copy query, missing = copy query
   query.filter(rating.at_least(3))
@@ -144,26 +131,26 @@ test "a null average passes neither a comparison nor its negation, and is missin
 }
 
 test "a least or a greatest can be tested for being missing, and a sum can't" {
-  var (query, totals) = rated_movies()
+  var RatedMovies { query, total, worst, best, .. } = rated_movies()
   before = query
-  expect query.filter(totals[0].is_missing()) fails :not_a_property("total")
+  expect query.filter(total.is_missing()) fails :not_a_property("total")
   expect query == before
-  query.filter(totals[each(2, 3)].is_missing())
+  query.filter(each(worst, best).is_missing())
   expect titles_of(query) == ["Gamma"]
 }
 
 test "a null average sorts as the largest, so the best rated have to leave it out" {
-  var (query, totals) = rated_movies()
+  var RatedMovies { query, rating, .. } = rated_movies()
   query.sort_by("rating", :descending)
   query.set_limit(2)
   expect titles_of(query) == ["Gamma", "Alpha"]
-  query.filter(totals[1].is_missing().negated())
+  query.filter(rating.is_missing().negated())
   expect titles_of(query) == ["Alpha", "Beta"]
 }
 
 test "a null total can be a key, and is left out when it's totaled again" {
   var query = movie_query()
-  (reviews, stars) = reviews_of(edit query, query.node("movie", "Movie"))
+  Reviews { part: reviews, stars, .. } = add_reviews(edit query, query.node("movie", "Movie"))
   rating = query.average("rating", stars, reviews)
   var overall = copy query
   query.group_by([rating])
