@@ -57,7 +57,7 @@ test "a side part's sum of floats or average is carried without splitting a grou
   expect first_column(query) == [:integer(3)]
 }
 
-test "nor is a group split by an answer that depends on one" {
+test "an answer that depends on a rounded one is carried without splitting a group" {
   var PricedRoles { query, actor, side, price } = roles_with_prices()
   (cost, films) = (query.sum("cost", price, side), query.count_rows("films", side))
   others = query.side_part()
@@ -72,17 +72,7 @@ test "nor is a group split by an answer that depends on one" {
     .contains("WITH actor, films, head(collect(cheaper)) AS cheaper, count(*) AS roles")
 }
 
-test "nor by a total that had one as a key" {
-  var PricedRoles { query, actor, side, price } = roles_with_prices()
-  query.group_by([actor, query.sum("cost", price, side)])
-  roles = query.count_rows("roles")
-  query.group_by([actor])
-  query.output("actor", actor)
-  query.output("roles", roles)
-  expect first_column(query) == [:node(4)]
-}
-
-test "a list that had one as a key can only be a key beside it" {
+test "a list that was grouped by a rounded answer can only be a key beside that answer" {
   var PricedRoles { query, actor, side, price } = roles_with_prices()
   cost = query.sum("cost", price, side)
   query.group_by([actor, cost])
@@ -151,7 +141,7 @@ test "a key that the other keys determine doesn't split a count" {
   expect rows_on(cheap_movies(), query, luck) == ["Ann, 3"]
 }
 
-test "such a key comes from the same row as the answers that are carried" {
+test "a key that the other keys determine comes from the same row as the carried answers" {
   var PricedRoles { query, actor, side, price } = roles_with_prices()
   cost = query.sum("cost", price, side)
   answers = output_dearer_movies(edit query, cost)

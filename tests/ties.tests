@@ -51,7 +51,7 @@ test "a cut side part's answer doesn't split a count as a key, and still isn't c
   expect query.output("top", top) fails :not_carried("top")
 }
 
-test "nor does an answer that depends on it, which comes from the same row" {
+test "an answer that depends on a cut one doesn't split a count, and comes from the same row" {
   var BestReview { query, movie, side, name } = roles_with_best_review()
   top = query.least("top", name, side)
   (reviews, writer) = reviews_with_writer(edit query)
@@ -62,7 +62,7 @@ test "nor does an answer that depends on it, which comes from the same row" {
   expect counted(query, [movie, written], [written], luck) is ["2, 3" | "1, 3"]
 }
 
-test "nor does one that depends on a cut side part's list" {
+test "an answer that depends on a cut side part's list doesn't split a count" {
   var BestReview { query, movie, side, name } = roles_with_best_review()
   tops = query.collect("tops", name, side)
   (reviews, writer) = reviews_with_writer(edit query)
@@ -79,7 +79,7 @@ test "an answer that the other keys don't determine still tells groups apart" {
   expect counted(query, keys, keys, luck: each(0..8)) == ["2000, 3.0, 2", "2000, 5.0, 1"]
 }
 
-test "a list that's a key beside such an answer doesn't split a group either" {
+test "a list that's a key beside a cut side part's answer doesn't split a group" {
   var BestReview { query, movie, side, name } = roles_with_best_review()
   top = query.least("top", name, side)
   query.group_by([movie, top])
