@@ -1,5 +1,6 @@
 import graph_query { Condition, Query, Term, Value }
-import ./movies { movie_query }
+import ./movie_graphs { Person, graph_of }
+import ./movies { movie_query, rows_on }
 
 // Returns the WHERE of a query for a movie.
 fn written(condition_on: fn(Term) -> Condition) -> Text {
@@ -34,6 +35,25 @@ test "conditions keep their grouping" {
   expect written(m => same(m).and_also(same(m)).or_else(same(m))) == "((m = m AND m = m) OR m = m)"
   expect written(m => same(m).and_also(same(m)).negated().and_also(same(m)))
     == "NOT (m = m AND m = m) AND m = m"
+}
+
+test "a negated search of a list passes a missing value only if the list is empty" {
+  graph = graph_of([], people: [
+    Person { name: "Ann" },
+    Person { name: "Bob", follows: ["Cy"] },
+    Person { name: "Cy", city: "Oslo" },
+    Person { name: "Di", city: "Oslo", follows: ["Cy"] },
+  ])
+
+  var query = movie_query()
+  person = query.node("person", "Person")
+  side = query.side_part()
+  followed = query.node("followed", "Person", side)
+  query.link(person, "FOLLOWS", followed)
+  cities = query.collect("cities", followed.property("city"), side)
+  query.filter(cities.has(person.property("city")).negated())
+  query.output("name", person.property("name"))
+  expect rows_on(graph, query, luck: 0) == ["Ann", "Cy"]
 }
 
 test "values travel as parameters, and never change the text" (title: Text, years: List<Int>) {

@@ -1,4 +1,4 @@
-import graph_query { Column, Query, Schema, Term }
+import graph_query { Column, OptionalPart, Query, Schema, Term }
 import random
 import ./movies { movie_query }
 import ./starts { Roles, all_roles }
@@ -119,6 +119,20 @@ test "the names that the package makes up are quoted too" {
     """
 }
 
+test "a made-up name has only its ASCII letters in lower case, and underscores for dots" {
+  var schema = Schema.new()
+  schema.add_label("Person")
+  schema.add_label("Movie")
+  schema.add_relationship("Person", "ÉCRIT.PAR", "Movie", [("year", :integer)])
+  var query = Query.new(schema)
+  (person, movie) = (query.node("person", "Person"), query.node("movie", "Movie"))
+  query.output("year", query.link(person, "ÉCRIT.PAR", movie).property("year"))
+  expect query.build().text == """
+    MATCH (person:Person)-[`Écrit_par`:`ÉCRIT.PAR`]->(movie:Movie)
+    RETURN `Écrit_par`.year AS year
+    """
+}
+
 test "a mistake is refused, and leaves the query as it was" {
   var query = movie_query(), other = movie_query()
   actor = query.node("actor", "Person")
@@ -207,4 +221,33 @@ fn fans_reviews(order: [Int], has_names: Bool) -> Text {
   query.filter(added[1].property("since").at_least(2000), side)
   query.output("reviews", query.count_rows("reviews", side))
   query.build().text
+}
+
+test "a side part is handed its links last, by type and then by part, in any order" {
+  var query = movie_query(), added = Map<Int, Term>()
+  (fan, critic) = (query.node("fan", "Person"), query.node("critic", "Person"))
+  movie = query.node("movie", "Movie")
+  links: List<(Term, Text, Term, OptionalPart?)> = [
+    (critic, "REVIEWED", movie, none),
+    (fan, "FOLLOWS", critic, query.optional_part()),
+    (fan, "FOLLOWS", critic, none),
+  ]
+
+  for at in each([0, 1, 2], [0, 2, 1], [1, 0, 2], [1, 2, 0], [2, 0, 1], [2, 1, 0]) {
+    (from, relationship, to, part) = links[at]
+    added[at] = query.link(from, relationship, to, part)
+  }
+
+  side = query.side_part()
+  query.node("genre", "Genre", side)
+  for at, term in [added[0], added[1], added[2], movie] {
+    query.output("n{at}", query.count("n{at}", term, side))
+  }
+
+  expect query.build().text.lines()[..4] == [
+    "MATCH (fan:Person)-[follows:FOLLOWS]->(critic:Person)-[reviewed:REVIEWED]->(movie:Movie)",
+    "OPTIONAL MATCH (fan)-[follows_2:FOLLOWS]->(critic)",
+    "CALL \{",
+    "  WITH movie, follows, follows_2, reviewed",
+  ]
 }

@@ -171,6 +171,27 @@ test "a key that uses nothing from outside makes one group, or none if nothing m
   ]
 }
 
+// Groups the movies by the average price of those that cost more than 1, which none does.
+fn movies_by_missing_average(only_dear: Bool, is_counted: Bool) -> List<Text> {
+  var query = movie_query()
+  movie = query.node("movie", "Movie")
+  if only_dear { query.filter(movie.property("price").more_than(1)) }
+  side = query.side_part()
+  price = query.node("film", "Movie", side).property("price")
+  query.filter(price.more_than(1))
+  usual = query.average("usual", price, side)
+  query.group_by([usual])
+  query.output("usual", usual)
+  if is_counted { query.output("movies", query.count_rows("movies")) }
+  rows_on(cheap_movies(), query, luck: 0)
+}
+
+test "a lone key that's picked keeps its group when it's null, and has none if nothing matched" {
+  expect movies_by_missing_average(only_dear: false, is_counted: true) == ["null, 4"]
+  expect movies_by_missing_average(only_dear: false, is_counted: false) == ["null"]
+  expect movies_by_missing_average(only_dear: true, is_counted: each(true, false)).is_empty()
+}
+
 test "a key that the other keys don't determine groups by its exact value" {
   var PricedRoles { query, actor, side, price } = roles_with_prices()
   query.group_by([actor.property("name"), query.sum("cost", price, side)])

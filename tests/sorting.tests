@@ -20,6 +20,17 @@ test "the result can be sorted by its columns, and cut short" {
   expect statement.parameters.get("p2") == :integer(10)
 }
 
+test "a sort is by the column, even if a node has the same name" {
+  var query = movie_query()
+  movie = query.node("movie", "Movie")
+  query.output("movie", movie.property("title"))
+  query.output("year", movie.property("released"))
+  query.sort_by("movie", :descending)
+  expect query.build().text.lines()[1..]
+    == ["RETURN movie.title AS movie, movie.released AS year", "ORDER BY movie DESC"]
+  expect rows_in_order(query) == ["Gamma, 2010", "Beta, 2000", "Alpha, 1990"]
+}
+
 test "the last limit that's set is the one that's sent, even if it's 0" {
   var query = movie_query()
   query.output("movie", query.node("movie", "Movie"))

@@ -87,3 +87,26 @@ test "a list that's a key beside a cut side part's answer doesn't split a group"
   query.link(query.node("star", "Person"), "ACTED_IN", movie)
   expect counted(query, [movie, top, tops], [], luck: each(0..8)) == ["3"]
 }
+
+// Each bit of the luck is for one of the three roles, whose tie falls to Di if it is set.
+const always_di = 0b111
+const always_eve = 0b000
+const twice_di = [0b011, 0b101, 0b110]
+
+test "a total of a key that's picked sees each row's own value" {
+  var BestReview { query, movie, side, name } = roles_with_best_review()
+  top = query.least("top", name, side)
+  query.group_by([movie, top])
+  query.output("top", top)
+  query.output("tops", query.count_distinct("tops", top))
+  query.output("roles", query.count_rows("roles"))
+  expect rows_on(tied_reviews(), query, always_di) == ["Di, 1, 3"]
+  expect rows_on(tied_reviews(), query, each(twice_di)) is ["Di, 2, 3" | "Eve, 2, 3"]
+}
+
+test "a filter on a cut side part's answer tests each row's own value" {
+  var BestReview { query, movie, side, name } = roles_with_best_review()
+  query.filter(query.least("top", name, side).equals("Di"))
+  expect counted(query, [movie], [], each(twice_di)) == ["2"]
+  expect counted(query, [movie], [], always_eve).is_empty()
+}
