@@ -3,14 +3,15 @@
 // Cypher groups by every variable that a WITH clause passes on. So one that isn't a key may only be
 // carried if it has the same value throughout each group, and then it can't split one.
 
-// An earlier grouping or side part. Rows that agree on its keys also agree on its totals.
-pub data Dependency { keys: List<Int>, totals: List<Int> }
+// Rows that agree on the inputs also agree on the dependents. Those are an earlier grouping's keys
+// and its totals, or else what a side part uses from outside and some of its answers.
+pub data Dependency { inputs: List<Int>, dependents: List<Int> }
 
 // Says whether two rows could agree on just these variables.
 pub spec fn is_possible(agreed: SpecSet<Int>, earlier: [Dependency]) -> Bool {
   every dependency in earlier {
-    if every key in dependency.keys { agreed.has(key) } {
-      every total in dependency.totals { agreed.has(total) }
+    if every input in dependency.inputs { agreed.has(input) } {
+      every dependent in dependency.dependents { agreed.has(dependent) }
     }
   }
 }
@@ -27,11 +28,11 @@ pub fn carriable(scope: [Int], keys: [Int], earlier: [Dependency]) -> List<Int> 
   claim if keys.is_empty() { result.is_empty() }
   claim every variable in result { scope.has(variable) and not keys.has(variable) }
 
-  // A total can always be carried if its own keys are kept.
+  // A dependent can always be carried if its inputs are kept.
   claim every dependency in earlier {
-    if not keys.is_empty() and every key in dependency.keys { keys.has(key) } {
-      every total in dependency.totals {
-        if scope.has(total) { keys.has(total) or result.has(total) }
+    if not keys.is_empty() and every input in dependency.inputs { keys.has(input) } {
+      every dependent in dependency.dependents {
+        if scope.has(dependent) { keys.has(dependent) or result.has(dependent) }
       }
     }
   }
@@ -44,7 +45,7 @@ pub fn carriable(scope: [Int], keys: [Int], earlier: [Dependency]) -> List<Int> 
   scope.filter(variable => fixed.has(variable) and not keys.has(variable))
 }
 
-// Returns the keys, and the earlier totals that have one value wherever the keys do.
+// Returns the keys, and the dependents that have one value wherever the keys do.
 pub fn determined(keys: [Int], earlier: [Dependency]) -> Set<Int> {
   claim every agreed: SpecSet<Int> {
     if is_possible(agreed, earlier) and every key in keys { agreed.has(key) } {
@@ -53,8 +54,8 @@ pub fn determined(keys: [Int], earlier: [Dependency]) -> Set<Int> {
   }
 
   claim every dependency in earlier {
-    if every key in dependency.keys { keys.has(key) } {
-      every total in dependency.totals { result.has(total) }
+    if every input in dependency.inputs { keys.has(input) } {
+      every dependent in dependency.dependents { result.has(dependent) }
     }
   }
 
@@ -69,19 +70,19 @@ pub fn determined(keys: [Int], earlier: [Dependency]) -> Set<Int> {
 
     invariant every key in keys { fixed.has(key) }
     invariant every done in earlier[..at] {
-      if every key in done.keys { keys.has(key) } {
-        every total in done.totals { fixed.has(total) }
+      if every input in done.inputs { keys.has(input) } {
+        every dependent in done.dependents { fixed.has(dependent) }
       }
     }
 
-    if dependency.keys.all(key => fixed.has(key)) { fixed.extend(dependency.totals) }
+    if dependency.inputs.all(input => fixed.has(input)) { fixed.extend(dependency.dependents) }
   }
 
   fixed
 }
 
 // Returns the keys that the others don't determine. Each dependency has to come after those that
-// its keys depend on, or this may return more.
+// its inputs depend on, or this may return more.
 pub fn deciding(keys: [Int], earlier: [Dependency]) -> Set<Int> {
   claim every key in result { keys.has(key) }
 
@@ -93,7 +94,7 @@ pub fn deciding(keys: [Int], earlier: [Dependency]) -> Set<Int> {
   }
 
   named = Set.of(keys)
-  var found = named.difference(Set.of(earlier.flat_map(dependency => dependency.totals)))
+  var found = named.difference(Set.of(earlier.flat_map(dependency => dependency.dependents)))
   var fixed = copy found
   for at, dependency in earlier {
     invariant every agreed: SpecSet<Int> {
@@ -104,13 +105,13 @@ pub fn deciding(keys: [Int], earlier: [Dependency]) -> Set<Int> {
 
     invariant every key in found { keys.has(key) }
     invariant every key in keys {
-      fixed.has(key) or any later in at..earlier.size { earlier[later].totals.has(key) }
+      fixed.has(key) or any later in at..earlier.size { earlier[later].dependents.has(key) }
     }
 
-    if dependency.keys.all(key => fixed.has(key)) {
-      fixed.extend(dependency.totals)
+    if dependency.inputs.all(input => fixed.has(input)) {
+      fixed.extend(dependency.dependents)
     } else {
-      needed = dependency.totals.filter(total => named.has(total))
+      needed = dependency.dependents.filter(dependent => named.has(dependent))
       found.extend(needed)
       fixed.extend(needed)
     }

@@ -1,26 +1,20 @@
 // Ends one stage and begins the next.
-import ./carrying { Dependency, is_possible }
-import ./plan { Grouping, Key, Part, Plan, Reading, Stage, Variable, grouping_reads, parts_read }
+import ./carrying
+import ./determining { could_agree, dependencies }
+import ./plan { Grouping, Key, Part, Plan, Reading, Stage, Variable }
 import ./problem { Problem }
 import ./resolving { check_comparable }
 import ./rules {
-  binds, could_agree, could_agree_if_steady, finds_properties, fixes_all_answers, fixes_answers,
-  holds_property, holds_source, is_grouped_by, keeps_groups, keys_hold_properties, keys_of,
-  merges_no_groups, reads_in_scope, starts_with, totals_of,
+  finds_properties, holds_property, holds_source, is_grouped_by, keeps_groups, keys_hold_properties,
+  keys_of, merges_no_groups, reads_in_scope, starts_with, totals_of,
 }
 
 // A collected list can only be a key if the other keys determine it. Otherwise it would split a
-// group wherever the same items happened to be collected in another order. They don't determine a
-// rounded answer exactly enough for that.
+// group wherever the same items happened to be collected in another order.
 pub fn check_keys(plan: Plan, keys: [Reading]) fails Problem {
   if not keys.any(key => plan.is_collected(key)) { return }
-  var exact = dependencies(plan)
-  for edit dependency in exact {
-    dependency.totals.retain(id => not plan.variables[id].is_rounded())
-  }
-
   others = keys.filter(key => key.property is none and not plan.is_collected(key))
-  fixed = carrying.determined(others.map(key => key.variable), exact)
+  fixed = carrying.determined(others.map(key => key.variable), dependencies(plan, :exact))
   for key in keys {
     if not fixed.has(key.variable) { check_comparable(plan, key.variable) }
   }
@@ -53,7 +47,7 @@ pub fn begin_stage(edit plan: Plan, keys: [Reading]) {
   grouping = Grouping { keys: add_keys(edit plan, sources) }
 
   // This has to follow the keys, since one of them may be a property that a side part reads.
-  earlier = dependencies(plan)
+  earlier = dependencies(plan, :up_to_rounding)
   variables = grouping.keys.map(key => key.variable)
   implied_keys = implied_among(variables, plan)
   edit stage = plan.current()
@@ -63,13 +57,12 @@ pub fn begin_stage(edit plan: Plan, keys: [Reading]) {
   stage.grouping = grouping
 }
 
-// Returns the keys that are answers, and that the other keys determine apart from rounding and
-// ties.
+// Returns the keys that are answers, and that the other keys determine.
 fn implied_among(keys: [Int], plan: Plan) -> List<Int> {
   claim every id in result { keys.has(id) and plan.variables.get(id)?.role == :answer }
   claim every agreed: SpecSet<Int> {
     if finds_properties(plan)
-        and could_agree_if_steady(agreed, plan, plan.stages.size)
+        and could_agree(agreed, plan, plan.stages.size, :up_to_order)
         and every key in keys { agreed.has(key) or result.has(key) } {
       every key in keys { agreed.has(key) }
     }
@@ -77,69 +70,8 @@ fn implied_among(keys: [Int], plan: Plan) -> List<Int> {
 
   answers = keys.filter(id => plan.variables[id].role == :answer)
   if answers.is_empty() { return [] }
-  deciding = carrying.deciding(keys, dependencies(plan, ignores_ties: true))
+  deciding = carrying.deciding(keys, dependencies(plan, :up_to_order))
   answers.filter(id => not deciding.has(id))
-}
-
-// Each one comes after those that its keys depend on.
-fn dependencies(plan: Plan, ignores_ties: Bool = false) -> List<Dependency> {
-  claim every agreed: SpecSet<Int> {
-    if finds_properties(plan) and not ignores_ties and could_agree(agreed, plan, plan.stages.size) {
-      is_possible(agreed, result)
-    }
-  }
-
-  claim every agreed: SpecSet<Int> {
-    if finds_properties(plan) and could_agree_if_steady(agreed, plan, plan.stages.size) {
-      is_possible(agreed, result)
-    }
-  }
-
-  var found = List<Dependency>()
-  for stage in plan.stages {
-    if stage.grouping is some(grouping) {
-      found.push(Dependency {
-        keys: grouping.keys.map(key => key.variable),
-        totals: grouping.totals.map(total => total.variable),
-      })
-    }
-
-    found.append(stage.parts.filter_map(part => side_dependency(plan, stage, part, ignores_ties)))
-  }
-
-  found
-}
-
-// Rows that hand a side part the same values get the same matches. But ties may fall differently
-// for each row, and that can change the order of a list, or which matches a cut keeps.
-fn side_dependency(plan: Plan, stage: Stage, part: Part, ignores_ties: Bool) -> Dependency? {
-  claim if result is some(dependency) and finds_properties(plan) and not ignores_ties {
-    every agreed: SpecSet<Int> {
-      if fixes_answers(agreed, part, stage.scope, plan.variables)
-          and every key in dependency.keys { agreed.has(key) } {
-        every total in dependency.totals { agreed.has(total) }
-      }
-    }
-  }
-
-  claim if result is some(dependency) and finds_properties(plan) {
-    every agreed: SpecSet<Int> {
-      if fixes_all_answers(agreed, part, stage.scope, plan.variables)
-          and every key in dependency.keys { agreed.has(key) } {
-        every total in dependency.totals { agreed.has(total) }
-      }
-    }
-  }
-
-  if part.answers.is_empty() or (part.cut is not none and not ignores_ties) { return none }
-  outside = part.readings().filter(reading => stage.scope.has(reading.variable))
-  Dependency {
-    // Once a property has been grouped by, its owner is gone, and its own variable stands for it.
-    keys: outside.map(reading => plan.grouped_properties.get(reading) else reading.variable),
-    totals: part.answers
-      .filter(answer => ignores_ties or not answer.aggregate.is_list)
-      .map(answer => answer.variable),
-  }
 }
 
 // Leaves out repeats, and the properties of anything that's a key itself. Neither splits a group.

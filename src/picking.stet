@@ -1,10 +1,8 @@
 // Finds the variables that rounding or a tie at a cut could make differ within a group. One of
 // their values has to be picked, since grouping by them would split it.
-import ./plan { Origin, Part, Plan, Stage, Total }
-import ./rules {
-  agrees_on_inputs, could_agree, fixes_answers, fixes_totals, keeps_groups, keys_of, knows_totals,
-  reads_in_order, totals_of,
-}
+import ./determining { adds_floats, could_agree, fixes_answers }
+import ./plan { Origin, Part, Plan, Stage }
+import ./rules { keeps_groups, keys_of, knows_totals, reads_in_order, totals_of }
 
 // Returns the answers that are rounded or follow a cut, and the totals and answers that depend on
 // one, however indirectly.
@@ -45,7 +43,7 @@ fn add_answers(edit found: Set<Int>, part: Part, plan: Plan) {
   }
 
   claim every answer in part.answers {
-    if plan.variables.get(answer.variable)?.is_rounded() == true
+    if adds_floats(answer, plan.variables)
         or part.cut is not none
         or any id in (old found) { part.reads(id) } {
       found.has(answer.variable)
@@ -53,10 +51,9 @@ fn add_answers(edit found: Set<Int>, part: Part, plan: Plan) {
   }
 
   uses_one = not found.is_empty() and part.variables_read().any(id => found.has(id))
-  answers = part.answers.map(answer => answer.variable)
-  found.extend(
-    answers.filter(id => uses_one or part.cut is not none or plan.variables[id].is_rounded())
-  )
+  answers =
+    part.answers.filter(answer => uses_one or part.cut is not none or plan.is_rounded(answer))
+  found.extend(answers.map(answer => answer.variable))
 }
 
 // One pass is enough, since nothing depends on a total or an answer that comes after it.
@@ -77,10 +74,6 @@ proof fn stays_covered(before: Set<Int>, after: Set<Int>, plan: Plan, at: Int, n
   claim if only_adds_later and covers_parts(before, plan.stages[at], plan, number) {
     covers_parts(after, plan.stages[at], plan, number)
   }
-}
-
-spec fn adds_floats(answer: Total, plan: Plan) -> Bool {
-  answer.aggregate is :sum | :average and plan.variables.get(answer.variable)?.kind == :float
 }
 
 pub spec fn has_all_unsteady(found: Set<Int>, plan: Plan) -> Bool {
@@ -113,23 +106,10 @@ spec fn covers_totals(found: Set<Int>, stage: Stage) -> Bool {
 
 spec fn covers_answers(found: Set<Int>, part: Part, plan: Plan) -> Bool {
   every answer in part.answers {
-    if adds_floats(answer, plan) or part.cut is not none or any id in found { part.reads(id) } {
+    if adds_floats(answer, plan.variables)
+        or part.cut is not none
+        or any id in found { part.reads(id) } {
       found.has(answer.variable)
-    }
-  }
-}
-
-// This is `could_agree`, but the rows may differ on any answer that adds up floats.
-spec fn could_agree_if_rounded(agreed: SpecSet<Int>, plan: Plan) -> Bool {
-  every stage in plan.stages {
-    fixes_totals(agreed, stage) and every part in stage.parts {
-      if part.cut is none and agrees_on_inputs(agreed, part, stage.scope, plan.variables) {
-        every answer in part.answers {
-          answer.aggregate is :collect | :collect_distinct
-            or adds_floats(answer, plan)
-            or agreed.has(answer.variable)
-        }
-      }
     }
   }
 }
@@ -138,7 +118,9 @@ spec fn could_agree_if_rounded(agreed: SpecSet<Int>, plan: Plan) -> Bool {
 // picked agree on all that can be carried, apart from the unsteady variables, which are picked too.
 pub spec fn keeps_groups_by_picking(unsteady: Set<Int>, plan: Plan) -> Bool {
   every agreed: SpecSet<Int> {
-    if could_agree_if_rounded(agreed, plan) { splits_no_group(agreed, unsteady, plan) }
+    if could_agree(agreed, plan, plan.stages.size, :exact) {
+      splits_no_group(agreed, unsteady, plan)
+    }
   }
 }
 
@@ -161,20 +143,24 @@ pub proof fn picking_splits_no_group(unsteady: Set<Int>, plan: Plan) {
 
   // If the rows also agreed on the unsteady variables, it would be as if nothing were rounded.
   prove every agreed: SpecSet<Int> {
-    if could_agree_if_rounded(agreed, plan) { splits_no_group(agreed, unsteady, plan) }
+    if could_agree(agreed, plan, plan.stages.size, :exact) {
+      splits_no_group(agreed, unsteady, plan)
+    }
   } by {
     as_if_exact(agreed, unsteady, agreed.union(SpecSet.of(unsteady.keys())), plan)
   }
 }
 
 proof fn as_if_exact(agreed: SpecSet<Int>, unsteady: Set<Int>, both: SpecSet<Int>, plan: Plan) {
-  require has_all_unsteady(unsteady, plan) and could_agree_if_rounded(agreed, plan)
+  require has_all_unsteady(unsteady, plan) and could_agree(agreed, plan, plan.stages.size, :exact)
   require every id: Int { both.has(id) == (agreed.has(id) or unsteady.has(id)) }
   require every at in 0..plan.stages.size { keeps_groups(plan, at) }
 
   claim splits_no_group(agreed, unsteady, plan)
 
   prove every stage in plan.stages {
-    every part in stage.parts { fixes_answers(both, part, stage.scope, plan.variables) }
+    every part in stage.parts {
+      fixes_answers(both, part, stage.scope, plan.variables, :up_to_rounding)
+    }
   }
 }

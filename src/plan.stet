@@ -42,12 +42,6 @@ pub data Variable {
 // These totals are null when they have no values.
 pub fn Variable.may_be_missing(self) -> Bool { @aggregate is some(:average | :least | :greatest) }
 
-// A side part is run for each row, and may add up the same values in another order each time. So
-// these answers can differ in their last digits, even between rows that hand it the same values.
-pub fn Variable.is_rounded(self) -> Bool {
-  @role == :answer and @kind is :float and @aggregate is some(:sum | :average)
-}
-
 // A variable, or a property of one, where the query reads it.
 pub data Reading { variable: Int, property: Text? = none }
 
@@ -223,6 +217,12 @@ pub fn Plan.type_of(self, reading: Reading) -> Type {
 
 pub fn Plan.is_collected(self, reading: Reading) -> Bool {
   @variables[reading.variable].collected_levels > 0
+}
+
+// A side part is run for each row, and may add up the same values in another order each time. So
+// these answers can differ in their last digits, even between rows that hand it the same values.
+pub fn Plan.is_rounded(self, answer: Total) -> Bool {
+  answer.aggregate is :sum | :average and @variables[answer.variable].kind is :float
 }
 
 // Says whether a variable comes from an optional part, or is an answer that depends on one.

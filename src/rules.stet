@@ -1,4 +1,5 @@
 // The terms in which a query's claims describe its plan. None of this runs.
+import ./determining { could_agree }
 import ./paths { Edge }
 import ./plan {
   Aggregate, Filter, Key, Origin, Part, Plan, Reading, Role, Stage, Total, Variable, grouping_reads,
@@ -122,77 +123,8 @@ pub spec fn is_grouped_by(stage: Stage, asked: [Reading]) -> Bool {
     }
 }
 
-// Says whether two rows could agree on just these variables. If they agree on the keys of one of
-// these stages, they come from the same group, and so have the same totals. If they agree on all
-// that an uncut side part uses from outside, they have the same matches, in some order.
-pub spec fn could_agree(agreed: SpecSet<Int>, plan: Plan, end: Int) -> Bool {
-  every at, stage in plan.stages {
-    if at < end {
-      fixes_totals(agreed, stage)
-        and every part in stage.parts { fixes_answers(agreed, part, stage.scope, plan.variables) }
-    }
-  }
-}
-
-pub spec fn fixes_totals(agreed: SpecSet<Int>, stage: Stage) -> Bool {
-  if agrees_on_keys(agreed, stage) {
-    every total in totals_of(stage) { agreed.has(total.variable) }
-  }
-}
-
-pub spec fn fixes_answers(
-  agreed: SpecSet<Int>,
-  part: Part,
-  scope: Set<Int>,
-  variables: [Variable],
-) -> Bool {
-  if part.cut is none and agrees_on_inputs(agreed, part, scope, variables) {
-    every answer in part.answers {
-      answer.aggregate is :collect | :collect_distinct or agreed.has(answer.variable)
-    }
-  }
-}
-
-// Rows agree on a property if they agree on its owner, or on a variable that holds it.
-pub spec fn agrees_on_inputs(
-  agreed: SpecSet<Int>,
-  part: Part,
-  scope: Set<Int>,
-  variables: [Variable],
-) -> Bool {
-  every reading: Reading {
-    if part.uses(reading) and scope.has(reading.variable) {
-      agreed.has(reading.variable)
-        or any id, variable in variables { variable.property == reading and agreed.has(id) }
-    }
-  }
-}
-
 pub spec fn agrees_on_keys(agreed: SpecSet<Int>, stage: Stage) -> Bool {
   every key in keys_of(stage) { agreed.has(key.variable) }
-}
-
-// This is `could_agree` for a database that never rounds differently or breaks a tie differently.
-// There, rows that hand any side part the same values get all the same answers.
-pub spec fn could_agree_if_steady(agreed: SpecSet<Int>, plan: Plan, end: Int) -> Bool {
-  every at, stage in plan.stages {
-    if at < end {
-      fixes_totals(agreed, stage) and every part in stage.parts {
-        fixes_all_answers(agreed, part, stage.scope, plan.variables)
-      }
-    }
-  }
-}
-
-pub spec fn fixes_all_answers(
-  agreed: SpecSet<Int>,
-  part: Part,
-  scope: Set<Int>,
-  variables: [Variable],
-) -> Bool {
-  if agrees_on_inputs(agreed, part, scope, variables) {
-    every answer in part.answers { agreed.has(answer.variable) }
-  }
 }
 
 // Only an answer is taken to be implied by the other keys, and only if nothing but rounding or a
@@ -203,7 +135,7 @@ pub spec fn merges_no_groups(plan: Plan, at: Int) -> Bool {
       plan.variables.get(id)?.role == :answer and any key in keys_of(stage) { key.variable == id }
     })
     and every agreed: SpecSet<Int> {
-      if could_agree_if_steady(agreed, plan, at) and every key in keys_of(stage) {
+      if could_agree(agreed, plan, at, :up_to_order) and every key in keys_of(stage) {
         agreed.has(key.variable) or stage.implied_keys.has(key.variable)
       } {
         agrees_on_keys(agreed, stage)
@@ -217,7 +149,7 @@ pub spec fn keeps_groups(plan: Plan, at: Int) -> Bool {
   plan.stages.get(at) is some(stage)
     and (stage.carriable.is_empty() or not keys_of(stage).is_empty())
     and every agreed: SpecSet<Int> {
-      if could_agree(agreed, plan, at) and agrees_on_keys(agreed, stage) {
+      if could_agree(agreed, plan, at, :up_to_rounding) and agrees_on_keys(agreed, stage) {
         every variable in stage.carriable { agreed.has(variable) }
       }
     }
