@@ -1,9 +1,9 @@
 // Writes a plan as Cypher.
-import ./layout { Layout, StageLayout, follows_plan, lacks_nothing }
+import ./layout { Layout, PickedList, StageLayout, follows_plan, lacks_nothing }
 import ./names { Namer, quote_schema_name, quote_variable }
 import ./paths { Hop, Path }
 import ./picking { keeps_groups_by_picking }
-import ./plan { Filter, Grouping, Key, Order, Part, Plan, Reading, Stage, Total, main_part }
+import ./plan { Filter, Grouping, Order, Part, Plan, Reading, Stage, Total, main_part }
 import ./schema { Type }
 import ./values { Value }
 
@@ -16,7 +16,6 @@ pub data Statement { text: Text, parameters: Map<Text, Value>, columns: List<Col
 type Writer {
   plan: read Plan,
   read_variables: read Set<Int>,
-  unsteady: read Set<Int>,
   namer: Namer,
 
   // The variables that have been written so far, each with its quoted name.
@@ -34,7 +33,6 @@ pub fn write(plan: Plan, layout: Layout, outputs: Map<Text, Reading>) -> Stateme
   var writer = Writer {
     plan,
     read_variables: layout.read_variables,
-    unsteady: layout.unsteady,
     namer: Namer.new(Set.of(given_names)),
   }
 
@@ -48,10 +46,7 @@ pub fn write(plan: Plan, layout: Layout, outputs: Map<Text, Reading>) -> Stateme
 }
 
 fn Writer.write_stage(edit self, stage: Stage, layout: StageLayout) {
-  if stage.grouping is some(grouping) {
-    picked = (stage.implied_keys + layout.carried).filter(variable => @unsteady.has(variable))
-    @write_with(grouping, layout.carried, Set.of(picked))
-  }
+  if stage.grouping is some(grouping) { @write_grouping(grouping, layout) }
 
   // A main part's filter goes straight after the last clause that it has to wait for.
   waiting = stage.parts[main_part].filters.group_by(filter => @last_part_needed(filter))
@@ -98,47 +93,51 @@ fn Writer.last_part_needed(self, filter: Filter) -> Int? {
 }
 
 // Cypher groups by every item that isn't a total, so a key is written even if nothing reads it. If
-// there are no totals, it only groups when it's told DISTINCT. What's picked is written as a total,
-// which takes its value from one of the group's rows, so that it isn't grouped by.
-fn Writer.write_with(edit self, grouping: Grouping, carried: [Int], picked: Set<Int>) {
-  kept = grouping.keys + carried.map(variable => Key { variable, source: Reading { variable } })
-  picks_all = not picked.is_empty() and picked.size == kept.size
-
-  // Separate picks could come from different rows, since `collect` skips nulls and has no order.
-  row = if picked.size > 1 or picks_all { @namer.fresh("picked") } else { none }
-  var items = List<Text>()
-  for key in kept {
-    source = @reading(key.source)
-    if key.source.property is not none {
-      items.push("{source} AS {@introduce(key.variable)}")
-    } else if not picked.has(key.variable) {
-      items.push(source)
-    } else if row is none {
-      items.push("head(collect({source})) AS {source}")
+// there are no totals, it only groups when it's told DISTINCT. A pick counts as a total.
+fn Writer.write_grouping(edit self, grouping: Grouping, layout: StageLayout) {
+  kept = grouping.kept(layout.carried)
+  match layout.picks {
+    :nothing => {
+      keyword = if grouping.totals.is_empty() { "WITH DISTINCT" } else { "WITH" }
+      @write_with(keyword, kept.map(id => @grouped(id)), grouping.totals)
     }
+    :alone(picked) => {
+      items = kept.map(id => if id == picked { pick(@names[id], @names[id]) } else { @grouped(id) })
+      @write_with("WITH", items, grouping.totals)
+    }
+    :in_list(list) => @write_picked_list(list, grouping.totals)
   }
+}
 
-  if row is some(name) {
-    items.push("head(collect([{@listed(picked.keys())}])) AS {name}")
-  }
-
-  for total in grouping.totals { items.push(@total(total)) }
-  has_totals = not grouping.totals.is_empty() or not picked.is_empty()
-  @lines.push("WITH {if has_totals { "" } else { "DISTINCT " }}{items.join(", ")}")
-  name = row else return
+// Picks the list in one clause, and gives its variables their own names again in a second.
+fn Writer.write_picked_list(edit self, list: PickedList, totals: [Total]) {
+  list_name = @namer.fresh("picked")
+  var items = list.grouped.map(id => @grouped(id))
+  items.push(pick("[{@listed(list.picked)}]", list_name))
+  @write_with("WITH", items, totals)
 
   // A clause of nothing but totals gives a row even if nothing matched.
-  if picks_all { @lines.push("WHERE {name} IS NOT NULL") }
-  others = kept.map(key => key.variable).filter(variable => not picked.has(variable))
-  @write_unpacking(name, picked.keys(), others + grouping.totals.map(total => total.variable))
+  if list.grouped.is_empty() { @lines.push("WHERE {list_name} IS NOT NULL") }
+
+  var passed_on = (list.grouped + totals.map(total => total.variable)).map(id => @names[id])
+  for at, id in list.picked { passed_on.push("{list_name}[{at}] AS {@names[id]}") }
+  @write_with("WITH", passed_on, [])
 }
 
-// Gives each variable in the row that was picked its own name again, and passes on the others.
-fn Writer.write_unpacking(edit self, row: Str, picked: [Int], others: [Int]) {
-  var items = others.map(variable => @names[variable])
-  for at, variable in picked { items.push("{row}[{at}] AS {@names[variable]}") }
-  @lines.push("WITH {items.join(", ")}")
+fn Writer.write_with(edit self, keyword: Str, take items: List<Text>, totals: [Total]) {
+  for total in totals { items.push(@total(total)) }
+  @lines.push("{keyword} {items.join(", ")}")
 }
+
+// A key's variable is defined here if it was made to hold a property. Any other has been written.
+fn Writer.grouped(edit self, id: Int) -> Text {
+  if @names.get(id) is some(name) { return name }
+  property = @plan.variables[id].property else panic("only a property is new to a grouping")
+  "{@reading(property)} AS {@introduce(id)}"
+}
+
+// This is a total whose value comes from one of the group's rows, so it isn't grouped by.
+fn pick(expression: Str, name: Str) -> Text { "head(collect({expression})) AS {name}" }
 
 fn Writer.listed(self, variables: [Int]) -> Text { variables.map(id => @names[id]).join(", ") }
 

@@ -1,4 +1,5 @@
-// Decides what the text will hold: the paths of each part, and what's carried into each stage.
+// Decides what the text will hold: the paths of each part, what's handed to each side part, and
+// what's carried into each stage or picked for its groups.
 import ./carrying { Demand }
 import ./paths { Edge, Path, arrows }
 import ./picking { has_all_unsteady, unsteady_variables }
@@ -6,10 +7,39 @@ import ./plan { Part, Plan, Reading, Stage, Variable, grouping_reads, parts_read
 import ./rules { binds, knows_totals, matches, reads_in_order, reads_in_scope }
 
 // For each of its parts, a stage has a list of paths, and what a side part has to be handed.
-pub data StageLayout { carried: List<Int>, patterns: List<List<Path>>, imports: List<List<Int>> }
+pub data StageLayout {
+  carried: List<Int>,
+  picks: Picks,
+  patterns: List<List<Path>>,
+  imports: List<List<Int>>,
+}
 
-// If an unsteady variable is carried, one of its values is picked for each group.
+// What a grouping takes from one row of each group, and doesn't group by. Those are its implied
+// keys and its carried variables that are unsteady.
+pub type Picks = nothing | alone(Int) | in_list(PickedList)
+
+// Variables that are picked as one list, and the keys and carried variables that are left.
+pub data PickedList { picked: List<Int>, grouped: List<Int> }
+
+// An unnamed link needs a name if it's among the variables that are read. The unsteady variables
+// are those that rounding or a tie could change, and are here for the claims on the picks.
 pub data Layout { stages: List<StageLayout>, read_variables: Set<Int>, unsteady: Set<Int> }
+
+spec fn Picks.has(self, variable: Int) -> Bool {
+  match self {
+    :nothing => false
+    :alone(picked) => picked == variable
+    :in_list(list) => list.picked.has(variable)
+  }
+}
+
+// A stage picks each implied key or carried variable that's unsteady, and nothing else.
+spec fn picks_unsteady(picks: Picks, stage: Stage, carried: [Int], unsteady: Set<Int>) -> Bool {
+  every variable: Int {
+    picks.has(variable)
+      == (unsteady.has(variable) and (stage.implied_keys.has(variable) or carried.has(variable)))
+  }
+}
 
 // The paths hold each of the part's links once and the right way, and no other. No node is left
 // out.
@@ -36,8 +66,8 @@ pub spec fn is_read_in(plan: Plan, outputs: [Reading], at: Int, variable: Int) -
       or (at + 1 == plan.stages.size and any output in outputs { output.variable == variable }))
 }
 
-// Each part is drawn, and what can be carried is carried just if that stage or a later one reads
-// it.
+// Each part is drawn, the right variables are picked, and what can be carried is carried just if
+// that stage or a later one reads it.
 pub spec fn follows_plan(layout: Layout, plan: Plan, outputs: [Reading]) -> Bool {
   layout.stages.size == plan.stages.size and every at, stage in plan.stages {
     layout.stages[at].patterns.size == stage.parts.size
@@ -46,6 +76,7 @@ pub spec fn follows_plan(layout: Layout, plan: Plan, outputs: [Reading]) -> Bool
       and (every number, part in stage.parts {
         is_handed(layout.stages[at].imports[number], part, stage)
       })
+      and picks_unsteady(layout.stages[at].picks, stage, layout.stages[at].carried, layout.unsteady)
       and every variable: Int {
         layout.stages[at].carried.has(variable)
           == (stage.carriable.has(variable)
@@ -107,14 +138,16 @@ pub fn lay_out(plan: Plan, outputs: [Reading]) -> Layout {
 
   demands = demands_of(plan, outputs)
   carried = carrying.carried(demands)
+  unsteady = unsteady_variables(plan)
   Layout {
     stages: List.filled_by(plan.stages.size, at => StageLayout {
       carried: carried[at],
+      picks: picks_of(plan.stages[at], carried[at], unsteady),
       patterns: plan.stages[at].parts.map(part => pattern_of(plan, part)),
       imports: plan.stages[at].parts.map(part => imports_of(plan, plan.stages[at], part)),
     }),
     read_variables: Set.of(demands.flat_map(demand => demand.reads)),
-    unsteady: unsteady_variables(plan),
+    unsteady,
   }
 }
 
@@ -133,6 +166,20 @@ fn demands_of(plan: Plan, outputs: [Reading]) -> List<Demand> {
 
   demands[plan.last_stage()].reads.append(outputs.map(reading => reading.variable))
   demands
+}
+
+// Several picks go in one list, since separate ones could come from different rows: `collect` skips
+// nulls and has no order. So does a lone pick if nothing is grouped by, since the text then has to
+// tell a group from no rows at all, which it can't do by a variable that may be null.
+fn picks_of(stage: Stage, carried: [Int], unsteady: Set<Int>) -> Picks {
+  claim picks_unsteady(result, stage, carried, unsteady)
+
+  picked = (stage.implied_keys + carried).filter(variable => unsteady.has(variable))
+  if picked.is_empty() { return :nothing }
+  grouping = stage.grouping else panic("only a grouping has keys, or carries anything")
+  grouped = Set.of(grouping.kept(carried)).difference(Set.of(picked)).keys()
+  if picked is [only] and not grouped.is_empty() { return :alone(only) }
+  :in_list(PickedList { picked, grouped })
 }
 
 // Returns what a side part reads from outside. The links come last, and aren't in the order that

@@ -145,8 +145,11 @@ pub table Aggregate | function: Str | is_distinct: Bool | is_list: Bool {
 // A summary of a group's rows, or of a side part's matches. With no source, it counts them.
 pub data Total { variable: Int, aggregate: Aggregate, source: Reading? }
 
-// One WITH clause. Its sources are read in the stage before.
+// How a stage's rows are made from those of the stage before, which is where its sources are read.
 pub data Grouping { keys: List<Key>, totals: List<Total> = [] }
+
+// Returns the variables that each group keeps, apart from its totals.
+pub fn Grouping.kept(self, carried: [Int]) -> List<Int> { @keys.map(key => key.variable) + carried }
 
 pub fn Grouping.variables_read(self) -> List<Int> {
   @keys.map(key => key.source.variable) + @totals.filter_map(total => total.source?.variable)

@@ -1,6 +1,6 @@
 // A side part is run again for each row, and may add its floats in another order each time. The
 // last digit of its sum or average can then differ between rows, and that mustn't split a group.
-import graph_query { Query, SidePart, Term }
+import graph_query { Query, Schema, SidePart, Term }
 import ./database { run }
 import ./graphs { Cell, Graph }
 import ./movie_graphs { Movie, graph_of }
@@ -128,6 +128,19 @@ test "several answers are picked as one list, whose name is free" {
     "WHERE roles >= $p1",
     "RETURN cost, picked AS usual",
   ]
+}
+
+test "the list of picks gets its name before a key that would have the same one" {
+  var schema = Schema.new()
+  schema.add_label("A", [("2", :float)])
+  var query = Query.new(schema)
+  key = query.node("picked", "A").property("2")
+  side = query.side_part()
+  value = query.node("other", "A", side).property("2")
+  query.group_by([key, query.sum("total", value, side), query.average("usual", value, side)])
+  query.output("key", key)
+  expect query.build().text
+    .contains("WITH picked.`2` AS picked_2_2, head(collect([total, usual])) AS picked_2\n")
 }
 
 test "a key that the other keys determine doesn't split a count" {
