@@ -55,24 +55,26 @@ pub fn place(plan: Plan, variables: [Int], named: Int?) -> Int fails Problem {
   }
 
   part = named else home(plan, variables)
-  for id in variables {
-    variable = plan.variables[id]
-    if variable.role == :private and variable.origin != Origin { stage: plan.last_stage(), part } {
-      fail :inside_side_part(variable.name)
-    }
+  for id in variables { check_use(plan, id, part) }
+  part
+}
 
-    if part != main_part and first_part(plan, variable) > part {
-      fail :from_later_part(variable.name)
-    }
-
-    // A main part that used it would discard the rows in which an optional part had no match.
-    if part == main_part and plan.is_optional(id) {
-      if variable.role == :answer { fail :optional_answer(variable.name) }
-      fail :needs_optional_part(variable.name)
-    }
+// Refuses a variable that this part of the current stage can't use.
+pub fn check_use(plan: Plan, id: Int, part: Int) fails Problem {
+  variable = plan.variables[id]
+  if variable.role == :private and variable.origin != Origin { stage: plan.last_stage(), part } {
+    fail :inside_side_part(variable.name)
   }
 
-  part
+  if part != main_part and first_part(plan, variable) > part {
+    fail :from_later_part(variable.name)
+  }
+
+  // A main part that used it would discard the rows in which an optional part had no match.
+  if part == main_part and plan.is_optional(id) {
+    if variable.role == :answer { fail :optional_answer(variable.name) }
+    fail :needs_optional_part(variable.name)
+  }
 }
 
 // Returns the side parts that become optional when this one gets an answer that totals the source.

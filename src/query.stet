@@ -16,13 +16,14 @@ import ./resolving {
   resolve_term,
 }
 import ./rules {
-  adds_no_links, finds_properties, groups_are_kept, has_link, holds_own_links, holds_own_roles,
-  is_answered, is_grouped_by, is_not_optional, is_well_typed, keeps_all, keeps_groups,
+  adds_no_links, finds_properties, groups_are_kept, has_link, has_right_column, holds_own_links,
+  holds_own_roles, is_answered, is_grouped_by, is_not_optional, keeps_all, keeps_groups,
   keys_hold_properties, keys_of, knows_origins, knows_totals, links_in, merges_no_groups,
-  reads_in_order, reads_in_scope, reads_nothing_optional, suits, totals_of,
+  reads_in_order, reads_in_scope, reads_nothing_optional, totals_of,
 }
-import ./schema { Schema, Type }
+import ./schema { Schema }
 import ./terms { Term }
+import ./totals { total_variable }
 
 pub type Query {
   schema: Schema,
@@ -478,24 +479,16 @@ fn Query.total(edit self, name: Str, aggregate: Aggregate, term: Term?) -> Term 
     every part in @plan.stages[last].parts { part.nodes.is_empty() and part.edges.is_empty() }
   }
 
+  // The grouping gets this total, of the term that was given.
   claim if succeeds {
     totals_of(@plan.stages[last]).last() is some(added)
       and added.variable == result.variable
       and added.aggregate == aggregate
+      and has_right_column(old @plan, @plan, added)
       and if term is some(given) {
         added.source == resolve_in_stage(old @plan, last - 1, given)
       } else {
         added.source is none
-      }
-  }
-
-  // Its column has the right type, and may be null just if it can lack a value.
-  claim if succeeds {
-    own = Reading { variable: result.variable }
-    @plan.may_be_null(own) == (aggregate is :average | :least | :greatest)
-      and if term is some(given) {
-        source_type = (old @plan).type_of(resolve_in_stage(old @plan, last - 1, given))
-        is_well_typed(aggregate, source_type, @plan.type_of(own))
       }
   }
 
@@ -508,16 +501,8 @@ fn Query.total(edit self, name: Str, aggregate: Aggregate, term: Term?) -> Term 
 
   stage = @plan.last_stage()
   source = term.map(given => resolve_in_stage(@plan, stage - 1, given))
-  (kind, collected_levels) = type_of_total(@plan, aggregate, source)
-  total = declare(edit @plan, edit @given_names, Variable {
-    name,
-    is_named: true,
-    kind,
-    origin: Origin { stage, part: main_part },
-    collected_levels,
-    aggregate,
-  })
-
+  variable = total_variable(@plan, name, aggregate, source, Origin { stage, part: main_part })
+  total = declare(edit @plan, edit @given_names, variable)
   edit grouping = @plan.current().grouping else panic("that was checked above")
   grouping.totals.push(Total { variable: total.variable, aggregate, source })
   total
@@ -533,20 +518,11 @@ fn Query.answer(edit self, name: Str, aggregate: Aggregate, term: Term?, part: P
       and after.answers.last() is some(added)
       and added.variable == result.variable
       and added.aggregate == aggregate
+      and has_right_column(old @plan, @plan, added)
       and if term is some(given) {
         added.source == resolve_for_part(old @plan, given)
       } else {
         added.source is none
-      }
-  }
-
-  // Its column has the right type, and may be null just if it can lack a value.
-  claim if succeeds {
-    own = Reading { variable: result.variable }
-    @plan.may_be_null(own) == (aggregate is :average | :least | :greatest)
-      and if term is some(given) {
-        source_type = (old @plan).type_of(resolve_for_part(old @plan, given))
-        is_well_typed(aggregate, source_type, @plan.type_of(own))
       }
   }
 
@@ -556,46 +532,18 @@ fn Query.answer(edit self, name: Str, aggregate: Aggregate, term: Term?, part: P
   origin = Origin { stage: part.stage, part: part.number }
   if @plan.current().parts[origin.part].is_empty() { fail :empty_side_part }
   source = term.map(given => resolve_for_part(@plan, given))
-  if source is some(reading) { _ = placement.place(@plan, [reading.variable], origin.part) }
-  (kind, collected_levels) = type_of_total(@plan, aggregate, source)
+
+  // `Query.place` would refuse a side part that has an answer, but it's still open to more of them.
+  if source is some(reading) { placement.check_use(@plan, reading.variable, origin.part) }
+  variable = total_variable(@plan, name, aggregate, source, origin)
   optional_sides = placement.newly_optional(@plan, origin, source)
   @plan.optional_sides.add_all(optional_sides)
-  answer = declare(edit @plan, edit @given_names, Variable {
-    name,
-    is_named: true,
-    kind,
-    origin,
-    role: :answer,
-    collected_levels,
-    aggregate,
-  })
-
+  answer = declare(edit @plan, edit @given_names, variable)
   @plan.current().parts[origin.part].answers
     .push(Total { variable: answer.variable, aggregate, source })
 
   proof groups_are_kept(old @plan, @plan)
   answer
-}
-
-// Returns a total's type, and how many levels of it are collected.
-fn type_of_total(plan: Plan, aggregate: Aggregate, source: Reading?) -> (Type, Int) fails Problem {
-  claim if not aggregate.is_distinct and source is some(reading) {
-    succeeds == suits(aggregate, plan.type_of(reading))
-  }
-
-  if aggregate.is_distinct and source is some(reading) { check_comparable(plan, reading.variable) }
-  match (aggregate, source) {
-    (:collect | :collect_distinct, some(reading)) =>
-      (Type.list(plan.type_of(reading)), plan.variables[reading.variable].collected_levels + 1)
-    (:sum | :average | :least | :greatest, some(reading)) => {
-      kind = plan.type_of(reading)
-      fits = kind is :integer | :float or (kind is :text and aggregate is :least | :greatest)
-      if not fits { fail :cannot_total(aggregate.name, "{kind}") }
-      (if aggregate == :average { Type.float } else { kind }, 0)
-    }
-    (:has_match, _) => (Type.boolean, 0)
-    else => (Type.integer, 0)
-  }
 }
 
 fn Query.check_new_name(self, name: Str) fails Problem {

@@ -289,12 +289,21 @@ pub spec fn suits(aggregate: Aggregate, source: Type) -> Bool {
 }
 
 // Says whether a total's type and its source's are right, if it's one of those four.
-pub spec fn is_well_typed(aggregate: Aggregate, source: Type, kind: Type) -> Bool {
+spec fn is_well_typed(aggregate: Aggregate, source: Type, kind: Type) -> Bool {
   suits(aggregate, source) and match aggregate {
     :average => kind is :float
     :sum | :least | :greatest => kind == source
     else => true
   }
+}
+
+// A new total or answer has the right type, and may be null just if it can lack a value.
+pub spec fn has_right_column(before: Plan, after: Plan, total: Total) -> Bool {
+  own = Reading { variable: total.variable }
+  after.may_be_null(own) == (total.aggregate is :average | :least | :greatest)
+    and if total.source is some(source) {
+      is_well_typed(total.aggregate, before.type_of(source), after.type_of(own))
+    }
 }
 
 // Each total and answer has a variable of its own kind, and a stage's keys come from earlier
