@@ -100,6 +100,7 @@ spec fn keeps_properties(before: Plan, after: Plan) -> Bool {
     and (every id, variable in after.variables {
       id < before.variables.size
         or (variable.role == :ordinary
+          and variable.property is not none
           and any earlier in before.variables { earlier.origin == variable.origin })
     })
     and (finds_properties(after) or not finds_properties(before))

@@ -190,14 +190,16 @@ fn imports_of(plan: Plan, stage: Stage, part: Part) -> List<Int> {
   if not part.is_side { return [] }
   outside = Set.of(part.variables_read()).keys().filter(id => stage.scope.has(id))
   others = outside.filter(id => plan.variables[id].kind is not :relationship(_))
-  links = outside.filter(id => plan.variables[id].kind is :relationship(_))
-  others.sorted() + links.sorted_by(id => identity_of(plan.variables[id]))
+  var links = outside.filter(id => plan.variables[id].kind is :relationship(_))
+  links.sort_with((a, b) => link_precedes(plan.variables[a], plan.variables[b]))
+  others.sorted() + links
 }
 
-// Returns what tells a link from all others: its name, or else its type, part and nodes.
-fn identity_of(link: Variable) -> (Str, Int, Int, Str, Str) {
-  site = link.site else return (link.name, 0, 0, "", "")
-  (link.name, site.origin.stage, site.origin.part, site.from, site.to)
+// Links are ordered by their names, and one that has none goes by its type. If a name and a type
+// are the same, the named link is first.
+fn link_precedes(a: Variable, b: Variable) -> Bool {
+  if a.unnamed_link is some(first) and b.unnamed_link is some(second) { return first < second }
+  (a.name[..], not a.is_named) < (b.name[..], not b.is_named)
 }
 
 // A node that has no links in its part is a path by itself.

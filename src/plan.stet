@@ -10,10 +10,15 @@ pub const main_part = 0
 // Where a variable gets its value. A property that's grouped by keeps the origin of its owner.
 pub data Origin { stage: Int, part: Int }
 
+Origin is Ordered
+
 pub fn Origin.is_optional(self) -> Bool { @part != main_part }
 
-// What a caller knows an unnamed link by, apart from its type: its part and its nodes' names.
-pub data Site { origin: Origin, from: Text, to: Text }
+// What tells a link that has no name from every other. It has its nodes' names and not their
+// positions, since it's also compared with handles that may come from another query.
+pub data UnnamedLink { relationship: Text, origin: Origin, from: Text, to: Text }
+
+UnnamedLink is Ordered
 
 // A stage's rows have its ordinary variables and its answers. A side part's own nodes and links are
 // private to it.
@@ -23,7 +28,7 @@ pub data Variable {
   // If the caller gave no name, this is only a hint for making one up.
   name: Text,
   is_named: Bool,
-  site: Site? = none,
+  unnamed_link: UnnamedLink? = none,
   kind: Type,
   properties: Properties = Map(),
   origin: Origin,

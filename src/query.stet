@@ -8,7 +8,8 @@ import ./paths { Edge }
 import ./picking { picking_splits_no_group }
 import ./placement
 import ./plan {
-  Aggregate, Order, Origin, Part, Plan, Reading, Role, Site, Sort, Total, Variable, main_part,
+  Aggregate, Order, Origin, Part, Plan, Reading, Role, Sort, Total, UnnamedLink, Variable,
+  main_part,
 }
 import ./problem { Problem, Signature }
 import ./resolving {
@@ -16,10 +17,10 @@ import ./resolving {
   resolve_term,
 }
 import ./rules {
-  adds_no_links, finds_properties, groups_are_kept, has_link, has_right_column, holds_own_links,
-  holds_own_roles, is_answered, is_grouped_by, is_not_optional, keeps_all, keeps_groups,
-  keys_hold_properties, keys_of, knows_origins, knows_totals, links_in, merges_no_groups,
-  reads_in_order, reads_in_scope, reads_nothing_optional, totals_of,
+  adds_no_links, describes, finds_properties, groups_are_kept, has_link, has_right_column,
+  holds_own_links, holds_own_roles, is_answered, is_grouped_by, is_not_optional, keeps_all,
+  keeps_groups, keys_hold_properties, keys_of, knows_origins, knows_totals, links_in,
+  merges_no_groups, reads_in_order, reads_in_scope, reads_nothing_optional, totals_of,
 }
 import ./schema { Schema }
 import ./terms { Term }
@@ -28,8 +29,11 @@ import ./totals { total_variable }
 pub type Query {
   schema: Schema,
   plan: Plan = Plan {},
-  given_names: Set<Text> = Set(),
-  unnamed_links: Map<UnnamedLink, Term> = Map(),
+
+  // Each variable that a caller has a handle for is in one of these.
+  given_names: Map<Text, Size> = Map(),
+  unnamed_links: Map<UnnamedLink, Size> = Map(),
+
   outputs: Map<Text, Term> = Map(),
 }
   claim not @plan.stages.is_empty()
@@ -81,10 +85,19 @@ pub type Query {
     }
   }
 
+  // A node is known by its name, so links whose nodes have the same names join the same nodes.
+  claim every id, variable in @plan.variables {
+    if variable.kind is :node(_) and variable.property is none {
+      @given_names.get(variable.name) == id
+    }
+  }
+
   // A link is only taken for a repeat of one that's stored, has no name, and is otherwise the same.
-  claim every link, term in @unnamed_links {
-    has_link(@plan, link.origin, term.variable, link.from, link.relationship, link.to)
-      and not @plan.variables[term.variable].is_named
+  claim every link, id in @unnamed_links {
+    @given_names.get(link.from) is some(from)
+      and @given_names.get(link.to) is some(to)
+      and has_link(@plan, link.origin, id, from, link.relationship, to)
+      and not @plan.variables[id].is_named
   }
 
   // Every link that has no name is known, so a repeat of it is never stored.
@@ -92,9 +105,10 @@ pub type Query {
     every part in stage.parts {
       every edge in part.edges {
         variable = @plan.variables[edge.id]
-        if not variable.is_named and variable.kind is :relationship(relationship) {
-          link = UnnamedLink { origin: variable.origin, from: edge.from, relationship, to: edge.to }
-          @unnamed_links.get(link)?.variable == edge.id
+        if not variable.is_named {
+          variable.unnamed_link is some(link)
+            and describes(link, edge, @plan.variables)
+            and @unnamed_links.get(link) == edge.id
         }
       }
     }
@@ -127,9 +141,6 @@ pub type Query {
   claim every pub method {
     if fails { identical(self, old self) }
   }
-
-// What makes two links that have no names the same link.
-type UnnamedLink { origin: Origin, from: Int, relationship: Text, to: Int }
 
 // Stands for an optional or side part. Like a Term, it's only for the query that returned it.
 pub type PartHandle { stage: Int, number: Size, is_side: Bool }
@@ -213,13 +224,20 @@ pub fn Query.link(
 
   // Without this step, the proof that the link is in the right part needs a much longer search.
   prove origin.part == (part?.number else placement.home(@plan, [from.variable, to.variable]))
-  unnamed = UnnamedLink { origin, from: from.variable, relationship, to: to.variable }
-  if name is none and @unnamed_links.get(unnamed) is some(earlier) { return earlier }
+  unnamed_link: UnnamedLink? = if name is none {
+    UnnamedLink { relationship, origin, from: from.name, to: to.name }
+  } else {
+    none
+  }
+
+  if unnamed_link is some(wanted) and @unnamed_links.get(wanted) is some(earlier) {
+    return term_for(@plan, earlier)
+  }
 
   link = declare(edit @plan, edit @given_names, Variable {
     name: name else relationship,
     is_named: name is not none,
-    site: if name is none { Site { origin, from: from.name, to: to.name } } else { none },
+    unnamed_link,
     kind: :relationship(relationship),
     properties,
     origin,
@@ -229,7 +247,7 @@ pub fn Query.link(
   @plan.current().parts[origin.part].edges
     .push(Edge { id: link.variable, from: from.variable, to: to.variable })
 
-  if name is none { @unnamed_links[unnamed] = link }
+  if unnamed_link is some(added) { @unnamed_links[added] = link.variable }
 
   // The prover can find this for itself, but only at the edge of its limits.
   proof groups_are_kept(old @plan, @plan)
@@ -552,10 +570,15 @@ fn Query.check_new_name(self, name: Str) fails Problem {
 }
 
 // This isn't a method, since a query's claims don't hold until the variable has its place.
-fn declare(edit plan: Plan, edit given_names: Set<Text>, take variable: Variable) -> Term {
-  (name, site) = (variable.name, variable.site)
-  if variable.is_named { given_names.add(name) }
-  Term { variable: plan.declare(variable), name, site }
+fn declare(edit plan: Plan, edit given_names: Map<Text, Size>, take variable: Variable) -> Term {
+  if variable.is_named { given_names[variable.name] = plan.variables.size }
+  id = plan.declare(variable)
+  term_for(plan, id)
+}
+
+fn term_for(plan: Plan, id: Size) -> Term {
+  variable = plan.variables[id]
+  Term { variable: id, name: variable.name, unnamed_link: variable.unnamed_link }
 }
 
 // Returns the place for something that uses these variables.

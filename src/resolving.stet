@@ -76,7 +76,7 @@ fn is_known(plan: Plan, term: Term) -> Bool {
   plan.variables.get(term.variable) is some(variable)
     and variable.property is none
     and variable.name == term.name
-    and variable.site == term.site
+    and variable.unnamed_link == term.unnamed_link
 }
 
 // Returns the condition as a filter, and the parts that its comparisons would go in by themselves.

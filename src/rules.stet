@@ -2,8 +2,8 @@
 import ./determining { could_agree }
 import ./paths { Edge }
 import ./plan {
-  Aggregate, Filter, Key, Origin, Part, Plan, Reading, Role, Stage, Total, Variable, grouping_reads,
-  main_part,
+  Aggregate, Filter, Key, Origin, Part, Plan, Reading, Role, Stage, Total, UnnamedLink, Variable,
+  grouping_reads, main_part,
 }
 import ./schema { Type }
 
@@ -50,6 +50,15 @@ pub spec fn has_link(
     and any edge in links_in(plan, origin.stage, origin.part) {
       edge.id == id and edge.from == from and edge.to == to
     }
+}
+
+// The link has the edge's type and part, and the names of its nodes.
+pub spec fn describes(link: UnnamedLink, edge: Edge, variables: [Variable]) -> Bool {
+  variables.get(edge.id) is some(variable)
+    and (variable.kind is :relationship(kind) and kind == link.relationship)
+    and variable.origin == link.origin
+    and (variables.get(edge.from) is some(from) and from.name == link.from)
+    and (variables.get(edge.to) is some(to) and to.name == link.to)
 }
 
 pub spec fn keeps_all(before: Plan, after: Plan) -> Bool {

@@ -1,7 +1,7 @@
 // The handles that a query gives its caller, and the conditions that can be made from them.
 import ./conditions { Condition, Operand, Side }
 import ./operators { Operator }
-import ./plan { Site }
+import ./plan { UnnamedLink }
 import ./values { Scalar }
 
 // Stands for something that a query can read: one of its variables, or a property of one. Use it
@@ -11,7 +11,7 @@ pub type Term {
 
   // These have to match the variable's, in case the term came from another query.
   internal name: Text,
-  internal site: Site?,
+  internal unnamed_link: UnnamedLink?,
   internal properties: List<Text> = [],
 }
 
