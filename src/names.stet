@@ -45,7 +45,8 @@ pub type Namer { taken: Set<Text>, tries: Map<Text, Int> = Map() }
 
 pub fn Namer.new(take taken: Set<Text>) -> Namer { Namer { taken } }
 
-// Returns the hint in lower case, with a number after it if that's taken.
+// Returns the hint with its ASCII letters in lower case and its dots as underscores, and with a
+// number after it if that's taken.
 pub fn Namer.fresh(edit self, hint: Str) -> Text {
   stem = hint.lower_ascii().replace(".", "_")
   edit tries = @tries.get_or_insert(stem, 0)

@@ -71,7 +71,7 @@ pub fn check_use(plan: Plan, id: Int, part: Int) fails Problem {
   }
 
   // A main part that used it would discard the rows in which an optional part had no match.
-  if part == main_part and plan.is_optional(id) {
+  if part == main_part and plan.depends_on_optional(id) {
     if variable.role == :answer { fail :optional_answer(variable.name) }
     fail :needs_optional_part(variable.name)
   }
@@ -106,12 +106,12 @@ pub fn newly_optional(plan: Plan, origin: Origin, source: Reading?) -> Set<Origi
 
   if plan.optional_sides.has(origin) { return Set() }
   parts = plan.current().parts
-  is_optional = source is some(reading) and plan.is_optional(reading.variable)
+  is_optional = source is some(reading) and plan.depends_on_optional(reading.variable)
 
   // Nothing can depend on a side part before its first answer.
   if parts[origin.part].answers.is_empty() {
     uses_optional =
-      is_optional or parts[origin.part].variables_read().any(id => plan.is_optional(id))
+      is_optional or parts[origin.part].variables_read().any(id => plan.depends_on_optional(id))
     return if uses_optional { Set.of([origin]) } else { Set() }
   }
 

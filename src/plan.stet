@@ -12,8 +12,6 @@ pub data Origin { stage: Int, part: Int }
 
 Origin is Ordered
 
-pub fn Origin.is_optional(self) -> Bool { @part != main_part }
-
 // What tells a link that has no name from every other. It has its nodes' names and not their
 // positions, since it's also compared with handles that may come from another query.
 pub data UnnamedLink { relationship: Text, origin: Origin, from: Text, to: Text }
@@ -43,6 +41,9 @@ pub data Variable {
   // Which kind of total or answer it is, if it's one.
   aggregate: Aggregate? = none,
 }
+
+// Says whether it's a node or a link of an optional part, or a grouped property of one.
+fn Variable.is_from_optional_part(self) -> Bool { @role == :ordinary and @origin.part != main_part }
 
 // These totals are null when they have no values.
 pub fn Variable.may_be_missing(self) -> Bool { @aggregate is some(:average | :least | :greatest) }
@@ -233,14 +234,12 @@ pub fn Plan.is_rounded(self, answer: Total) -> Bool {
   answer.aggregate is :sum | :average and @variables[answer.variable].kind is :float
 }
 
-// Says whether a variable comes from an optional part, or is an answer that depends on one.
-pub fn Plan.is_optional(self, id: Int) -> Bool {
+// Says whether a variable comes from an optional part, or is an answer that depends on one. A main
+// part can't use it, though an answer like that isn't null where the optional part has no match.
+pub fn Plan.depends_on_optional(self, id: Int) -> Bool {
   variable = @variables[id]
-  match variable.role {
-    :ordinary => variable.origin.is_optional()
-    :private => false
-    :answer => @optional_sides.has(variable.origin)
-  }
+  variable.is_from_optional_part()
+    or (variable.role == :answer and @optional_sides.has(variable.origin))
 }
 
 // Any property may be missing from the data.
@@ -249,7 +248,7 @@ pub fn Plan.may_be_null(self, reading: Reading) -> Bool {
   reading.property is not none
     or variable.property is not none
     or variable.may_be_missing()
-    or (variable.origin.is_optional() and variable.role != :answer)
+    or variable.is_from_optional_part()
 }
 
 // Returns the variables that a stage's parts read, and those that the next stage groups or totals.

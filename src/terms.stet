@@ -25,7 +25,8 @@ pub fn Term.property(self, name: Str) -> Term {
 }
 
 // Each comparison takes a text, a number, a Bool or another term. As in Cypher, a comparison with
-// something that's missing doesn't pass, and nor does its negation.
+// something that's missing doesn't pass, and nor does its negation. The exception is a search of an
+// empty list, by `has` or `is_in`.
 pub fn Term.equals(self, other: any Operand) -> Condition { compare(self, :equals, other) }
 
 pub fn Term.differs_from(self, other: any Operand) -> Condition {
@@ -44,7 +45,8 @@ pub fn Term.starts_with(self, other: any Operand) -> Condition {
 pub fn Term.ends_with(self, other: any Operand) -> Condition { compare(self, :ends_with, other) }
 pub fn Term.contains(self, other: any Operand) -> Condition { compare(self, :contains, other) }
 
-// Tests whether this list has an item.
+// Tests whether this list has an item. If the list is empty, its negation passes even where the
+// item is missing.
 pub fn Term.has(self, item: any Operand) -> Condition { compare(item, :is_in, self) }
 
 // Tests whether this is one of the values, which are sent as one parameter. If there are no values,
