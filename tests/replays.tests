@@ -1,29 +1,9 @@
 // Makes a request's calls again, with each stage's links in a random order among its nodes. It
 // leaves out the directions of sorts, and the result's sorts and limit.
-import graph_query { Condition, OptionalPart, Problem, Query, SidePart, Term }
+import graph_query { Condition, OptionalPart, Query, SidePart, Term }
 import random { Rng }
-import ./model { Link, Part, Request, Rule, Stage, Subject, Summary, Total }
-
-pub fn summarize(
-  edit query: Query,
-  name: Str,
-  summary: Summary,
-  source: Term,
-  side: SidePart?,
-) -> Term fails Problem {
-  match summary {
-    :count_rows => query.count_rows(name, side)
-    :count => query.count(name, source, side)
-    :count_distinct => query.count_distinct(name, source, side)
-    :collect => query.collect(name, source, side)
-    :collect_distinct => query.collect_distinct(name, source, side)
-    :sum => query.sum(name, source, side)
-    :average => query.average(name, source, side)
-    :least => query.least(name, source, side)
-    :greatest => query.greatest(name, source, side)
-    :has_match => query.has_match(name, side else panic("only a side part has matches"))
-  }
-}
+import ./model { Link, Part, Request, Rule, Stage, Subject, Total }
+import ./summaries { summarize }
 
 type Replay { request: read Request, x_name: Str, query: Query, rng: Rng, terms: Map<Int, Term> }
 
