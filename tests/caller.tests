@@ -1,10 +1,10 @@
 // Makes random calls, and notes the valid ones in a model's request. The package has to accept just
 // those.
-import graph_query { Condition, OptionalPart, Order, Problem, Query, Schema, Term, Type }
+import graph_query { Condition, OptionalPart, Order, Problem, Query, Schema, Statement, Term, Type }
 import random { Rng }
 import ./model { Link, Part, Request, Rule, Stage, Subject, Summary, Total, Variable }
 import ./refusals { Fault, Place, fault_of }
-import ./summaries { summarize }
+import ./summaries { group_summaries, summarize }
 
 // What the schema calls its two labels, its two types of relationship and its one property.
 pub data Words { a: Text, b: Text, r: Text, s: Text, x: Text }
@@ -54,7 +54,7 @@ pub fn Caller.new(seed: u64) -> Caller {
 
 // Makes a call, which has to be accepted if it has no faults, and otherwise refused for one of
 // them.
-pub fn Caller.attempt<T: Owned>(
+fn Caller.attempt<T: Owned>(
   edit self,
   faults: [Fault],
   call: fn(edit Query) -> T fails Problem,
@@ -235,14 +235,16 @@ fn Caller.type_of(self, total: Total) -> Type {
   }
 }
 
-// Returns the next total, which is any of the first few kinds.
-fn Caller.any_total(edit self, kinds: Int) -> Total {
-  (subject, summary) = (@any_subject(), Summary.all[@rng.below(kinds)])
+pub fn Caller.any_summary(edit self, kinds: [Summary]) -> Summary { kinds[@rng.below(kinds.size)] }
+
+// Returns the next total, which is of any of these kinds.
+fn Caller.any_total(edit self, kinds: [Summary]) -> Total {
+  (subject, summary) = (@any_subject(), @any_summary(kinds))
   Total { id: @terms.size, summary, subject, of_floats: @request.type_of(subject) == :float }
 }
 
 pub fn Caller.add_total(edit self) {
-  total = @any_total(Summary.all.size - 1)
+  total = @any_total(group_summaries)
   (name, summary, source) = (@any_name("t", total.id), total.summary, @term(total.subject))
   faults = refusals.of_total(@request, name, total)
   term = @attempt(faults, query => summarize(edit query, name, summary, source, none)) else return
@@ -250,7 +252,7 @@ pub fn Caller.add_total(edit self) {
   @request.stages[@stage() - 1].totals.push(total)
 }
 
-pub fn Caller.add_answer(edit self, place: Place) { @ask(@any_total(Summary.all.size), place) }
+pub fn Caller.add_answer(edit self, place: Place) { @ask(@any_total(Summary.all), place) }
 
 pub fn Caller.ask(edit self, answer: Total, place: Place) {
   handle = @handle(place)
@@ -315,6 +317,10 @@ pub fn Caller.add_limit(edit self) {
   rows = @rng.below(3)
   @query.set_limit(rows)
   @request.limit = rows
+}
+
+pub fn Caller.build(edit self) -> Statement? {
+  @attempt(refusals.of_build(@request), query => query.build())
 }
 
 // Now and then it returns something that isn't a node.

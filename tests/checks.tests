@@ -1,8 +1,8 @@
 // Runs random queries on random graphs, and compares what they give with what was asked for.
-import graph_query { Column, Statement, Term, Type }
+import graph_query { Column, Term, Type }
 import ./caller { Caller }
 import ./database { run }
-import ./generators { add_unsteady_stages }
+import ./generators { Generator, add_unsteady_stages, any_statement }
 import ./graphs { Cell, Graph, shown }
 import ./groups { Group, Groups }
 import ./model { Subject, Ties }
@@ -25,9 +25,9 @@ fn fits(graph: Graph, cell: Cell, column: Column) -> Bool {
 }
 
 // Returns the text that was checked, if it gave any rows.
-pub fn check_query(seed: u64, ask: fn(edit Caller) -> Statement?) -> Text? {
+pub fn check_query(seed: u64, generator: Generator) -> Text? {
   var caller = Caller.new(seed), has_rows = false
-  statement = try ask(edit caller)
+  statement = try any_statement(edit caller, generator)
   request = caller.request
   if outlines.of_text(statement) != outlines.of_request(request) {
     panic("seed {seed} has the wrong outline")
@@ -62,6 +62,11 @@ pub fn check_query(seed: u64, ask: fn(edit Caller) -> Statement?) -> Text? {
   }
 
   if has_rows { statement.text } else { none }
+}
+
+// Checks the queries of this many seeds, and returns the texts of those that gave any rows.
+pub fn check_queries(seeds: Int, generator: Generator) -> List<Text> {
+  List.filled_by(seeds, seed => u64(seed)).filter_map(seed => check_query(seed, generator))
 }
 
 // Returns the rows of the query so far, with a column for each term.

@@ -4,6 +4,37 @@ import ./caller { Caller }
 import ./model { Subject, Summary, Total }
 import ./refusals { Place }
 
+// Each generator has its own way of filling the stages, and they all end alike. They try to add so
+// many columns for each term, may sort the result, and may set a limit on one query in so many.
+pub table Generator | columns_per_term: Int | is_sorted: Bool | limits_one_in: Int? {
+  anything          | 1                     | true            | 3
+  totals            | 2                     | true            | none
+  side_parts        | 1                     | true            | 5
+  floats            | 1                     | true            | none
+  links             | 1                     | false           | none
+  unsteady_answers  | 1                     | false           | none
+}
+
+// Returns none if `build` refuses the query, as it should.
+pub fn any_statement(edit caller: Caller, generator: Generator) -> Statement? {
+  match generator {
+    :anything => caller.add_anything()
+    :totals => caller.add_many_totals()
+    :side_parts => caller.add_many_side_parts()
+    :floats => caller.add_many_floats()
+    :links => caller.add_many_links()
+    :unsteady_answers => caller.add_unsteady_groups()
+  }
+
+  for _ in 0..generator.columns_per_term * caller.terms.size { caller.add_output() }
+  if generator.is_sorted {
+    for _ in 0..caller.rng.below(3) { caller.add_sort() }
+  }
+
+  if generator.limits_one_in is some(n) and caller.one_in(n) { caller.add_limit() }
+  caller.build()
+}
+
 fn Caller.fill_stage(edit self) {
   for _ in 0..@rng.below(3) { _ = @start_part(is_side: false) }
 
@@ -24,35 +55,26 @@ fn Caller.fill_stage(edit self) {
   }
 }
 
-pub fn any_statement(edit caller: Caller) -> Statement? {
-  while caller.terms.is_empty() { caller.add_node(none) }
-  caller.fill_stage()
-  for _ in 0..caller.rng.below(5) {
-    if not caller.add_grouping() { continue }
-    for _ in 0..caller.rng.below(4) { caller.add_total() }
-    caller.fill_stage()
+fn Caller.add_anything(edit self) {
+  while @terms.is_empty() { @add_node(none) }
+  @fill_stage()
+  for _ in 0..@rng.below(5) {
+    if not @add_grouping() { continue }
+    for _ in 0..@rng.below(4) { @add_total() }
+    @fill_stage()
   }
-
-  for _ in 0..caller.terms.size { caller.add_output() }
-  for _ in 0..caller.rng.below(3) { caller.add_sort() }
-  if caller.one_in(3) { caller.add_limit() }
-  caller.attempt(refusals.of_build(caller.request), query => query.build())
 }
 
 // Other queries seldom get as far as using a list that has several items. These match little else,
 // and then group, total and filter over and over.
-pub fn any_statement_of_totals(edit caller: Caller) -> Statement? {
-  while caller.terms.size < 2 { caller.add_node(none) }
-  caller.add_link(0, 1)
-  for _ in 0..2 + caller.rng.below(3) {
-    if not caller.add_grouping() { continue }
-    for _ in 0..6 { caller.add_total() }
-    for _ in 0..caller.rng.below(4) { caller.add_filter() }
+fn Caller.add_many_totals(edit self) {
+  while @terms.size < 2 { @add_node(none) }
+  @add_link(0, 1)
+  for _ in 0..2 + @rng.below(3) {
+    if not @add_grouping() { continue }
+    for _ in 0..6 { @add_total() }
+    for _ in 0..@rng.below(4) { @add_filter() }
   }
-
-  for _ in 0..2 * caller.terms.size { caller.add_output() }
-  for _ in 0..caller.rng.below(3) { caller.add_sort() }
-  caller.attempt(refusals.of_build(caller.request), query => query.build())
 }
 
 // Adds a node and some links and filters to a new part. It's now and then left empty.
@@ -96,65 +118,53 @@ fn Caller.revisit_part(edit self) {
   }
 }
 
-pub fn any_statement_with_side_parts(edit caller: Caller) -> Statement? {
-  caller.is_careful = true
-  while caller.terms.size < 1 + caller.rng.below(2) { caller.add_node(none) }
-  if caller.terms.size > 1 { caller.add_link(0, 1) }
-  for round in 0..1 + caller.rng.below(3) {
-    if round > 0 and caller.add_grouping() {
-      for _ in 0..caller.rng.below(4) { caller.add_total() }
+fn Caller.add_many_side_parts(edit self) {
+  @is_careful = true
+  while @terms.size < 1 + @rng.below(2) { @add_node(none) }
+  if @terms.size > 1 { @add_link(0, 1) }
+  for round in 0..1 + @rng.below(3) {
+    if round > 0 and @add_grouping() {
+      for _ in 0..@rng.below(4) { @add_total() }
     }
 
-    for _ in 0..caller.rng.below(4) {
-      if caller.one_in(4) { _ = caller.fill_part(is_side: false) } else { caller.add_side_part() }
+    for _ in 0..@rng.below(4) {
+      if @one_in(4) { _ = @fill_part(is_side: false) } else { @add_side_part() }
     }
 
-    for _ in 0..caller.rng.below(6) {
-      if caller.one_in(2) { caller.add_filter() } else { caller.revisit_part() }
+    for _ in 0..@rng.below(6) {
+      if @one_in(2) { @add_filter() } else { @revisit_part() }
     }
   }
-
-  for _ in 0..caller.terms.size { caller.add_output() }
-  for _ in 0..caller.rng.below(3) { caller.add_sort() }
-  if caller.one_in(5) { caller.add_limit() }
-  caller.attempt(refusals.of_build(caller.request), query => query.build())
 }
 
 // Other queries seldom total a float, or carry what depends on one. These ask side questions, group
 // and total over and over.
-pub fn any_statement_of_floats(edit caller: Caller) -> Statement? {
-  caller.is_careful = true
-  while caller.terms.size < 2 { caller.add_node(none) }
-  for _ in 0..2 + caller.rng.below(2) {
+fn Caller.add_many_floats(edit self) {
+  @is_careful = true
+  while @terms.size < 2 { @add_node(none) }
+  for _ in 0..2 + @rng.below(2) {
     for _ in 0..2 {
-      place = caller.start_part(is_side: true)
-      while caller.part(place.part).labels.is_empty() { caller.add_node(place) }
-      if caller.one_in(2) { caller.add_filter(place) }
-      while caller.part(place.part).answers.size < 3 { caller.add_answer(place) }
+      place = @start_part(is_side: true)
+      while @part(place.part).labels.is_empty() { @add_node(place) }
+      if @one_in(2) { @add_filter(place) }
+      while @part(place.part).answers.size < 3 { @add_answer(place) }
     }
 
-    if caller.one_in(3) { caller.add_filter() }
-    if not caller.add_grouping() { continue }
-    for _ in 0..caller.rng.below(6) { caller.add_total() }
+    if @one_in(3) { @add_filter() }
+    if not @add_grouping() { continue }
+    for _ in 0..@rng.below(6) { @add_total() }
   }
-
-  for _ in 0..caller.terms.size { caller.add_output() }
-  for _ in 0..caller.rng.below(3) { caller.add_sort() }
-  caller.attempt(refusals.of_build(caller.request), query => query.build())
 }
 
 // Other queries' side parts seldom read several links. These have many, some of them as keys.
-pub fn any_statement_of_links(edit caller: Caller) -> Statement? {
-  caller.is_careful = true
-  while caller.terms.size < 2 { caller.add_node(none) }
-  for round in 0..1 + caller.rng.below(3) {
-    if round > 0 and caller.group_by(caller.any_keys() + caller.any_keys()) { caller.add_total() }
-    caller.fill_stage()
-    for _ in 0..caller.rng.below(3) { caller.add_side_part() }
+fn Caller.add_many_links(edit self) {
+  @is_careful = true
+  while @terms.size < 2 { @add_node(none) }
+  for round in 0..1 + @rng.below(3) {
+    if round > 0 and @group_by(@any_keys() + @any_keys()) { @add_total() }
+    @fill_stage()
+    for _ in 0..@rng.below(3) { @add_side_part() }
   }
-
-  for _ in 0..caller.terms.size { caller.add_output() }
-  caller.attempt(refusals.of_build(caller.request), query => query.build())
 }
 
 // Adds a side part whose matches often depend on an earlier answer, and which often has an average
@@ -177,7 +187,7 @@ fn Caller.add_unsteady_part(edit self) {
   }
 
   while @part(place.part).answers.size < 2 {
-    summary = if @one_in(3) { Summary.average } else { Summary.all[@rng.below(Summary.all.size)] }
+    summary = if @one_in(3) { Summary.average } else { @any_summary(Summary.all) }
     subject = if @one_in(6) { @rng.choice(readable) else own } else { own }
     of_floats = @request.type_of(subject) == :float
     @ask(Total { id: @terms.size, summary, subject, of_floats }, place)
@@ -206,9 +216,7 @@ pub fn add_unsteady_stages(edit caller: Caller) {
   }
 }
 
-pub fn any_statement_of_unsteady_answers(edit caller: Caller) -> Statement? {
-  add_unsteady_stages(edit caller)
-  if caller.group_by(caller.any_keys()) { caller.add_total() }
-  for _ in 0..caller.terms.size { caller.add_output() }
-  caller.attempt(refusals.of_build(caller.request), query => query.build())
+fn Caller.add_unsteady_groups(edit self) {
+  add_unsteady_stages(edit self)
+  if @group_by(@any_keys()) { @add_total() }
 }

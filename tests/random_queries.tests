@@ -1,41 +1,39 @@
 // Tries the package on thousands of random queries.
 import ./caller { Caller }
-import ./checks { any_groups, check_query }
-import ./generators {
-  any_statement, any_statement_of_floats, any_statement_of_links, any_statement_of_totals,
-  any_statement_of_unsteady_answers, any_statement_with_side_parts,
-}
+import ./checks { any_groups, check_queries, check_query }
+import ./generators { any_statement }
 import ./refusals { Fault }
 import ./replays { shuffled_text }
 
+// Returns the features that too few of the texts have, and that the test therefore barely tried.
+fn rare_features(texts: [Text], features: [Str], needed: Int) -> List<Text> {
+  features
+    .filter(feature => texts.count(text => text.contains(feature)) < needed)
+    .map(feature => Text(feature))
+}
+
 test "a random query's text means what was asked for" (seed: u64) {
-  expect check_query(seed, caller => any_statement(edit caller)) succeeds
+  expect check_query(seed, :anything) succeeds
 }
 
 test "many queries agree with the model, and between them use every feature" {
   set_time_limit(120s)
-  texts = List
-    .filled_by(12_000, seed => u64(seed))
-    .filter_map(seed => { check_query(seed, caller => any_statement(edit caller)) })
-
+  texts = check_queries(12_000, :anything)
   features = [
     "OPTIONAL MATCH", "<-[", ")-[:R]->(", " OR ", "NOT (", "WITH DISTINCT", "collect(", "_x",
     "count(*)", ", t", "`is-a`", "`in`", "_unit_price $p1`", "r_2", "``", " DESC", "LIMIT",
     "sum(", "avg(", "min(", "max(",
   ]
-  expect features.filter(feature => texts.count(text => text.contains(feature)) < 100).is_empty()
+  expect rare_features(texts, features, needed: 100).is_empty()
 }
 
 test "a random query's side parts mean what was asked for" (seed: u64) {
-  expect check_query(seed, caller => any_statement_with_side_parts(edit caller)) succeeds
+  expect check_query(seed, :side_parts) succeeds
 }
 
 test "many queries with side parts agree with the model, and between them use every feature" {
   set_time_limit(120s)
-  texts = List.filled_by(6000, seed => u64(seed)).filter_map(seed => {
-    check_query(seed, caller => any_statement_with_side_parts(edit caller))
-  })
-
+  texts = check_queries(6000, :side_parts)
   features = [
     "CALL \{\n  WITH",
     "CALL \{\n  MATCH",
@@ -53,35 +51,26 @@ test "many queries with side parts agree with the model, and between them use ev
     "  RETURN min(",
     "  RETURN max(",
   ]
-  expect features.filter(feature => texts.count(text => text.contains(feature)) < 100).is_empty()
+  expect rare_features(texts, features, needed: 100).is_empty()
 }
 
 test "no answer depends on the order in which a list was collected" {
   set_time_limit(120s)
-  texts = List.filled_by(6000, seed => u64(seed)).filter_map(seed => {
-    check_query(seed, caller => any_statement_of_totals(edit caller))
-  })
-
+  texts = check_queries(6000, :totals)
   expect texts.count(text => text.count("collect(") > 1) > 1000
 }
 
-test "floats keep their type, and what depends on their rounding is never made a key" {
+test "floats keep their type, and what depends on their rounding is picked if it's carried" {
   set_time_limit(120s)
-  texts = List.filled_by(3000, seed => u64(seed)).filter_map(seed => {
-    check_query(seed, caller => any_statement_of_floats(edit caller))
-  })
-
+  texts = check_queries(3000, :floats)
   features = ["toFloat(sum(", "head(collect(a", "] AS a", "avg(a", "min(a", "max(t"]
-  expect features.filter(feature => texts.count(text => text.contains(feature)) < 25).is_empty()
+  expect rare_features(texts, features, needed: 25).is_empty()
   expect texts.count(text => text.contains("head(collect(t") or text.contains("] AS t")) >= 25
 }
 
 test "queries that keep many unsteady answers agree with the model" {
   set_time_limit(120s)
-  texts = List.filled_by(2000, seed => u64(seed)).filter_map(seed => {
-    check_query(seed, caller => any_statement_of_unsteady_answers(edit caller))
-  })
-
+  texts = check_queries(2000, :unsteady_answers)
   expect texts.count(text => text.contains("head(collect(")) > 500
 }
 
@@ -107,7 +96,7 @@ test "no query's text depends on the order of its links" {
   for seed in 0..3000 {
     var caller = Caller.new(u64(seed))
     empty = caller.query
-    _ = any_statement_of_links(edit caller) else continue
+    _ = any_statement(edit caller, :links) else continue
     request = caller.request
     texts = List.filled_by(4, order => shuffled_text(request, empty, caller.words.x, u64(order)))
     if Set.of(texts).size > 1 { panic("seed {seed} has several texts") }
@@ -126,8 +115,8 @@ test "calls are refused for every reason, and only when they should be" {
   var counts = Map.of(Fault.all, fault => (fault, 0))
   for seed in 0..3000 {
     var caller = Caller.new(u64(seed)), asker = Caller.new(u64(seed))
-    _ = any_statement(edit caller)
-    _ = any_statement_with_side_parts(edit asker)
+    _ = any_statement(edit caller, :anything)
+    _ = any_statement(edit asker, :side_parts)
     for fault in caller.reported.union(asker.reported) { counts.increment(fault) }
   }
 

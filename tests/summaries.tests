@@ -2,6 +2,9 @@
 import graph_query { Problem, Query, SidePart, Term }
 import ./model { Summary }
 
+// Only a side part has matches, and a group can have any other kind.
+pub const group_summaries: List<Summary> = Summary.all.filter(summary => summary != :has_match)
+
 pub fn summarize(
   edit query: Query,
   name: Str,
