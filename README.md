@@ -6,6 +6,7 @@ stages need. It returns the text, its parameters and its result columns, and you
 
 Add it to a Stet project with `stet add PATH/TO/THIS/FOLDER graphs/graph_query`.
 
+## A first query
 ```stet
 import graphs/graph_query { Query, Schema }
 
@@ -44,36 +45,53 @@ which carries one count past another.
 
 ## A movie page
 Optional parts multiply each other's rows. A *side part* is matched by itself for each row, and only
-gives answers, so this has one row for each movie that has a review. Its schema also has actors and
-genres.
+gives answers, so this has one row for each movie that has a review.
 ```stet
-var query = Query.new(schema)
-movie = query.node("movie", "Movie")
-query.output("title", movie.property("title"))
+import graphs/graph_query { Query, Schema }
 
-roles = query.side_part()
-actor = query.node("actor", "Person", roles)
-query.link(actor, "ACTED_IN", movie)
-query.output("actors", query.collect("actors", actor.property("name"), roles))
+fn movie_schema() -> Schema {
+  var schema = Schema.new()
+  schema.add_label("Person", [("name", :text)])
+  schema.add_label("Movie", [("title", :text)])
+  schema.add_label("Genre", [("name", :text)])
+  schema.add_relationship("Person", "ACTED_IN", "Movie")
+  schema.add_relationship("Person", "REVIEWED", "Movie", [("stars", :integer)])
+  schema.add_relationship("Movie", "IN_GENRE", "Genre")
+  schema
+}
 
-genres = query.side_part()
-genre = query.node("genre", "Genre", genres)
-query.link(movie, "IN_GENRE", genre)
-query.output("genres", query.collect("genres", genre.property("name"), genres))
+fn movie_page() -> Query {
+  var query = Query.new(movie_schema())
+  movie = query.node("movie", "Movie")
+  query.output("title", movie.property("title"))
 
-// Missing stars would sort first and fill the cut, so they're filtered out.
-reviews = query.side_part()
-stars = query.link(query.node("critic", "Person", reviews), "REVIEWED", movie).property("stars")
-query.filter(stars.is_missing().negated())
-query.sort_matches(stars, reviews, :descending)
-query.cut_matches(3, reviews)
-query.output("best", query.collect("best", stars, reviews))
+  roles = query.side_part()
+  actor = query.node("actor", "Person", roles)
+  query.link(actor, "ACTED_IN", movie)
+  query.output("actors", query.collect("actors", actor.property("name"), roles))
 
-// These need their own side part, since the one above only has the best three that have stars.
-ratings = query.side_part()
-rating = query.link(query.node("rater", "Person", ratings), "REVIEWED", movie, name: "rating")
-query.output("stars", query.average("stars", rating.property("stars"), ratings))
-query.filter(query.has_match("is_reviewed", ratings).equals(true))
+  genres = query.side_part()
+  genre = query.node("genre", "Genre", genres)
+  query.link(movie, "IN_GENRE", genre)
+  query.output("genres", query.collect("genres", genre.property("name"), genres))
+
+  // Missing stars would sort first and fill the cut, so they're filtered out.
+  reviews = query.side_part()
+  stars = query.link(query.node("critic", "Person", reviews), "REVIEWED", movie).property("stars")
+  query.filter(stars.is_missing().negated())
+  query.sort_matches(stars, reviews, :descending)
+  query.cut_matches(3, reviews)
+  query.output("best", query.collect("best", stars, reviews))
+
+  // These need their own side part, since the one above only has the best three that have stars.
+  ratings = query.side_part()
+  rating = query.link(query.node("rater", "Person", ratings), "REVIEWED", movie, name: "rating")
+  query.output("stars", query.average("stars", rating.property("stars"), ratings))
+  query.filter(query.has_match("is_reviewed", ratings).equals(true))
+  query
+}
+
+fn main() { Console.print(movie_page().build().text) }
 ```
 ```cypher
 MATCH (movie:Movie)
