@@ -4,7 +4,7 @@ import ./carrying { Demand }
 import ./paths { Edge, Path, arrows }
 import ./picking { has_all_unsteady, unsteady_variables }
 import ./plan { Part, Plan, Reading, Stage, Variable, grouping_reads, parts_read }
-import ./rules { binds, knows_totals, matches, reads_in_order, reads_in_scope }
+import ./rules { binds, keys_of, knows_totals, matches, reads_in_order, reads_in_scope }
 
 // For each of its parts, a stage has a list of paths, and what a side part has to be handed.
 pub data StageLayout {
@@ -38,6 +38,16 @@ spec fn picks_unsteady(picks: Picks, stage: Stage, carried: [Int], unsteady: Set
   every variable: Int {
     picks.has(variable)
       == (unsteady.has(variable) and (stage.implied_keys.has(variable) or carried.has(variable)))
+  }
+}
+
+// If the picks are in a list, every other key and carried variable is still grouped by.
+spec fn groups_by_others(picks: Picks, stage: Stage, carried: [Int]) -> Bool {
+  if picks is :in_list(list) {
+    every variable: Int {
+      is_kept = carried.has(variable) or any key in keys_of(stage) { key.variable == variable }
+      list.grouped.has(variable) == (is_kept and not list.picked.has(variable))
+    }
   }
 }
 
@@ -77,6 +87,7 @@ pub spec fn follows_plan(layout: Layout, plan: Plan, outputs: [Reading]) -> Bool
         is_handed(layout.stages[at].imports[number], part, stage)
       })
       and picks_unsteady(layout.stages[at].picks, stage, layout.stages[at].carried, layout.unsteady)
+      and groups_by_others(layout.stages[at].picks, stage, layout.stages[at].carried)
       and every variable: Int {
         layout.stages[at].carried.has(variable)
           == (stage.carriable.has(variable)
@@ -173,6 +184,7 @@ fn demands_of(plan: Plan, outputs: [Reading]) -> List<Demand> {
 // tell a group from no rows at all, which it can't do by a variable that may be null.
 fn picks_of(stage: Stage, carried: [Int], unsteady: Set<Int>) -> Picks {
   claim picks_unsteady(result, stage, carried, unsteady)
+  claim groups_by_others(result, stage, carried)
 
   picked = (stage.implied_keys + carried).filter(variable => unsteady.has(variable))
   if picked.is_empty() { return :nothing }
