@@ -19,7 +19,7 @@ import ./resolving {
 import ./rules {
   adds_no_links, describes, finds_properties, groups_are_kept, has_link, has_right_column,
   holds_own_links, holds_own_roles, is_answered, is_grouped_by, is_not_optional, keeps_all,
-  keeps_groups, keys_hold_properties, keys_of, knows_origins, knows_totals, links_in,
+  keeps_groups, keys_hold_properties, keys_of, knows_origins, knows_totals, links_in, matches,
   merges_no_groups, reads_in_order, reads_in_scope, reads_nothing_optional, totals_of,
 }
 import ./schema { Schema }
@@ -222,8 +222,15 @@ pub fn Query.link(
   properties = @schema.link_properties(signature)
   origin = @place([from.variable, to.variable], part)
 
-  // Without this step, the proof that the link is in the right part needs a much longer search.
+  // This step spares the proof that the link is in the right part a much longer search.
   prove origin.part == (part?.number else placement.home(@plan, [from.variable, to.variable]))
+
+  // This one does the same for the proof that the part can read both nodes.
+  prove every id in [from.variable, to.variable] {
+    home = @plan.current().parts[origin.part]
+    @plan.current().scope.has(id) or (home.is_side and matches(home, id))
+  }
+
   unnamed_link: UnnamedLink? = if name is none {
     UnnamedLink { relationship, origin, from: from.name, to: to.name }
   } else {
