@@ -17,10 +17,10 @@ import ./resolving {
   resolve_term,
 }
 import ./rules {
-  adds_no_links, describes, finds_properties, groups_are_kept, has_link, has_right_column,
-  holds_own_links, holds_own_roles, is_answered, is_grouped_by, is_not_optional, keeps_all,
-  keeps_groups, keys_hold_properties, keys_of, knows_origins, knows_totals, links_in, matches,
-  merges_no_groups, reads_in_order, reads_in_scope, reads_nothing_optional, totals_of,
+  adds_no_links, comes_in_time, describes, finds_properties, groups_are_kept, has_link,
+  has_right_column, holds_own_links, holds_own_roles, is_answered, is_grouped_by, is_not_optional,
+  keeps_all, keeps_groups, keys_hold_properties, keys_of, knows_origins, knows_totals, links_in,
+  matches, merges_no_groups, reads_in_order, reads_in_scope, reads_nothing_optional, totals_of,
 }
 import ./schema { Schema }
 import ./terms { Term }
@@ -222,10 +222,7 @@ pub fn Query.link(
   properties = @schema.link_properties(signature)
   origin = @place([from.variable, to.variable], part)
 
-  // This step spares the proof that the link is in the right part a much longer search.
-  prove origin.part == (part?.number else placement.home(@plan, [from.variable, to.variable]))
-
-  // This one does the same for the proof that the part can read both nodes.
+  // This step spares the proof that the part can read both nodes a much longer search.
   prove every id in [from.variable, to.variable] {
     home = @plan.current().parts[origin.part]
     @plan.current().scope.has(id) or (home.is_side and matches(home, id))
@@ -590,6 +587,17 @@ fn term_for(plan: Plan, id: Size) -> Term {
 
 // Returns the place for something that uses these variables.
 fn Query.place(self, variables: [Int], part: PartHandle?) -> Origin fails Problem {
+  claim if succeeds {
+    result.stage == @plan.stages.size - 1
+      and result.part == (part?.number else placement.home(@plan, variables))
+      and @plan.stages[result.stage].parts.get(result.part) is some(found)
+      and found.answers.is_empty()
+  }
+
+  claim if succeeds {
+    every id in variables { comes_in_time(@plan.variables, id, result) }
+  }
+
   claim if succeeds and result.part == main_part {
     every id in variables { is_not_optional(@plan, id) }
   }
@@ -615,6 +623,11 @@ fn Query.role_in(self, origin: Origin) -> Role {
 
 fn Query.label_of(self, term: Term) -> Text fails Problem {
   claim if succeeds { is_readable(@plan, term.variable) }
+  claim if succeeds {
+    @given_names.get(term.name) == term.variable
+      and @plan.variables.get(term.variable) is some(variable)
+      and variable.name == term.name
+  }
 
   kind = @plan.type_of(resolve_for_part(@plan, term))
   ([], :node(label)) = (term.properties, kind) else fail :not_a_node("{term}")
